@@ -1,0 +1,164 @@
+// A recording's stacks, merged where they begin alike. Nothing here recurses, since a chain of
+// tasks can make a stack as deep as the recording is long.
+
+// How a function was entered: by a call, as code inlined into its caller, or as the start of a
+// worker's stack that was joined to the code that launched its task.
+pub type Link = call | inlined | launch
+
+// One function at one place in the tree. `parent` is the position of its caller's frame.
+pub data Frame { parent: Size?, function: Size, link: Link }
+
+// Samples whose innermost frame is `frame`.
+pub data Tally { frame: Size, count: Int }
+
+// The frames are in depth-first order, so those from `i` up to `ends[i]` are frame `i` and all that
+// it leads to. `own[i]` counts the samples that stop at frame `i`.
+pub type CallTree {
+  pub readonly frames: List<Frame>,
+  pub readonly ends: List<Size>,
+  pub readonly own: List<Int>,
+  samples_before: List<Int>,
+}
+  claim @ends.size == @frames.size and @own.size == @frames.size
+  claim are_running_totals(@samples_before, @own)
+
+pub type Builder { frames: List<Frame> = [], positions: Map<Frame, Size> = Map() }
+
+pub fn Builder.new() -> Builder { Builder {} }
+
+// Returns the frame's position, adding it if it's new.
+pub fn Builder.enter(edit self, frame: Frame) -> Size {
+  position = @positions.get_or_insert(frame, @frames.size)
+  if position == @frames.size { @frames.push(frame) }
+  position
+}
+
+pub fn Builder.function_at(self, position: Size) -> Size { @frames[position].function }
+
+pub fn Builder.finish(self, tallies: [Tally]) -> CallTree {
+  claim result.own.sum() == tallies.sum(tally => tally.count)
+
+  sizes = @subtree_sizes()
+  places = @depth_first_places(sizes)
+  var frames = copy @frames, ends = List<Size>.filled(@frames.size, 0)
+  for at, frame in @frames {
+    frames[places[at]] = Frame { ..frame, parent: frame.parent.map(parent => places[parent]) }
+    ends[places[at]] = places[at] + sizes[at]
+  }
+
+  var own = List.filled(@frames.size, 0)
+  for tally in tallies { own[places[tally.frame]] += tally.count }
+  CallTree { frames, ends, samples_before: running_totals(own), own }
+}
+
+// A frame is always added after its parent, which this and the next function rely on.
+fn Builder.subtree_sizes(self) -> List<Size> {
+  var sizes = List<Size>.filled(@frames.size, 1)
+  for at, frame in reverse @frames {
+    if frame.parent is some(parent) { sizes[parent] += sizes[at] }
+  }
+
+  sizes
+}
+
+fn Builder.depth_first_places(self, sizes: [Size]) -> List<Size> {
+  var places = List<Size>(), next_child = List<Size>(), next_root: Size = 0
+  for at, frame in @frames {
+    edit next = if frame.parent is some(parent) { next_child[parent] } else { next_root }
+    place = replace(edit next, next + sizes[at])
+    places.push(place)
+    next_child.push(place + 1)
+  }
+
+  places
+}
+
+fn running_totals(counts: [Int]) -> List<Int> {
+  claim are_running_totals(result, counts)
+
+  var totals: List<Int> = [0]
+  for at, count in counts { totals.push(totals[at] + count) }
+  totals
+}
+
+pub fn CallTree.total(self) -> Int { @samples_before[@frames.size] }
+
+// Counts the samples whose stack passes through this frame or stops at it.
+pub fn CallTree.samples_through(self, frame: Size) -> Int {
+  @samples_before[@ends[frame]] - @samples_before[frame]
+}
+
+// `keys` gives each frame a key, such as its function. For each key, this counts the samples whose
+// innermost frame has it.
+pub fn CallTree.own_by_key(self, keys: [Size], key_count: Size) -> List<Int> {
+  claim result.size == key_count and result.sum() == @own.sum()
+
+  var counts = List.filled(key_count, 0)
+  for at, own in @own { counts[keys[at]] += own }
+  counts
+}
+
+// For each key, counts the samples that have it anywhere on their stack.
+pub fn CallTree.inclusive_by_key(self, keys: [Size], key_count: Size) -> List<Int> {
+  require keys.size == @frames.size
+  claim result.size == key_count
+
+  // Each sample counts once, however often the key is on its stack.
+  claim every key in 0..key_count { result[key] == @samples_with(keys, key, @frames.size) }
+
+  var counts = List.filled(key_count, 0), counted_to = List<Size>.filled(key_count, 0)
+  for at, key in keys {
+    invariant counts.size == key_count and counted_to.size == key_count
+    invariant every k in 0..key_count { counted_to[k] <= @frames.size }
+    invariant every done in 0..at {
+      keys[done] < key_count and @ends[done] <= max(at, counted_to[keys[done]])
+    }
+
+    invariant every k in 0..key_count {
+      every frame in at..counted_to[k] { @has_on_stack(keys, k, frame) }
+    }
+
+    invariant every k in 0..key_count {
+      counts[k] == @samples_with(keys, k, max(at, counted_to[k]))
+    }
+
+    from = max(at, counted_to[key])
+    if from < @ends[at] {
+      counts[key] += @samples_before[@ends[at]] - @samples_before[from]
+      proof counts_whole_run(self, keys, key, from, @ends[at])
+      counted_to[key] = @ends[at]
+    }
+  }
+
+  counts
+}
+
+spec fn are_running_totals(totals: [Int], counts: [Int]) -> Bool {
+  totals.size == counts.size + 1
+    and totals[0] == 0
+    and every at in 0..counts.size { totals[at + 1] == totals[at] + counts[at] }
+}
+
+// True if this frame, or one that leads to it, has the key.
+pub spec fn CallTree.has_on_stack(self, keys: [Size], key: Int, frame: Int) -> Bool {
+  any outer in 0..min(keys.size, @ends.size) {
+    keys[outer] == key and outer <= frame < @ends[outer]
+  }
+}
+
+// The samples that stop at one of the first `frame_count` frames, and have the key on their stack.
+pub spec fn CallTree.samples_with(self, keys: [Size], key: Int, frame_count: Int) -> Int {
+  if frame_count <= 0 or frame_count > @own.size { return 0 }
+  last = frame_count - 1
+  @samples_with(keys, key, last) + if @has_on_stack(keys, key, last) { @own[last] } else { 0 }
+}
+
+proof fn counts_whole_run(tree: CallTree, keys: [Size], key: Int, from: Int, to: Int) {
+  require 0 <= from <= to <= tree.frames.size
+  require every frame in from..to { tree.has_on_stack(keys, key, frame) }
+  decreases to - from
+  claim tree.samples_with(keys, key, to) - tree.samples_with(keys, key, from)
+    == tree.samples_before[to] - tree.samples_before[from]
+
+  if from < to { counts_whole_run(tree, keys, key, from, to - 1) }
+}

@@ -1,0 +1,42 @@
+type Function = Int where 0 <= it < 4
+
+// The outermost frame comes first.
+data Stack { functions: List<Function>, count: u8 } where not functions.is_empty()
+
+fn tree_of(stacks: [Stack]) -> CallTree {
+  var builder = Builder.new(), tallies = List<Tally>()
+  for stack in stacks {
+    var top: Size? = none
+    for function in stack.functions {
+      top = builder.enter(Frame { parent: top, function, link: :call })
+    }
+
+    tallies.push(Tally { frame: top else panic("a stack isn't empty"), count: stack.count })
+  }
+
+  builder.finish(tallies)
+}
+
+test "a recursive function's samples count once" {
+  tree = tree_of([
+    Stack { functions: [0, 1, 1, 2, 1], count: 5 },
+    Stack { functions: [3], count: 1 },
+    Stack { functions: [0, 1, 2], count: 2 },
+  ])
+  keys = tree.frames.map(frame => frame.function)
+  expect keys == [0, 1, 1, 2, 1, 2, 3]
+  expect tree.own_by_key(keys, 4) == [0, 5, 2, 1]
+  expect tree.inclusive_by_key(keys, 4) == [7, 7, 7, 1]
+}
+
+test "the counts are those of the plain stacks" (stacks: List<Stack>) {
+  tree = tree_of(stacks)
+  keys = tree.frames.map(frame => frame.function)
+  expect tree.total() == stacks.sum(stack => Int(stack.count))
+  for function in 0..4 {
+    expect tree.own_by_key(keys, 4)[function]
+      == stacks.filter(stack => stack.functions.last() == function).sum(stack => Int(stack.count))
+    expect tree.inclusive_by_key(keys, 4)[function]
+      == stacks.filter(stack => stack.functions.has(function)).sum(stack => Int(stack.count))
+  }
+}
