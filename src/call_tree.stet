@@ -33,7 +33,17 @@ pub fn Builder.enter(edit self, frame: Frame) -> Size {
   position
 }
 
-pub fn Builder.function_at(self, position: Size) -> Size { @frames[position].function }
+// Like `enter`, for a "function" that stands for many. A run of such frames becomes one, as it
+// would otherwise look like recursion.
+pub fn Builder.enter_group(edit self, frame: Frame) -> Size {
+  if frame.parent is some(parent)
+      and @frames[parent].function == frame.function
+      and frame.link is not :launch {
+    return parent
+  }
+
+  @enter(frame)
+}
 
 pub fn Builder.finish(self, tallies: [Tally]) -> CallTree {
   claim result.own.sum() == tallies.sum(tally => tally.count)

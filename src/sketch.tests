@@ -1,0 +1,51 @@
+// Builds recordings for tests from short descriptions.
+import ./recording { Address, Module, Recording, Sample, Symbol }
+
+const app_start = 0x1000
+const slot_size = 0x10
+
+// Each line is a stack, outermost frame first, and its count, as in "main paint+blend 3".
+// - "paint+blend" is an address in `paint`, where `blend` is inlined. Both are in the module "app".
+// - "?gl" and "?net" are unknown addresses in those modules, and "?" is in no module.
+pub fn recording_of(lines: [Str]) -> Recording {
+  var slots = List<Text>(), samples = List<Sample>()
+  for line in lines {
+    words = line.words().list()
+    count = words[words.size - 1].to_int() else panic("a line ends with its count")
+    stack = words[..words.size - 1].map(word => address_of(word, edit slots)).reversed()
+    samples.push(Sample { stack, count })
+  }
+
+  functions = List.filled_by(slots.size, slot => symbol_of(slots[slot], slot))
+  Recording {
+    modules: [
+      Module { name: "gl", start: Address(0x100), size: Address(0x100) },
+      Module { name: "net", start: Address(0x200), size: Address(0x100) },
+      Module { name: "app", start: Address(app_start), size: Address(0x100_0000), functions },
+    ],
+    samples,
+  }
+}
+
+fn address_of(word: Str, edit slots: List<Text>) -> Address {
+  match word {
+    "?" => Address(0x8)
+    "?gl" => Address(0x108)
+    "?net" => Address(0x208)
+    else => {
+      slots.push_unique(word)
+      slot = slots.find(word) else panic("it was just added")
+      Address(u64(app_start + slot * slot_size + 8))
+    }
+  }
+}
+
+fn symbol_of(word: Str, slot: Int) -> Symbol {
+  (name, rest) = word.cut('+')
+  Symbol {
+    name,
+    start: Address(u64(slot * slot_size)),
+    size: Address(slot_size),
+    inlined: if rest is some(inner) { [symbol_of(inner, slot)] } else { [] },
+  }
+}
