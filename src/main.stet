@@ -1,28 +1,73 @@
-// callgraph RECORDING
+// callgraph RECORDING... --out FOLDER
 import cli
 import io
 import system
+import ./graph { Graph }
+import ./profile { Profile }
 import ./recording { Invalid, Recording }
 
-// Counts the samples in a recording.
-data Options { recording: cli.File }
-
-Options is cli.Cli { recording as "RECORDING" }
-
-fn report_error(exit_code: u8, message: Str) -> u8 {
-  io.report(exit_code, "callgraph: {system.unquoted_line(message)}")
+// Converts sampled recordings into call graphs.
+data Options {
+  recordings: Files,
+  out: cli.File,  // the folder for the graphs: NAME.json becomes NAME.graph.json there
 }
+
+Options is cli.Cli { recordings as "RECORDING", out as "-o --out FOLDER" }
+
+type Files = List<cli.File> where it.size > 0
+
+// A file's device and inode, which are the same whichever path leads to it.
+type FileId = (Int, Int)
+
+fn graph_name(recording: cli.File) -> Text {
+  name = recording.text().split('/').last() else ""
+  "{name.trim_suffix(".json")}.graph.json"
+}
+
+fn check_names_differ(recordings: [cli.File]) {
+  var sources = Map<Text, Text>()
+  for recording in recordings {
+    name = graph_name(recording)
+    if sources.get(name) is some(first) {
+      fail cli.invalid("callgraph", "{first} and {recording.text()} would both become {name}")
+    }
+
+    sources[name] = recording.text()
+  }
+}
+
+fn file_id(path: Path) -> FileId? { io.stat(path).map(stat => (stat.device, stat.inode)) }
+
+fn convert_file(file: cli.File, options: Options, inputs: Set<FileId>) {
+  out: Path = "{options.out.path()}/{graph_name(file)}"
+  if file_id(out) is some(id) and inputs.has(id) {
+    fail Invalid { reason: "its graph, {graph_name(file)}, would overwrite a recording" }
+  }
+
+  graph = Graph.of(Profile.of(Recording.parse(io.read(file.path()))))
+  io.make_folders(options.out.path())
+  io.save(out, graph.file_text())
+}
+
+fn report_error(message: Str) -> u8 { io.report(1, "callgraph: {system.unquoted_line(message)}") }
 
 fn main() -> u8 {
   options = cli.read<Options>("callgraph") catch e { return cli.report(e) }
-  name = options.recording.text()
-  total = Recording.parse(io.read(options.recording.path())).total() catch e {
-    return match e {
-      Invalid(invalid) => report_error(1, "{name}: {invalid.reason}")
-      io.Error(error) => report_error(1, "{error.unquoted()}")
+  check_names_differ(options.recordings) catch e { return cli.report(e) }
+
+  // A recording that can't be examined can't be read either, and is reported in its turn.
+  inputs = Set.of(options.recordings.filter_map(file => file_id(file.path()) catch _ { none }))
+
+  // One bad recording shouldn't hold up the rest of an archive.
+  var exit_code: u8 = 0
+  for file in options.recordings {
+    convert_file(file, options, inputs) catch e {
+      exit_code = match e {
+        Invalid(invalid) => report_error("{file.text()}: {invalid.reason}")
+        io.Error(error) => report_error("{error.unquoted()}")
+      }
     }
   }
 
-  Console.print("{name}: {total.with_noun("sample", "samples")}")
-  0
+  exit_code
 }

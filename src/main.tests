@@ -1,14 +1,69 @@
 // These tests run the real main on a simulated machine.
-import server/scenarios { CommandResult, run_command }
+import json
+import server/scenarios { CommandResult, check_all_or_nothing, read_file, run_command, write_file }
+import ./sketch { recording_of }
+
+fn recording_text(lines: [Str]) -> Text { json.encode_deep(recording_of(lines)) }
 
 fn with_tool(scene: fn()) {
-  scenarios.run(main, autostart: false, files: [("a.json", `{"samples":[{"stack":[]}]}`)], scene)
+  first = recording_text(["main paint+blend 3", "main ?gl 1"])
+  second = recording_text(["main 7"])
+  scenarios.run(main, autostart: false, files: [("a.json", first), ("old/b", second)], scene)
 }
 
-test "a recording's samples are counted" with scenarios {
+fn saved_graph(path: Str) -> Graph { json.decode<Graph>(read_file(path) else panic("no graph")) }
+
+test "each recording gets a graph" with scenarios {
   with_tool(() => {
-    expect run_command("a.json") == CommandResult { stdout: "a.json: 1 sample\n" }
-    expect run_command("x")
-      == CommandResult { exit_code: 1, stderr: "callgraph: x: no such file or folder\n" }
+    expect run_command("a.json old/b --out new/graphs").exit_code == 0
+    expect saved_graph("new/graphs/a.graph.json").samples == 4
+    expect saved_graph("new/graphs/b.graph.json").samples == 7
   })
+}
+
+test "a bad recording is reported, and the others are still converted" with scenarios {
+  with_tool(() => {
+    write_file("bad.json", `{"samples": [{"stack": ["7"]}]}`)
+    result = run_command("missing bad.json a.json -o out")
+    expect result.exit_code == 1
+    expect result.stderr.lines() == [
+      "callgraph: missing: no such file or folder",
+      "callgraph: bad.json: samples[0].stack[0]: must be 0x and a hex number of up to 64 bits",
+    ]
+    expect read_file("out/bad.graph.json") is none
+    expect saved_graph("out/a.graph.json").samples == 4
+  })
+}
+
+test "two recordings can't share a graph's name" with scenarios {
+  with_tool(() => {
+    write_file("b.json", recording_text([]))
+    result = run_command("b.json old/b -o out")
+    expect result.exit_code == 2
+    expect result.stderr.contains("would both become b.graph.json")
+    expect read_file("out/b.graph.json") is none
+  })
+}
+
+test "a graph never overwrites a recording" with scenarios {
+  with_tool(() => {
+    precious = recording_text(["main 1"])
+    write_file("a.graph.json", precious)
+    result = run_command("a.json a.graph.json -o .")
+    expect result.exit_code == 1
+    expect result.stderr
+      == "callgraph: a.json: its graph, a.graph.json, would overwrite a recording\n"
+    expect read_file("a.graph.json") == precious
+  })
+}
+
+test "whatever fails, a graph is the old one or the new one" with scenarios {
+  with_tool(() => {
+    write_file("old/a.graph.json", "the old graph")
+    check_all_or_nothing("a.json -o old")
+  })
+}
+
+test "a wrong command line exits with 2" with scenarios {
+  with_tool(() => { expect run_command(each("a.json", "-o out")).exit_code == 2 })
 }

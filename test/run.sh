@@ -19,11 +19,15 @@ expect_text() {
 }
 
 echo '{"samples": [{"stack": [], "count": 2}]}' > in
-echo 'in: 2 samples' > expected
-expect_exit 0 "$PROGRAM" in
-diff expected out
+expect_exit 0 "$PROGRAM" in --out new/graphs
+expect_text new/graphs/in.graph.json '"samples":2'
 
-expect_exit 1 "$PROGRAM" missing
+# A link in the output folder mustn't let a graph replace its recording.
+ln -s in in.graph.json
+expect_exit 1 "$PROGRAM" in --out .
+expect_text in '"stack"'
+
+expect_exit 1 "$PROGRAM" missing --out graphs
 expect_text err 'no such file or folder'
 
 expect_exit 0 "$PROGRAM" --help

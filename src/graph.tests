@@ -1,0 +1,34 @@
+import ./sketch { recording_of }
+
+fn graph_of(lines: [Str]) -> Graph { Graph.of(Profile.of(recording_of(lines))) }
+
+fn call_lines(graph: Graph) -> List<Text> {
+  graph.calls.map(call => {
+    caller = if call.caller is some(id) { graph.nodes[id].name } else { "" }
+    "{caller}>{graph.nodes[call.callee].name} {call.samples} {call.kinds}"
+  })
+}
+
+test "a call that recurs on a stack counts its sample once" {
+  graph = graph_of(["even odd even odd 3", "even even even 2"])
+  expect graph.nodes.map(node => (node.own, node.inclusive)) == [(2, 5), (3, 3)]
+  expect call_lines(graph)
+    == [">even 5 [call]", "even>even 2 [call]", "even>odd 3 [call]", "odd>even 3 [call]"]
+}
+
+test "a function that's both called and inlined has one call with both kinds" {
+  expect call_lines(graph_of(["paint+blend 1", "paint blend 2"]))
+    == [">paint 3 [call]", "paint>blend 3 [call, inlined]"]
+}
+
+test "the file's format" {
+  expected = `
+    {"samples":2,"nodes":[
+    {"id":0,"name":"main","module":"app","kind":"function","self":0,"inclusive":2},
+    {"id":1,"name":"[unknown]","module":"gl","kind":"unknown","self":2,"inclusive":2}],"calls":[
+    {"callee":0,"samples":2,"kinds":["call"]},
+    {"caller":0,"callee":1,"samples":2,"kinds":["call"]}],
+    "unknown":[{"module":"gl","addresses":{"0x8":2}}]}
+    `
+  expect graph_of(["main ?gl 2"]).file_text() == expected.replace("\n", "") + "\n"
+}
