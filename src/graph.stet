@@ -4,7 +4,13 @@ import ./call_tree { CallTree, Link }
 import ./profile { Kind, Profile, UnknownAddress }
 import ./recording { Address }
 
-pub data Graph { samples: Int, nodes: List<Node>, calls: List<Call>, unknown: List<UnknownCode> }
+pub data Graph {
+  samples: Int,
+  nodes: List<Node>,
+  calls: List<Call>,
+  unknown: List<UnknownCode>,
+  unjoined: Int,
+}
 
 // A node's `id` is its position in the graph's list.
 pub data Node { id: Size, name: Text, module: Text?, kind: Kind, own: Int, inclusive: Int }
@@ -42,6 +48,7 @@ pub fn Graph.of(profile: Profile) -> Graph {
     nodes,
     calls: calls_between(tree, node_of_frame),
     unknown: by_module(profile.unknown),
+    unjoined: profile.unjoined,
   }
 }
 

@@ -28,7 +28,7 @@ test "the file's format" {
     {"id":1,"name":"[unknown]","module":"gl","kind":"unknown","self":2,"inclusive":2}],"calls":[
     {"callee":0,"samples":2,"kinds":["call"]},
     {"caller":0,"callee":1,"samples":2,"kinds":["call"]}],
-    "unknown":[{"module":"gl","addresses":{"0x8":2}}]}
+    "unknown":[{"module":"gl","addresses":{"0x8":2}}],"unjoined":0}
     `
   expect graph_of(["main ?gl 2"]).file_text() == expected.replace("\n", "") + "\n"
 }

@@ -1,4 +1,4 @@
-import ./recording { Sample }
+import ./recording { Invalid, Sample }
 import ./sketch { recording_of }
 
 // Lists the stacks that the profile holds, with "+" before an inlined frame.
@@ -49,4 +49,38 @@ test "unknown addresses are grouped by module, and each is remembered" {
 
 test "a sample with no stack still counts" {
   expect stacks_of(Profile.of(recording_of(["4"]))) == ["[no stack] 4"]
+}
+
+test "a worker's stack goes on from the one that launched its task" {
+  lines = ["main load => loop decode => loop scale 2", "main paint => loop scale 3", "loop 4"]
+  expect stacks_of(Profile.of(recording_of(lines))).join("\n") == lines.join("\n")
+}
+
+test "tasks can be listed in any order, and be shared by samples" {
+  var recording = recording_of(["main => parse => lex 2"])
+  recording.tasks.reverse()
+  recording.samples.push(Sample { stack: recording.samples[0].stack, task: 0 })
+  recording.samples.push(Sample { stack: recording.samples[0].stack, task: 1 })
+  expect stacks_of(Profile.of(recording)) == ["main => parse => lex 3", "main => lex 1"]
+}
+
+test "a launch is kept between unknown frames, and beside a missing stack" {
+  expect stacks_of(Profile.of(recording_of(["?gl => ?gl 1", "main => => job 2", "main => 3"])))
+    == ["?gl => ?gl 1", "main => job 2", "main => [no stack] 3"]
+}
+
+test "a launch that wasn't recorded leaves the rest of the chain joined" {
+  var recording = recording_of(["main => parse => lex 2", "main => lex 3"])
+  _ = recording.tasks.remove(0)
+  profile = Profile.of(recording)
+  expect stacks_of(profile) == ["parse => lex 2", "main => lex 3"]
+  expect profile.unjoined == 2
+}
+
+test "a cycle of tasks, or a repeated id, is refused" {
+  var recording = recording_of(["a => b => c 1"])
+  recording.tasks[0].parent = 1
+  expect Profile.of(recording) fails Invalid { reason: "task 1 launched itself" }
+  recording.tasks[0].id = 1
+  expect Profile.of(recording) fails Invalid { reason: "two tasks have the id 1" }
 }

@@ -18,7 +18,7 @@ pub Address is FromText {
   }
 }
 
-pub data Recording { modules: List<Module> = [], samples: List<Sample> }
+pub data Recording { modules: List<Module> = [], tasks: List<Task> = [], samples: List<Sample> }
 
 // A program or library, loaded at the address `start`.
 pub data Module { name: Name, start: Address, size: Address, functions: List<Symbol> = [] }
@@ -27,8 +27,12 @@ pub data Module { name: Name, start: Address, size: Address, functions: List<Sym
 // `inlined` lists the code of other functions that the compiler put inside this stretch.
 pub data Symbol { name: Name, start: Address, size: Address, inlined: List<Symbol> = [] }
 
-// A stack, innermost frame first, that was seen `count` times.
-pub data Sample { stack: List<Address>, count: Count = 1 }
+// Work that was handed to a worker. `stack` launched it, and consists only of return addresses.
+// `parent` is the task that the launching thread was itself running.
+pub data Task { id: Int, stack: List<Address>, parent: Int? = none }
+
+// A stack, innermost frame first, that was seen `count` times while its thread ran `task`.
+pub data Sample { stack: List<Address>, count: Count = 1, task: Int? = none }
 
 pub type Name = Text where not it.is_empty(), "can't be empty"
 pub type Count = Int where it >= 1

@@ -1,5 +1,5 @@
 // Builds recordings for tests from short descriptions.
-import ./recording { Address, Module, Recording, Sample, Symbol }
+import ./recording { Address, Module, Recording, Sample, Symbol, Task }
 
 const app_start = 0x1000
 const slot_size = 0x10
@@ -7,13 +7,23 @@ const slot_size = 0x10
 // Each line is a stack, outermost frame first, and its count, as in "main paint+blend 3".
 // - "paint+blend" is an address in `paint`, where `blend` is inlined. Both are in the module "app".
 // - "?gl" and "?net" are unknown addresses in those modules, and "?" is in no module.
+// - "main post => loop job" is a worker's stack, "loop job", in a task that "main post" launched.
 pub fn recording_of(lines: [Str]) -> Recording {
-  var slots = List<Text>(), samples = List<Sample>()
+  var slots = List<Text>(), tasks = List<Task>(), samples = List<Sample>()
   for line in lines {
     words = line.words().list()
     count = words[words.size - 1].to_int() else panic("a line ends with its count")
-    stack = words[..words.size - 1].map(word => address_of(word, edit slots)).reversed()
-    samples.push(Sample { stack, count })
+    var stack = List<Address>(), task: Int? = none
+    for word in words[..words.size - 1] {
+      if word == "=>" {
+        tasks.push(Task { id: tasks.size, stack: replace(edit stack, []), parent: task })
+        task = tasks.size - 1
+      } else {
+        stack.insert(0, address_of(word, edit slots))
+      }
+    }
+
+    samples.push(Sample { stack, count, task })
   }
 
   functions = List.filled_by(slots.size, slot => symbol_of(slots[slot], slot))
@@ -23,6 +33,7 @@ pub fn recording_of(lines: [Str]) -> Recording {
       Module { name: "net", start: Address(0x200), size: Address(0x100) },
       Module { name: "app", start: Address(app_start), size: Address(0x100_0000), functions },
     ],
+    tasks,
     samples,
   }
 }
