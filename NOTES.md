@@ -16,3 +16,15 @@
 5. A worker's samples count toward the code that launched its task.
 6. If the graph hides that a function behaves differently for some caller, I'm told.
 7. Converting never overwrites a recording, and never leaves half a graph.
+
+## Other rules
+- Functions are ranked by inclusive samples, then by their own samples, then by module and name.
+- A single minor function keeps its name if it fits, since folding it would save nothing.
+- A run of folded frames, or of one module's unknown frames, is one frame, unless a task was
+  launched inside it.
+- A function is identified by its module's name and its own, so two with the same names are one.
+- Of symbols with exactly the same range, the first listed is used. Symbols and modules of size 0
+  are ignored. Any other overlap, or a symbol that sticks out of its owner, refuses the recording.
+- A repeated task id refuses the recording, and so does a cycle of tasks that a sample leads to.
+- A sample with an empty stack counts toward a function called `[no stack]`.
+- A recording that's refused leaves any earlier graph of the same name as it was.

@@ -1,6 +1,7 @@
 // The graph that the viewer stores: functions, and the calls between them.
 import json { Json }
 import ./call_tree { CallTree, Link }
+import ./fold { FoldedCode, Folding }
 import ./profile { Kind, Profile, UnknownAddress }
 import ./recording { Address }
 
@@ -9,6 +10,7 @@ pub data Graph {
   nodes: List<Node>,
   calls: List<Call>,
   unknown: List<UnknownCode>,
+  folded: List<FoldedCode>,
   unjoined: Int,
 }
 
@@ -24,15 +26,16 @@ pub data UnknownCode { module: Text?, addresses: Map<Address, Int> }
 pub Graph is Json
 pub Node is Json { own as "self" }
 
-pub fn Graph.of(profile: Profile) -> Graph {
-  claim result.nodes.sum(node => node.own) == profile.tree.own.sum()
+pub fn Graph.of(profile: Profile, folding: Folding) -> Graph {
+  claim result.nodes.size == folding.functions.size
+  claim result.nodes.sum(node => node.own) == folding.tree.own.sum()
 
-  tree = profile.tree
+  tree = folding.tree
   node_of_frame = tree.frames.map(frame => frame.function)
-  own = tree.own_by_key(node_of_frame, profile.functions.size)
-  inclusive = tree.inclusive_by_key(node_of_frame, profile.functions.size)
+  own = tree.own_by_key(node_of_frame, folding.functions.size)
+  inclusive = tree.inclusive_by_key(node_of_frame, folding.functions.size)
   var nodes = List<Node>()
-  for id, function in profile.functions {
+  for id, function in folding.functions {
     nodes.push(Node {
       id,
       name: function.name,
@@ -48,6 +51,7 @@ pub fn Graph.of(profile: Profile) -> Graph {
     nodes,
     calls: calls_between(tree, node_of_frame),
     unknown: by_module(profile.unknown),
+    folded: folding.folded,
     unjoined: profile.unjoined,
   }
 }

@@ -1,6 +1,10 @@
+import ./fold { fold }
 import ./sketch { recording_of }
 
-fn graph_of(lines: [Str]) -> Graph { Graph.of(Profile.of(recording_of(lines))) }
+fn graph_of(lines: [Str]) -> Graph {
+  profile = Profile.of(recording_of(lines))
+  Graph.of(profile, fold(profile, room: 100, min_samples: 0))
+}
 
 fn call_lines(graph: Graph) -> List<Text> {
   graph.calls.map(call => {
@@ -23,12 +27,12 @@ test "a function that's both called and inlined has one call with both kinds" {
 
 test "the file's format" {
   expected = `
-    {"samples":2,"nodes":[
-    {"id":0,"name":"main","module":"app","kind":"function","self":0,"inclusive":2},
+    {"samples":3,"nodes":[
+    {"id":0,"name":"main","module":"app","kind":"function","self":1,"inclusive":3},
     {"id":1,"name":"[unknown]","module":"gl","kind":"unknown","self":2,"inclusive":2}],"calls":[
-    {"callee":0,"samples":2,"kinds":["call"]},
+    {"callee":0,"samples":3,"kinds":["call"]},
     {"caller":0,"callee":1,"samples":2,"kinds":["call"]}],
-    "unknown":[{"module":"gl","addresses":{"0x8":2}}],"unjoined":0}
+    "unknown":[{"module":"gl","addresses":{"0x8":2}}],"folded":[],"unjoined":0}
     `
-  expect graph_of(["main ?gl 2"]).file_text() == expected.replace("\n", "") + "\n"
+  expect graph_of(["main 1", "main ?gl 2"]).file_text() == expected.replace("\n", "") + "\n"
 }

@@ -2,14 +2,15 @@
 import cli
 import io
 import system
-import ./graph { Graph }
-import ./profile { Profile }
+import ./convert { Limits, NodeLimit, Percent, convert }
 import ./recording { Invalid, Recording }
 
 // Converts sampled recordings into call graphs.
 data Options {
   recordings: Files,
-  out: cli.File,  // the folder for the graphs: NAME.json becomes NAME.graph.json there
+  out: cli.File,               // the folder for the graphs: NAME.json becomes NAME.graph.json there
+  max_nodes: NodeLimit = 500,  // the most nodes that a graph may have
+  min_percent: Percent = 0.1,  // fold functions that are on a smaller share of the stacks
 }
 
 Options is cli.Cli { recordings as "RECORDING", out as "-o --out FOLDER" }
@@ -44,7 +45,8 @@ fn convert_file(file: cli.File, options: Options, inputs: Set<FileId>) {
     fail Invalid { reason: "its graph, {graph_name(file)}, would overwrite a recording" }
   }
 
-  graph = Graph.of(Profile.of(Recording.parse(io.read(file.path()))))
+  limits = Limits { max_nodes: options.max_nodes, min_percent: options.min_percent }
+  graph = convert(Recording.parse(io.read(file.path())), limits)
   io.make_folders(options.out.path())
   io.save(out, graph.file_text())
 }

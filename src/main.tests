@@ -1,6 +1,7 @@
 // These tests run the real main on a simulated machine.
 import json
 import server/scenarios { CommandResult, check_all_or_nothing, read_file, run_command, write_file }
+import ./graph { Graph }
 import ./sketch { recording_of }
 
 fn recording_text(lines: [Str]) -> Text { json.encode_deep(recording_of(lines)) }
@@ -65,5 +66,9 @@ test "whatever fails, a graph is the old one or the new one" with scenarios {
 }
 
 test "a wrong command line exits with 2" with scenarios {
-  with_tool(() => { expect run_command(each("a.json", "-o out")).exit_code == 2 })
+  with_tool(() => {
+    expect run_command(
+      each("a.json", "-o out", "a.json -o out --max-nodes 0", "a.json -o out --min-percent 101")
+    ).exit_code == 2
+  })
 }

@@ -6,6 +6,7 @@ import ./symbols { Symbols }
 pub type Kind =
   | function
   | unknown  // all of one module's addresses that no table names
+  | other    // the minor functions, once they're folded together
 
 pub data Function { name: Text, module: Text?, kind: Kind }
 

@@ -1,24 +1,7 @@
 import ./recording { Invalid, Sample }
-import ./sketch { recording_of }
+import ./sketch { recording_of, stacks_in }
 
-// Lists the stacks that the profile holds, with "+" before an inlined frame.
-pub fn stacks_of(profile: Profile) -> List<Text> {
-  var paths = List<Text>(), stacks = List<Text>()
-  for at, frame in profile.tree.frames {
-    function = profile.functions[frame.function]
-    name = if function.kind is :unknown { "?{function.module else ""}" } else { function.name }
-    separator = match frame.link {
-      :call => " "
-      :inlined => "+"
-      :launch => " => "
-    }
-
-    paths.push(if frame.parent is some(parent) { "{paths[parent]}{separator}{name}" } else { name })
-    if profile.tree.own[at] > 0 { stacks.push("{paths[at]} {profile.tree.own[at]}") }
-  }
-
-  stacks
-}
+fn stacks_of(profile: Profile) -> List<Text> { stacks_in(profile.tree, profile.functions) }
 
 test "equal stacks are merged, and inlined functions get frames" {
   profile = Profile.of(recording_of(["main paint+blend min 2", "main 1", "main paint+blend min 3"]))

@@ -1,4 +1,6 @@
 // Builds recordings for tests from short descriptions.
+import ./call_tree { CallTree }
+import ./profile { Function }
 import ./recording { Address, Module, Recording, Sample, Symbol, Task }
 
 const app_start = 0x1000
@@ -59,4 +61,23 @@ fn symbol_of(word: Str, slot: Int) -> Symbol {
     size: Address(slot_size),
     inlined: if rest is some(inner) { [symbol_of(inner, slot)] } else { [] },
   }
+}
+
+// Lists the stacks that a tree holds, as `recording_of` takes them.
+pub fn stacks_in(tree: CallTree, functions: [Function]) -> List<Text> {
+  var paths = List<Text>(), stacks = List<Text>()
+  for at, frame in tree.frames {
+    function = functions[frame.function]
+    name = if function.kind is :unknown { "?{function.module else ""}" } else { function.name }
+    separator = match frame.link {
+      :call => " "
+      :inlined => "+"
+      :launch => " => "
+    }
+
+    paths.push(if frame.parent is some(parent) { "{paths[parent]}{separator}{name}" } else { name })
+    if tree.own[at] > 0 { stacks.push("{paths[at]} {tree.own[at]}") }
+  }
+
+  stacks
 }
