@@ -1,0 +1,62 @@
+// Sorts a call tree's samples by each function's calling context, and by what it did there.
+//
+// A recursive call stays in the context of the function's outermost call. So no function is twice
+// in one chain of contexts, and each sample is in at most one context of each function.
+import ./call_tree { CallTree }
+
+// A function, as reached by one chain of callers. `caller` is the position of another context.
+pub data Context { function: Size, caller: Size?, samples: Int = 0, outcomes: List<Outcome> = [] }
+
+// Samples in which the function's innermost call was calling `callee`, or if that's none, was
+// running its own code. A context's outcomes add up to its samples.
+pub data Outcome { callee: Size?, samples: Int }
+
+pub data Contexts { all: List<Context>, of_frame: List<Size> }
+
+// A frame on the path from the root to the one that's being visited.
+data Step { frame: Size, outer_depth: Size? }  // where on the path its function was before
+
+pub fn Contexts.of(tree: CallTree, function_count: Size) -> Contexts {
+  var all = List<Context>(), of_frame = List<Size>(), positions = Map<(Size?, Size), Size>()
+  var path = List<Step>(), innermost_depth = List<Size?>.filled(function_count, none)
+
+  // For each frame, the samples through it that don't come back to its caller's function.
+  var leaving = List.filled_by(tree.frames.size, at => tree.samples_through(at))
+
+  for at, frame in tree.frames {
+    while path.last() is some(step) and tree.ends[step.frame] <= at {
+      innermost_depth[tree.frames[step.frame].function] = step.outer_depth
+      _ = path.pop()
+    }
+
+    outer_depth = replace(edit innermost_depth[frame.function], path.size)
+    path.push(Step { frame: at, outer_depth })
+    if outer_depth is some(depth) {
+      leaving[path[depth + 1].frame] -= tree.samples_through(at)
+      of_frame.push(of_frame[path[depth].frame])
+    } else {
+      caller = frame.parent.map(parent => of_frame[parent])
+      position = positions.get_or_insert((caller, frame.function), all.size)
+      if position == all.size { all.push(Context { function: frame.function, caller }) }
+      of_frame.push(position)
+    }
+  }
+
+  for at, frame in tree.frames {
+    all[of_frame[at]].add(none, tree.own[at])
+    if frame.parent is some(parent) { all[of_frame[parent]].add(frame.function, leaving[at]) }
+  }
+
+  Contexts { all, of_frame }
+}
+
+fn Context.add(edit self, callee: Size?, samples: Int) {
+  if samples == 0 { return }
+  @samples += samples
+  at = @outcomes.partition_point(outcome => (outcome.callee else -1) < (callee else -1))
+  if at < @outcomes.size and @outcomes[at].callee == callee {
+    @outcomes[at].samples += samples
+  } else {
+    @outcomes.insert(at, Outcome { callee, samples })
+  }
+}

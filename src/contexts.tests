@@ -1,0 +1,33 @@
+import ./profile { Profile }
+import ./sketch { recording_of }
+
+fn describe(lines: [Str]) -> List<Text> {
+  profile = Profile.of(recording_of(lines))
+  var paths = List<Text>(), descriptions = List<Text>()
+  for at, context in Contexts.of(profile.tree, profile.functions.size).all {
+    name = profile.functions[context.function].name
+    paths.push(if context.caller is some(caller) { "{paths[caller]} {name}" } else { name })
+    outcomes = context.outcomes.map(outcome => {
+      callee = if outcome.callee is some(id) { profile.functions[id].name } else { "self" }
+      "{callee} {outcome.samples}"
+    })
+
+    descriptions.push("{paths[at]}: {outcomes.join(", ")}")
+  }
+
+  descriptions
+}
+
+test "a function has a context for each chain of callers" {
+  expect describe(["a f 1", "a f x 2", "b f 3"])
+    == ["a: f 3", "a f: self 1, x 2", "a f x: self 2", "b: f 3", "b f: self 3"]
+}
+
+test "a recursive function's outcome is what its innermost call did" {
+  expect describe(["f f f x 2", "f x 1", "f f 4"]) == ["f: self 4, x 3", "f x: self 3"]
+}
+
+test "recursion through another function goes back to the outer context" {
+  expect describe(["f g f x 2", "f g y 1", "f g f g 4"])
+    == ["f: g 5, x 2", "f g: self 4, f 2, y 1", "f x: self 2", "f g y: self 1"]
+}
