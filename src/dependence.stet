@@ -1,0 +1,140 @@
+// Finds the callers on which a node's behavior depends most.
+//
+// A graph keeps only a node's average behavior, so a viewer has to assume that average for every
+// caller. The samples that this puts in the wrong callee are "misplaced".
+import ./contexts { Context }
+
+// A chain of calling functions, nearest first. A none at its end stands for the start of the stack.
+pub type Via = List<Size?>
+
+// Of the `samples` that reached a node by `via`, `actual` were in `callee` (or in the node's own
+// code, if that's none), where its average implies `implied`, rounded down. That's the largest such
+// surplus, and `misplaced` is the sum of them all, rounded up.
+pub data Dependence {
+  via: Via,
+  samples: Int,
+  misplaced: Int,
+  callee: Size?,
+  actual: Int,
+  implied: Int,
+}
+
+// `members` are the contexts that one node stands for. Returns none if they all behave alike.
+pub fn strongest_dependence(contexts: [Context], members: [Size]) -> Dependence? {
+  average = Behavior.of(contexts, members)
+  walkers = members.map(member => {
+    context = contexts[member]
+    var surplus: i128 = 0
+    for outcome in context.outcomes {
+      surplus += average.surplus(outcome.callee, outcome.samples, context.samples)
+    }
+
+    Walker { member, reached: member, surplus }
+  })
+
+  // Look one caller further back in each round, so that the shortest of equal chains is found
+  // first.
+  var best: Dependence? = none, groups: List<Group> = [Group { via: [], walkers }]
+  while not groups.is_empty() {
+    var longer = List<Group>()
+    for group in groups {
+      parts = group.split_by_caller(contexts)
+      if parts.size > 1 {
+        for part in parts {
+          found = average.compare(Behavior.of(contexts, part.members()), part.via) else continue
+          if is_better(found, best) { best = found }
+        }
+      }
+
+      longer.append(parts)
+    }
+
+    // No part of a group can misplace more than its members do one by one.
+    longer.retain(group => {
+      most = average.to_samples(group.surplus())
+      group.walkers.size > 1 and most > (best?.misplaced else 0)
+    })
+
+    groups = longer
+  }
+
+  best
+}
+
+// Of two chains that split the samples the same way, the rarer is the exception worth naming.
+fn is_better(found: Dependence, best: Dependence?) -> Bool {
+  other = best else return true
+  (-found.misplaced, found.via.size, found.samples)
+    < (-other.misplaced, other.via.size, other.samples)
+}
+
+// One of the node's contexts, and the caller that the search has got back to from it.
+data Walker { member: Size, reached: Size?, surplus: i128 }
+
+// The node's contexts whose callers begin with `via`.
+data Group { via: Via, walkers: List<Walker> }
+
+fn Group.members(self) -> List<Size> { @walkers.map(walker => walker.member) }
+
+fn Group.surplus(self) -> i128 { @walkers.sum(walker => walker.surplus) }
+
+fn Group.split_by_caller(self, contexts: [Context]) -> List<Group> {
+  var parts = Map<Size?, List<Walker>>()
+  for walker in @walkers {
+    at = walker.reached else panic("only one context has a given whole chain of callers")
+    reached = contexts[at].caller
+    caller = reached.map(position => contexts[position].function)
+    parts.get_or_insert(caller, []).push(Walker { ..walker, reached })
+  }
+
+  parts.keys()
+    .sorted_by(caller => caller else -1)
+    .map(caller => Group { via: @via + [caller], walkers: parts[caller] })
+}
+
+// The outcomes of several contexts, added up.
+type Behavior { samples: Int = 0, by_callee: Map<Size?, Int> = Map() }
+
+fn Behavior.of(contexts: [Context], members: [Size]) -> Behavior {
+  var behavior = Behavior {}
+  for member in members {
+    behavior.samples += contexts[member].samples
+    for outcome in contexts[member].outcomes {
+      behavior.by_callee.get_or_insert(outcome.callee, 0) += outcome.samples
+    }
+  }
+
+  behavior
+}
+
+// How far `actual` out of `samples` is above this average. To keep it exact, the result is in units
+// of 1 / @samples of a sample.
+fn Behavior.surplus(self, callee: Size?, actual: Int, samples: Int) -> i128 {
+  max(i128(actual) * i128(@samples) - i128(samples) * i128(@by_callee[callee]), 0)
+}
+
+// Rounds up, so that no loss is too small to be reported.
+fn Behavior.to_samples(self, surplus: i128) -> Int {
+  Int((surplus + i128(@samples) - 1) / i128(@samples))
+}
+
+// Returns none if the part behaves as this average does.
+fn Behavior.compare(self, part: Behavior, via: Via) -> Dependence? {
+  surpluses =
+    part.by_callee.map((callee, actual) => (callee, @surplus(callee, actual, part.samples)))
+  misplaced = @to_samples(surpluses.sum(((_, surplus)) => surplus))
+  if misplaced == 0 { return none }
+
+  (callee, _) = surpluses.min_by(((callee, surplus)) => (-surplus, callee else -1))
+    else panic("a misplaced sample is somewhere")
+  implied = part.samples.mul_div(@by_callee[callee], @samples, :floor)
+    else panic("a share is at most the total")
+  Dependence {
+    via,
+    samples: part.samples,
+    misplaced,
+    callee,
+    actual: part.by_callee[callee],
+    implied,
+  }
+}
