@@ -19,8 +19,16 @@ pub data Dependence {
   implied: Int,
 }
 
-// `members` are the contexts that one node stands for. Returns none if they all behave alike.
-pub fn strongest_dependence(contexts: [Context], members: [Size]) -> Dependence? {
+// To report a loss, the most misplaced samples are wanted. To make a copy, the most for each node
+// that it may take, which is one for each caller in its chain.
+pub type Goal = report | copy_within(room: Int, min_misplaced: Int)
+
+// Callers that differ from the rest by less than a tenth don't get a copy. In a large recording,
+// chance alone misplaces many samples, but only a small share of them.
+const min_difference_ratio = 10
+
+// `members` are the contexts that one node stands for. Returns none if nothing meets the goal.
+pub fn strongest_dependence(contexts: [Context], members: [Size], goal: Goal) -> Dependence? {
   average = Behavior.of(contexts, members)
   walkers = members.map(member => {
     context = contexts[member]
@@ -32,40 +40,54 @@ pub fn strongest_dependence(contexts: [Context], members: [Size]) -> Dependence?
     Walker { member, reached: member, surplus }
   })
 
-  // Look one caller further back in each round, so that the shortest of equal chains is found
-  // first.
+  // Each round looks one caller further back, so the shortest of equal chains is found first.
   var best: Dependence? = none, groups: List<Group> = [Group { via: [], walkers }]
-  while not groups.is_empty() {
-    var longer = List<Group>()
-    for group in groups {
+  loop {
+    // No part of a group can misplace more than its members do one by one.
+    groups.retain(group => {
+      most = average.to_samples(group.surplus())
+      group.walkers.size > 1 and goal.is_improved(most, group.via.size + 1, best)
+    })
+
+    if groups.is_empty() { return best }
+
+    for group in replace(edit groups, []) {
       parts = group.split_by_caller(contexts)
       if parts.size > 1 {
         for part in parts {
-          found = average.compare(Behavior.of(contexts, part.members()), part.via) else continue
-          if is_better(found, best) { best = found }
+          found =
+            average.compare(Behavior.of(contexts, part.members()), part.via, goal) else continue
+          if goal.is_improved(found.misplaced, found.via.size, best) or found.is_rarer_twin(best) {
+            best = found
+          }
         }
       }
 
-      longer.append(parts)
+      groups.append(parts)
     }
-
-    // No part of a group can misplace more than its members do one by one.
-    longer.retain(group => {
-      most = average.to_samples(group.surplus())
-      group.walkers.size > 1 and most > (best?.misplaced else 0)
-    })
-
-    groups = longer
   }
-
-  best
 }
 
-// Of two chains that split the samples the same way, the rarer is the exception worth naming.
-fn is_better(found: Dependence, best: Dependence?) -> Bool {
-  other = best else return true
-  (-found.misplaced, found.via.size, found.samples)
-    < (-other.misplaced, other.via.size, other.samples)
+// Would a chain of `length` callers that misplaces this many samples be better than `best`?
+fn Goal.is_improved(self, misplaced: Int, length: Int, best: Dependence?) -> Bool {
+  match self {
+    :report => misplaced > (best?.misplaced else 0)
+    :copy_within(room, min_misplaced) => {
+      length <= room and misplaced >= min_misplaced and gains_more_per_node(misplaced, length, best)
+    }
+  }
+}
+
+pub fn gains_more_per_node(misplaced: Int, length: Int, rival: Dependence?) -> Bool {
+  other = rival else return misplaced > 0
+  i128(misplaced) * i128(other.via.size) > i128(other.misplaced) * i128(length)
+}
+
+// Two callers that split a node between them misplace as much as each other. The rarer one is the
+// exception that's worth naming.
+fn Dependence.is_rarer_twin(self, rival: Dependence?) -> Bool {
+  other = rival else return false
+  @misplaced == other.misplaced and @via.size == other.via.size and @samples < other.samples
 }
 
 // One of the node's contexts, and the caller that the search has got back to from it.
@@ -118,12 +140,16 @@ fn Behavior.to_samples(self, surplus: i128) -> Int {
   Int((surplus + i128(@samples) - 1) / i128(@samples))
 }
 
-// Returns none if the part behaves as this average does.
-fn Behavior.compare(self, part: Behavior, via: Via) -> Dependence? {
+// Returns none if the part behaves as this average does, or too nearly so for the goal.
+fn Behavior.compare(self, part: Behavior, via: Via, goal: Goal) -> Dependence? {
   surpluses =
     part.by_callee.map((callee, actual) => (callee, @surplus(callee, actual, part.samples)))
-  misplaced = @to_samples(surpluses.sum(((_, surplus)) => surplus))
-  if misplaced == 0 { return none }
+  total = surpluses.sum(((_, surplus)) => surplus)
+  if total == 0 { return none }
+
+  // This is what the total would be if the part and the rest had no outcome in common.
+  most = i128(part.samples) * i128(@samples - part.samples)
+  if goal is not :report and total <= (most - 1) / min_difference_ratio { return none }
 
   (callee, _) = surpluses.min_by(((callee, surplus)) => (-surplus, callee else -1))
     else panic("a misplaced sample is somewhere")
@@ -132,7 +158,7 @@ fn Behavior.compare(self, part: Behavior, via: Via) -> Dependence? {
   Dependence {
     via,
     samples: part.samples,
-    misplaced,
+    misplaced: @to_samples(total),
     callee,
     actual: part.by_callee[callee],
     implied,

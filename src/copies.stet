@@ -1,0 +1,119 @@
+// Gives separate nodes to the functions whose behavior depends most on their callers.
+//
+// Each context belongs to the copy of its function with the longest `via` that it matches. Since
+// recursion stays in one context, a sample is never in two copies of a function.
+import ./contexts { Context }
+import ./dependence { Dependence, Goal, Via, gains_more_per_node, strongest_dependence }
+
+// One node of the graph. A function's original has an empty `via`.
+pub data Variant { function: Size, via: Via, members: List<Size> }
+
+// Returns each function's original, followed by its copies, of which there are at most `room` in
+// all.
+pub fn make_copies(
+  contexts: [Context],
+  function_count: Size,
+  room: Size,
+  min_misplaced: Int,
+) -> List<Variant> {
+  claim function_count <= result.size <= function_count + room
+
+  var variants = originals(contexts, function_count)
+  goal = Goal.copy_within(room, min_misplaced)
+  var wanted = variants.map(variant => strongest_dependence(contexts, variant.members, goal))
+  while most_wanted(wanted) is some(at) {
+    room_left = function_count + room - variants.size
+    via = wanted[at]?.via else panic("it's wanted")
+    var changed: List<Size> = [at]
+    if via.size <= room_left { changed = separate_chain(edit variants, contexts, at, via) }
+
+    wanted.grow_to(variants.size, none)
+    next_goal = Goal.copy_within(function_count + room - variants.size, min_misplaced)
+    for each in changed {
+      wanted[each] = strongest_dependence(contexts, variants[each].members, next_goal)
+    }
+  }
+
+  variants.sorted_by(variant => (variant.function, variant.via.map(caller => caller else -1)))
+}
+
+fn originals(contexts: [Context], function_count: Size) -> List<Variant> {
+  claim result.size == function_count
+
+  var variants =
+    List.filled_by(function_count, function => Variant { function, via: [], members: [] })
+  for at, context in contexts { variants[context.function].members.push(at) }
+  variants
+}
+
+fn most_wanted(wanted: [Dependence?]) -> Size? {
+  var best: Size? = none, best_gain: Dependence? = none
+  for at, each in wanted {
+    if each is some(gain) and gains_more_per_node(gain.misplaced, gain.via.size, best_gain) {
+      (best, best_gain) = (at, gain)
+    }
+  }
+
+  best
+}
+
+// A copy only helps if the graph can tell its callers from the others. So the functions between it
+// and the far end of `via` are copied too. Returns the positions of the variants that changed.
+fn separate_chain(
+  edit variants: List<Variant>,
+  contexts: [Context],
+  at: Size,
+  via: Via,
+) -> List<Size> {
+  claim (old variants).size <= variants.size <= (old variants).size + via.size
+
+  var changed = List<Size>(), function = variants[at].function
+  for step, caller in via {
+    if separate(edit variants, contexts, function, via[step..]) is some(source) {
+      changed.extend([source, variants.size - 1])
+    }
+
+    function = caller else break
+  }
+
+  changed
+}
+
+// Adds a copy of the function for the callers `via`, unless they're already apart from the others.
+// Returns the position of the variant that it was taken from.
+fn separate(
+  edit variants: List<Variant>,
+  contexts: [Context],
+  function: Size,
+  via: [Size?],
+) -> Size? {
+  claim (old variants).size <= variants.size <= (old variants).size + 1
+
+  source = variants.find_max_by(variant => {
+    if variant.function == function and variant.via == via.first_items(variant.via.size) {
+      variant.via.size
+    } else {
+      -1
+    }
+  }) else panic("every function has an original")
+
+  var moved = List<Size>(), staying = List<Size>()
+  for member in variants[source].members {
+    if is_called_via(contexts, member, via) { moved.push(member) } else { staying.push(member) }
+  }
+
+  if moved.is_empty() or staying.is_empty() { return none }
+  variants[source].members = staying
+  variants.push(Variant { function, via: copy via, members: moved })
+  source
+}
+
+fn is_called_via(contexts: [Context], member: Size, via: [Size?]) -> Bool {
+  var reached = member
+  for function in via {
+    reached = contexts[reached].caller else return function is none
+    if function != contexts[reached].function { return false }
+  }
+
+  true
+}
