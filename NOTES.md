@@ -28,3 +28,9 @@
 - A repeated task id refuses the recording, and so does a cycle of tasks that a sample leads to.
 - A sample with an empty stack counts toward a function called `[no stack]`.
 - A recording that's refused leaves any earlier graph of the same name as it was.
+- Copies are made one at a time, each time the one that puts the most misplaced samples right per
+  caller in its `via`. Of two callers that tie, the rarer gets the copy.
+- A copy has to put at least `--min-percent` of all samples right, and its callers' outcomes have to
+  differ from the other callers' by at least a tenth.
+- When the node limit binds, copies get up to a fifth of the nodes beyond the required minimum.
+  What they don't need goes back to functions.

@@ -13,22 +13,23 @@ pub data Variant { function: Size, via: Via, members: List<Size> }
 pub fn make_copies(
   contexts: [Context],
   function_count: Size,
-  room: Size,
+  room: Int,
   min_misplaced: Int,
 ) -> List<Variant> {
+  require room >= 0
   claim function_count <= result.size <= function_count + room
 
   var variants = originals(contexts, function_count)
   goal = Goal.copy_within(room, min_misplaced)
   var wanted = variants.map(variant => strongest_dependence(contexts, variant.members, goal))
   while most_wanted(wanted) is some(at) {
-    room_left = function_count + room - variants.size
+    room_left = room - (variants.size - function_count)
     via = wanted[at]?.via else panic("it's wanted")
     var changed: List<Size> = [at]
     if via.size <= room_left { changed = separate_chain(edit variants, contexts, at, via) }
 
     wanted.grow_to(variants.size, none)
-    next_goal = Goal.copy_within(function_count + room - variants.size, min_misplaced)
+    next_goal = Goal.copy_within(room - (variants.size - function_count), min_misplaced)
     for each in changed {
       wanted[each] = strongest_dependence(contexts, variants[each].members, next_goal)
     }

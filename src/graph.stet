@@ -1,7 +1,9 @@
 // The graph that the viewer stores: functions, and the calls between them.
 import json { Json }
 import ./call_tree { CallTree, Link }
-import ./fold { FoldedCode, Folding }
+import ./dependence { Via }
+import ./fold { FoldedCode }
+import ./layout { Layout }
 import ./profile { Kind, Profile, UnknownAddress }
 import ./recording { Address }
 
@@ -14,8 +16,17 @@ pub data Graph {
   unjoined: Int,
 }
 
-// A node's `id` is its position in the graph's list.
-pub data Node { id: Size, name: Text, module: Text?, kind: Kind, own: Int, inclusive: Int }
+// A node's `id` is its position in the graph's list. A copy has the callers that it's for in `via`,
+// nearest first.
+pub data Node {
+  id: Size,
+  name: Text,
+  module: Text?,
+  kind: Kind,
+  via: List<Text>?,
+  own: Int,
+  inclusive: Int,
+}
 
 // `samples` have this call on their stack. There's no caller for the outermost frames.
 pub data Call { caller: Size?, callee: Size, samples: Int, kinds: List<Link> }
@@ -26,37 +37,50 @@ pub data UnknownCode { module: Text?, addresses: Map<Address, Int> }
 pub Graph is Json
 pub Node is Json { own as "self" }
 
-pub fn Graph.of(profile: Profile, folding: Folding) -> Graph {
-  claim result.nodes.size == folding.functions.size
-  claim result.nodes.sum(node => node.own) == folding.tree.own.sum()
+pub fn Graph.of(profile: Profile, layout: Layout) -> Graph {
+  claim result.nodes.size == layout.variants.size
+  claim result.nodes.sum(node => node.own) == layout.folding.tree.own.sum()
 
-  tree = folding.tree
-  node_of_frame = tree.frames.map(frame => frame.function)
-  own = tree.own_by_key(node_of_frame, folding.functions.size)
-  inclusive = tree.inclusive_by_key(node_of_frame, folding.functions.size)
-  var nodes = List<Node>()
-  for id, function in folding.functions {
-    nodes.push(Node {
-      id,
-      name: function.name,
-      module: function.module,
-      kind: function.kind,
-      own: own[id],
-      inclusive: inclusive[id],
-    })
-  }
-
+  tree = layout.folding.tree
+  node_of_frame = layout.node_of_frame()
   Graph {
     samples: tree.total(),
-    nodes,
+    nodes: nodes_of(layout, node_of_frame),
     calls: calls_between(tree, node_of_frame),
     unknown: by_module(profile.unknown),
-    folded: folding.folded,
+    folded: layout.folding.folded,
     unjoined: profile.unjoined,
   }
 }
 
 pub fn Graph.file_text(self) -> Text { json.encode(self) + "\n" }
+
+fn nodes_of(layout: Layout, node_of_frame: [Size]) -> List<Node> {
+  claim result.size == layout.variants.size
+  claim result.sum(node => node.own) == layout.folding.tree.own.sum()
+
+  own = layout.folding.tree.own_by_key(node_of_frame, layout.variants.size)
+  inclusive = layout.folding.tree.inclusive_by_key(node_of_frame, layout.variants.size)
+  var nodes = List<Node>()
+  for id, variant in layout.variants {
+    function = layout.folding.functions[variant.function]
+    nodes.push(Node {
+      id,
+      name: function.name,
+      module: function.module,
+      kind: function.kind,
+      via: if variant.via.is_empty() { none } else { caller_names(layout, variant.via) },
+      own: own[id],
+      inclusive: inclusive[id],
+    })
+  }
+
+  nodes
+}
+
+fn caller_names(layout: Layout, via: Via) -> List<Text> {
+  via.map(caller => if caller is some(id) { layout.folding.functions[id].name } else { "[root]" })
+}
 
 fn calls_between(tree: CallTree, node_of_frame: [Size]) -> List<Call> {
   var calls = List<Call>(), positions = Map<(Size?, Size), Size>(), call_of_frame = List<Size>()

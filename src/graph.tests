@@ -1,9 +1,9 @@
-import ./fold { fold }
+import ./layout { Limits }
 import ./sketch { recording_of }
 
 fn graph_of(lines: [Str]) -> Graph {
   profile = Profile.of(recording_of(lines))
-  Graph.of(profile, fold(profile, room: 100, min_samples: 0))
+  Graph.of(profile, Layout.of(profile, Limits { max_nodes: 100, min_percent: 0 }))
 }
 
 fn call_lines(graph: Graph) -> List<Text> {
@@ -29,7 +29,7 @@ test "the file's format" {
   expected = `
     {"samples":3,"nodes":[
     {"id":0,"name":"main","module":"app","kind":"function","self":1,"inclusive":3},
-    {"id":1,"name":"[unknown]","module":"gl","kind":"unknown","self":2,"inclusive":2}],"calls":[
+    {"id":1,"name":"[unknown in gl]","module":"gl","kind":"unknown","self":2,"inclusive":2}],"calls":[
     {"callee":0,"samples":3,"kinds":["call"]},
     {"caller":0,"callee":1,"samples":2,"kinds":["call"]}],
     "unknown":[{"module":"gl","addresses":{"0x8":2}}],"folded":[],"unjoined":0}

@@ -2,7 +2,8 @@
 import cli
 import io
 import system
-import ./convert { Limits, NodeLimit, Percent, convert }
+import ./convert { convert }
+import ./layout { CopyLimit, Limits, NodeLimit, Percent }
 import ./recording { Invalid, Recording }
 
 // Converts sampled recordings into call graphs.
@@ -10,7 +11,8 @@ data Options {
   recordings: Files,
   out: cli.File,               // the folder for the graphs: NAME.json becomes NAME.graph.json there
   max_nodes: NodeLimit = 500,  // the most nodes that a graph may have
-  min_percent: Percent = 0.1,  // fold functions that are on a smaller share of the stacks
+  max_copies: CopyLimit?,      // the most of those that may be copies of a function
+  min_percent: Percent = 0.1,  // the smallest share of the samples that's worth a node
 }
 
 Options is cli.Cli { recordings as "RECORDING", out as "-o --out FOLDER" }
@@ -45,7 +47,12 @@ fn convert_file(file: cli.File, options: Options, inputs: Set<FileId>) {
     fail Invalid { reason: "its graph, {graph_name(file)}, would overwrite a recording" }
   }
 
-  limits = Limits { max_nodes: options.max_nodes, min_percent: options.min_percent }
+  limits = Limits {
+    max_nodes: options.max_nodes,
+    min_percent: options.min_percent,
+    max_copies: options.max_copies,
+  }
+
   graph = convert(Recording.parse(io.read(file.path())), limits)
   io.make_folders(options.out.path())
   io.save(out, graph.file_text())

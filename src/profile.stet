@@ -149,7 +149,8 @@ fn Resolver.resolve(edit self, address: Address, is_return_address: Bool) -> Sit
   if location.functions.is_empty() {
     unknown = UnknownAddress { module, offset: location.offset }
     _ = @unknown.get_or_insert(unknown, 0)
-    return :unknown(@function_id(Function { name: "[unknown]", module, kind: :unknown }), unknown)
+    name: Text = if module is some(owner) { "[unknown in {owner}]" } else { "[unknown]" }
+    return :unknown(@function_id(Function { name, module, kind: :unknown }), unknown)
   }
 
   functions = location.functions.map(name => Function { name, module, kind: :function })

@@ -1,0 +1,66 @@
+// Decides which nodes a graph has, sharing its limit between functions and their copies.
+import ./contexts { Contexts }
+import ./copies { Variant, make_copies }
+import ./fold { Folding, fold, least_room }
+import ./profile { Profile }
+import ./recording { Invalid }
+
+pub type NodeLimit = Int where it >= 1
+pub type CopyLimit = Int where it >= 0
+pub type Percent = Decimal(3) where 0 <= it <= 100
+
+pub data Limits { max_nodes: NodeLimit, min_percent: Percent, max_copies: CopyLimit? = none }
+
+// There's a node for each variant.
+pub data Layout { folding: Folding, contexts: Contexts, variants: List<Variant> }
+
+// When not everything fits, copies may take one node in this many away from functions.
+const nodes_per_reserved_copy = 5
+
+pub fn Layout.of(profile: Profile, limits: Limits) -> Layout {
+  claim fails == (limits.max_nodes < least_room(profile))
+  claim if succeeds { result.variants.size <= limits.max_nodes }
+  claim if succeeds { result.folding.tree.own.sum() == profile.tree.own.sum() }
+
+  needed = least_room(profile)
+  if limits.max_nodes < needed {
+    fail Invalid { reason: "its unknown addresses can't stay visible in under {needed} nodes" }
+  }
+
+  reserve = limits.copies_within((limits.max_nodes - needed) / nodes_per_reserved_copy)
+  layout = lay_out(profile, limits, limits.max_nodes - reserve)
+
+  // If functions were crowded out for copies that weren't needed, give them that room back.
+  copy_count = layout.variants.size - layout.folding.functions.size
+  if copy_count < reserve and layout.folding.functions.size == limits.max_nodes - reserve {
+    return lay_out(profile, limits, limits.max_nodes - copy_count)
+  }
+
+  layout
+}
+
+fn lay_out(profile: Profile, limits: Limits, room_for_functions: Int) -> Layout {
+  require least_room(profile) <= room_for_functions <= limits.max_nodes
+  claim result.variants.size <= limits.max_nodes
+  claim result.folding.tree.own.sum() == profile.tree.own.sum()
+
+  min_samples = profile.tree.total().mul_div(limits.min_percent.units, 100_000, :ceiling)
+    else panic("a share is at most the total")
+  folding = fold(profile, room_for_functions, min_samples)
+  function_count = folding.functions.size
+  contexts = Contexts.of(folding.tree, function_count)
+  room = limits.copies_within(limits.max_nodes - function_count)
+  variants = make_copies(contexts.all, function_count, room, min_samples)
+  Layout { folding, contexts, variants }
+}
+
+fn Limits.copies_within(self, room: Int) -> Int { min(room, @max_copies else room) }
+
+pub fn Layout.node_of_frame(self) -> List<Size> {
+  var node_of_context = List<Size>.filled(@contexts.all.size, 0)
+  for node, variant in @variants {
+    for member in variant.members { node_of_context[member] = node }
+  }
+
+  @contexts.of_frame.map(context => node_of_context[context])
+}
