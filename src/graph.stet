@@ -1,7 +1,7 @@
 // The graph that the viewer stores: functions, and the calls between them.
 import json { Json }
 import ./call_tree { CallTree, Link }
-import ./dependence { Via }
+import ./dependence { Via, strongest_dependence }
 import ./fold { FoldedCode }
 import ./layout { Layout }
 import ./profile { Kind, Profile, UnknownAddress }
@@ -11,6 +11,7 @@ pub data Graph {
   samples: Int,
   nodes: List<Node>,
   calls: List<Call>,
+  lost: List<Loss>,
   unknown: List<UnknownCode>,
   folded: List<FoldedCode>,
   unjoined: Int,
@@ -31,6 +32,17 @@ pub data Node {
 // `samples` have this call on their stack. There's no caller for the outermost frames.
 pub data Call { caller: Size?, callee: Size, samples: Int, kinds: List<Link> }
 
+// The callers whose behavior a node hides most. The fields are those of a Dependence.
+pub data Loss {
+  node: Size,
+  via: List<Text>,
+  samples: Int,
+  misplaced: Int,
+  callee: Text?,
+  actual: Int,
+  implied: Int,
+}
+
 // Each address is an offset in the module, and has the samples that stopped there.
 pub data UnknownCode { module: Text?, addresses: Map<Address, Int> }
 
@@ -47,6 +59,7 @@ pub fn Graph.of(profile: Profile, layout: Layout) -> Graph {
     samples: tree.total(),
     nodes: nodes_of(layout, node_of_frame),
     calls: calls_between(tree, node_of_frame),
+    lost: losses_of(layout),
     unknown: by_module(profile.unknown),
     folded: layout.folding.folded,
     unjoined: profile.unjoined,
@@ -76,6 +89,24 @@ fn nodes_of(layout: Layout, node_of_frame: [Size]) -> List<Node> {
   }
 
   nodes
+}
+
+fn losses_of(layout: Layout) -> List<Loss> {
+  var losses = List<Loss>()
+  for node, variant in layout.variants {
+    found = strongest_dependence(layout.contexts.all, variant.members, :report) else continue
+    losses.push(Loss {
+      node,
+      via: caller_names(layout, found.via),
+      samples: found.samples,
+      misplaced: found.misplaced,
+      callee: found.callee.map(id => layout.folding.functions[id].name),
+      actual: found.actual,
+      implied: found.implied,
+    })
+  }
+
+  losses.sorted_by(loss => -loss.misplaced)
 }
 
 fn caller_names(layout: Layout, via: Via) -> List<Text> {

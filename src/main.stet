@@ -5,6 +5,7 @@ import system
 import ./convert { convert }
 import ./layout { CopyLimit, Limits, NodeLimit, Percent }
 import ./recording { Invalid, Recording }
+import ./report { RowLimit, report }
 
 // Converts sampled recordings into call graphs.
 data Options {
@@ -13,6 +14,7 @@ data Options {
   max_nodes: NodeLimit = 500,  // the most nodes that a graph may have
   max_copies: CopyLimit?,      // the most of those that may be copies of a function
   min_percent: Percent = 0.1,  // the smallest share of the samples that's worth a node
+  top: RowLimit = 10,          // the most rows to print in each table
 }
 
 Options is cli.Cli { recordings as "RECORDING", out as "-o --out FOLDER" }
@@ -56,6 +58,7 @@ fn convert_file(file: cli.File, options: Options, inputs: Set<FileId>) {
   graph = convert(Recording.parse(io.read(file.path())), limits)
   io.make_folders(options.out.path())
   io.save(out, graph.file_text())
+  Console.print(report(graph, "{file.text()} -> {graph_name(file)}", options.top))
 }
 
 fn report_error(message: Str) -> u8 { io.report(1, "callgraph: {system.unquoted_line(message)}") }

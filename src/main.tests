@@ -1,7 +1,7 @@
 // These tests run the real main on a simulated machine.
 import json
-import server/scenarios { CommandResult, check_all_or_nothing, read_file, run_command, write_file }
-import ./graph { Graph }
+import server/scenarios { check_all_or_nothing, read_file, run_command, write_file }
+import ./graph { Graph, Loss }
 import ./sketch { recording_of }
 
 fn recording_text(lines: [Str]) -> Text { json.encode_deep(recording_of(lines)) }
@@ -70,5 +70,28 @@ test "a wrong command line exits with 2" with scenarios {
     expect run_command(
       each("a.json", "-o out", "a.json -o out --max-nodes 0", "a.json -o out --min-percent 101")
     ).exit_code == 2
+  })
+}
+
+test "the report shows the context that's lost, until a copy keeps it" with scenarios {
+  with_tool(() => {
+    write_file("c.json", recording_text(["a f x 60", "b f y 40"]))
+    lossy = run_command("c.json -o out --max-copies 0")
+    expect lossy.stdout.starts_with("c.json -> c.graph.json\n100 samples in 5 nodes\n")
+    expect lossy.stdout.contains("f <- b")
+    expect saved_graph("out/c.graph.json").lost == [
+      Loss {
+        node: 0,
+        via: ["b"],
+        samples: 40,
+        misplaced: 24,
+        callee: "y",
+        actual: 40,
+        implied: 16,
+      },
+    ]
+
+    expect run_command("c.json -o out").stdout.contains("100 samples in 6 nodes")
+    expect saved_graph("out/c.graph.json").lost.is_empty()
   })
 }

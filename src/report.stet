@@ -1,0 +1,96 @@
+// Tells a person what a graph kept and what it lost.
+import printf
+import unicode
+import ./graph { Graph }
+
+pub type RowLimit = Int where it >= 1
+
+pub fn report(graph: Graph, title: Str, top: RowLimit) -> Text {
+  sections = [summary(graph, title), copies(graph, top), losses(graph, top)]
+  sections.filter(section => not section.is_empty()).join("\n")
+}
+
+fn summary(graph: Graph, title: Str) -> Text {
+  var lines: List<Text> = [
+    title,
+    "{samples(graph.samples)} in {counted(graph.nodes.size, "node", "nodes")}",
+  ]
+  if not graph.folded.is_empty() {
+    functions = counted(graph.folded.sum(code => code.functions), "function", "functions")
+    lines.push(
+      "Folded into [other]: {functions}, {self_samples(graph.folded.sum(code => code.own))}"
+    )
+  }
+
+  for code in graph.unknown {
+    addresses = counted(code.addresses.size, "address", "addresses")
+    own = self_samples(code.addresses.values().sum())
+    lines.push("Unknown in {code.module else "no module"}: {addresses}, {own}")
+  }
+
+  if graph.unjoined > 0 {
+    lines.push("Launched by an unrecorded task: {samples(graph.unjoined)}")
+  }
+
+  lines.map(line => printf.replace_control_chars(line) + "\n").join("")
+}
+
+fn copies(graph: Graph, top: RowLimit) -> Text {
+  rows = graph.nodes.sorted_by(node => -node.inclusive).filter_map(node => {
+    via = try node.via
+    row: List<Text> = [node.inclusive.with_commas(), node.own.with_commas(), chain(node.name, via)]
+    row
+  })
+
+  if rows.is_empty() { return "" }
+  "Copies that keep their callers apart:\n"
+    + first_rows(["inclusive", "self", "function <- callers"], rows, [:right, :right], top)
+}
+
+fn losses(graph: Graph, top: RowLimit) -> Text {
+  if graph.lost.is_empty() {
+    return "No node behaves differently for any of its callers.\n"
+  }
+
+  rows = graph.lost.map(loss => {
+    row: List<Text> = [
+      loss.misplaced.with_commas(),
+      loss.samples.with_commas(),
+      loss.actual.with_commas(),
+      loss.implied.with_commas(),
+      loss.callee else "[self]",
+      chain(graph.nodes[loss.node].name, loss.via),
+    ]
+    row
+  })
+
+  header: List<Text> = ["misplaced", "of", "actual", "implied", "in", "function <- callers"]
+  "Calling context that the graph loses:\n"
+    + first_rows(header, rows, [:right, :right, :right, :right], top)
+}
+
+fn first_rows(
+  header: List<Text>,
+  rows: [List<Text>],
+  alignments: [unicode.Align],
+  top: RowLimit,
+) -> Text {
+  var shown: List<List<Text>> = [header]
+  shown.extend(rows.first_items(min(top, rows.size)))
+  var text = unicode.format_table(shown, alignments)
+  if rows.size > top {
+    text.add("and {(rows.size - top).with_commas()} more in the graph's file\n")
+  }
+
+  text
+}
+
+fn chain(name: Str, via: [Text]) -> Text { "{name} <- {via.join(" <- ")}" }
+
+fn samples(count: Int) -> Text { counted(count, "sample", "samples") }
+
+fn self_samples(count: Int) -> Text { counted(count, "self sample", "self samples") }
+
+fn counted(count: Int, one: Str, many: Str) -> Text {
+  "{count.with_commas()} {if count == 1 { one } else { many }}"
+}

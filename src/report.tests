@@ -1,0 +1,49 @@
+import ./convert { convert }
+import ./layout { Limits }
+import ./sketch { recording_of }
+
+const limits = Limits { max_nodes: 99, min_percent: 1, max_copies: 1 }
+
+test "a report with every part" {
+  var recording = recording_of([
+    "a f x 6000",
+    "b f y 4000",
+    "a g 300",
+    "b g ?gl 200",
+    "a h x 20",
+    "b h y 110",
+    "post => ? 1",
+    "p q 2",
+  ])
+  recording.tasks.clear()
+  expected = """
+    title
+    10,633 samples in 11 nodes
+    Folded into [other]: 2 functions, 2 self samples
+    Unknown in no module: 1 address, 1 self sample
+    Unknown in gl: 1 address, 200 self samples
+    Launched by an unrecorded task: 1 sample
+
+    Copies that keep their callers apart:
+    inclusive  self  function <- callers
+        4,000     0  f <- b
+
+    Calling context that the graph loses:
+    misplaced   of  actual  implied  in               function <- callers
+          120  200     200       80  [unknown in gl]  g <- b
+    and 1 more in the graph's file
+
+    """
+  expect report(convert(recording, limits), "title", top: 1) == expected
+}
+
+test "a graph that loses nothing says so" {
+  expect report(convert(recording_of(["main 1"]), limits), "title", top: Int.max_value())
+    == "title\n1 sample in 1 node\n\nNo node behaves differently for any of its callers.\n"
+}
+
+test "names can't control the terminal" {
+  var recording = recording_of(["a\u{1b} f 6", "b\u{1b} f ?gl 4"])
+  recording.modules[0].name = "gl\u{1b}"
+  expect not report(convert(recording, limits), "\u{1b}", top: 9).contains("\u{1b}")
+}
