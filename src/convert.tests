@@ -1,3 +1,6 @@
+import random
+import ./layout { Percent }
+import ./model { Frame, Stack, expect_matches_model }
 import ./recording { Invalid }
 import ./sketch { recording_of }
 
@@ -54,4 +57,106 @@ test "room that copies don't need goes back to functions" {
 test "the largest limits work" {
   limits = Limits { max_nodes: Int.max_value(), min_percent: 0, max_copies: Int.max_value() }
   expect names(["a f 2", "b f a 1"], limits).count(name => name == "f") == 2
+}
+
+// So few kinds of address make recursion and shared callers common.
+table Word | sketch: Str | names: Str {
+  a        | "a"         | "a"
+  b        | "b"         | "b"
+  c        | "c"         | "c"
+  d        | "d"         | "d"
+  inlined  | "e+a+f"     | "e,a,f"
+  gl       | "?gl"       | "[unknown in gl]"
+  net      | "?net"      | "[unknown in net]"
+  nowhere  | "?"         | "[unknown]"
+}
+
+data Step { word: Word, is_launched: Bool }
+data Line { steps: List<Step>, count: Weight }
+type Weight = Int where 1 <= it <= 1000
+type Few = Int where 1 <= it <= 30
+
+fn Line.sketch(self) -> Text {
+  words = @steps.map(step => "{if step.is_launched { "=> " } else { "" }}{step.word.sketch}")
+  "{words.join(" ")} {@count}"
+}
+
+fn Line.stack(self) -> Stack {
+  var frames = List<Frame>()
+  for step in @steps {
+    for name in step.word.names.split(',') {
+      frames.push(Frame {
+        name,
+        is_launched: step.is_launched and step.word.names.starts_with(name),
+      })
+    }
+  }
+
+  if frames.is_empty() {
+    frames.push(Frame { name: "[no stack]", is_launched: false })
+  }
+
+  Stack { frames, count: @count }
+}
+
+fn expect_rules_hold(lines: [Line], limits: Limits) {
+  sketches = lines.map(line => line.sketch())
+  var recording = recording_of(sketches.map(sketch => sketch[..]))
+  stacks = lines.map(line => line.stack())
+  recorded = Set.of(stacks.flat_map(stack => stack.frames.map(frame => frame.name))).keys()
+  unknown = recorded.filter(name => name.starts_with("[unknown"))
+  if limits.max_nodes < min(unknown.size + 1, recorded.size) {
+    expect convert(recording, limits) fails Invalid { .. }
+    return
+  }
+
+  graph = convert(recording, limits)
+  expect_matches_model(graph, stacks)
+  expect graph.nodes.size <= limits.max_nodes
+  expect graph.nodes.count(node => node.via is not none)
+    <= (limits.max_copies else limits.max_nodes)
+  expect graph.nodes.sum(node => node.own) == lines.sum(line => line.count)
+  expect graph.folded.sum(code => code.own)
+    == graph.nodes.filter(node => node.kind is :other).sum(node => node.own)
+
+  // All of a function's copies together count each of its samples once.
+  for name in recorded {
+    nodes = graph.nodes.filter(node => node.name == name)
+    if nodes.is_empty() and not unknown.has(name) { continue }
+    expect nodes.sum(node => node.inclusive)
+      == stacks.filter(stack => stack.frames.any(f => f.name == name)).sum(stack => stack.count)
+  }
+
+  expect graph.unknown.size == unknown.size
+  for code in graph.unknown {
+    nodes = graph.nodes.filter(node => node.kind is :unknown and node.module == code.module)
+    expect not nodes.is_empty() and code.addresses.values().sum() == nodes.sum(node => node.own)
+  }
+
+  recording.samples.reverse()
+  expect convert(recording, limits).file_text() == graph.file_text()
+}
+
+test "any recording's graph matches the model" (
+  lines: List<Line>,
+  max_nodes: Few,
+  min_percent: Few?,
+  max_copies: Few?,
+) {
+  percent = Percent.units(1000 * (min_percent else 0))
+  expect_rules_hold(lines, Limits { max_nodes, min_percent: percent, max_copies })
+}
+
+// Many short stacks share enough callers to get chains of copies, which generated lists seldom do.
+test "a busy recording's graph matches the model" {
+  var rng = random.new(each(0..40))
+  lines = List.filled_by(30, _ => {
+    steps = List.filled_by(1 + rng.below(6), depth => {
+      Step { word: Word.all[rng.below(depth + 2)], is_launched: rng.below(8) == 0 }
+    })
+
+    Line { steps, count: 1 + rng.below(50) }
+  })
+
+  expect_rules_hold(lines, Limits { max_nodes: 3 + rng.below(60), min_percent: 0 })
 }
