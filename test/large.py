@@ -1,0 +1,107 @@
+#!/usr/bin/env python3
+# Converts large recordings with the built program, $PROGRAM, and recounts their graphs.
+# An argument sets the number of samples.
+import collections, json, os, random, subprocess, sys, time
+
+SAMPLES = int(sys.argv[1]) if len(sys.argv) > 1 else 100_000
+FUNCTIONS = 50_000
+BASE, JIT = 0x7F00_0000_0000, 0xFFFF_8000_0000_0000
+
+
+# Every tenth function has another inlined into it.
+def names_at(function):
+    return [f"f{function}"] + ([f"inline{function % 700}"] if function % 10 == 0 else [])
+
+
+def symbol(function):
+    span = {"start": hex(function * 16), "size": "0x10"}
+    outer, *inlined = names_at(function)
+    return {"name": outer, **span, "inlined": [{"name": name, **span} for name in inlined]}
+
+
+def addresses(functions):
+    return [hex(BASE + function * 16 + 8) for function in reversed(functions)]
+
+
+def convert(name, tasks, samples, max_nodes, *options):
+    engine = {"name": "engine", "start": hex(BASE), "size": hex(FUNCTIONS * 16)}
+    engine["functions"] = [symbol(function) for function in range(FUNCTIONS)]
+    jit = {"name": "jit", "start": hex(JIT), "size": "0x100000"}
+    with open(f"{name}.json", "w") as file:
+        file.write(json.dumps({"modules": [engine, jit], "tasks": tasks, "samples": samples}))
+
+    started = time.monotonic()
+    command = [os.environ["PROGRAM"], f"{name}.json", "-o", "out", "--max-nodes", str(max_nodes)]
+    subprocess.run([*command, *options], check=True, stdout=subprocess.DEVNULL, timeout=600)
+    print(f"{name}: {time.monotonic() - started:.1f} s")
+
+    with open(f"out/{name}.graph.json") as file:
+        graph = json.load(file)
+    assert len(graph["nodes"]) <= max_nodes
+    assert sum(node["self"] for node in graph["nodes"]) == graph["samples"] == len(samples)
+    return graph
+
+
+def inclusive_by_name(graph):
+    counts = collections.Counter()
+    for node in graph["nodes"]:
+        counts[node["name"]] += node["inclusive"]
+    return counts
+
+
+# Random walks over a call graph with hot paths, shared utilities, cycles and a pool of workers.
+def busy_engine():
+    rng = random.Random(1)
+    callees = [
+        [int(FUNCTIONS ** rng.random()) for _ in range(rng.randint(1, 6))] for _ in range(FUNCTIONS)
+    ]
+
+    def walk(start, depth):
+        stack = list(start)
+        for _ in range(depth):
+            choices = callees[stack[-1]]
+            stack.append(choices[int(len(choices) * rng.random() ** 4)])
+        return stack
+
+    launches = [walk([0], rng.randint(3, 15)) + [49_990] for _ in range(2000)]
+    tasks = [{"id": at, "stack": addresses(stack)} for at, stack in enumerate(launches)]
+    samples, expected = [], collections.Counter()
+    for _ in range(SAMPLES):
+        task = rng.randrange(len(tasks)) if rng.random() < 0.3 else None
+        start = [0] if task is None else [49_991, 49_992, launches[task][2] + 1]
+        stack = walk(start, rng.randint(5, 60))
+        samples.append({"stack": addresses(stack), "task": task})
+        joined = stack if task is None else launches[task] + stack
+        expected.update({name for function in joined for name in names_at(function)})
+        if rng.random() < 0.05:
+            samples[-1]["stack"].insert(0, hex(JIT + rng.randrange(0x10000)))
+            expected["[unknown in jit]"] += 1
+
+    for limits in [(500,), (5000, "--min-percent", "0")]:
+        graph = convert("busy", tasks, samples, *limits)
+        counts = inclusive_by_name(graph)
+        del counts["[other]"]
+        assert all(count == expected[name] for name, count in counts.items())
+        assert any("via" in node for node in graph["nodes"])
+        assert sum(graph["unknown"][0]["addresses"].values()) == expected["[unknown in jit]"]
+
+
+def deep_recursion():
+    graph = convert("deep", [], [{"stack": addresses([1, 2] * (5 * SAMPLES))}], 500)
+    assert inclusive_by_name(graph) == {"f1": 1, "f2": 1}
+
+
+# Each task launches the next, so the joined stacks' total length is quadratic in the file's size.
+def long_chain_of_tasks():
+    tasks = [
+        {"id": at, "stack": addresses([1, 2]), "parent": at - 1 if at else None}
+        for at in range(SAMPLES)
+    ]
+    samples = [{"stack": addresses([1, 3]), "task": at} for at in reversed(range(SAMPLES))]
+    graph = convert("chain", tasks, samples, 500)
+    assert inclusive_by_name(graph) == {"f1": SAMPLES, "f2": SAMPLES, "f3": SAMPLES}
+
+
+busy_engine()
+deep_recursion()
+long_chain_of_tasks()
