@@ -1,8 +1,11 @@
 // Sorts a call tree's samples by each function's calling context, and by what it did there.
-//
-// A recursive call stays in the context of the function's outermost call. So no function is twice
-// in one chain of contexts, and each sample is in at most one context of each function.
+// Each sample is in at most one context of each function.
 import ./call_tree { CallTree }
+
+// Which of a recursive function's calls gives a sample its context.
+pub type Anchor =
+  | outermost  // Recursion is cut out, so no function is twice in one chain of contexts.
+  | innermost  // A chain of contexts is just as the stack has it.
 
 // A function, as reached by one chain of callers. `caller` is the position of another context.
 pub data Context { function: Size, caller: Size?, samples: Int = 0, outcomes: List<Outcome> = [] }
@@ -16,7 +19,7 @@ pub data Contexts { all: List<Context>, of_frame: List<Size> }
 // A frame on the path from the root to the one that's being visited.
 data Step { frame: Size, outer_depth: Size? }  // where on the path its function was before
 
-pub fn Contexts.of(tree: CallTree, function_count: Size) -> Contexts {
+pub fn Contexts.of(tree: CallTree, function_count: Size, anchor: Anchor) -> Contexts {
   var all = List<Context>(), of_frame = List<Size>(), positions = Map<(Size?, Size), Size>()
   var path = List<Step>(), innermost_depth = List<Size?>.filled(function_count, none)
 
@@ -31,8 +34,9 @@ pub fn Contexts.of(tree: CallTree, function_count: Size) -> Contexts {
 
     outer_depth = replace(edit innermost_depth[frame.function], path.size)
     path.push(Step { frame: at, outer_depth })
-    if outer_depth is some(depth) {
-      leaving[path[depth + 1].frame] -= tree.samples_through(at)
+    if outer_depth is some(depth) { leaving[path[depth + 1].frame] -= tree.samples_through(at) }
+
+    if anchor is :outermost and outer_depth is some(depth) {
       of_frame.push(of_frame[path[depth].frame])
     } else {
       caller = frame.parent.map(parent => of_frame[parent])
@@ -48,6 +52,18 @@ pub fn Contexts.of(tree: CallTree, function_count: Size) -> Contexts {
   }
 
   Contexts { all, of_frame }
+}
+
+// Lists each node's contexts, apart from those that have no samples.
+pub fn Contexts.by_node(self, node_of_frame: [Size], node_count: Size) -> List<List<Size>> {
+  var members = List.filled(node_count, List<Size>()), is_listed = List.filled(@all.size, false)
+  for frame, context in @of_frame {
+    if not replace(edit is_listed[context], true) and @all[context].samples > 0 {
+      members[node_of_frame[frame]].push(context)
+    }
+  }
+
+  members
 }
 
 fn Context.add(edit self, callee: Size?, samples: Int) {

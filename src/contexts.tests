@@ -1,10 +1,10 @@
 import ./profile { Profile }
 import ./sketch { recording_of }
 
-fn describe(lines: [Str]) -> List<Text> {
+fn describe(lines: [Str], anchor: Anchor = :outermost) -> List<Text> {
   profile = Profile.of(recording_of(lines))
   var paths = List<Text>(), descriptions = List<Text>()
-  for at, context in Contexts.of(profile.tree, profile.functions.size).all {
+  for at, context in Contexts.of(profile.tree, profile.functions.size, anchor).all {
     name = profile.functions[context.function].name
     paths.push(if context.caller is some(caller) { "{paths[caller]} {name}" } else { name })
     outcomes = context.outcomes.map(outcome => {
@@ -30,4 +30,9 @@ test "a recursive function's outcome is what its innermost call did" {
 test "recursion through another function goes back to the outer context" {
   expect describe(["f g f x 2", "f g y 1", "f g f g 4"])
     == ["f: g 5, x 2", "f g: self 4, f 2, y 1", "f x: self 2", "f g y: self 1"]
+}
+
+test "anchored at the innermost call, a sample is in that call's context alone" {
+  expect describe(["f g f x 2", "f g 1"], :innermost)
+    == ["f: g 1", "f g: self 1, f 2", "f g f: x 2", "f g f x: self 2"]
 }

@@ -1,7 +1,7 @@
 // Gives separate nodes to the functions whose behavior depends most on their callers.
 //
 // Each context belongs to the copy of its function with the longest `via` that it matches. Since
-// recursion stays in one context, a sample is never in two copies of a function.
+// contexts are anchored at the outermost call, a sample is never in two copies of a function.
 import ./contexts { Context }
 import ./dependence { Dependence, Goal, Via, gains_more_per_node, strongest_dependence }
 

@@ -46,7 +46,7 @@ pub fn strongest_dependence(contexts: [Context], members: [Size], goal: Goal) ->
     // No part of a group can misplace more than its members do one by one.
     groups.retain(group => {
       most = average.to_samples(group.surplus())
-      group.walkers.size > 1 and goal.is_improved(most, group.via.size + 1, best)
+      group.can_split() and goal.is_improved(most, group.via.size + 1, best)
     })
 
     if groups.is_empty() { return best }
@@ -99,6 +99,12 @@ data Group { via: Via, walkers: List<Walker> }
 fn Group.members(self) -> List<Size> { @walkers.map(walker => walker.member) }
 
 fn Group.surplus(self) -> i128 { @walkers.sum(walker => walker.surplus) }
+
+// A chain isn't followed past a caller that it repeats, or recursion could make it as long as the
+// recording, and the search quadratic.
+fn Group.can_split(self) -> Bool {
+  @walkers.size > 1 and @via.count(caller => caller == @via[@via.size - 1]) <= 1
+}
 
 fn Group.split_by_caller(self, contexts: [Context]) -> List<Group> {
   var parts = Map<Size?, List<Walker>>()

@@ -1,6 +1,7 @@
 // The graph that the viewer stores: functions, and the calls between them.
 import json { Json }
 import ./call_tree { CallTree, Link }
+import ./contexts { Anchor, Contexts }
 import ./dependence { Via, strongest_dependence }
 import ./fold { FoldedCode }
 import ./layout { Layout }
@@ -32,9 +33,11 @@ pub data Node {
 // `samples` have this call on their stack. There's no caller for the outermost frames.
 pub data Call { caller: Size?, callee: Size, samples: Int, kinds: List<Link> }
 
-// The callers whose behavior a node hides most. The fields are those of a Dependence.
+// The callers whose behavior a node hides most. `call` says which of the node's recursive calls
+// they lead to, and the other fields are those of a Dependence.
 pub data Loss {
   node: Size,
+  call: Anchor,
   via: List<Text>,
   samples: Int,
   misplaced: Int,
@@ -59,7 +62,7 @@ pub fn Graph.of(profile: Profile, layout: Layout) -> Graph {
     samples: tree.total(),
     nodes: nodes_of(layout, node_of_frame),
     calls: calls_between(tree, node_of_frame),
-    lost: losses_of(layout),
+    lost: losses_of(layout, node_of_frame),
     unknown: by_module(profile.unknown),
     folded: layout.folding.folded,
     unjoined: profile.unjoined,
@@ -91,12 +94,20 @@ fn nodes_of(layout: Layout, node_of_frame: [Size]) -> List<Node> {
   nodes
 }
 
-fn losses_of(layout: Layout) -> List<Loss> {
+fn losses_of(layout: Layout, node_of_frame: [Size]) -> List<Loss> {
+  // Under recursion, a function may depend on who first called it or on who last did.
+  inner = Contexts.of(layout.folding.tree, layout.folding.functions.size, :innermost)
+  inner_members = inner.by_node(node_of_frame, layout.variants.size)
+
   var losses = List<Loss>()
   for node, variant in layout.variants {
-    found = strongest_dependence(layout.contexts.all, variant.members, :report) else continue
+    on_first = strongest_dependence(layout.contexts.all, variant.members, :report)
+    on_last = strongest_dependence(inner.all, inner_members[node], :report)
+    is_inner = (on_last?.misplaced else 0) > (on_first?.misplaced else 0)
+    found = (if is_inner { on_last } else { on_first }) else continue
     losses.push(Loss {
       node,
+      call: if is_inner { :innermost } else { :outermost },
       via: caller_names(layout, found.via),
       samples: found.samples,
       misplaced: found.misplaced,

@@ -48,7 +48,7 @@ fn lay_out(profile: Profile, limits: Limits, room_for_functions: Int) -> Layout 
     else panic("a share is at most the total")
   folding = fold(profile, room_for_functions, min_samples)
   function_count = folding.functions.size
-  contexts = Contexts.of(folding.tree, function_count)
+  contexts = Contexts.of(folding.tree, function_count, :outermost)
   room = limits.copies_within(limits.max_nodes - function_count)
   variants = make_copies(contexts.all, function_count, room, min_samples)
   Layout { folding, contexts, variants }

@@ -82,6 +82,7 @@ test "the report shows the context that's lost, until a copy keeps it" with scen
     expect saved_graph("out/c.graph.json").lost == [
       Loss {
         node: 0,
+        call: :outermost,
         via: ["b"],
         samples: 40,
         misplaced: 24,

@@ -1,5 +1,6 @@
 // A slow, plain model of a graph, which works on whole stacks of names. It takes the graph's word
 // for which nodes there are, and works out every number in it.
+import ./contexts { Anchor }
 import ./graph { Graph }
 
 const root = "[root]"
@@ -16,9 +17,12 @@ pub fn expect_matches_model(graph: Graph, recorded: [Stack]) {
     expect node.inclusive > 0
 
     reported = graph.lost.filter(loss => loss.node == node.id)
-    expect reported.sum(loss => loss.misplaced) == most_misplaced(stacks, node.id)
+    expect reported.sum(loss => loss.misplaced) == max(
+      most_misplaced(stacks, node.id, :outermost),
+      most_misplaced(stacks, node.id, :innermost),
+    )
     for loss in reported {
-      all = visits_of(stacks, node.id)
+      all = visits_of(stacks, node.id, loss.call)
       part = all.filter(visit => visit.callers.first_items(loss.via.size) == loss.via)
       expect loss.samples == total(part) and loss.misplaced == misplaced(part, all)
       expect loss.actual == total_in(part, loss.callee)
@@ -78,12 +82,28 @@ fn samples_where(stacks: [Placed], is_counted: fn(Placed) -> Bool) -> Int {
 
 data Visit { callers: List<Text>, callee: Text?, count: Int }
 
-fn visits_of(stacks: [Placed], node: Int) -> List<Visit> {
+fn visits_of(stacks: [Placed], node: Int, anchor: Anchor) -> List<Visit> {
   stacks.filter_map(stack => {
     innermost = try stack.nodes.find_last_where(each => each == node)
-    callers = callers_of(stack.names, stack.names[innermost])
+    callers = match anchor {
+      :outermost => callers_of(stack.names, stack.names[innermost])
+      :innermost => up_to_first_repeat(stack.names[..innermost].reversed())
+    }
+
     Visit { callers, callee: stack.names.get(innermost + 1), count: stack.count }
   })
+}
+
+fn up_to_first_repeat(names: [Text]) -> List<Text> {
+  var callers = List<Text>()
+  for name in names {
+    is_repeat = callers.has(name)
+    callers.push(name)
+    if is_repeat { return callers }
+  }
+
+  callers.push(root)
+  callers
 }
 
 fn total(visits: [Visit]) -> Int { visits.sum(visit => visit.count) }
@@ -101,8 +121,8 @@ fn misplaced(part: [Visit], all: [Visit]) -> Int {
   distance.ceil_div(2 * total(all))
 }
 
-fn most_misplaced(stacks: [Placed], node: Int) -> Int {
-  all = visits_of(stacks, node)
+fn most_misplaced(stacks: [Placed], node: Int, anchor: Anchor) -> Int {
+  all = visits_of(stacks, node, anchor)
   var most = 0
   for visit in all {
     for length in 1..=visit.callers.size {

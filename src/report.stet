@@ -48,18 +48,17 @@ fn copies(graph: Graph, top: RowLimit) -> Text {
 }
 
 fn losses(graph: Graph, top: RowLimit) -> Text {
-  if graph.lost.is_empty() {
-    return "No node behaves differently for any of its callers.\n"
-  }
+  if graph.lost.is_empty() { return "No lost calling context was found.\n" }
 
   rows = graph.lost.map(loss => {
+    name = graph.nodes[loss.node].name + if loss.call is :innermost { " (innermost)" } else { "" }
     row: List<Text> = [
       loss.misplaced.with_commas(),
       loss.samples.with_commas(),
       loss.actual.with_commas(),
       loss.implied.with_commas(),
       loss.callee else "[self]",
-      chain(graph.nodes[loss.node].name, loss.via),
+      chain(name, loss.via),
     ]
     row
   })

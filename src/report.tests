@@ -39,11 +39,22 @@ test "a report with every part" {
 
 test "a graph that loses nothing says so" {
   expect report(convert(recording_of(["main 1"]), limits), "title", top: Int.max_value())
-    == "title\n1 sample in 1 node\n\nNo node behaves differently for any of its callers.\n"
+    == "title\n1 sample in 1 node\n\nNo lost calling context was found.\n"
 }
 
 test "names can't control the terminal" {
   var recording = recording_of(["a\u{1b} f 6", "b\u{1b} f ?gl 4"])
   recording.modules[0].name = "gl\u{1b}"
   expect not report(convert(recording, limits), "\u{1b}", top: 9).contains("\u{1b}")
+}
+
+test "a dependence on a caller inside the recursion is reported, though no copy can keep it" {
+  graph = convert(recording_of(["main f a f x 6", "main f b f y 4"]), limits)
+  expect report(graph, "title", top: 9).contains("f (innermost) <- b\n")
+}
+
+test "so is one on the task that launched a nested task" {
+  lines = ["main post => run a post => run x 6", "main post => run b post => run y 4"]
+  expect report(convert(recording_of(lines), limits), "title", top: 9)
+    .contains("run (innermost) <- post <- b\n")
 }

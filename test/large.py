@@ -97,9 +97,11 @@ def long_chain_of_tasks():
         {"id": at, "stack": addresses([1, 2]), "parent": at - 1 if at else None}
         for at in range(SAMPLES)
     ]
-    samples = [{"stack": addresses([1, 3]), "task": at} for at in reversed(range(SAMPLES))]
+    jobs = [3 if at < SAMPLES // 2 else 4 for at in range(SAMPLES)]
+    samples = [{"stack": addresses([1, job]), "task": at} for at, job in enumerate(jobs)][::-1]
     graph = convert("chain", tasks, samples, 500)
-    assert inclusive_by_name(graph) == {"f1": SAMPLES, "f2": SAMPLES, "f3": SAMPLES}
+    expected = {"f1": SAMPLES, "f2": SAMPLES, "f3": jobs.count(3), "f4": jobs.count(4)}
+    assert inclusive_by_name(graph) == expected
 
 
 busy_engine()
