@@ -9,14 +9,16 @@ pub type Link = call | inlined | launch
 pub data Frame { parent: Size?, function: Size, link: Link }
 
 // Samples whose innermost frame is `frame`.
-pub data Tally { frame: Size, count: Int }
+pub data Tally { frame: Size, count: Samples }
+
+pub type Samples = Int where it >= 0
 
 // The frames are in depth-first order, so those from `i` up to `ends[i]` are frame `i` and all that
 // it leads to. `own[i]` counts the samples that stop at frame `i`.
 pub type CallTree {
   pub readonly frames: List<Frame>,
   pub readonly ends: List<Size>,
-  pub readonly own: List<Int>,
+  pub readonly own: List<Samples>,
   samples_before: List<Int>,
 }
   claim @ends.size == @frames.size and @own.size == @frames.size
@@ -56,7 +58,7 @@ pub fn Builder.finish(self, tallies: [Tally]) -> CallTree {
     ends[places[at]] = places[at] + sizes[at]
   }
 
-  var own = List.filled(@frames.size, 0)
+  var own = List<Samples>.filled(@frames.size, 0)
   for tally in tallies { own[places[tally.frame]] += tally.count }
   CallTree { frames, ends, samples_before: running_totals(own), own }
 }
@@ -83,7 +85,7 @@ fn Builder.depth_first_places(self, sizes: [Size]) -> List<Size> {
   places
 }
 
-fn running_totals(counts: [Int]) -> List<Int> {
+fn running_totals(counts: [Samples]) -> List<Int> {
   claim are_running_totals(result, counts)
 
   var totals: List<Int> = [0]
@@ -91,7 +93,12 @@ fn running_totals(counts: [Int]) -> List<Int> {
   totals
 }
 
-pub fn CallTree.total(self) -> Int { @samples_before[@frames.size] }
+pub fn CallTree.total(self) -> Int {
+  claim result == @own.sum()
+
+  proof totals_are_sums(self, @frames.size)
+  @samples_before[@frames.size]
+}
 
 // Counts the samples whose stack passes through this frame or stops at it.
 pub fn CallTree.samples_through(self, frame: Size) -> Int {
@@ -115,6 +122,7 @@ pub fn CallTree.inclusive_by_key(self, keys: [Size], key_count: Size) -> List<In
 
   // Each sample counts once, however often the key is on its stack.
   claim every key in 0..key_count { result[key] == @samples_with(keys, key, @frames.size) }
+  claim every count in result { count <= @own.sum() }
 
   var counts = List.filled(key_count, 0), counted_to = List<Size>.filled(key_count, 0)
   for at, key in keys {
@@ -158,6 +166,8 @@ pub spec fn CallTree.has_on_stack(self, keys: [Size], key: Int, frame: Int) -> B
 
 // The samples that stop at one of the first `frame_count` frames, and have the key on their stack.
 pub spec fn CallTree.samples_with(self, keys: [Size], key: Int, frame_count: Int) -> Int {
+  claim if 0 <= frame_count <= @own.size { result <= @own[..frame_count].sum() }
+
   if frame_count <= 0 or frame_count > @own.size { return 0 }
   last = frame_count - 1
   @samples_with(keys, key, last) + if @has_on_stack(keys, key, last) { @own[last] } else { 0 }
@@ -171,4 +181,12 @@ proof fn counts_whole_run(tree: CallTree, keys: [Size], key: Int, from: Int, to:
     == tree.samples_before[to] - tree.samples_before[from]
 
   if from < to { counts_whole_run(tree, keys, key, from, to - 1) }
+}
+
+proof fn totals_are_sums(tree: CallTree, to: Int) {
+  require 0 <= to <= tree.frames.size
+  decreases to
+  claim tree.samples_before[to] == tree.own[..to].sum()
+
+  if to > 0 { totals_are_sums(tree, to - 1) }
 }

@@ -1,4 +1,5 @@
 // The whole conversion, from a recording to its graph.
+import ./fold { least_room }
 import ./graph { Graph }
 import ./layout { Layout, Limits }
 import ./profile { Profile }
@@ -7,9 +8,29 @@ import ./recording { Recording }
 pub fn convert(recording: Recording, limits: Limits) -> Graph {
   claim if succeeds { result.nodes.size <= limits.max_nodes }
   claim if succeeds {
+    result.samples == recording.samples.sum(sample => sample.count)
+  }
+
+  claim if succeeds {
+    every node in result.nodes { node.inclusive <= result.samples }
+  }
+
+  claim if succeeds {
     result.nodes.sum(node => node.own) == recording.samples.sum(sample => sample.count)
   }
 
-  profile = Profile.of(recording)
+  graph_of(Profile.of(recording), limits)
+}
+
+fn graph_of(profile: Profile, limits: Limits) -> Graph {
+  claim fails == (limits.max_nodes < least_room(profile))
+  claim if succeeds {
+    every function in profile.functions {
+      if function.kind is :unknown {
+        any node in result.nodes { node.stands_for(function) }
+      }
+    }
+  }
+
   Graph.of(profile, Layout.of(profile, limits))
 }

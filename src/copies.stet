@@ -18,6 +18,9 @@ pub fn make_copies(
 ) -> List<Variant> {
   require room >= 0
   claim function_count <= result.size <= function_count + room
+  claim every function in 0..function_count {
+    any variant in result { variant.function == function }
+  }
 
   var variants = originals(contexts, function_count)
   goal = Goal.copy_within(room, min_misplaced)
@@ -40,6 +43,7 @@ pub fn make_copies(
 
 fn originals(contexts: [Context], function_count: Size) -> List<Variant> {
   claim result.size == function_count
+  claim every at, variant in result { variant.function == at }
 
   var variants =
     List.filled_by(function_count, function => Variant { function, via: [], members: [] })
@@ -67,6 +71,7 @@ fn separate_chain(
   via: Via,
 ) -> List<Size> {
   claim (old variants).size <= variants.size <= (old variants).size + via.size
+  claim every i, variant in old variants { variants[i].function == variant.function }
 
   var changed = List<Size>(), function = variants[at].function
   for step, caller in via {
@@ -89,6 +94,7 @@ fn separate(
   via: [Size?],
 ) -> Size? {
   claim (old variants).size <= variants.size <= (old variants).size + 1
+  claim every i, variant in old variants { variants[i].function == variant.function }
 
   source = variants.find_max_by(variant => {
     if variant.function == function and variant.via == via.first_items(variant.via.size) {

@@ -5,7 +5,7 @@ import ./contexts { Anchor, Contexts }
 import ./dependence { Via, strongest_dependence }
 import ./fold { FoldedCode }
 import ./layout { Layout }
-import ./profile { Kind, Profile, UnknownAddress }
+import ./profile { Function, Kind, Profile, UnknownAddress }
 import ./recording { Address }
 
 pub data Graph {
@@ -55,6 +55,12 @@ pub Node is Json { own as "self" }
 pub fn Graph.of(profile: Profile, layout: Layout) -> Graph {
   claim result.nodes.size == layout.variants.size
   claim result.nodes.sum(node => node.own) == layout.folding.tree.own.sum()
+  claim result.samples == layout.folding.tree.own.sum()
+  claim every node in result.nodes { node.inclusive <= result.samples }
+  claim every id, variant in layout.variants {
+    layout.folding.functions.get(variant.function) is some(function)
+      and result.nodes[id].stands_for(function)
+  }
 
   tree = layout.folding.tree
   node_of_frame = layout.node_of_frame()
@@ -69,16 +75,39 @@ pub fn Graph.of(profile: Profile, layout: Layout) -> Graph {
   }
 }
 
-pub fn Graph.file_text(self) -> Text { json.encode(self) + "\n" }
+pub fn Graph.file_text(self) -> Text {
+  claim json.try_decode<Graph>(result) == self
+
+  json.encode(self) + "\n"
+}
+
+pub spec fn Node.stands_for(self, function: Function) -> Bool {
+  @name == function.name and @module == function.module and @kind == function.kind
+}
 
 fn nodes_of(layout: Layout, node_of_frame: [Size]) -> List<Node> {
   claim result.size == layout.variants.size
   claim result.sum(node => node.own) == layout.folding.tree.own.sum()
+  claim every id, node in result {
+    node.inclusive == layout.folding.tree.samples_with(node_of_frame, id, node_of_frame.size)
+  }
+
+  claim every node in result { node.inclusive <= layout.folding.tree.own.sum() }
+  claim every id, variant in layout.variants {
+    layout.folding.functions.get(variant.function) is some(function)
+      and result[id].stands_for(function)
+  }
 
   own = layout.folding.tree.own_by_key(node_of_frame, layout.variants.size)
   inclusive = layout.folding.tree.inclusive_by_key(node_of_frame, layout.variants.size)
   var nodes = List<Node>()
   for id, variant in layout.variants {
+    invariant nodes.size == id and nodes.sum(node => node.own) == own[..id].sum()
+    invariant every done in 0..id {
+      layout.folding.functions.get(layout.variants[done].function) is some(shown)
+        and nodes[done].stands_for(shown)
+    }
+
     function = layout.folding.functions[variant.function]
     nodes.push(Node {
       id,

@@ -21,6 +21,7 @@ pub fn Layout.of(profile: Profile, limits: Limits) -> Layout {
   claim fails == (limits.max_nodes < least_room(profile))
   claim if succeeds { result.variants.size <= limits.max_nodes }
   claim if succeeds { result.folding.tree.own.sum() == profile.tree.own.sum() }
+  claim if succeeds { result.shows_unknown_code(profile) }
 
   needed = least_room(profile)
   if limits.max_nodes < needed {
@@ -43,6 +44,7 @@ fn lay_out(profile: Profile, limits: Limits, room_for_functions: Int) -> Layout 
   require least_room(profile) <= room_for_functions <= limits.max_nodes
   claim result.variants.size <= limits.max_nodes
   claim result.folding.tree.own.sum() == profile.tree.own.sum()
+  claim result.shows_unknown_code(profile)
 
   min_samples = profile.tree.total().mul_div(limits.min_percent.units, 100_000, :ceiling)
     else panic("a share is at most the total")
@@ -63,4 +65,12 @@ pub fn Layout.node_of_frame(self) -> List<Size> {
   }
 
   @contexts.of_frame.map(context => node_of_context[context])
+}
+
+pub spec fn Layout.shows_unknown_code(self, profile: Profile) -> Bool {
+  every function in profile.functions {
+    if function.kind is :unknown {
+      any variant in @variants { @folding.functions.get(variant.function) == function }
+    }
+  }
 }
