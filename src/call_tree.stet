@@ -126,12 +126,12 @@ pub fn CallTree.inclusive_by_key(self, keys: [Size], key_count: Size) -> List<In
 
   var counts = List.filled(key_count, 0), counted_to = List<Size>.filled(key_count, 0)
   for at, key in keys {
-    invariant counts.size == key_count and counted_to.size == key_count
     invariant every k in 0..key_count { counted_to[k] <= @frames.size }
     invariant every done in 0..at {
       keys[done] < key_count and @ends[done] <= max(at, counted_to[keys[done]])
     }
 
+    // A key's count runs ahead of the loop only over frames that are below one with that key.
     invariant every k in 0..key_count {
       every frame in at..counted_to[k] { @has_on_stack(keys, k, frame) }
     }

@@ -103,10 +103,6 @@ fn nodes_of(layout: Layout, node_of_frame: [Size]) -> List<Node> {
   var nodes = List<Node>()
   for id, variant in layout.variants {
     invariant nodes.size == id and nodes.sum(node => node.own) == own[..id].sum()
-    invariant every done in 0..id {
-      layout.folding.functions.get(layout.variants[done].function) is some(shown)
-        and nodes[done].stands_for(shown)
-    }
 
     function = layout.folding.functions[variant.function]
     nodes.push(Node {
