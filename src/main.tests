@@ -1,6 +1,6 @@
 // These tests run the real main on a simulated machine.
 import json
-import server/scenarios { check_all_or_nothing, read_file, run_command, write_file }
+import server/scenarios { CommandResult, check_all_or_nothing, read_file, run_command, write_file }
 import ./graph { Graph, Loss }
 import ./sketch { recording_of }
 
@@ -94,5 +94,30 @@ test "the report shows the context that's lost, until a copy keeps it" with scen
 
     expect run_command("c.json -o out").stdout.contains("100 samples in 6 nodes")
     expect saved_graph("out/c.graph.json").lost.is_empty()
+  })
+}
+
+const example: [u8] = embed "../examples/page_load.json"
+
+test "README's example" with scenarios {
+  expected = """
+    page_load.json -> page_load.graph.json
+    10,000 samples in 13 nodes
+    Folded into [other]: 2 functions, 5 self samples
+    Unknown in libGL: 1 address, 495 self samples
+
+    Copies that keep their callers apart:
+    inclusive  self  function <- callers
+        1,995     0  RunTask <- Paint
+
+    Calling context that the graph loses:
+    misplaced     of  actual  implied  in           function <- callers
+        1,120  2,400   2,400    1,280  MeasureText  Reflow (innermost) <- Reflow <- Reflow
+           20    500      80       60  Collect      Alloc <- Paint
+
+
+    """
+  scenarios.run(main, autostart: false, files: [("page_load.json", example)], () => {
+    expect run_command("page_load.json --out graphs") == CommandResult { stdout: expected }
   })
 }
