@@ -1,3 +1,6 @@
+import random
+import ./drawn { draw_recording }
+import ./plain_stacks { plain_stacks }
 import ./recording { Invalid, Sample }
 import ./sketch { recording_of, stacks_in }
 
@@ -66,4 +69,31 @@ test "a cycle of tasks, or a repeated id, is refused" {
   expect Profile.of(recording) fails Invalid { reason: "task 1 launched itself" }
   recording.tasks[0].id = 1
   expect Profile.of(recording) fails Invalid { reason: "two tasks have the id 1" }
+}
+
+test "a drawn recording's tree holds just its joined stacks" (seed: u64) {
+  var rng = random.new(seed)
+  recording = draw_recording(edit rng)
+  stacks = plain_stacks(recording)
+  var expected = Map<List<(Function, Link)>, Int>()
+  for stack in stacks {
+    var path = List<(Function, Link)>()
+    for frame in stack.frames {
+      is_in_run = frame.function.kind is :unknown and path.last()?.0 == frame.function
+      if not is_in_run or frame.link is :launch { path.push((frame.function, frame.link)) }
+    }
+
+    expected.get_or_insert(path, 0) += stack.count
+  }
+
+  profile = Profile.of(recording)
+  var paths = List<List<(Function, Link)>>(), actual = Map<List<(Function, Link)>, Int>()
+  for at, frame in profile.tree.frames {
+    paths.push(if frame.parent is some(parent) { paths[parent] } else { [] })
+    paths[at].push((profile.functions[frame.function], frame.link))
+    if profile.tree.own[at] > 0 { actual[paths[at]] = profile.tree.own[at] }
+  }
+
+  expect actual == expected
+  expect profile.unjoined == stacks.filter(stack => stack.is_unjoined).sum(stack => stack.count)
 }

@@ -1,3 +1,7 @@
+import random
+import ./drawn { draw_base, draw_modules, space_size }
+import ./plain_stacks { Found, look_up }
+
 fn symbol(name: Str, start: u64, size: u64, inlined: List<Symbol> = []) -> Symbol {
   Symbol { name, start: Address(start), size: Address(size), inlined }
 }
@@ -69,4 +73,37 @@ test "tables that contradict themselves are refused" {
   expect refusal([module("m", 0, 9, [symbol("f", 8, 2)])]) == "f doesn't fit inside m"
   expect refusal([module("m", 0, 9, [symbol("f", 2, 4, [symbol("g", 1, 2)])])])
     == "g doesn't fit inside f"
+}
+
+fn expect_plain_lookup(modules: [Module], base: u64) {
+  symbols = Symbols.new(modules)
+  for offset in 0..space_size {
+    address = Address(base + u64(offset))
+    for is_return_address in [false, true] {
+      found = symbols.locate(address, is_return_address)
+      names = found.functions.map(name => "{name}")
+      expect Found { module: found.module, offset: found.offset, names }
+        == look_up(modules, address, is_return_address)
+    }
+  }
+}
+
+test "every address of drawn tables is named as a plain search names it" (seed: u64) {
+  var rng = random.new(seed)
+  base = draw_base(edit rng)
+  expect_plain_lookup(draw_modules(edit rng, base), base)
+}
+
+test "two symbols are refused just if they partly overlap, or one sticks out" {
+  (f_start, f_size) = (u64(each(0..5)), u64(each(0..4)))
+  (g_start, g_size) = (u64(each(0..5)), u64(each(0..4)))
+  pair: List<Symbol> = [symbol("f", f_start, f_size), symbol("g", g_start, g_size)]
+  modules = [module("m", 0, 9, [symbol("owner", 1, 4, pair)])]
+
+  in_f = List.filled_by(Int(f_size), at => Int(f_start) + at)
+  in_g = List.filled_by(Int(g_size), at => Int(g_start) + at)
+  is_valid =
+    (in_f + in_g).all(at => 1 <= at < 5) and (in_f == in_g or not in_f.any(at => in_g.has(at)))
+  expect (refusal(modules) == "accepted") == is_valid
+  if is_valid { expect_plain_lookup(modules, 0) }
 }
