@@ -1,6 +1,8 @@
 import random
+import ./drawn { draw_recording }
 import ./layout { Percent }
-import ./model { Frame, Stack, expect_matches_model }
+import ./model { expect_matches_model, functions_in }
+import ./plain_stacks { plain_stacks }
 import ./recording { Invalid }
 import ./sketch { recording_of }
 
@@ -60,15 +62,15 @@ test "the largest limits work" {
 }
 
 // So few kinds of address make recursion and shared callers common.
-table Word | sketch: Str | names: Str {
-  a        | "a"         | "a"
-  b        | "b"         | "b"
-  c        | "c"         | "c"
-  d        | "d"         | "d"
-  inlined  | "e+a+f"     | "e,a,f"
-  gl       | "?gl"       | "[unknown in gl]"
-  net      | "?net"      | "[unknown in net]"
-  nowhere  | "?"         | "[unknown]"
+table Word | sketch: Str {
+  a        | "a"
+  b        | "b"
+  c        | "c"
+  d        | "d"
+  inlined  | "e+a+f"
+  gl       | "?gl"
+  net      | "?net"
+  nowhere  | "?"
 }
 
 data Step { word: Word, is_launched: Bool }
@@ -81,30 +83,15 @@ fn Line.sketch(self) -> Text {
   "{words.join(" ")} {@count}"
 }
 
-fn Line.stack(self) -> Stack {
-  var frames = List<Frame>()
-  for step in @steps {
-    for name in step.word.names.split(',') {
-      frames.push(Frame {
-        name,
-        is_launched: step.is_launched and step.word.names.starts_with(name),
-      })
-    }
-  }
-
-  if frames.is_empty() {
-    frames.push(Frame { name: "[no stack]", is_launched: false })
-  }
-
-  Stack { frames, count: @count }
+fn recording_from(lines: [Line]) -> Recording {
+  sketches = lines.map(line => line.sketch())
+  recording_of(sketches.map(sketch => sketch[..]))
 }
 
-fn expect_rules_hold(lines: [Line], limits: Limits) {
-  sketches = lines.map(line => line.sketch())
-  var recording = recording_of(sketches.map(sketch => sketch[..]))
-  stacks = lines.map(line => line.stack())
-  recorded = Set.of(stacks.flat_map(stack => stack.frames.map(frame => frame.name))).keys()
-  unknown = recorded.filter(name => name.starts_with("[unknown"))
+fn expect_rules_hold(take recording: Recording, limits: Limits) {
+  stacks = plain_stacks(recording)
+  recorded = functions_in(stacks)
+  unknown = recorded.filter(function => function.kind is :unknown)
   if limits.max_nodes < min(unknown.size + 1, recorded.size) {
     expect convert(recording, limits) fails Invalid { .. }
     return
@@ -115,16 +102,16 @@ fn expect_rules_hold(lines: [Line], limits: Limits) {
   expect graph.nodes.size <= limits.max_nodes
   expect graph.nodes.count(node => node.via is not none)
     <= (limits.max_copies else limits.max_nodes)
-  expect graph.nodes.sum(node => node.own) == lines.sum(line => line.count)
+  expect graph.nodes.sum(node => node.own) == recording.samples.sum(sample => sample.count)
   expect graph.folded.sum(code => code.own)
     == graph.nodes.filter(node => node.kind is :other).sum(node => node.own)
 
   // All of a function's copies together count each of its samples once.
-  for name in recorded {
-    nodes = graph.nodes.filter(node => node.name == name)
-    if nodes.is_empty() and not unknown.has(name) { continue }
-    expect nodes.sum(node => node.inclusive)
-      == stacks.filter(stack => stack.frames.any(f => f.name == name)).sum(stack => stack.count)
+  for function in recorded {
+    nodes = graph.nodes.filter(node => node.name == function.name)
+    if nodes.is_empty() and not unknown.has(function) { continue }
+    through = stacks.filter(stack => stack.frames.any(frame => frame.function == function))
+    expect nodes.sum(node => node.inclusive) == through.sum(stack => stack.count)
   }
 
   expect graph.unknown.size == unknown.size
@@ -144,7 +131,7 @@ test "any recording's graph matches the model" (
   max_copies: Few?,
 ) {
   percent = Percent.units(1000 * (min_percent else 0))
-  expect_rules_hold(lines, Limits { max_nodes, min_percent: percent, max_copies })
+  expect_rules_hold(recording_from(lines), Limits { max_nodes, min_percent: percent, max_copies })
 }
 
 // Many short stacks share enough callers to get chains of copies, which generated lists seldom do.
@@ -158,5 +145,14 @@ test "a busy recording's graph matches the model" {
     Line { steps, count: 1 + rng.below(50) }
   })
 
-  expect_rules_hold(lines, Limits { max_nodes: 3 + rng.below(60), min_percent: 0 })
+  expect_rules_hold(recording_from(lines), Limits { max_nodes: 3 + rng.below(60), min_percent: 0 })
+}
+
+test "so does the graph of one with drawn tables and tasks" (seed: u64) {
+  var rng = random.new(seed)
+  expect_rules_hold(draw_recording(edit rng), Limits {
+    max_nodes: 1 + rng.below(30),
+    min_percent: Percent.units(rng.below(2) * rng.below(30_000)),
+    max_copies: if rng.below(4) == 0 { rng.below(3) } else { none },
+  })
 }

@@ -1,13 +1,14 @@
 // A slow, plain model of a graph, which works on whole stacks of names. It takes the graph's word
 // for which nodes there are, and works out every number in it.
+import ./call_tree { Link }
 import ./contexts { Anchor }
+import ./fold { FoldedCode }
 import ./graph { Graph }
+import ./plain_stacks { Stack }
+import ./profile { Function }
+import ./recording { Address }
 
 const root = "[root]"
-
-// The outermost frame comes first. A launch is marked on the worker's first frame.
-pub data Stack { frames: List<Frame>, count: Int }
-pub data Frame { name: Text, is_launched: Bool }
 
 pub fn expect_matches_model(graph: Graph, recorded: [Stack]) {
   stacks = recorded.map(stack => place(graph, stack))
@@ -15,7 +16,36 @@ pub fn expect_matches_model(graph: Graph, recorded: [Stack]) {
     expect node.own == samples_where(stacks, stack => stack.nodes.last() == node.id)
     expect node.inclusive == samples_where(stacks, stack => stack.nodes.has(node.id))
     expect node.inclusive > 0
+  }
 
+  expect graph.unjoined == recorded.filter(stack => stack.is_unjoined).sum(stack => stack.count)
+  expect_calls(graph, stacks)
+  expect_losses(graph, stacks)
+  expect_unknown_addresses(graph, recorded)
+  expect_folded_code(graph, recorded)
+}
+
+pub fn functions_in(stacks: [Stack]) -> List<Function> {
+  Set.of(stacks.flat_map(stack => stack.frames.map(frame => frame.function))).keys()
+}
+
+fn expect_calls(graph: Graph, stacks: [Placed]) {
+  var samples = Map<(Int?, Int), Int>(), kinds = Map<(Int?, Int), Set<Link>>()
+  for stack in stacks {
+    pairs = List.filled_by(stack.nodes.size, at => (stack.nodes.get(at - 1), stack.nodes[at]))
+    for pair in Set.of(pairs) { samples.get_or_insert(pair, 0) += stack.count }
+    for at, pair in pairs { kinds.get_or_insert(pair, Set()).add(stack.links[at]) }
+  }
+
+  expect graph.calls.size == samples.size
+  for call in graph.calls {
+    expect samples.get((call.caller, call.callee)) == call.samples
+    expect kinds[(call.caller, call.callee)].keys().sorted_by(link => link.name) == call.kinds
+  }
+}
+
+fn expect_losses(graph: Graph, stacks: [Placed]) {
+  for node in graph.nodes {
     reported = graph.lost.filter(loss => loss.node == node.id)
     expect reported.sum(loss => loss.misplaced) == max(
       most_misplaced(stacks, node.id, :outermost),
@@ -29,33 +59,54 @@ pub fn expect_matches_model(graph: Graph, recorded: [Stack]) {
       expect loss.implied == total(part) * total_in(all, loss.callee) / total(all)
     }
   }
-
-  var calls = Map<(Int?, Int), Int>()
-  for stack in stacks {
-    pairs = List.filled_by(stack.nodes.size, at => (stack.nodes.get(at - 1), stack.nodes[at]))
-    for pair in Set.of(pairs) { calls.get_or_insert(pair, 0) += stack.count }
-  }
-
-  expect graph.calls.size == calls.size
-  for call in graph.calls { expect calls.get((call.caller, call.callee)) == call.samples }
 }
 
-data Placed { names: List<Text>, nodes: List<Int>, count: Int }
-
-fn place(graph: Graph, stack: Stack) -> Placed {
-  var names = List<Text>()
-  for frame in stack.frames {
-    name: Text = if graph.nodes.any(node => node.name == frame.name) {
-      frame.name
-    } else {
-      "[other]"
+fn expect_unknown_addresses(graph: Graph, stacks: [Stack]) {
+  var modules = Map<Text?, Map<Address, Int>>()
+  for stack in stacks {
+    for at, frame in stack.frames {
+      offset = frame.offset else continue
+      edit samples = modules.get_or_insert(frame.function.module, Map()).get_or_insert(offset, 0)
+      if at == stack.frames.size - 1 { samples += stack.count }
     }
-
-    is_group = name == "[other]" or name.starts_with("[unknown")
-    if not (is_group and names.last() == name and not frame.is_launched) { names.push(name) }
   }
 
-  Placed { nodes: names.map(name => node_for(graph, names, name)), names, count: stack.count }
+  expect graph.unknown.size == modules.size
+  expect Map.of(graph.unknown, code => (code.module, code.addresses)) == modules
+}
+
+fn expect_folded_code(graph: Graph, stacks: [Stack]) {
+  folded = functions_in(stacks).filter(function => not is_kept(graph, function))
+  expected = folded.group_by(function => function.module).map((module, functions) => {
+    running = stacks.filter(stack => functions.has(stack.frames[stack.frames.size - 1].function))
+    FoldedCode { module, functions: functions.size, own: running.sum(stack => stack.count) }
+  })
+
+  expect graph.folded == expected.sorted_by(code => code.module else "")
+}
+
+fn is_kept(graph: Graph, function: Function) -> Bool {
+  graph.nodes.any(node => node.name == function.name)
+}
+
+data Placed { names: List<Text>, links: List<Link>, nodes: List<Int>, count: Int }
+
+fn place(graph: Graph, stack: Stack) -> Placed {
+  var names = List<Text>(), links = List<Link>()
+  for frame in stack.frames {
+    name: Text = if is_kept(graph, frame.function) { frame.function.name } else { "[other]" }
+    is_group = name == "[other]" or frame.function.kind is :unknown
+    if is_group and names.last() == name and frame.link is not :launch { continue }
+    names.push(name)
+    links.push(frame.link)
+  }
+
+  Placed {
+    nodes: names.map(name => node_for(graph, names, name)),
+    names,
+    links,
+    count: stack.count,
+  }
 }
 
 fn node_for(graph: Graph, names: [Text], name: Str) -> Int {
