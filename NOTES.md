@@ -24,6 +24,8 @@
 - A run of folded frames, or of one module's unknown frames, is one frame, unless a task was
   launched inside it.
 - A function is identified by its module's name and its own, so two with the same names are one.
+- A function that's named `[root]`, `[self]` or `[other]` has its module in its label. If two labels
+  would still be the same, the later one by module and name gets a `'` added.
 - Of symbols with exactly the same range, the first listed is used. Symbols and modules of size 0
   are ignored. Any other overlap, or a symbol that sticks out of its owner, refuses the recording.
 - A repeated task id refuses the recording, and so does a cycle of tasks that a sample leads to.

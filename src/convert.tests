@@ -1,7 +1,7 @@
 import random
 import ./drawn { draw_recording }
 import ./layout { Percent }
-import ./model { expect_matches_model, functions_in }
+import ./model { expect_matches_model, function_of, functions_in }
 import ./plain_stacks { plain_stacks }
 import ./recording { Invalid }
 import ./sketch { recording_of }
@@ -108,7 +108,7 @@ fn expect_rules_hold(take recording: Recording, limits: Limits) {
 
   // All of a function's copies together count each of its samples once.
   for function in recorded {
-    nodes = graph.nodes.filter(node => node.name == function.name)
+    nodes = graph.nodes.filter(node => function_of(node) == function)
     if nodes.is_empty() and not unknown.has(function) { continue }
     through = stacks.filter(stack => stack.frames.any(frame => frame.function == function))
     expect nodes.sum(node => node.inclusive) == through.sum(stack => stack.count)

@@ -6,6 +6,9 @@ import ./recording { Address, Module, Recording, Sample, Symbol, Task }
 // The modules are in this many bytes, which are at the bottom or the top of the address space.
 pub const space_size = 24
 
+// Modules share these names, and two of them are the graph's own words.
+const names: List<Text> = ["a", "b", "c", "d", "[other]", "[root]"]
+
 pub fn draw_base(edit rng: Rng) -> u64 {
   if rng.below(2) == 0 { 0 } else { u64.max_value() - (space_size - 1) }
 }
@@ -53,12 +56,12 @@ pub fn draw_modules(edit rng: Rng, base: u64) -> List<Module> {
       name,
       start: Address(base + u64(start)),
       size: Address(u64(size)),
-      functions: draw_symbols(edit rng, name, 0, size, depth: 3),
+      functions: draw_symbols(edit rng, 0, size, depth: 3),
     }
   })
 }
 
-fn draw_symbols(edit rng: Rng, module: Str, start: Int, end: Int, depth: Int) -> List<Symbol> {
+fn draw_symbols(edit rng: Rng, start: Int, end: Int, depth: Int) -> List<Symbol> {
   if depth == 0 { return [] }
 
   // Two symbols may share a body.
@@ -67,10 +70,10 @@ fn draw_symbols(edit rng: Rng, module: Str, start: Int, end: Int, depth: Int) ->
 
   stretches.map(((from, size)) => {
     Symbol {
-      name: "{module}_{["a", "b", "c", "d"][rng.below(4)]}",
+      name: names[rng.below(names.size)],
       start: Address(u64(from)),
       size: Address(u64(size)),
-      inlined: draw_symbols(edit rng, module, from, from + size, rng.below(depth)),
+      inlined: draw_symbols(edit rng, from, from + size, rng.below(depth)),
     }
   })
 }

@@ -11,6 +11,8 @@ pub data FoldedCode { module: Text?, functions: Int, own: Int }
 
 pub FoldedCode is Json { own as "self" }
 
+pub const other = Function { name: "[other]", module: none, kind: :other }
+
 // The fewest functions that a profile can be folded into. Unknown code is never folded.
 pub fn least_room(profile: Profile) -> Int {
   unknown = profile.functions.count(function => function.kind is :unknown)
@@ -33,9 +35,7 @@ pub fn fold(profile: Profile, room: Int, min_samples: Int) -> Folding {
   kept_count = how_many_to_keep(named.size, major_count, room - unknown.size)
 
   var functions = costliest_first(unknown + named[..kept_count]).map(cost => cost.function)
-  if kept_count < named.size {
-    functions.push(Function { name: "[other]", module: none, kind: :other })
-  }
+  if kept_count < named.size { functions.push(other) }
 
   Folding { tree: fold_tree(profile, functions), functions, folded: by_module(named[kept_count..]) }
 }

@@ -3,7 +3,8 @@ import json { Json }
 import ./call_tree { CallTree, Link }
 import ./contexts { Anchor, Contexts }
 import ./dependence { Via, strongest_dependence }
-import ./fold { FoldedCode }
+import ./fold { FoldedCode, other }
+import ./labels { labels_of, root_label }
 import ./layout { Layout }
 import ./profile { Function, Kind, Profile, UnknownAddress }
 import ./recording { Address }
@@ -18,11 +19,12 @@ pub data Graph {
   unjoined: Int,
 }
 
-// A node's `id` is its position in the graph's list. A copy has the callers that it's for in `via`,
-// nearest first.
+// A node's `id` is its position in the graph's list. A copy has the labels of the callers that it's
+// for in `via`, nearest first. A node's own label is its name, unless it has a `label`.
 pub data Node {
   id: Size,
   name: Text,
+  label: Text?,
   module: Text?,
   kind: Kind,
   via: List<Text>?,
@@ -64,11 +66,13 @@ pub fn Graph.of(profile: Profile, layout: Layout) -> Graph {
 
   tree = layout.folding.tree
   node_of_frame = layout.node_of_frame()
+  all_labels = labels_of(profile.functions + [other])
+  labels = layout.folding.functions.map(function => all_labels[function])
   Graph {
     samples: tree.total(),
-    nodes: nodes_of(layout, node_of_frame),
+    nodes: nodes_of(layout, node_of_frame, labels),
     calls: calls_between(tree, node_of_frame),
-    lost: losses_of(layout, node_of_frame),
+    lost: losses_of(layout, node_of_frame, labels),
     unknown: by_module(profile.unknown),
     folded: layout.folding.folded,
     unjoined: profile.unjoined,
@@ -81,11 +85,13 @@ pub fn Graph.file_text(self) -> Text {
   json.encode(self) + "\n"
 }
 
+pub fn Node.shown_name(self) -> Str { @label else @name }
+
 pub spec fn Node.stands_for(self, function: Function) -> Bool {
   @name == function.name and @module == function.module and @kind == function.kind
 }
 
-fn nodes_of(layout: Layout, node_of_frame: [Size]) -> List<Node> {
+fn nodes_of(layout: Layout, node_of_frame: [Size], labels: [Text]) -> List<Node> {
   claim result.size == layout.variants.size
   claim result.sum(node => node.own) == layout.folding.tree.own.sum()
   claim every id, node in result {
@@ -105,12 +111,14 @@ fn nodes_of(layout: Layout, node_of_frame: [Size]) -> List<Node> {
     invariant nodes.size == id and nodes.sum(node => node.own) == own[..id].sum()
 
     function = layout.folding.functions[variant.function]
+    label = labels[variant.function]
     nodes.push(Node {
       id,
       name: function.name,
+      label: if label == function.name { none } else { label },
       module: function.module,
       kind: function.kind,
-      via: if variant.via.is_empty() { none } else { caller_names(layout, variant.via) },
+      via: if variant.via.is_empty() { none } else { caller_labels(labels, variant.via) },
       own: own[id],
       inclusive: inclusive[id],
     })
@@ -119,7 +127,7 @@ fn nodes_of(layout: Layout, node_of_frame: [Size]) -> List<Node> {
   nodes
 }
 
-fn losses_of(layout: Layout, node_of_frame: [Size]) -> List<Loss> {
+fn losses_of(layout: Layout, node_of_frame: [Size], labels: [Text]) -> List<Loss> {
   // Under recursion, a function may depend on who first called it or on who last did.
   inner = Contexts.of(layout.folding.tree, layout.folding.functions.size, :innermost)
   inner_members = inner.by_node(node_of_frame, layout.variants.size)
@@ -133,10 +141,10 @@ fn losses_of(layout: Layout, node_of_frame: [Size]) -> List<Loss> {
     losses.push(Loss {
       node,
       call: if is_inner { :innermost } else { :outermost },
-      via: caller_names(layout, found.via),
+      via: caller_labels(labels, found.via),
       samples: found.samples,
       misplaced: found.misplaced,
-      callee: found.callee.map(id => layout.folding.functions[id].name),
+      callee: found.callee.map(id => labels[id]),
       actual: found.actual,
       implied: found.implied,
     })
@@ -145,8 +153,8 @@ fn losses_of(layout: Layout, node_of_frame: [Size]) -> List<Loss> {
   losses.sorted_by(loss => -loss.misplaced)
 }
 
-fn caller_names(layout: Layout, via: Via) -> List<Text> {
-  via.map(caller => if caller is some(id) { layout.folding.functions[id].name } else { "[root]" })
+fn caller_labels(labels: [Text], via: Via) -> List<Text> {
+  via.map(caller => if caller is some(id) { labels[id] } else { root_label })
 }
 
 fn calls_between(tree: CallTree, node_of_frame: [Size]) -> List<Call> {

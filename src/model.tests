@@ -1,18 +1,21 @@
-// A slow, plain model of a graph, which works on whole stacks of names. It takes the graph's word
+// A slow, plain model of a graph, which works on whole stacks of labels. It takes the graph's word
 // for which nodes there are, and works out every number in it.
 import ./call_tree { Link }
 import ./contexts { Anchor }
 import ./fold { FoldedCode }
-import ./graph { Graph }
+import ./graph { Graph, Node }
 import ./plain_stacks { Stack }
 import ./profile { Function }
 import ./recording { Address }
 
 const root = "[root]"
+const other = Function { name: "[other]", module: none, kind: :other }
 
 pub fn expect_matches_model(graph: Graph, recorded: [Stack]) {
-  stacks = recorded.map(stack => place(graph, stack))
+  labels = plain_labels(functions_in(recorded))
+  stacks = recorded.map(stack => place(graph, labels, stack))
   for node in graph.nodes {
+    expect node.shown_name() == labels[function_of(node)]
     expect node.own == samples_where(stacks, stack => stack.nodes.last() == node.id)
     expect node.inclusive == samples_where(stacks, stack => stack.nodes.has(node.id))
     expect node.inclusive > 0
@@ -86,15 +89,28 @@ fn expect_folded_code(graph: Graph, stacks: [Stack]) {
 }
 
 fn is_kept(graph: Graph, function: Function) -> Bool {
-  graph.nodes.any(node => node.name == function.name)
+  graph.nodes.any(node => function_of(node) == function)
+}
+
+pub fn function_of(node: Node) -> Function {
+  Function { name: node.name, module: node.module, kind: node.kind }
+}
+
+fn plain_labels(recorded: [Function]) -> Map<Function, Text> {
+  functions = recorded + [other]
+  Map.of(functions, function => {
+    is_shared = function.name == root or functions.count(each => each.name == function.name) > 1
+    suffix: Text = if is_shared and function.module is some(module) { " ({module})" } else { "" }
+    (function, function.name + suffix)
+  })
 }
 
 data Placed { names: List<Text>, links: List<Link>, nodes: List<Int>, count: Int }
 
-fn place(graph: Graph, stack: Stack) -> Placed {
+fn place(graph: Graph, labels: Map<Function, Text>, stack: Stack) -> Placed {
   var names = List<Text>(), links = List<Link>()
   for frame in stack.frames {
-    name: Text = if is_kept(graph, frame.function) { frame.function.name } else { "[other]" }
+    name = labels[if is_kept(graph, frame.function) { frame.function } else { other }]
     is_group = name == "[other]" or frame.function.kind is :unknown
     if is_group and names.last() == name and frame.link is not :launch { continue }
     names.push(name)
@@ -113,7 +129,7 @@ fn node_for(graph: Graph, names: [Text], name: Str) -> Int {
   callers = callers_of(names, name)
   matching = graph.nodes.filter(node => {
     via = node.via else []
-    node.name == name and callers.first_items(via.size) == via
+    node.shown_name() == name and callers.first_items(via.size) == via
   })
 
   matching.max_by(node => node.via?.size else 0)?.id else panic("{name} has no node")
@@ -177,7 +193,7 @@ fn most_misplaced(stacks: [Placed], node: Int, anchor: Anchor) -> Int {
   var most = 0
   for visit in all {
     for length in 1..=visit.callers.size {
-      part = all.filter(other => other.callers.first_items(length) == visit.callers[..length])
+      part = all.filter(each => each.callers.first_items(length) == visit.callers[..length])
       most = max(most, misplaced(part, all))
     }
   }

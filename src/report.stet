@@ -2,6 +2,7 @@
 import printf
 import unicode
 import ./graph { Graph }
+import ./labels { self_label }
 
 pub type RowLimit = Int where it >= 1
 
@@ -38,7 +39,11 @@ fn summary(graph: Graph, title: Str) -> Text {
 fn copies(graph: Graph, top: RowLimit) -> Text {
   rows = graph.nodes.sorted_by(node => -node.inclusive).filter_map(node => {
     via = try node.via
-    row: List<Text> = [node.inclusive.with_commas(), node.own.with_commas(), chain(node.name, via)]
+    row: List<Text> = [
+      node.inclusive.with_commas(),
+      node.own.with_commas(),
+      chain(node.shown_name(), via),
+    ]
     row
   })
 
@@ -51,13 +56,14 @@ fn losses(graph: Graph, top: RowLimit) -> Text {
   if graph.lost.is_empty() { return "No lost calling context was found.\n" }
 
   rows = graph.lost.map(loss => {
-    name = graph.nodes[loss.node].name + if loss.call is :innermost { " (innermost)" } else { "" }
+    name = graph.nodes[loss.node].shown_name()
+      + if loss.call is :innermost { " (innermost)" } else { "" }
     row: List<Text> = [
       loss.misplaced.with_commas(),
       loss.samples.with_commas(),
       loss.actual.with_commas(),
       loss.implied.with_commas(),
-      loss.callee else "[self]",
+      loss.callee else self_label,
       chain(name, loss.via),
     ]
     row

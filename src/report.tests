@@ -58,3 +58,18 @@ test "so is one on the task that launched a nested task" {
   expect report(convert(recording_of(lines), limits), "title", top: 9)
     .contains("run (innermost) <- post <- b\n")
 }
+
+test "functions with one name in different modules are told apart" {
+  recording = recording_of(["main init f x 60", "main init@gl f y 40", "main init@net f z 30"])
+  graph = convert(recording, Limits { max_nodes: 99, min_percent: 0 })
+  expect graph.nodes.filter(node => node.name == "init").map(node => node.label)
+    == ["init (app)", "init (gl)", "init (net)"]
+  expect report(graph, "title", top: 9).lines()[5..7]
+    == ["       60     0  f <- init (app)", "       30     0  f <- init (net)"]
+}
+
+test "so are the function and the callee of a loss" {
+  recording = recording_of(["a f f@gl x 6", "b f f@gl x@net 4"])
+  expect report(convert(recording, limits), "title", top: 9)
+    .ends_with("  x (net)  f (gl) <- f (app) <- b\n")
+}

@@ -3,11 +3,17 @@ import ./call_tree { CallTree }
 import ./profile { Function }
 import ./recording { Address, Module, Recording, Sample, Symbol, Task }
 
-const app_start = 0x1000
+table Library | start: u64 {
+  gl          | 0x2000
+  net         | 0x3000
+  app         | 0x1000
+}
+
 const slot_size = 0x10
 
 // Each line is a stack, outermost frame first, and its count, as in "main paint+blend 3".
 // - "paint+blend" is an address in `paint`, where `blend` is inlined. Both are in the module "app".
+// - "init@gl" is a function of the module "gl" or "net". It can't be the first one that's named.
 // - "?gl" and "?net" are unknown addresses in those modules, and "?" is in no module.
 // - "main post => loop job" is a worker's stack, "loop job", in a task that "main post" launched.
 pub fn recording_of(lines: [Str]) -> Recording {
@@ -28,13 +34,17 @@ pub fn recording_of(lines: [Str]) -> Recording {
     samples.push(Sample { stack, count, task })
   }
 
-  functions = List.filled_by(slots.size, slot => symbol_of(slots[slot], slot))
+  var tables = Map<Text, List<Symbol>>()
+  for slot, word in slots {
+    (names, module) = word.cut('@')
+    tables.get_or_insert(module else "app", []).push(symbol_of(names, slot))
+  }
+
   Recording {
-    modules: [
-      Module { name: "gl", start: Address(0x100), size: Address(0x100) },
-      Module { name: "net", start: Address(0x200), size: Address(0x100) },
-      Module { name: "app", start: Address(app_start), size: Address(0x100_0000), functions },
-    ],
+    modules: Library.all.map(library => {
+      functions = tables.get(library.name) else []
+      Module { name: library.name, start: Address(library.start), size: Address(0x1000), functions }
+    }),
     tasks,
     samples,
   }
@@ -43,12 +53,13 @@ pub fn recording_of(lines: [Str]) -> Recording {
 fn address_of(word: Str, edit slots: List<Text>) -> Address {
   match word {
     "?" => Address(0x8)
-    "?gl" => Address(0x108)
-    "?net" => Address(0x208)
+    "?gl" => Address(0x2008)
+    "?net" => Address(0x3008)
     else => {
       slots.push_unique(word)
       slot = slots.find(word) else panic("it was just added")
-      Address(u64(app_start + slot * slot_size + 8))
+      library = Library.from_name(word.cut('@').1 else "app") else panic("no such module")
+      Address(library.start + u64(slot * slot_size + 8))
     }
   }
 }
