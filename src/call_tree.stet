@@ -63,6 +63,9 @@ pub fn Builder.finish(self, tallies: [Tally]) -> CallTree {
   CallTree { frames, ends, samples_before: running_totals(own), own }
 }
 
+// Where each frame will be in the finished tree.
+pub fn Builder.places(self) -> List<Size> { @depth_first_places(@subtree_sizes()) }
+
 // A frame is always added after its parent, which this and the next function rely on.
 fn Builder.subtree_sizes(self) -> List<Size> {
   var sizes = List<Size>.filled(@frames.size, 1)

@@ -19,8 +19,14 @@ pub data Contexts { all: List<Context>, of_frame: List<Size> }
 // A frame on the path from the root to the one that's being visited.
 data Step { frame: Size, outer_depth: Size? }  // where on the path its function was before
 
-pub fn Contexts.of(tree: CallTree, function_count: Size, anchor: Anchor) -> Contexts {
-  var all = List<Context>(), of_frame = List<Size>(), positions = Map<(Size?, Size), Size>()
+// If frames have been given nodes, those of different nodes don't share a context.
+pub fn Contexts.of(
+  tree: CallTree,
+  function_count: Size,
+  anchor: Anchor,
+  node_of_frame: [Size]? = none,
+) -> Contexts {
+  var all = List<Context>(), of_frame = List<Size>(), positions = Map<(Size?, Size, Size), Size>()
   var path = List<Step>(), innermost_depth = List<Size?>.filled(function_count, none)
 
   // For each frame, the samples through it that don't come back to its caller's function.
@@ -40,7 +46,8 @@ pub fn Contexts.of(tree: CallTree, function_count: Size, anchor: Anchor) -> Cont
       of_frame.push(of_frame[path[depth].frame])
     } else {
       caller = frame.parent.map(parent => of_frame[parent])
-      position = positions.get_or_insert((caller, frame.function), all.size)
+      node = if node_of_frame is some(nodes) { nodes[at] } else { 0 }
+      position = positions.get_or_insert((caller, frame.function, node), all.size)
       if position == all.size { all.push(Context { function: frame.function, caller }) }
       of_frame.push(position)
     }
@@ -54,12 +61,20 @@ pub fn Contexts.of(tree: CallTree, function_count: Size, anchor: Anchor) -> Cont
   Contexts { all, of_frame }
 }
 
-// Lists each node's contexts, apart from those that have no samples.
-pub fn Contexts.by_node(self, node_of_frame: [Size], node_count: Size) -> List<List<Size>> {
-  var members = List.filled(node_count, List<Size>()), is_listed = List.filled(@all.size, false)
+// Gives each function the number that `new_ids` has for it.
+pub fn Contexts.renumber(edit self, new_ids: [Size]) {
+  for edit context in @all {
+    context.function = new_ids[context.function]
+    for edit outcome in context.outcomes { outcome.callee = outcome.callee.map(id => new_ids[id]) }
+  }
+}
+
+// Groups the contexts, apart from those that have no samples.
+pub fn Contexts.by_node_and_function(self, node_of_frame: [Size]) -> Map<(Size, Size), List<Size>> {
+  var members = Map<(Size, Size), List<Size>>(), is_listed = List.filled(@all.size, false)
   for frame, context in @of_frame {
     if not replace(edit is_listed[context], true) and @all[context].samples > 0 {
-      members[node_of_frame[frame]].push(context)
+      members.get_or_insert((node_of_frame[frame], @all[context].function), []).push(context)
     }
   }
 

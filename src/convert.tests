@@ -156,3 +156,12 @@ test "so does the graph of one with drawn tables and tasks" (seed: u64) {
     max_copies: if rng.below(4) == 0 { rng.below(3) } else { none },
   })
 }
+
+// With recursion cut out, `f` has the same recorded callers on the first two stacks. But `p` and
+// `q` are folded, which gives it different chains of callers in the graph.
+test "a dependence that a copy keeps isn't reported for the recorded callers" {
+  recording = recording_of(["k m q f x 40", "k p k m q f y 30", "k m f x 35", "a b c 99", "y 41"])
+  limits = Limits { max_nodes: 11, min_percent: 0 }
+  expect convert(recording, limits).nodes.filter_map(node => node.via).has(["[other]", "k"])
+  expect_rules_hold(recording, limits)
+}

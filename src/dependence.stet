@@ -103,13 +103,15 @@ fn Group.surplus(self) -> i128 { @walkers.sum(walker => walker.surplus) }
 // A chain isn't followed past a caller that it repeats, or recursion could make it as long as the
 // recording, and the search quadratic.
 fn Group.can_split(self) -> Bool {
-  @walkers.size > 1 and @via.count(caller => caller == @via[@via.size - 1]) <= 1
+  if @walkers.size <= 1 { return false }
+  furthest = @via.last() else return true
+  furthest is not none and @via.count(caller => caller == furthest) == 1
 }
 
 fn Group.split_by_caller(self, contexts: [Context]) -> List<Group> {
   var parts = Map<Size?, List<Walker>>()
   for walker in @walkers {
-    at = walker.reached else panic("only one context has a given whole chain of callers")
+    at = walker.reached else panic("no group is split past the start of the stack")
     reached = contexts[at].caller
     caller = reached.map(position => contexts[position].function)
     parts.get_or_insert(caller, []).push(Walker { ..walker, reached })

@@ -3,8 +3,13 @@ import json { Json }
 import ./call_tree { Builder, CallTree, Frame, Tally }
 import ./profile { Function, Profile }
 
-// The functions are in order of cost, highest first, and then comes [other] if there is one.
-pub data Folding { functions: List<Function>, tree: CallTree, folded: List<FoldedCode> }
+pub data Folding {
+  functions: List<Function>,  // those that are kept, costliest first, and [other] if there is one
+  tree: CallTree,
+  folded: List<FoldedCode>,
+  ranked: List<Function>,  // all of the profile's functions, costliest first
+  frame_of: List<Size>,    // the frame that each of the profile's frames became
+}
 
 // How many of a module's functions were folded, and how many samples stopped in them.
 pub data FoldedCode { module: Text?, functions: Int, own: Int }
@@ -37,7 +42,14 @@ pub fn fold(profile: Profile, room: Int, min_samples: Int) -> Folding {
   var functions = costliest_first(unknown + named[..kept_count]).map(cost => cost.function)
   if kept_count < named.size { functions.push(other) }
 
-  Folding { tree: fold_tree(profile, functions), functions, folded: by_module(named[kept_count..]) }
+  (tree, frame_of) = fold_tree(profile, functions)
+  Folding {
+    functions,
+    tree,
+    folded: by_module(named[kept_count..]),
+    ranked: costliest_first(costs).map(cost => cost.function),
+    frame_of,
+  }
 }
 
 data Cost { function: Function, inclusive: Int, own: Int }
@@ -68,8 +80,9 @@ fn how_many_to_keep(count: Size, major_count: Size, room: Int) -> Size {
 }
 
 // Rebuilds the tree for `functions`. Any that it lacks become its last, which is then [other].
-fn fold_tree(profile: Profile, functions: [Function]) -> CallTree {
-  claim result.own.sum() == profile.tree.own.sum()
+// Also returns where each frame went.
+fn fold_tree(profile: Profile, functions: [Function]) -> (CallTree, List<Size>) {
+  claim result.0.own.sum() == profile.tree.own.sum()
 
   var positions = Map<Function, Size>()
   for at, function in functions { positions[function] = at }
@@ -84,7 +97,8 @@ fn fold_tree(profile: Profile, functions: [Function]) -> CallTree {
     tallies.push(Tally { frame: position, count: profile.tree.own[at] })
   }
 
-  builder.finish(tallies)
+  places = builder.places()
+  (builder.finish(tallies), tallies.map(tally => places[tally.frame]))
 }
 
 fn by_module(costs: [Cost]) -> List<FoldedCode> {

@@ -1,11 +1,10 @@
 // The graph that the viewer stores: functions, and the calls between them.
 import json { Json }
 import ./call_tree { CallTree, Link }
-import ./contexts { Anchor, Contexts }
-import ./dependence { Via, strongest_dependence }
 import ./fold { FoldedCode, other }
-import ./labels { labels_of, root_label }
+import ./labels { caller_labels, labels_of }
 import ./layout { Layout }
+import ./losses { Loss, losses_of }
 import ./profile { Function, Kind, Profile, UnknownAddress }
 import ./recording { Address }
 
@@ -35,19 +34,6 @@ pub data Node {
 // `samples` have this call on their stack. There's no caller for the outermost frames.
 pub data Call { caller: Size?, callee: Size, samples: Int, kinds: List<Link> }
 
-// The callers whose behavior a node hides most. `call` says which of the node's recursive calls
-// they lead to, and the other fields are those of a Dependence.
-pub data Loss {
-  node: Size,
-  call: Anchor,
-  via: List<Text>,
-  samples: Int,
-  misplaced: Int,
-  callee: Text?,
-  actual: Int,
-  implied: Int,
-}
-
 // Each address is an offset in the module, and has the samples that stopped there.
 pub data UnknownCode { module: Text?, addresses: Map<Address, Int> }
 
@@ -66,13 +52,13 @@ pub fn Graph.of(profile: Profile, layout: Layout) -> Graph {
 
   tree = layout.folding.tree
   node_of_frame = layout.node_of_frame()
-  all_labels = labels_of(profile.functions + [other])
-  labels = layout.folding.functions.map(function => all_labels[function])
+  labels = labels_of(profile.functions + [other])
+  kept_labels = layout.folding.functions.map(function => labels[function])
   Graph {
     samples: tree.total(),
-    nodes: nodes_of(layout, node_of_frame, labels),
+    nodes: nodes_of(layout, node_of_frame, kept_labels),
     calls: calls_between(tree, node_of_frame),
-    lost: losses_of(layout, node_of_frame, labels),
+    lost: losses_of(profile, layout, node_of_frame, labels),
     unknown: by_module(profile.unknown),
     folded: layout.folding.folded,
     unjoined: profile.unjoined,
@@ -125,36 +111,6 @@ fn nodes_of(layout: Layout, node_of_frame: [Size], labels: [Text]) -> List<Node>
   }
 
   nodes
-}
-
-fn losses_of(layout: Layout, node_of_frame: [Size], labels: [Text]) -> List<Loss> {
-  // Under recursion, a function may depend on who first called it or on who last did.
-  inner = Contexts.of(layout.folding.tree, layout.folding.functions.size, :innermost)
-  inner_members = inner.by_node(node_of_frame, layout.variants.size)
-
-  var losses = List<Loss>()
-  for node, variant in layout.variants {
-    on_first = strongest_dependence(layout.contexts.all, variant.members, :report)
-    on_last = strongest_dependence(inner.all, inner_members[node], :report)
-    is_inner = (on_last?.misplaced else 0) > (on_first?.misplaced else 0)
-    found = (if is_inner { on_last } else { on_first }) else continue
-    losses.push(Loss {
-      node,
-      call: if is_inner { :innermost } else { :outermost },
-      via: caller_labels(labels, found.via),
-      samples: found.samples,
-      misplaced: found.misplaced,
-      callee: found.callee.map(id => labels[id]),
-      actual: found.actual,
-      implied: found.implied,
-    })
-  }
-
-  losses.sorted_by(loss => -loss.misplaced)
-}
-
-fn caller_labels(labels: [Text], via: Via) -> List<Text> {
-  via.map(caller => if caller is some(id) { labels[id] } else { root_label })
 }
 
 fn calls_between(tree: CallTree, node_of_frame: [Size]) -> List<Call> {

@@ -1,8 +1,9 @@
 // Gives each function a label of its own, for the places that refer to a function by name.
+import ./dependence { Via }
 import ./profile { Function }
 
 // These stand where a caller or a callee would: the start of the stack, and a function's own code.
-pub const root_label = "[root]"
+const root_label = "[root]"
 pub const self_label = "[self]"
 
 // A label is the function's name, followed by its module if the name is shared.
@@ -39,4 +40,9 @@ pub fn labels_of(functions: [Function]) -> Map<Function, Text> {
   }
 
   labels
+}
+
+// `labels` has the label of each function that `via` may refer to.
+pub fn caller_labels(labels: [Text], via: Via) -> List<Text> {
+  via.map(caller => if caller is some(id) { labels[id] } else { root_label })
 }

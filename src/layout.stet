@@ -2,7 +2,7 @@
 import ./contexts { Contexts }
 import ./copies { Variant, make_copies }
 import ./fold { Folding, fold, least_room }
-import ./profile { Profile }
+import ./profile { Function, Profile }
 import ./recording { Invalid }
 
 pub type NodeLimit = Int where it >= 1
@@ -57,6 +57,10 @@ fn lay_out(profile: Profile, limits: Limits, room_for_functions: Int) -> Layout 
 }
 
 fn Limits.copies_within(self, room: Int) -> Int { min(room, @max_copies else room) }
+
+pub fn Layout.function_of(self, node: Size) -> read Function {
+  @folding.functions[@variants[node].function]
+}
 
 pub fn Layout.node_of_frame(self) -> List<Size> {
   var node_of_context = List<Size>.filled(@contexts.all.size, 0)

@@ -1,7 +1,8 @@
 // These tests run the real main on a simulated machine.
 import json
 import server/scenarios { CommandResult, check_all_or_nothing, read_file, run_command, write_file }
-import ./graph { Graph, Loss }
+import ./graph { Graph }
+import ./losses { Loss }
 import ./sketch { recording_of }
 
 fn recording_text(lines: [Str]) -> Text { json.encode_deep(recording_of(lines)) }

@@ -23,7 +23,7 @@ pub fn expect_matches_model(graph: Graph, recorded: [Stack]) {
 
   expect graph.unjoined == recorded.filter(stack => stack.is_unjoined).sum(stack => stack.count)
   expect_calls(graph, stacks)
-  expect_losses(graph, stacks)
+  expect_losses(graph, labels, recorded, stacks)
   expect_unknown_addresses(graph, recorded)
   expect_folded_code(graph, recorded)
 }
@@ -47,21 +47,43 @@ fn expect_calls(graph: Graph, stacks: [Placed]) {
   }
 }
 
-fn expect_losses(graph: Graph, stacks: [Placed]) {
+// Every function is measured on the recorded stacks, and [other] as a whole on the folded ones.
+fn expect_losses(graph: Graph, labels: Map<Function, Text>, recorded: [Stack], folded: [Placed]) {
+  unfolded = List.filled_by(recorded.size, at => unfold(graph, labels, recorded[at], folded[at]))
+  var loss_count = 0
   for node in graph.nodes {
-    reported = graph.lost.filter(loss => loss.node == node.id)
-    expect reported.sum(loss => loss.misplaced) == max(
-      most_misplaced(stacks, node.id, :outermost),
-      most_misplaced(stacks, node.id, :innermost),
-    )
-    for loss in reported {
-      all = visits_of(stacks, node.id, loss.call)
-      part = all.filter(visit => visit.callers.first_items(loss.via.size) == loss.via)
-      expect loss.samples == total(part) and loss.misplaced == misplaced(part, all)
-      expect loss.actual == total_in(part, loss.callee)
-      expect loss.implied == total(part) * total_in(all, loss.callee) / total(all)
+    is_other = node.kind is :other
+    stacks = if is_other { folded } else { unfolded[..] }
+    loss_count += expect_loss(graph, stacks, node, function: none)
+    if not is_other { continue }
+    for function in functions_in(recorded).filter(function => not is_kept(graph, function)) {
+      loss_count += expect_loss(graph, unfolded, node, labels[function])
     }
   }
+
+  expect graph.lost.size == loss_count
+  expect graph.lost.map(loss => -loss.misplaced).is_sorted()
+}
+
+// Returns how many losses the graph lists for this node and function.
+fn expect_loss(graph: Graph, stacks: [Placed], node: Node, function: Text?) -> Int {
+  name = function else node.shown_name()
+  reported = graph.lost.filter(loss => loss.node == node.id and loss.function == function)
+  expect reported.size <= 1
+  expect reported.sum(loss => loss.misplaced) == max(
+    most_misplaced(visits_of(stacks, node.id, name, :outermost)),
+    most_misplaced(visits_of(stacks, node.id, name, :innermost)),
+  )
+  for loss in reported {
+    all = visits_of(stacks, node.id, name, loss.call)
+    part = all.filter(visit => visit.callers.first_items(loss.via.size) == loss.via)
+    expect loss.samples == total(part) and loss.misplaced == misplaced(part, all)
+    expect loss.actual == total_in(part, loss.callee)
+    expect loss.implied == total(part) * total_in(all, loss.callee) / total(all)
+    expect loss.actual > loss.implied
+  }
+
+  reported.size
 }
 
 fn expect_unknown_addresses(graph: Graph, stacks: [Stack]) {
@@ -125,6 +147,22 @@ fn place(graph: Graph, labels: Map<Function, Text>, stack: Stack) -> Placed {
   }
 }
 
+// The stack as it was recorded, with the node that each frame went to.
+fn unfold(graph: Graph, labels: Map<Function, Text>, stack: Stack, folded: Placed) -> Placed {
+  var placed = Placed { names: [], links: [], nodes: [], count: stack.count }
+  for frame in stack.frames {
+    name = labels[frame.function]
+    is_in_run = frame.function.kind is :unknown and placed.names.last() == name
+    if is_in_run and frame.link is not :launch { continue }
+    placed.names.push(name)
+    placed.links.push(frame.link)
+    shown = labels[if is_kept(graph, frame.function) { frame.function } else { other }]
+    placed.nodes.push(node_for(graph, folded.names, shown))
+  }
+
+  placed
+}
+
 fn node_for(graph: Graph, names: [Text], name: Str) -> Int {
   callers = callers_of(names, name)
   matching = graph.nodes.filter(node => {
@@ -149,11 +187,12 @@ fn samples_where(stacks: [Placed], is_counted: fn(Placed) -> Bool) -> Int {
 
 data Visit { callers: List<Text>, callee: Text?, count: Int }
 
-fn visits_of(stacks: [Placed], node: Int, anchor: Anchor) -> List<Visit> {
+fn visits_of(stacks: [Placed], node: Int, name: Str, anchor: Anchor) -> List<Visit> {
   stacks.filter_map(stack => {
-    innermost = try stack.nodes.find_last_where(each => each == node)
+    innermost = try stack.names.find_last_where(each => each == name)
+    if stack.nodes[innermost] != node { return none }
     callers = match anchor {
-      :outermost => callers_of(stack.names, stack.names[innermost])
+      :outermost => callers_of(stack.names, name)
       :innermost => up_to_first_repeat(stack.names[..innermost].reversed())
     }
 
@@ -188,8 +227,7 @@ fn misplaced(part: [Visit], all: [Visit]) -> Int {
   distance.ceil_div(2 * total(all))
 }
 
-fn most_misplaced(stacks: [Placed], node: Int, anchor: Anchor) -> Int {
-  all = visits_of(stacks, node, anchor)
+fn most_misplaced(all: [Visit]) -> Int {
   var most = 0
   for visit in all {
     for length in 1..=visit.callers.size {

@@ -56,8 +56,8 @@ fn losses(graph: Graph, top: RowLimit) -> Text {
   if graph.lost.is_empty() { return "No lost calling context was found.\n" }
 
   rows = graph.lost.map(loss => {
-    name = graph.nodes[loss.node].shown_name()
-      + if loss.call is :innermost { " (innermost)" } else { "" }
+    function = loss.function else graph.nodes[loss.node].shown_name()
+    name = function + if loss.call is :innermost { " (innermost)" } else { "" }
     row: List<Text> = [
       loss.misplaced.with_commas(),
       loss.samples.with_commas(),

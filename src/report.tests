@@ -73,3 +73,17 @@ test "so are the function and the callee of a loss" {
   expect report(convert(recording, limits), "title", top: 9)
     .ends_with("  x (net)  f (gl) <- f (app) <- b\n")
 }
+
+test "a dependence is reported whether its callers, its callees or the function itself is folded" {
+  recording = recording_of(["main a f x 30", "main b f y 30"])
+  graph = convert(recording, Limits { max_nodes: each(1..=6), min_percent: 0.1 })
+  expect report(graph, "title", top: 9).lines().any(line => {
+    line.words().list() == ["15", "30", "30", "15", "x", "f", "<-", "a"]
+  })
+}
+
+test "so is the context that's lost by merging functions that each have one caller" {
+  recording = recording_of(["a p x 3", "b q y 2", "a 9", "b 9", "x 9", "y 9"])
+  expect report(convert(recording, Limits { max_nodes: 5, min_percent: 0 }), "title", top: 9)
+    .ends_with("  y   [other] <- b\n")
+}
