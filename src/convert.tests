@@ -2,6 +2,7 @@ import random
 import ./drawn { draw_recording }
 import ./layout { Percent }
 import ./model { expect_matches_model, function_of, functions_in }
+import ./plain_choices { Choice, fewest_nodes, inclusive, is_worth_a_node, plain_choices }
 import ./plain_stacks { plain_stacks }
 import ./recording { Invalid }
 import ./sketch { recording_of }
@@ -56,6 +57,11 @@ test "room that copies don't need goes back to functions" {
   expect names(lines, Limits { max_nodes: 6, min_percent: 0 }) == ["a", "b", "c", "d", "e", "f"]
 }
 
+test "so does the room of a copy that's needless once those functions are back" {
+  lines = ["a b c 38", "d e f 44", "g h c 16", "i 48", "j h 36", "k 45"]
+  expect names(lines, Limits { max_nodes: 11, min_percent: 0 }).sorted().join("") == "abcdefghijk"
+}
+
 test "the largest limits work" {
   limits = Limits { max_nodes: Int.max_value(), min_percent: 0, max_copies: Int.max_value() }
   expect names(["a f 2", "b f a 1"], limits).count(name => name == "f") == 2
@@ -92,12 +98,14 @@ fn expect_rules_hold(take recording: Recording, limits: Limits) {
   stacks = plain_stacks(recording)
   recorded = functions_in(stacks)
   unknown = recorded.filter(function => function.kind is :unknown)
-  if limits.max_nodes < min(unknown.size + 1, recorded.size) {
+  if limits.max_nodes < fewest_nodes(stacks) {
     expect convert(recording, limits) fails Invalid { .. }
     return
   }
 
   graph = convert(recording, limits)
+  expect graph.nodes.map(node => Choice { name: node.shown_name(), via: node.via else [] })
+    == plain_choices(stacks, limits)
   expect_matches_model(graph, stacks)
   expect graph.nodes.size <= limits.max_nodes
   expect graph.nodes.count(node => node.via is not none)
@@ -110,8 +118,15 @@ fn expect_rules_hold(take recording: Recording, limits: Limits) {
   for function in recorded {
     nodes = graph.nodes.filter(node => function_of(node) == function)
     if nodes.is_empty() and not unknown.has(function) { continue }
-    through = stacks.filter(stack => stack.frames.any(frame => frame.function == function))
-    expect nodes.sum(node => node.inclusive) == through.sum(stack => stack.count)
+    expect nodes.sum(node => node.inclusive) == inclusive(stacks, function)
+  }
+
+  // No function is folded while a cheaper one is kept, or while it's worth a node that's free.
+  kept = graph.nodes.filter(node => node.kind is :function).map(node => function_of(node))
+  for function in recorded.filter(each => each.kind is :function and not kept.has(each)) {
+    cost = inclusive(stacks, function)
+    expect kept.all(each => inclusive(stacks, each) >= cost)
+    expect graph.nodes.size == limits.max_nodes or not is_worth_a_node(cost, stacks, limits)
   }
 
   expect graph.unknown.size == unknown.size
@@ -164,4 +179,15 @@ test "a dependence that a copy keeps isn't reported for the recorded callers" {
   limits = Limits { max_nodes: 11, min_percent: 0 }
   expect convert(recording, limits).nodes.filter_map(node => node.via).has(["[other]", "k"])
   expect_rules_hold(recording, limits)
+}
+
+test "and that of one whose functions and copies compete for the nodes" (seed: u64) {
+  var rng = random.new(seed)
+  sketches = List.filled_by(4 + rng.below(12), _ => {
+    words = List.filled_by(1 + rng.below(4), _ => "f{rng.below(20)}")
+    "{words.join(" ")} {1 + rng.below(50)}"
+  })
+
+  limits = Limits { max_nodes: 6 + rng.below(14), min_percent: Percent.units(rng.below(3000)) }
+  expect_rules_hold(recording_of(sketches.map(sketch => sketch[..])), limits)
 }

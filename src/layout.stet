@@ -29,20 +29,22 @@ pub fn Layout.of(profile: Profile, limits: Limits) -> Layout {
   }
 
   reserve = limits.copies_within((limits.max_nodes - needed) / nodes_per_reserved_copy)
-  layout = lay_out(profile, limits, limits.max_nodes - reserve)
+  var room = limits.max_nodes - reserve
+  loop {
+    invariant needed <= room <= limits.max_nodes
 
-  // If functions were crowded out for copies that weren't needed, give them that room back.
-  copy_count = layout.variants.size - layout.folding.functions.size
-  if copy_count < reserve and layout.folding.functions.size == limits.max_nodes - reserve {
-    return lay_out(profile, limits, limits.max_nodes - copy_count)
+    // If functions were crowded out for copies that weren't needed, give them that room back. A
+    // function that comes out of [other] can make another copy needless, so this may repeat.
+    layout = lay_out(profile, limits, room)
+    unused = limits.max_nodes - layout.variants.size
+    if unused == 0 or layout.folding.functions.size < room { return layout }
+    room += unused
   }
-
-  layout
 }
 
 fn lay_out(profile: Profile, limits: Limits, room_for_functions: Int) -> Layout {
   require least_room(profile) <= room_for_functions <= limits.max_nodes
-  claim result.variants.size <= limits.max_nodes
+  claim result.folding.functions.size <= result.variants.size <= limits.max_nodes
   claim result.folding.tree.own.sum() == profile.tree.own.sum()
   claim result.shows_unknown_code(profile)
 

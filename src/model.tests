@@ -1,5 +1,5 @@
-// A slow, plain model of a graph, which works on whole stacks of labels. It takes the graph's word
-// for which nodes there are, and works out every number in it.
+// A slow, plain model of a graph, which works on whole stacks of labels. Given the graph's nodes,
+// which plain_choices.tests checks, it works out every number in the graph.
 import ./call_tree { Link }
 import ./contexts { Anchor }
 import ./fold { FoldedCode }
@@ -9,7 +9,7 @@ import ./profile { Function }
 import ./recording { Address }
 
 const root = "[root]"
-const other = Function { name: "[other]", module: none, kind: :other }
+pub const other = Function { name: "[other]", module: none, kind: :other }
 
 pub fn expect_matches_model(graph: Graph, recorded: [Stack]) {
   labels = plain_labels(functions_in(recorded))
@@ -118,7 +118,7 @@ pub fn function_of(node: Node) -> Function {
   Function { name: node.name, module: node.module, kind: node.kind }
 }
 
-fn plain_labels(recorded: [Function]) -> Map<Function, Text> {
+pub fn plain_labels(recorded: [Function]) -> Map<Function, Text> {
   functions = recorded + [other]
   Map.of(functions, function => {
     is_shared = function.name == root or functions.count(each => each.name == function.name) > 1
@@ -130,21 +130,29 @@ fn plain_labels(recorded: [Function]) -> Map<Function, Text> {
 data Placed { names: List<Text>, links: List<Link>, nodes: List<Int>, count: Int }
 
 fn place(graph: Graph, labels: Map<Function, Text>, stack: Stack) -> Placed {
-  var names = List<Text>(), links = List<Link>()
-  for frame in stack.frames {
-    name = labels[if is_kept(graph, frame.function) { frame.function } else { other }]
-    is_group = name == "[other]" or frame.function.kind is :unknown
-    if is_group and names.last() == name and frame.link is not :launch { continue }
-    names.push(name)
-    links.push(frame.link)
-  }
-
+  frames = fold_stack(stack, graph.nodes.map(node => function_of(node)), labels)
+  names = frames.map(((name, _)) => name)
   Placed {
     nodes: names.map(name => node_for(graph, names, name)),
     names,
-    links,
+    links: frames.map(((_, link)) => link),
     count: stack.count,
   }
+}
+
+pub fn fold_stack(
+  stack: Stack,
+  kept: [Function],
+  labels: Map<Function, Text>,
+) -> List<(Text, Link)> {
+  var frames = List<(Text, Link)>()
+  for frame in stack.frames {
+    function = if kept.has(frame.function) { frame.function } else { other }
+    is_in_run = function.kind is not :function and frames.last()?.0 == labels[function]
+    if not is_in_run or frame.link is :launch { frames.push((labels[function], frame.link)) }
+  }
+
+  frames
 }
 
 // The stack as it was recorded, with the node that each frame went to.
@@ -174,7 +182,7 @@ fn node_for(graph: Graph, names: [Text], name: Str) -> Int {
 }
 
 // The caller of the function's outermost call, then the caller of that one's, and so on.
-fn callers_of(names: [Text], name: Str) -> List<Text> {
+pub fn callers_of(names: [Text], name: Str) -> List<Text> {
   outermost = names.find_where(each => each == name) else panic("it's on the stack")
   if outermost == 0 { return [root] }
   var callers: List<Text> = [names[outermost - 1]]
@@ -185,7 +193,7 @@ fn samples_where(stacks: [Placed], is_counted: fn(Placed) -> Bool) -> Int {
   stacks.filter(stack => is_counted(stack)).sum(stack => stack.count)
 }
 
-data Visit { callers: List<Text>, callee: Text?, count: Int }
+pub data Visit { callers: List<Text>, callee: Text?, count: Int }
 
 fn visits_of(stacks: [Placed], node: Int, name: Str, anchor: Anchor) -> List<Visit> {
   stacks.filter_map(stack => {
@@ -212,19 +220,21 @@ fn up_to_first_repeat(names: [Text]) -> List<Text> {
   callers
 }
 
-fn total(visits: [Visit]) -> Int { visits.sum(visit => visit.count) }
+pub fn total(visits: [Visit]) -> Int { visits.sum(visit => visit.count) }
 
 fn total_in(visits: [Visit], callee: Text?) -> Int {
   total(visits.filter(visit => visit.callee == callee))
 }
 
-// Half the distance between what the part did and what the average would have it do.
-fn misplaced(part: [Visit], all: [Visit]) -> Int {
-  distance = Set.of(all.map(visit => visit.callee)).keys().sum(callee => {
+pub fn misplaced(part: [Visit], all: [Visit]) -> Int {
+  distance(part, all).ceil_div(2 * total(all))
+}
+
+// How far what the part did is from what the average would have it do, times `total(all)`.
+pub fn distance(part: [Visit], all: [Visit]) -> Int {
+  Set.of(all.map(visit => visit.callee)).keys().sum(callee => {
     (total_in(part, callee) * total(all) - total(part) * total_in(all, callee)).abs()
   })
-
-  distance.ceil_div(2 * total(all))
 }
 
 fn most_misplaced(all: [Visit]) -> Int {

@@ -1,0 +1,141 @@
+// A slow, plain model of which nodes a graph has, written from the rules in NOTES.md.
+import ./layout { Limits }
+import ./model {
+  Visit, callers_of, distance, fold_stack, functions_in, misplaced, other, plain_labels, total,
+}
+import ./plain_stacks { Stack }
+import ./profile { Function }
+
+// A node's label, and those of the callers that it's for.
+pub data Choice { name: Text, via: List<Text> = [] }
+
+pub fn plain_choices(stacks: [Stack], limits: Limits) -> List<Choice> {
+  spare = limits.max_nodes - fewest_nodes(stacks)
+  reserve = min(spare / 5, limits.max_copies else spare)
+  var room = limits.max_nodes - reserve
+  loop {
+    choices = choose(stacks, limits, room)
+    copy_count = choices.count(choice => not choice.via.is_empty())
+    if room + copy_count >= limits.max_nodes { return choices }
+    room = limits.max_nodes - copy_count
+  }
+}
+
+pub fn fewest_nodes(stacks: [Stack]) -> Int {
+  functions = functions_in(stacks)
+  min(functions.count(function => function.kind is :unknown) + 1, functions.size)
+}
+
+pub fn inclusive(stacks: [Stack], function: Function) -> Int {
+  through = stacks.filter(stack => stack.frames.any(frame => frame.function == function))
+  through.sum(stack => stack.count)
+}
+
+fn own(stacks: [Stack], function: Function) -> Int {
+  stacks.filter(stack => stack.frames.last()?.function == function).sum(stack => stack.count)
+}
+
+pub fn is_worth_a_node(samples: Int, stacks: [Stack], limits: Limits) -> Bool {
+  samples * 100_000 >= stacks.sum(stack => stack.count) * limits.min_percent.units
+}
+
+fn choose(stacks: [Stack], limits: Limits, room_for_functions: Int) -> List<Choice> {
+  kept = functions_to_keep(stacks, limits, room_for_functions)
+  labels = plain_labels(functions_in(stacks))
+  names = kept.map(function => labels[function])
+  var visits = Map<Text, List<Visit>>()
+  for stack in stacks {
+    folded = fold_stack(stack, kept, labels).map(((name, _)) => name)
+    for name in Set.of(folded) {
+      innermost = folded.find_last_where(each => each == name) else panic("it's on the stack")
+      callee: Text? = folded.get(innermost + 1)
+      visit = Visit { callers: callers_of(folded, name), callee, count: stack.count }
+      visits.get_or_insert(name, []).push(visit)
+    }
+  }
+
+  var choices = names.map(name => Choice { name })
+  most_nodes = min(limits.max_nodes, names.size + (limits.max_copies else limits.max_nodes))
+  loop {
+    // Ties go to the older node, the shorter chain, the rarer callers and the costlier callers.
+    var best: Candidate? = none
+    for choice in choices {
+      candidates = candidates_in(visits_to(choice, choices, visits), choice.name)
+        .sorted_by(each => (each.via.size, each.samples, ranks(each.via, names)))
+      for candidate in candidates {
+        fits = choices.size + candidate.via.size <= most_nodes
+        is_better = candidate.misplaced * (best?.via.size else 1)
+          > (best?.misplaced else 0) * candidate.via.size
+        if fits and is_better and is_worth_a_node(candidate.misplaced, stacks, limits) {
+          best = candidate
+        }
+      }
+    }
+
+    chosen = best
+      else return choices.sorted_by(each => (ranks([each.name], names), ranks(each.via, names)))
+    copy_chain(edit choices, visits, chosen)
+  }
+}
+
+// Costliest first, and then [other] if it's needed.
+fn functions_to_keep(stacks: [Stack], limits: Limits, room: Int) -> List<Function> {
+  all = functions_in(stacks).sorted_by(function => {
+    (-inclusive(stacks, function), -own(stacks, function), function.module else "", function.name)
+  })
+
+  var kept = all.filter(function => {
+    function.kind is :unknown or is_worth_a_node(inclusive(stacks, function), stacks, limits)
+  })
+
+  if all.size <= room and kept.size >= all.size - 1 { return all }
+  while kept.size >= room {
+    kept.remove(kept.find_last_where(function => function.kind is :function) else panic("no room"))
+  }
+
+  kept.push(other)
+  kept
+}
+
+fn ranks(callers: [Text], names: [Text]) -> List<Int> {
+  callers.map(name => names.find(name) else -1)
+}
+
+data Candidate { name: Text, via: List<Text>, samples: Int, misplaced: Int }
+
+// Every chain of callers whose outcomes differ from the other callers' by at least a tenth.
+fn candidates_in(all: [Visit], name: Str) -> List<Candidate> {
+  var chains = Set<List<Text>>()
+  for visit in all {
+    for length in 1..=visit.callers.size { chains.add(copy visit.callers[..length]) }
+  }
+
+  chains.keys().filter_map(via => {
+    part = all.filter(visit => is_via(visit.callers, via))
+    if 5 * distance(part, all) < total(part) * (total(all) - total(part)) { return none }
+    Candidate { name, via, samples: total(part), misplaced: misplaced(part, all) }
+  })
+}
+
+// Copies the function, and each caller along its chain that would mix these samples with others.
+fn copy_chain(edit choices: List<Choice>, visits: Map<Text, List<Visit>>, chosen: Candidate) {
+  for step in 0..chosen.via.size {
+    name = if step == 0 { chosen.name } else { chosen.via[step - 1] }
+    via = copy chosen.via[step..]
+    mixed = visits_to(choice_for(name, via, choices), choices, visits)
+    if 0 < mixed.count(visit => is_via(visit.callers, via)) < mixed.size {
+      choices.push(Choice { name, via })
+    }
+  }
+}
+
+fn visits_to(choice: Choice, choices: [Choice], visits: Map<Text, List<Visit>>) -> List<Visit> {
+  visits[choice.name].filter(visit => choice_for(choice.name, visit.callers, choices) == choice)
+}
+
+fn choice_for(name: Str, callers: [Text], choices: [Choice]) -> Choice {
+  matching = choices.filter(choice => choice.name == name and is_via(callers, choice.via))
+  matching.max_by(choice => choice.via.size) else panic("{name} has no node")
+}
+
+fn is_via(callers: [Text], via: [Text]) -> Bool { callers.first_items(via.size) == via }
