@@ -7,6 +7,10 @@ import ./layout { CopyLimit, Limits, NodeLimit, Percent }
 import ./recording { Invalid, Recording }
 import ./report { RowLimit, report }
 
+// Files are only written by `io.save`, which replaces them whole, and never over a recording.
+claim never uses files except [files.read, io.make_folders, io.save]
+claim before io.save(path, _, _) { last is_recording(path, _) returned false }
+
 // Converts sampled recordings into call graphs.
 data Options {
   recordings: Files,
@@ -43,12 +47,17 @@ fn check_names_differ(recordings: [cli.File]) {
 
 fn file_id(path: Path) -> FileId? { io.stat(path).map(stat => (stat.device, stat.inode)) }
 
-fn convert_file(file: cli.File, options: Options, inputs: Set<FileId>) {
-  out: Path = "{options.out.path()}/{graph_name(file)}"
-  if file_id(out) is some(id) and inputs.has(id) {
-    fail Invalid { reason: "its graph, {graph_name(file)}, would overwrite a recording" }
-  }
+// A file that's named in this run counts as a recording even if it can't be read as one.
+fn is_recording(path: Path, inputs: Set<FileId>) -> Bool {
+  stat = io.stat(path) else return false
+  if inputs.has((stat.device, stat.inode)) { return true }
+  if stat.kind is not :file { return false }
+  contents = io.read(path)
+  _ = Recording.parse(contents) catch _ { return false }
+  true
+}
 
+fn convert_file(file: cli.File, options: Options, inputs: Set<FileId>) {
   limits = Limits {
     max_nodes: options.max_nodes,
     min_percent: options.min_percent,
@@ -56,6 +65,11 @@ fn convert_file(file: cli.File, options: Options, inputs: Set<FileId>) {
   }
 
   graph = convert(Recording.parse(io.read(file.path())), limits)
+  out: Path = "{options.out.path()}/{graph_name(file)}"
+  if is_recording(out, inputs) {
+    fail Invalid { reason: "its graph, {graph_name(file)}, would overwrite a recording" }
+  }
+
   io.make_folders(options.out.path())
   io.save(out, graph.file_text())
   Console.print(report(graph, "{file.text()} -> {graph_name(file)}", options.top))

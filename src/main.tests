@@ -59,6 +59,38 @@ test "a graph never overwrites a recording" with scenarios {
   })
 }
 
+test "nor one that isn't named in the run" with scenarios {
+  with_tool(() => {
+    precious = recording_text(["main 1"])
+    write_file("old/a.graph.json", precious)
+    expect run_command("a.json -o old") == CommandResult {
+      exit_code: 1,
+      stderr: "callgraph: a.json: its graph, a.graph.json, would overwrite a recording\n",
+    }
+
+    expect read_file("old/a.graph.json") == precious
+  })
+}
+
+test "nor a damaged one that is named" with scenarios {
+  with_tool(() => {
+    write_file("a.graph.json", `{"samples": [`)
+    expect run_command("a.json a.graph.json -o .").exit_code == 1
+    expect read_file("a.graph.json") == `{"samples": [`
+  })
+}
+
+test "a graph replaces an earlier one, unless its recording is refused" with scenarios {
+  with_tool(() => {
+    expect run_command("a.json -o out").exit_code == 0
+    write_file("a.json", recording_text(["main ?gl 9"]))
+    expect run_command("a.json -o out --max-nodes 1").exit_code == 1
+    expect saved_graph("out/a.graph.json").samples == 4
+    expect run_command("a.json -o out").exit_code == 0
+    expect saved_graph("out/a.graph.json").samples == 9
+  })
+}
+
 test "whatever fails, a graph is the old one or the new one" with scenarios {
   with_tool(() => {
     write_file("old/a.graph.json", "the old graph")
