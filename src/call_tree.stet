@@ -1,5 +1,6 @@
 // A recording's stacks, merged where they begin alike. Nothing here recurses, since a chain of
 // tasks can make a stack as deep as the recording is long.
+part proofs/depth_first
 
 // How a function was entered: by a call, as code inlined into its caller, or as the start of a
 // worker's stack that was joined to the code that launched its task.
@@ -23,13 +24,19 @@ pub type CallTree {
 }
   claim @ends.size == @frames.size and @own.size == @frames.size
   claim are_running_totals(@samples_before, @own)
+  claim parents_come_first(@frames)
+  claim are_subtree_ends(@frames, @ends)
 
 pub type Builder { frames: List<Frame> = [], positions: Map<Frame, Size> = Map() }
+  claim parents_come_first(@frames)
+  claim every frame, position in @positions { @frames.get(position) == frame }
 
 pub fn Builder.new() -> Builder { Builder {} }
 
 // Returns the frame's position, adding it if it's new.
 pub fn Builder.enter(edit self, frame: Frame) -> Size {
+  require (frame.parent else -1) < @frames.size
+
   position = @positions.get_or_insert(frame, @frames.size)
   if position == @frames.size { @frames.push(frame) }
   position
@@ -53,11 +60,18 @@ pub fn Builder.finish(self, tallies: [Tally]) -> CallTree {
   sizes = @subtree_sizes()
   places = @depth_first_places(sizes)
   var frames = copy @frames, ends = List<Size>.filled(@frames.size, 0)
+  proof places_differ(@frames, places)
   for at, frame in @frames {
+    invariant frames.size == @frames.size and ends.size == @frames.size
+    invariant every done in 0..at { is_moved(@frames, frames, places, done) }
+    invariant every done in 0..at { ends.get(places[done]) == end_of(@frames, done) }
+
+    proof inside_parent(@frames, at)
     frames[places[at]] = Frame { ..frame, parent: frame.parent.map(parent => places[parent]) }
     ends[places[at]] = places[at] + sizes[at]
   }
 
+  proof moved_is_depth_first(@frames, frames, places, ends)
   var own = List<Samples>.filled(@frames.size, 0)
   for tally in tallies { own[places[tally.frame]] += tally.count }
   CallTree { frames, ends, samples_before: running_totals(own), own }
@@ -66,10 +80,15 @@ pub fn Builder.finish(self, tallies: [Tally]) -> CallTree {
 // Where each frame will be in the finished tree.
 pub fn Builder.places(self) -> List<Size> { @depth_first_places(@subtree_sizes()) }
 
-// A frame is always added after its parent, which this and the next function rely on.
 fn Builder.subtree_sizes(self) -> List<Size> {
+  claim result.size == @frames.size
+  claim every at, size in result { size == 1 + below(@frames, at, at + 1) }
+
   var sizes = List<Size>.filled(@frames.size, 1)
   for at, frame in reverse @frames {
+    invariant sizes.size == @frames.size
+    invariant every p in 0..@frames.size { sizes[p] == 1 + below(@frames, p, max(at, p + 1)) }
+
     if frame.parent is some(parent) { sizes[parent] += sizes[at] }
   }
 
@@ -77,8 +96,17 @@ fn Builder.subtree_sizes(self) -> List<Size> {
 }
 
 fn Builder.depth_first_places(self, sizes: [Size]) -> List<Size> {
+  proved require sizes.size == @frames.size
+  proved require every at, size in sizes { size == 1 + below(@frames, at, at + 1) }
+  claim are_places(@frames, result)
+
   var places = List<Size>(), next_child = List<Size>(), next_root: Size = 0
   for at, frame in @frames {
+    invariant places.size == at and next_child.size == at
+    invariant every done in 0..at { places[done] == place_of(@frames, done) }
+    invariant every p in 0..at { next_child[p] == end_of(@frames, p) - below(@frames, p, at) }
+    invariant next_root == end_of(@frames, -1) - below(@frames, -1, at)
+
     edit next = if frame.parent is some(parent) { next_child[parent] } else { next_root }
     place = replace(edit next, next + sizes[at])
     places.push(place)
@@ -152,6 +180,32 @@ pub fn CallTree.inclusive_by_key(self, keys: [Size], key_count: Size) -> List<In
   }
 
   counts
+}
+
+pub spec fn parents_come_first(frames: [Frame]) -> Bool {
+  every at in 0..frames.size { follows_parent(frames, at) }
+}
+
+pub spec fn follows_parent(frames: [Frame], at: Int) -> Bool {
+  (frames.get(at)?.parent else -1) < at
+}
+
+// True if `outer` is the frame `at`, or its parent, or its parent's parent, and so on.
+pub spec fn leads_to(frames: [Frame], outer: Int, at: Int) -> Bool {
+  decreases at
+  claim if result { 0 <= outer <= at < frames.size }
+
+  frame = frames.get(at) else return false
+  outer == at or (frame.parent is some(parent) and parent < at and leads_to(frames, outer, parent))
+}
+
+pub spec fn are_subtree_ends(frames: [Frame], ends: [Size]) -> Bool {
+  every outer in 0..frames.size { is_subtree_end(frames, ends, outer) }
+}
+
+pub spec fn is_subtree_end(frames: [Frame], ends: [Size], outer: Int) -> Bool {
+  ends.get(outer) is some(end)
+    and every at in 0..frames.size { (outer <= at < end) == leads_to(frames, outer, at) }
 }
 
 spec fn are_running_totals(totals: [Int], counts: [Int]) -> Bool {
