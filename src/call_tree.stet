@@ -1,6 +1,9 @@
 // A recording's stacks, merged where they begin alike. Nothing here recurses, since a chain of
 // tasks can make a stack as deep as the recording is long.
-part proofs/depth_first
+part proofs/depth_first, proofs/tallies
+
+import ./function { Function }
+import ./meaning { Query }
 
 // How a function was entered: by a call, as code inlined into its caller, or as the start of a
 // worker's stack that was joined to the code that launched its task.
@@ -27,7 +30,7 @@ pub type CallTree {
   claim parents_come_first(@frames)
   claim are_subtree_ends(@frames, @ends)
 
-pub type Builder { frames: List<Frame> = [], positions: Map<Frame, Size> = Map() }
+pub type Builder { pub readonly frames: List<Frame> = [], positions: Map<Frame, Size> = Map() }
   claim parents_come_first(@frames)
   claim every frame, position in @positions { @frames.get(position) == frame }
 
@@ -36,15 +39,19 @@ pub fn Builder.new() -> Builder { Builder {} }
 // Returns the frame's position, adding it if it's new.
 pub fn Builder.enter(edit self, frame: Frame) -> Size {
   require (frame.parent else -1) < @frames.size
+  claim @has_entered(old self, frame, result)
 
   position = @positions.get_or_insert(frame, @frames.size)
   if position == @frames.size { @frames.push(frame) }
+  proof entering_keeps_stacks(old @frames, @frames)
   position
 }
 
 // Like `enter`, for a "function" that stands for many. A run of such frames becomes one, as it
 // would otherwise look like recursion.
 pub fn Builder.enter_group(edit self, frame: Frame) -> Size {
+  claim @has_entered(old self, frame, result)
+
   if frame.parent is some(parent)
       and @frames[parent].function == frame.function
       and frame.link is not :launch {
@@ -56,6 +63,11 @@ pub fn Builder.enter_group(edit self, frame: Frame) -> Size {
 
 pub fn Builder.finish(self, tallies: [Tally]) -> CallTree {
   claim result.own.sum() == tallies.sum(tally => tally.count)
+  claim every functions: List<Function> {
+    every query: Query {
+      result.samples_for(functions, query) == tallied(@frames, functions, query, tallies)
+    }
+  }
 
   sizes = @subtree_sizes()
   places = @depth_first_places(sizes)
@@ -73,7 +85,27 @@ pub fn Builder.finish(self, tallies: [Tally]) -> CallTree {
 
   proof moved_is_depth_first(@frames, frames, places, ends)
   var own = List<Samples>.filled(@frames.size, 0)
-  for tally in tallies { own[places[tally.frame]] += tally.count }
+  for at, tally in tallies {
+    invariant own.size == frames.size
+    invariant every functions: List<Function> {
+      every query: Query {
+        counted(frames, own, functions, query) == tallied(@frames, functions, query, tallies[..at])
+      }
+    }
+
+    spec before = own
+    own[places[tally.frame]] += tally.count
+    prove every functions: List<Function> {
+      every query: Query {
+        counted(frames, own, functions, query)
+          == tallied(@frames, functions, query, tallies[..at + 1])
+      }
+    } by {
+      moving_keeps_stacks(@frames, frames, places, functions, query, tally.frame)
+      one_count_changed(frames, before, own, functions, query, places[tally.frame])
+    }
+  }
+
   CallTree { frames, ends, samples_before: running_totals(own), own }
 }
 
@@ -180,6 +212,63 @@ pub fn CallTree.inclusive_by_key(self, keys: [Size], key_count: Size) -> List<In
   }
 
   counts
+}
+
+// The samples at `position` count for the frame's function and its callers, and no others change.
+pub spec fn Builder.has_entered(self, earlier: Builder, frame: Frame, position: Int) -> Bool {
+  (@frames == earlier.frames or @frames == earlier.frames + [frame])
+    and 0 <= position < @frames.size
+    and every functions: List<Function> {
+      every query: Query {
+        frame_counts(@frames, functions, query, position)
+            == (functions.get(frame.function) == query.function
+              or caller_counts(earlier.frames, functions, query, frame.parent))
+          and every at in 0..earlier.frames.size {
+            frame_counts(@frames, functions, query, at)
+              == frame_counts(earlier.frames, functions, query, at)
+          }
+      }
+    }
+}
+
+// The samples that count for the query, if the frames refer to `functions`.
+pub spec fn CallTree.samples_for(self, functions: [Function], query: Query) -> Int {
+  counted(@frames, @own, functions, query)
+}
+
+pub spec fn counted(frames: [Frame], own: [Int], functions: [Function], query: Query) -> Int {
+  range_list(0, own.size)
+    .sum(at => if frame_counts(frames, functions, query, at) { own[at] } else { 0 })
+}
+
+pub spec fn tallied(frames: [Frame], functions: [Function], query: Query, tallies: [Tally]) -> Int {
+  tallies.sum(tally => if frame_counts(frames, functions, query, tally.frame) {
+    tally.count
+  } else {
+    0
+  })
+}
+
+// True if the samples that stop at this frame count for the query.
+pub spec fn frame_counts(frames: [Frame], functions: [Function], query: Query, at: Int) -> Bool {
+  decreases at
+
+  frame = frames.get(at) else return false
+  functions.get(frame.function) == query.function
+    or (query.is_inclusive
+      and frame.parent is some(parent)
+      and parent < at
+      and frame_counts(frames, functions, query, parent))
+}
+
+// True if the samples in anything that this frame calls count for the query.
+pub spec fn caller_counts(
+  frames: [Frame],
+  functions: [Function],
+  query: Query,
+  caller: Size?,
+) -> Bool {
+  query.is_inclusive and caller is some(at) and frame_counts(frames, functions, query, at)
 }
 
 pub spec fn parents_come_first(frames: [Frame]) -> Bool {

@@ -1,7 +1,7 @@
-type Function = Int where 0 <= it < 4
+type FunctionId = Int where 0 <= it < 4
 
 // The outermost frame comes first.
-data Stack { functions: List<Function>, count: u8 } where not functions.is_empty()
+data Stack { functions: List<FunctionId>, count: u8 } where not functions.is_empty()
 
 fn tree_of(stacks: [Stack]) -> CallTree {
   var builder = Builder.new(), tallies = List<Tally>()

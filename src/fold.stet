@@ -1,7 +1,8 @@
 // Folds a profile's minor functions together, into one called [other].
 import json { Json }
 import ./call_tree { Builder, CallTree, Frame, Tally }
-import ./profile { Function, Profile }
+import ./function { Function }
+import ./profile { Profile }
 
 pub data Folding {
   functions: List<Function>,  // those that are kept, costliest first, and [other] if there is one

@@ -2,10 +2,11 @@
 import json { Json }
 import ./call_tree { CallTree, Link }
 import ./fold { FoldedCode, other }
+import ./function { Function, Kind, UnknownAddress }
 import ./labels { caller_labels, labels_of }
 import ./layout { Layout }
 import ./losses { Loss, losses_of }
-import ./profile { Function, Kind, Profile, UnknownAddress }
+import ./profile { Profile }
 import ./recording { Address }
 
 pub data Graph {

@@ -1,6 +1,6 @@
 // Gives each function a label of its own, for the places that refer to a function by name.
 import ./dependence { Via }
-import ./profile { Function }
+import ./function { Function }
 
 // These stand where a caller or a callee would: the start of the stack, and a function's own code.
 const root_label = "[root]"

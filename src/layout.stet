@@ -2,7 +2,8 @@
 import ./contexts { Contexts }
 import ./copies { Variant, make_copies }
 import ./fold { Folding, fold, least_room }
-import ./profile { Function, Profile }
+import ./function { Function }
+import ./profile { Profile }
 import ./recording { Invalid }
 
 pub type NodeLimit = Int where it >= 1

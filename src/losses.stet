@@ -5,9 +5,10 @@
 import ./contexts { Anchor, Contexts }
 import ./dependence { strongest_dependence }
 import ./fold { other }
+import ./function { Function }
 import ./labels { caller_labels }
 import ./layout { Layout }
-import ./profile { Function, Profile }
+import ./profile { Profile }
 
 // The callers whose behavior a node hides most, or if `function` is given, those of one function
 // that's folded into the node. `call` says which of its recursive calls they lead to, and the other

@@ -3,9 +3,9 @@
 import ./call_tree { Link }
 import ./contexts { Anchor }
 import ./fold { FoldedCode }
+import ./function { Function }
 import ./graph { Graph, Node }
 import ./plain_stacks { Stack }
-import ./profile { Function }
 import ./recording { Address }
 
 const root = "[root]"

@@ -1,10 +1,10 @@
 // A slow, plain model of which nodes a graph has, written from the rules in NOTES.md.
+import ./function { Function }
 import ./layout { Limits }
 import ./model {
   Visit, callers_of, distance, fold_stack, functions_in, misplaced, other, plain_labels, total,
 }
 import ./plain_stacks { Stack }
-import ./profile { Function }
 
 // A node's label, and those of the callers that it's for.
 pub data Choice { name: Text, via: List<Text> = [] }

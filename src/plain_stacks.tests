@@ -1,6 +1,6 @@
 // Works out a recording's stacks the slow, plain way, with none of the program's code.
 import ./call_tree { Link }
-import ./profile { Function }
+import ./function { Function }
 import ./recording { Address, Module, Recording, Sample, Symbol }
 
 // The outermost frame comes first, and the stacks that launched a sample's task are included.

@@ -1,6 +1,6 @@
 // Builds recordings for tests from short descriptions.
 import ./call_tree { CallTree }
-import ./profile { Function }
+import ./function { Function }
 import ./recording { Address, Module, Recording, Sample, Symbol, Task }
 
 table Library | start: u64 {
