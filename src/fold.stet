@@ -1,7 +1,10 @@
 // Folds a profile's minor functions together, into one called [other].
+part proofs/folding
+
 import json { Json }
-import ./call_tree { Builder, CallTree, Frame, Tally }
+import ./call_tree { Builder, CallTree, Frame, Tally, frame_counts, tallied }
 import ./function { Function }
+import ./meaning { Query }
 import ./profile { Profile }
 
 pub data Folding {
@@ -34,23 +37,49 @@ pub fn fold(profile: Profile, room: Int, min_samples: Int) -> Folding {
     if function.kind is :unknown { result.functions.has(function) }
   }
 
+  claim result.functions.all_distinct(function => function)
+
+  // Folding changes no count of a function that's kept.
+  claim every query: Query {
+    if is_kept(query.function, result.functions) {
+      result.tree.samples_for(result.functions, query)
+        == profile.tree.samples_for(profile.functions, query)
+    }
+  }
+
   costs = costs_of(profile)
   unknown = costs.filter(cost => cost.function.kind is :unknown)
   named = costliest_first(costs.filter(cost => cost.function.kind is not :unknown))
   major_count = named.count(cost => cost.inclusive >= min_samples)
   kept_count = how_many_to_keep(named.size, major_count, room - unknown.size)
 
-  var functions = costliest_first(unknown + named[..kept_count]).map(cost => cost.function)
+  proof kept_are_distinct(costs, unknown, named, kept_count)
+  kept = unknown + named[..kept_count]
+  var functions = ranking(kept)
+  prove not functions.has(other)
+  prove every cost in costs {
+    kept.has(cost) or (cost.function.kind is :function and kept_count < named.size)
+  }
+
   if kept_count < named.size { functions.push(other) }
+
+  prove every cost in costs { functions.has(cost.function) or functions.last() == other }
+  prove every function in profile.functions {
+    functions.has(function) or (function.kind is :function and functions.last() == other)
+  }
 
   (tree, frame_of) = fold_tree(profile, functions)
   Folding {
     functions,
     tree,
     folded: by_module(named[kept_count..]),
-    ranked: costliest_first(costs).map(cost => cost.function),
+    ranked: ranking(costs),
     frame_of,
   }
+}
+
+pub spec fn is_kept(function: Function, kept: [Function]) -> Bool {
+  function.kind is :unknown or (function.kind is :function and kept.has(function))
 }
 
 data Cost { function: Function, inclusive: Int, own: Int }
@@ -66,8 +95,24 @@ fn costs_of(profile: Profile) -> List<Cost> {
   })
 }
 
+fn ranking(costs: [Cost]) -> List<Function> {
+  claim result.size == costs.size
+  claim every cost in costs { result.has(cost.function) }
+  claim every function in result {
+    any cost in costs { cost.function == function }
+  }
+
+  claim if costs.all_distinct(cost => cost.function) { result.all_distinct(function => function) }
+
+  sorted = costliest_first(costs)
+  proof permutation_distinct(sorted, costs, cost => cost.function)
+  sorted.map(cost => cost.function)
+}
+
 // Ties go by name, so that the order of a recording's samples doesn't matter.
 fn costliest_first(costs: [Cost]) -> List<Cost> {
+  claim is_permutation(result, costs)
+
   costs.sorted_by(cost => {
     function = cost.function
     (-cost.inclusive, -cost.own, function.module else "", function.name, function.kind.name)
@@ -83,19 +128,65 @@ fn how_many_to_keep(count: Size, major_count: Size, room: Int) -> Size {
 // Rebuilds the tree for `functions`. Any that it lacks become its last, which is then [other].
 // Also returns where each frame went.
 fn fold_tree(profile: Profile, functions: [Function]) -> (CallTree, List<Size>) {
+  proved require every function in profile.functions {
+    functions.has(function) or (function.kind is :function and functions.last() == other)
+  }
+
   claim result.0.own.sum() == profile.tree.own.sum()
+  claim every query: Query {
+    if is_kept(query.function, functions) {
+      result.0.samples_for(functions, query) == profile.tree.samples_for(profile.functions, query)
+    }
+  }
 
   var positions = Map<Function, Size>()
-  for at, function in functions { positions[function] = at }
+  for at, function in functions {
+    invariant every each, position in positions { functions.get(position) == each }
+    invariant every i in 0..at { positions.has(functions[i]) }
+
+    positions[function] = at
+  }
+
   new_ids = profile.functions.map(function => positions.get(function) else functions.size - 1)
+
+  prove every query: Query {
+    every id in 0..new_ids.size {
+      if is_kept(query.function, functions) {
+        (functions.get(new_ids[id]) == query.function) == (profile.functions[id] == query.function)
+      }
+    }
+  }
 
   var builder = Builder.new(), tallies = List<Tally>()
   for at, frame in profile.tree.frames {
+    invariant tallies.size == at
+    invariant every i in 0..at {
+      tallies[i].count == profile.tree.own[i] and tallies[i].frame < builder.frames.size
+    }
+
+    invariant every query: Query {
+      every i in 0..at {
+        if is_kept(query.function, functions) {
+          frame_counts(builder.frames, functions, query, tallies[i].frame)
+            == frame_counts(profile.tree.frames, profile.functions, query, i)
+        }
+      }
+    }
+
     parent = frame.parent.map(parent_at => tallies[parent_at].frame)
     moved = Frame { parent, function: new_ids[frame.function], link: frame.link }
     is_folded = functions[moved.function].kind is :other
     position = if is_folded { builder.enter_group(moved) } else { builder.enter(moved) }
     tallies.push(Tally { frame: position, count: profile.tree.own[at] })
+  }
+
+  prove every query: Query {
+    if is_kept(query.function, functions) {
+      tallied(builder.frames, functions, query, tallies)
+        == profile.tree.samples_for(profile.functions, query)
+    }
+  } by {
+    tallies_are_own_counts(profile, builder.frames, functions, tallies, query)
   }
 
   places = builder.places()

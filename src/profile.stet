@@ -13,12 +13,14 @@ import ./recording { Address, Invalid, Recording, Task }
 import ./symbols { Symbols }
 
 // The tree's frames refer to `functions` by position. Only functions that were sampled are listed.
-pub data Profile {
-  functions: List<Function>,
-  tree: CallTree,
-  unknown: Map<UnknownAddress, Int>,  // each with the samples that stopped there
-  unjoined: Int,  // samples whose chain of tasks leads to one that the recording lacks
+pub type Profile {
+  pub readonly functions: List<Function>,
+  pub readonly tree: CallTree,
+  pub readonly unknown: Map<UnknownAddress, Int>,  // each with the samples that stopped there
+  pub readonly unjoined: Int,  // samples whose chain of tasks leads to one that the recording lacks
 }
+  claim @functions.all_distinct(function => function)
+  claim every function in @functions { function.kind is not :other }
 
 pub fn Profile.of(recording: Recording) -> Profile {
   claim if succeeds {
@@ -31,8 +33,6 @@ pub fn Profile.of(recording: Recording) -> Profile {
       result.tree.samples_for(result.functions, query) == recorded_samples(recording, query)
     }
   }
-
-  claim if succeeds { result.functions.all_distinct(function => function) }
 
   _ = recording.total()  // Every later count is at most the total, so none can overflow.
   var resolver = Resolver {
@@ -114,6 +114,7 @@ type Resolver {
   claim @symbols.tables == @recording.modules
   claim every function, id in @function_ids { @functions.get(id) == function }
   claim every id, function in @functions { @function_ids.get(function) == id }
+  claim every function in @functions { function.kind is not :other }
   claim every frame in @builder.frames { frame.function < @functions.size }
   claim every key, site in @sites { @is_site_of(site, key.0, key.1) }
   claim every id, origin in @origins { @is_origin_of(origin, id) }
@@ -302,6 +303,7 @@ fn Resolver.resolve(edit self, address: Address, is_return_address: Bool) -> Sit
 }
 
 fn Resolver.function_id(edit self, function: Function) -> Size {
+  proved require function.kind is not :other
   claim @functions.get(result) == function
 
   id = @function_ids.get_or_insert(function, @functions.size)
