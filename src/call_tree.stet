@@ -271,6 +271,17 @@ pub spec fn caller_counts(
   query.is_inclusive and caller is some(at) and frame_counts(frames, functions, query, at)
 }
 
+// True if all of a function's frames on one stack have the same key.
+pub spec fn CallTree.is_keyed_once_per_stack(self, keys: [Size]) -> Bool {
+  keys.size == @frames.size and every inner in 0..@frames.size {
+    every outer in 0..inner {
+      if inner < @ends[outer] and @frames[outer].function == @frames[inner].function {
+        keys[outer] == keys[inner]
+      }
+    }
+  }
+}
+
 pub spec fn parents_come_first(frames: [Frame]) -> Bool {
   every at in 0..frames.size { follows_parent(frames, at) }
 }

@@ -1,6 +1,6 @@
 // Sorts a call tree's samples by each function's calling context, and by what it did there.
 // Each sample is in at most one context of each function.
-import ./call_tree { CallTree }
+import ./call_tree { CallTree, leads_to, runs_nest }
 
 // Which of a recursive function's calls gives a sample its context.
 pub type Anchor =
@@ -16,9 +16,6 @@ pub data Outcome { callee: Size?, samples: Int }
 
 pub data Contexts { all: List<Context>, of_frame: List<Size> }
 
-// A frame on the path from the root to the one that's being visited.
-data Step { frame: Size, outer_depth: Size? }  // where on the path its function was before
-
 // If frames have been given nodes, those of different nodes don't share a context.
 pub fn Contexts.of(
   tree: CallTree,
@@ -26,12 +23,78 @@ pub fn Contexts.of(
   anchor: Anchor,
   node_of_frame: [Size]? = none,
 ) -> Contexts {
+  claim result.are_for(tree)
+  claim if anchor is :outermost { tree.is_keyed_once_per_stack(result.of_frame) }
+
   var all = List<Context>(), of_frame = List<Size>(), positions = Map<(Size?, Size, Size), Size>()
-  var path = List<Step>(), innermost_depth = List<Size?>.filled(function_count, none)
+  var outermost = List<Size?>.filled(function_count, none)  // each function's latest such call
+  for at, frame in tree.frames {
+    invariant of_frame.size == at and outermost.size == function_count
+    invariant every i in 0..at { all.get(of_frame[i])?.function == tree.frames[i].function }
+    invariant every key, position in positions { all.get(position)?.function == key.1 }
+    invariant every function, call in outermost {
+      if call is some(outer) { outer < at and tree.frames[outer].function == function }
+    }
 
-  // For each frame, the samples through it that don't come back to its caller's function.
+    // A call that's in progress has the context of its function's outermost one.
+    invariant every i in 0..at {
+      if anchor is :outermost and at < tree.ends[i] and at < tree.frames.size {
+        outermost.get(tree.frames[i].function) is some(some(outer))
+          and leads_to(tree.frames, outer, i)
+          and of_frame[outer] == of_frame[i]
+      }
+    }
+
+    invariant every inner in 0..at {
+      every i in 0..inner {
+        if anchor is :outermost
+            and inner < tree.ends[i]
+            and tree.frames[i].function == tree.frames[inner].function {
+          of_frame[i] == of_frame[inner]
+        }
+      }
+    }
+
+    proof runs_nest(tree, at)
+    if anchor is :outermost and outermost[frame.function] is some(outer) and at < tree.ends[outer] {
+      of_frame.push(of_frame[outer])
+      continue
+    }
+
+    caller = frame.parent.map(parent => of_frame[parent])
+    node = if node_of_frame is some(nodes) { nodes[at] } else { 0 }
+    position = positions.get_or_insert((caller, frame.function, node), all.size)
+    if position == all.size { all.push(Context { function: frame.function, caller }) }
+    of_frame.push(position)
+    outermost[frame.function] = at
+  }
+
+  add_outcomes(edit all, of_frame, tree, function_count)
+  Contexts { all, of_frame }
+}
+
+pub spec fn Contexts.are_for(self, tree: CallTree) -> Bool {
+  @of_frame.size == tree.frames.size
+    and every at, frame in tree.frames { @all.get(@of_frame[at])?.function == frame.function }
+}
+
+fn add_outcomes(edit contexts: [Context], of_frame: [Size], tree: CallTree, function_count: Size) {
+  claim every at, context in contexts { context.function == (old contexts)[at].function }
+
+  leaving = samples_leaving(tree, function_count)
+  for at, frame in tree.frames {
+    contexts[of_frame[at]].add(none, tree.own[at])
+    if frame.parent is some(parent) { contexts[of_frame[parent]].add(frame.function, leaving[at]) }
+  }
+}
+
+// A frame on the path from the root to the one that's being visited.
+data Step { frame: Size, outer_depth: Size? }  // where on the path its function was before
+
+// For each frame, the samples through it that don't come back to its caller's function.
+fn samples_leaving(tree: CallTree, function_count: Size) -> List<Int> {
   var leaving = List.filled_by(tree.frames.size, at => tree.samples_through(at))
-
+  var path = List<Step>(), innermost_depth = List<Size?>.filled(function_count, none)
   for at, frame in tree.frames {
     while path.last() is some(step) and tree.ends[step.frame] <= at {
       innermost_depth[tree.frames[step.frame].function] = step.outer_depth
@@ -41,24 +104,9 @@ pub fn Contexts.of(
     outer_depth = replace(edit innermost_depth[frame.function], path.size)
     path.push(Step { frame: at, outer_depth })
     if outer_depth is some(depth) { leaving[path[depth + 1].frame] -= tree.samples_through(at) }
-
-    if anchor is :outermost and outer_depth is some(depth) {
-      of_frame.push(of_frame[path[depth].frame])
-    } else {
-      caller = frame.parent.map(parent => of_frame[parent])
-      node = if node_of_frame is some(nodes) { nodes[at] } else { 0 }
-      position = positions.get_or_insert((caller, frame.function, node), all.size)
-      if position == all.size { all.push(Context { function: frame.function, caller }) }
-      of_frame.push(position)
-    }
   }
 
-  for at, frame in tree.frames {
-    all[of_frame[at]].add(none, tree.own[at])
-    if frame.parent is some(parent) { all[of_frame[parent]].add(frame.function, leaving[at]) }
-  }
-
-  Contexts { all, of_frame }
+  leaving
 }
 
 // Gives each function the number that `new_ids` has for it.

@@ -22,10 +22,14 @@ pub fn make_copies(
     any variant in result { variant.function == function }
   }
 
+  claim share_out(result, contexts)
+
   var variants = originals(contexts, function_count)
   goal = Goal.copy_within(room, min_misplaced)
   var wanted = variants.map(variant => strongest_dependence(contexts, variant.members, goal))
   while most_wanted(wanted) is some(at) {
+    invariant share_out(variants, contexts)
+
     room_left = room - (variants.size - function_count)
     via = wanted[at]?.via else panic("it's wanted")
     var changed: List<Size> = [at]
@@ -41,13 +45,38 @@ pub fn make_copies(
   variants.sorted_by(variant => (variant.function, variant.via.map(caller => caller else -1)))
 }
 
+// Each context is a member of some variant, and only of those of its own function.
+pub spec fn share_out(variants: [Variant], contexts: [Context]) -> Bool {
+  (every variant in variants {
+    every member in variant.members { contexts.get(member)?.function == variant.function }
+  }) and every at in 0..contexts.size { is_member(variants, at) }
+}
+
+pub spec fn is_member(variants: [Variant], context: Int) -> Bool {
+  any variant in variants {
+    any member in variant.members { member == context }
+  }
+}
+
 fn originals(contexts: [Context], function_count: Size) -> List<Variant> {
   claim result.size == function_count
   claim every at, variant in result { variant.function == at }
+  claim share_out(result, contexts)
 
   var variants =
     List.filled_by(function_count, function => Variant { function, via: [], members: [] })
-  for at, context in contexts { variants[context.function].members.push(at) }
+  for at, context in contexts {
+    invariant every variant in variants {
+      every member in variant.members { contexts.get(member)?.function == variant.function }
+    }
+
+    invariant every i in 0..at {
+      variants.get(contexts[i].function) is some(variant) and variant.members.has(i)
+    }
+
+    variants[context.function].members.push(at)
+  }
+
   variants
 }
 
@@ -72,9 +101,12 @@ fn separate_chain(
 ) -> List<Size> {
   claim (old variants).size <= variants.size <= (old variants).size + via.size
   claim every i, variant in old variants { variants[i].function == variant.function }
+  claim if share_out(old variants, contexts) { share_out(variants, contexts) }
 
   var changed = List<Size>(), function = variants[at].function
   for step, caller in via {
+    invariant if share_out(old variants, contexts) { share_out(variants, contexts) }
+
     if separate(edit variants, contexts, function, via[step..]) is some(source) {
       changed.extend([source, variants.size - 1])
     }
@@ -95,6 +127,7 @@ fn separate(
 ) -> Size? {
   claim (old variants).size <= variants.size <= (old variants).size + 1
   claim every i, variant in old variants { variants[i].function == variant.function }
+  claim if share_out(old variants, contexts) { share_out(variants, contexts) }
 
   source = variants.find_max_by(variant => {
     if variant.function == function and variant.via == via.first_items(variant.via.size) {
@@ -105,13 +138,15 @@ fn separate(
   }) else panic("every function has an original")
 
   var moved = List<Size>(), staying = List<Size>()
-  for member in variants[source].members {
+  for at, member in variants[source].members {
+    invariant is_permutation(moved + staying, variants[source].members[..at])
+
     if is_called_via(contexts, member, via) { moved.push(member) } else { staying.push(member) }
   }
 
   if moved.is_empty() or staying.is_empty() { return none }
   variants[source].members = staying
-  variants.push(Variant { function, via: copy via, members: moved })
+  variants.push(Variant { function: variants[source].function, via: copy via, members: moved })
   source
 }
 

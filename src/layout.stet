@@ -1,6 +1,6 @@
 // Decides which nodes a graph has, sharing its limit between functions and their copies.
 import ./contexts { Contexts }
-import ./copies { Variant, make_copies }
+import ./copies { Variant, is_member, make_copies, share_out }
 import ./fold { Folding, fold, least_room }
 import ./function { Function }
 import ./profile { Profile }
@@ -13,7 +13,15 @@ pub type Percent = Decimal(3) where 0 <= it <= 100
 pub data Limits { max_nodes: NodeLimit, min_percent: Percent, max_copies: CopyLimit? = none }
 
 // There's a node for each variant.
-pub data Layout { folding: Folding, contexts: Contexts, variants: List<Variant> }
+pub type Layout {
+  pub readonly folding: Folding,
+  pub readonly contexts: Contexts,
+  pub readonly variants: List<Variant>,
+}
+  claim @folding.functions.all_distinct(function => function)
+  claim @contexts.are_for(@folding.tree)
+    and @folding.tree.is_keyed_once_per_stack(@contexts.of_frame)
+  claim share_out(@variants, @contexts.all)
 
 // When not everything fits, copies may take one node in this many away from functions.
 const nodes_per_reserved_copy = 5
@@ -66,9 +74,33 @@ pub fn Layout.function_of(self, node: Size) -> read Function {
 }
 
 pub fn Layout.node_of_frame(self) -> List<Size> {
+  claim result.size == @folding.tree.frames.size
+  claim every at, frame in @folding.tree.frames {
+    @variants.get(result[at])?.function == frame.function
+  }
+
+  // No sample is in two copies of a function.
+  claim @folding.tree.is_keyed_once_per_stack(result)
+
   var node_of_context = List<Size>.filled(@contexts.all.size, 0)
   for node, variant in @variants {
-    for member in variant.members { node_of_context[member] = node }
+    invariant node_of_context.size == @contexts.all.size
+    invariant every context in 0..@contexts.all.size {
+      if is_member(@variants[..node], context) {
+        @variants.get(node_of_context[context])?.function == @contexts.all[context].function
+      }
+    }
+
+    for at, member in variant.members {
+      invariant node_of_context.size == @contexts.all.size
+      invariant every context in 0..@contexts.all.size {
+        if is_member(@variants[..node], context) or variant.members[..at].has(context) {
+          @variants.get(node_of_context[context])?.function == @contexts.all[context].function
+        }
+      }
+
+      node_of_context[member] = node
+    }
   }
 
   @contexts.of_frame.map(context => node_of_context[context])

@@ -204,3 +204,32 @@ proof fn moved_subtree_is_run(
     moving_keeps_callers(frames, moved, places, outer, at)
   }
 }
+
+// A run that has a frame has that frame's own run too.
+pub proof fn runs_nest(tree: CallTree, at: Int) {
+  require 0 <= at < tree.frames.size
+  claim at < tree.ends[at] and leads_to(tree.frames, at, at)
+  claim every outer in 0..at { leads_to(tree.frames, outer, at) == (at < tree.ends[outer]) }
+  claim every middle in 0..at {
+    every outer in 0..tree.frames.size {
+      if leads_to(tree.frames, outer, middle) and at < tree.ends[middle] { at < tree.ends[outer] }
+    }
+  } by {
+    prove is_subtree_end(tree.frames, tree.ends, outer)
+      and is_subtree_end(tree.frames, tree.ends, middle)
+    leads_on(tree.frames, outer, middle, at)
+  }
+
+  prove is_subtree_end(tree.frames, tree.ends, at)
+  prove every outer in 0..at { leads_to(tree.frames, outer, at) == (at < tree.ends[outer]) } by {
+    prove is_subtree_end(tree.frames, tree.ends, outer)
+  }
+}
+
+proof fn leads_on(frames: [Frame], outer: Int, middle: Int, at: Int) {
+  require leads_to(frames, outer, middle), leads_to(frames, middle, at)
+  decreases at
+  claim leads_to(frames, outer, at)
+
+  if middle != at { leads_on(frames, outer, middle, parent_of(frames, at)) }
+}
