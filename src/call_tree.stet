@@ -172,9 +172,15 @@ pub fn CallTree.samples_through(self, frame: Size) -> Int {
 // innermost frame has it.
 pub fn CallTree.own_by_key(self, keys: [Size], key_count: Size) -> List<Int> {
   claim result.size == key_count and result.sum() == @own.sum()
+  claim every key in 0..key_count { result[key] == @samples_at(keys, key, @frames.size) }
 
   var counts = List.filled(key_count, 0)
-  for at, own in @own { counts[keys[at]] += own }
+  for at, own in @own {
+    invariant every key in 0..key_count { counts[key] == @samples_at(keys, key, at) }
+
+    counts[keys[at]] += own
+  }
+
   counts
 }
 
@@ -319,6 +325,13 @@ pub spec fn CallTree.has_on_stack(self, keys: [Size], key: Int, frame: Int) -> B
   any outer in 0..min(keys.size, @ends.size) {
     keys[outer] == key and outer <= frame < @ends[outer]
   }
+}
+
+// The samples that stop at one of the first `frame_count` frames, if that one has the key.
+pub spec fn CallTree.samples_at(self, keys: [Size], key: Int, frame_count: Int) -> Int {
+  if frame_count <= 0 or frame_count > @own.size { return 0 }
+  last = frame_count - 1
+  @samples_at(keys, key, last) + if keys.get(last) == key { @own[last] } else { 0 }
 }
 
 // The samples that stop at one of the first `frame_count` frames, and have the key on their stack.

@@ -2,6 +2,7 @@
 import ./fold { least_room }
 import ./graph { Graph }
 import ./layout { Layout, Limits }
+import ./meaning { Query, recorded_samples }
 import ./profile { Profile }
 import ./recording { Recording }
 
@@ -19,6 +20,16 @@ pub fn convert(recording: Recording, limits: Limits) -> Graph {
     result.nodes.sum(node => node.own) == recording.samples.sum(sample => sample.count)
   }
 
+  // A function's nodes add up to just the samples that the recording has for it, own or inclusive.
+  // That holds for each function that has a node, and for every module's unknown code.
+  claim if succeeds {
+    every query: Query {
+      if result.shows(query.function) or query.function.kind is :unknown {
+        result.samples_for(query) == recorded_samples(recording, query)
+      }
+    }
+  }
+
   graph_of(Profile.of(recording), limits)
 }
 
@@ -28,6 +39,14 @@ fn graph_of(profile: Profile, limits: Limits) -> Graph {
     every function in profile.functions {
       if function.kind is :unknown {
         any node in result.nodes { node.stands_for(function) }
+      }
+    }
+  }
+
+  claim if succeeds {
+    every query: Query {
+      if result.shows(query.function) or query.function.kind is :unknown {
+        result.samples_for(query) == profile.tree.samples_for(profile.functions, query)
       }
     }
   }

@@ -1,11 +1,14 @@
 // The graph that the viewer stores: functions, and the calls between them.
+part proofs/nodes
+
 import json { Json }
-import ./call_tree { CallTree, Link }
+import ./call_tree { CallTree, Frame, Link, frame_counts, leads_to, runs_nest }
 import ./fold { FoldedCode, other }
 import ./function { Function, Kind, UnknownAddress }
 import ./labels { caller_labels, labels_of }
 import ./layout { Layout }
 import ./losses { Loss, losses_of }
+import ./meaning { Query }
 import ./profile { Profile }
 import ./recording { Address }
 
@@ -51,6 +54,14 @@ pub fn Graph.of(profile: Profile, layout: Layout) -> Graph {
       and result.nodes[id].stands_for(function)
   }
 
+  claim every query: Query {
+    result.samples_for(query) == layout.folding.tree.samples_for(layout.folding.functions, query)
+  }
+
+  claim every node in result.nodes {
+    any function in layout.folding.functions { node.stands_for(function) }
+  }
+
   tree = layout.folding.tree
   node_of_frame = layout.node_of_frame()
   labels = labels_of(profile.functions + [other])
@@ -74,11 +85,25 @@ pub fn Graph.file_text(self) -> Text {
 
 pub fn Node.shown_name(self) -> Str { @label else @name }
 
+pub spec fn Graph.shows(self, function: Function) -> Bool {
+  function.kind is not :other and any node in @nodes { node.stands_for(function) }
+}
+
+// What all of a function's nodes add up to.
+pub spec fn Graph.samples_for(self, query: Query) -> Int {
+  @nodes.sum(node => node.samples_for(query))
+}
+
+pub spec fn Node.samples_for(self, query: Query) -> Int {
+  if not @stands_for(query.function) { 0 } else if query.is_inclusive { @inclusive } else { @own }
+}
+
 pub spec fn Node.stands_for(self, function: Function) -> Bool {
   @name == function.name and @module == function.module and @kind == function.kind
 }
 
 fn nodes_of(layout: Layout, node_of_frame: [Size], labels: [Text]) -> List<Node> {
+  proved require are_nodes_of_frames(layout, node_of_frame)
   claim result.size == layout.variants.size
   claim result.sum(node => node.own) == layout.folding.tree.own.sum()
   claim every id, node in result {
@@ -89,6 +114,11 @@ fn nodes_of(layout: Layout, node_of_frame: [Size], labels: [Text]) -> List<Node>
   claim every id, variant in layout.variants {
     layout.folding.functions.get(variant.function) is some(function)
       and result[id].stands_for(function)
+  }
+
+  claim every query: Query {
+    result.sum(node => node.samples_for(query))
+      == layout.folding.tree.samples_for(layout.folding.functions, query)
   }
 
   own = layout.folding.tree.own_by_key(node_of_frame, layout.variants.size)
@@ -109,6 +139,13 @@ fn nodes_of(layout: Layout, node_of_frame: [Size], labels: [Text]) -> List<Node>
       own: own[id],
       inclusive: inclusive[id],
     })
+  }
+
+  prove every query: Query {
+    nodes.sum(node => node.samples_for(query))
+      == layout.folding.tree.samples_for(layout.folding.functions, query)
+  } by {
+    nodes_add_up(layout, node_of_frame, nodes, query)
   }
 
   nodes

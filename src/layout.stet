@@ -1,8 +1,9 @@
 // Decides which nodes a graph has, sharing its limit between functions and their copies.
 import ./contexts { Contexts }
 import ./copies { Variant, is_member, make_copies, share_out }
-import ./fold { Folding, fold, least_room }
+import ./fold { Folding, fold, is_kept, least_room }
 import ./function { Function }
+import ./meaning { Query }
 import ./profile { Profile }
 import ./recording { Invalid }
 
@@ -30,7 +31,9 @@ pub fn Layout.of(profile: Profile, limits: Limits) -> Layout {
   claim fails == (limits.max_nodes < least_room(profile))
   claim if succeeds { result.variants.size <= limits.max_nodes }
   claim if succeeds { result.folding.tree.own.sum() == profile.tree.own.sum() }
-  claim if succeeds { result.shows_unknown_code(profile) }
+  claim if succeeds {
+    result.shows_unknown_code(profile) and result.keeps_counts(profile)
+  }
 
   needed = least_room(profile)
   if limits.max_nodes < needed {
@@ -55,7 +58,7 @@ fn lay_out(profile: Profile, limits: Limits, room_for_functions: Int) -> Layout 
   require least_room(profile) <= room_for_functions <= limits.max_nodes
   claim result.folding.functions.size <= result.variants.size <= limits.max_nodes
   claim result.folding.tree.own.sum() == profile.tree.own.sum()
-  claim result.shows_unknown_code(profile)
+  claim result.shows_unknown_code(profile) and result.keeps_counts(profile)
 
   min_samples = profile.tree.total().mul_div(limits.min_percent.units, 100_000, :ceiling)
     else panic("a share is at most the total")
@@ -104,6 +107,15 @@ pub fn Layout.node_of_frame(self) -> List<Size> {
   }
 
   @contexts.of_frame.map(context => node_of_context[context])
+}
+
+pub spec fn Layout.keeps_counts(self, profile: Profile) -> Bool {
+  every query: Query {
+    if is_kept(query.function, @folding.functions) {
+      @folding.tree.samples_for(@folding.functions, query)
+        == profile.tree.samples_for(profile.functions, query)
+    }
+  }
 }
 
 pub spec fn Layout.shows_unknown_code(self, profile: Profile) -> Bool {
