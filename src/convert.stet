@@ -1,8 +1,9 @@
 // The whole conversion, from a recording to its graph.
 import ./fold { least_room }
-import ./graph { Graph }
+import ./function { UnknownAddress }
+import ./graph { Graph, listed_samples }
 import ./layout { Layout, Limits }
-import ./meaning { Query, recorded_samples }
+import ./meaning { Query, is_sampled, recorded_samples, samples_stopped_at }
 import ./profile { Profile }
 import ./recording { Recording }
 
@@ -30,6 +31,16 @@ pub fn convert(recording: Recording, limits: Limits) -> Graph {
     }
   }
 
+  // Each unknown address on a sample's stack is listed under its module, with its own samples.
+  claim if succeeds {
+    every unknown: UnknownAddress {
+      if is_sampled(recording, unknown) {
+        listed_samples(result.unknown, unknown)
+          == samples_stopped_at(recording.modules, recording.samples, unknown)
+      }
+    }
+  }
+
   graph_of(Profile.of(recording), limits)
 }
 
@@ -48,6 +59,12 @@ fn graph_of(profile: Profile, limits: Limits) -> Graph {
       if result.shows(query.function) or query.function.kind is :unknown {
         result.samples_for(query) == profile.tree.samples_for(profile.functions, query)
       }
+    }
+  }
+
+  claim if succeeds {
+    every unknown: UnknownAddress {
+      listed_samples(result.unknown, unknown) == profile.unknown.get(unknown)
     }
   }
 

@@ -62,6 +62,10 @@ pub fn Graph.of(profile: Profile, layout: Layout) -> Graph {
     any function in layout.folding.functions { node.stands_for(function) }
   }
 
+  claim every unknown: UnknownAddress {
+    listed_samples(result.unknown, unknown) == profile.unknown.get(unknown)
+  }
+
   tree = layout.folding.tree
   node_of_frame = layout.node_of_frame()
   labels = labels_of(profile.functions + [other])
@@ -84,6 +88,12 @@ pub fn Graph.file_text(self) -> Text {
 }
 
 pub fn Node.shown_name(self) -> Str { @label else @name }
+
+// The samples that are listed for an address under its module, or none if it isn't listed.
+pub spec fn listed_samples(listed: [UnknownCode], unknown: UnknownAddress) -> Int? {
+  at = listed.find_where(code => code.module == unknown.module) else return none
+  listed[at].addresses.get(unknown.offset)
+}
 
 pub spec fn Graph.shows(self, function: Function) -> Bool {
   function.kind is not :other and any node in @nodes { node.stands_for(function) }
@@ -172,10 +182,18 @@ fn calls_between(tree: CallTree, node_of_frame: [Size]) -> List<Call> {
 }
 
 fn by_module(unknown: Map<UnknownAddress, Int>) -> List<UnknownCode> {
+  claim every address: UnknownAddress { listed_samples(result, address) == unknown.get(address) }
+
   var modules = Map<Text?, Map<Address, Int>>()
-  for address in unknown.keys().sorted_by(each => (each.module else "", u64(each.offset))) {
+  addresses = unknown.keys().sorted_by(each => (each.module else "", u64(each.offset)))
+  for at, address in addresses {
+    invariant every each: UnknownAddress {
+      modules.get(each.module)?.get(each.offset)
+        == if addresses[..at].has(each) { unknown.get(each) } else { none }
+    }
+
     modules.get_or_insert(address.module, Map()).put(address.offset, unknown[address])
   }
 
-  modules.map((module, addresses) => UnknownCode { module, addresses })
+  modules.map((module, offsets) => UnknownCode { module, addresses: offsets })
 }

@@ -1,6 +1,6 @@
 // What a recording says, for claims to compare the program's answers with. None of this is run, and
 // it uses none of the program's code.
-import ./function { Function }
+import ./function { Function, UnknownAddress }
 import ./recording { Address, Module, Recording, Sample, Symbol, Task }
 
 // One of a function's two counts: the samples that were running its own code, or all that have it
@@ -83,6 +83,60 @@ pub spec fn address_counts(
           names[names.size - 1] == function.name
         }
     }
+}
+
+// True if a sample's stack has this unknown address, or a stack that led to its task does.
+pub spec fn is_sampled(recording: Recording, unknown: UnknownAddress) -> Bool {
+  any sample in recording.samples { sample_has(recording, sample, unknown) }
+}
+
+pub spec fn samples_stopped_at(
+  modules: [Module],
+  samples: [Sample],
+  unknown: UnknownAddress,
+) -> Int {
+  samples.sum(sample => if stops_at(modules, sample.stack, unknown) { sample.count } else { 0 })
+}
+
+pub spec fn sample_has(recording: Recording, sample: Sample, unknown: UnknownAddress) -> Bool {
+  stack_has(recording.modules, sample.stack, unknown) or launch_has(recording, sample.task, unknown)
+}
+
+pub spec fn stack_has(modules: [Module], stack: [Address], unknown: UnknownAddress) -> Bool {
+  stops_at(modules, stack, unknown) or (stack.size > 0 and returns_to(modules, stack[1..], unknown))
+}
+
+pub spec fn launch_has(recording: Recording, task_id: Int?, unknown: UnknownAddress) -> Bool {
+  any steps: Steps {
+    task_behind(recording.tasks, task_id, steps.count) is some(task)
+      and returns_to(recording.modules, task.stack, unknown)
+  }
+}
+
+pub spec fn stops_at(modules: [Module], stack: [Address], unknown: UnknownAddress) -> Bool {
+  stack.first() is some(running) and is_unknown(modules, running, false, unknown)
+}
+
+pub spec fn returns_to(
+  modules: [Module],
+  return_addresses: [Address],
+  unknown: UnknownAddress,
+) -> Bool {
+  any address in return_addresses { is_unknown(modules, address, true, unknown) }
+}
+
+// True if no table names the address, and `unknown` is its module and its offset there.
+pub spec fn is_unknown(
+  modules: [Module],
+  address: Address,
+  is_return_address: Bool,
+  unknown: UnknownAddress,
+) -> Bool {
+  code = code_of(address, is_return_address)
+  module = module_at(modules, code) else return unknown.module is none and unknown.offset == address
+  names_at(module.functions, code - u64(module.start)).is_empty()
+    and unknown.module == module.name
+    and u64(unknown.offset) == u64(address) - u64(module.start)
 }
 
 // The byte that an address stands for. A return address is just past its call.

@@ -6,8 +6,9 @@ import ./call_tree {
 }
 import ./function { Function, UnknownAddress }
 import ./meaning {
-  Query, Steps, address_counts, callers_count, launch_counts, recorded_samples, sample_counts,
-  stack_counts, task_behind, task_with,
+  Query, Steps, address_counts, callers_count, is_sampled, is_unknown, launch_counts, launch_has,
+  recorded_samples, returns_to, sample_counts, sample_has, samples_stopped_at, stack_counts,
+  stack_has, stops_at, task_behind, task_with,
 }
 import ./recording { Address, Invalid, Recording, Task }
 import ./symbols { Symbols }
@@ -34,6 +35,15 @@ pub fn Profile.of(recording: Recording) -> Profile {
     }
   }
 
+  claim if succeeds {
+    every unknown: UnknownAddress {
+      if is_sampled(recording, unknown) {
+        result.unknown.get(unknown)
+          == samples_stopped_at(recording.modules, recording.samples, unknown)
+      }
+    }
+  }
+
   _ = recording.total()  // Every later count is at most the total, so none can overflow.
   var resolver = Resolver {
     symbols: Symbols.new(recording.modules),
@@ -53,6 +63,14 @@ pub fn Profile.of(recording: Recording) -> Profile {
         resolver.counts(query, tallies[i].frame)
           == sample_counts(recording, recording.samples[i], query)
       }
+    }
+
+    invariant every unknown: UnknownAddress {
+      resolver.stopped_at(unknown)
+          == samples_stopped_at(recording.modules, recording.samples[..at], unknown)
+        and every i in 0..at {
+          if sample_has(recording, recording.samples[i], unknown) { resolver.unknown.has(unknown) }
+        }
     }
 
     origin = resolver.origin_of(sample.task, tasks)
@@ -117,8 +135,10 @@ type Resolver {
   claim every function in @functions { function.kind is not :other }
   claim every frame in @builder.frames { frame.function < @functions.size }
   claim every key, site in @sites { @is_site_of(site, key.0, key.1) }
+  claim every key, site in @sites { @lists(site, key.0, key.1) }
   claim every id, origin in @origins { @is_origin_of(origin, id) }
   claim every method { @keeps(old self) }
+  claim every method except [add_sample] { @adds_no_samples(old self) }
 
 // Adds the stacks that led to a task's launch. Each task is only added once, so a long chain of
 // them takes no more room than it does in the recording.
@@ -150,7 +170,9 @@ fn Resolver.origin_of(edit self, task_id: Int?, tasks: Map<Int, Task>) -> Origin
 
   prove @is_origin_of(origin, next)
   for at, id in reverse pending {
-    invariant @keeps(old self) and @is_origin_of(origin, pending.get(at) else next)
+    invariant @keeps(old self)
+      and @adds_no_samples(old self)
+      and @is_origin_of(origin, pending.get(at) else next)
 
     launcher = @add_callers(tasks[id].stack, origin.top).frame
     if launcher is not none { origin.top = Top { frame: launcher, link: :launch } }
@@ -158,6 +180,12 @@ fn Resolver.origin_of(edit self, task_id: Int?, tasks: Map<Int, Task>) -> Origin
       @counts_below(query, origin.top.frame) == launch_counts(@recording, id, query)
     } by {
       one_launch_back(@recording, id, query)
+    }
+
+    prove every unknown: UnknownAddress {
+      if launch_has(@recording, id, unknown) { @unknown.has(unknown) }
+    } by {
+      unknown_one_launch_back(@recording, id, unknown)
     }
 
     @origins[id] = origin
@@ -173,6 +201,13 @@ fn Resolver.add_sample(edit self, stack: [Address], count: Int, start: Top) -> S
   claim every query: Query {
     @counts(query, result)
       == (stack_counts(@recording.modules, stack, query) or @counts_below(query, start.frame))
+  }
+
+  claim every unknown: UnknownAddress {
+    (if stack_has(@recording.modules, stack, unknown) { @unknown.has(unknown) })
+      and @stopped_at(unknown)
+        == (old self).stopped_at(unknown)
+          + if stops_at(@recording.modules, stack, unknown) { count } else { 0 }
   }
 
   running = stack.first() else {
@@ -198,15 +233,24 @@ fn Resolver.add_callers(edit self, return_addresses: [Address], start: Top) -> T
         or @counts_below(query, start.frame))
   }
 
+  claim every unknown: UnknownAddress {
+    if returns_to(@recording.modules, return_addresses, unknown) { @unknown.has(unknown) }
+  }
+
   var top = start
   for at, address in reverse return_addresses {
     invariant @keeps(old self)
+      and @adds_no_samples(old self)
       and @has_frame(top.frame)
       and (top.frame is not none or start.frame is none)
     invariant every query: Query {
       @counts_below(query, top.frame)
         == (callers_count(@recording.modules, return_addresses[at..], query)
           or @counts_below(query, start.frame))
+    }
+
+    invariant every unknown: UnknownAddress {
+      if returns_to(@recording.modules, return_addresses[at..], unknown) { @unknown.has(unknown) }
     }
 
     top = Top { frame: @add_address(address, is_return_address: true, top: top) }
@@ -224,6 +268,9 @@ fn Resolver.add_address(edit self, address: Address, is_return_address: Bool, to
       == (address_counts(@recording.modules, address, is_return_address, query)
         or @counts_below(query, top.frame))
   }
+
+  claim @sites.get((address, is_return_address)) is some(site)
+    and @lists(site, address, is_return_address)
 
   key = (address, is_return_address)
   if not @sites.has(key) { @sites[key] = @resolve(address, is_return_address) }
@@ -275,6 +322,7 @@ fn enter_site(
 
 fn Resolver.resolve(edit self, address: Address, is_return_address: Bool) -> Site {
   claim @is_site_of(result, address, is_return_address)
+    and @lists(result, address, is_return_address)
 
   location = @symbols.locate(address, is_return_address)
   module: Text? = location.module
@@ -288,7 +336,7 @@ fn Resolver.resolve(edit self, address: Address, is_return_address: Bool) -> Sit
   names = location.functions.map(name => "{name}")
   var ids = List<Size>()
   for at, name in names {
-    invariant @keeps(old self) and ids.size == at
+    invariant @keeps(old self) and @adds_no_samples(old self) and ids.size == at
     invariant every i in 0..at {
       @functions.get(ids[i]) is some(function)
         and function.name == names[i]

@@ -15,6 +15,7 @@ spec fn Resolver.has_frame(self, frame: Size?) -> Bool { (frame else -1) < @buil
 spec fn Resolver.keeps(self, earlier: Resolver) -> Bool {
   identical(@recording, earlier.recording)
     and earlier.functions.is_prefix_of(@functions)
+    and (every unknown, _ in earlier.unknown { @unknown.has(unknown) })
     and earlier.builder.frames.size <= @builder.frames.size
     and every query: Query {
       every at in 0..earlier.builder.frames.size { @counts(query, at) == earlier.counts(query, at) }
@@ -22,9 +23,13 @@ spec fn Resolver.keeps(self, earlier: Resolver) -> Bool {
 }
 
 spec fn Resolver.is_origin_of(self, origin: Origin, task_id: Int?) -> Bool {
-  @has_frame(origin.top.frame) and every query: Query {
-    @counts_below(query, origin.top.frame) == launch_counts(@recording, task_id, query)
-  }
+  @has_frame(origin.top.frame)
+    and (every unknown: UnknownAddress {
+      if launch_has(@recording, task_id, unknown) { @unknown.has(unknown) }
+    })
+    and every query: Query {
+      @counts_below(query, origin.top.frame) == launch_counts(@recording, task_id, query)
+    }
 }
 
 spec fn Resolver.is_site_of(self, site: Site, address: Address, is_return_address: Bool) -> Bool {
@@ -33,6 +38,20 @@ spec fn Resolver.is_site_of(self, site: Site, address: Address, is_return_addres
     ids_count(ids, @functions, query)
       == address_counts(@recording.modules, address, is_return_address, query)
   }
+}
+
+// An unknown address is listed, under the module and offset that its site has.
+spec fn Resolver.lists(self, site: Site, address: Address, is_return_address: Bool) -> Bool {
+  (if site is :unknown(_, listed) { @unknown.has(listed) }) and every unknown: UnknownAddress {
+    is_unknown(@recording.modules, address, is_return_address, unknown)
+      == (site is :unknown(_, listed) and listed == unknown)
+  }
+}
+
+spec fn Resolver.stopped_at(self, unknown: UnknownAddress) -> Int { @unknown.get(unknown) else 0 }
+
+spec fn Resolver.adds_no_samples(self, earlier: Resolver) -> Bool {
+  every unknown: UnknownAddress { @stopped_at(unknown) == earlier.stopped_at(unknown) }
 }
 
 spec fn ids_at(site: Site) -> [Size] {
@@ -98,6 +117,36 @@ proof fn launch_is_found(recording: Recording, task_id: Int?, query: Query, step
   claim if task_behind(recording.tasks, task_id, steps.count) is some(task)
       and callers_count(recording.modules, task.stack, query) {
     launch_counts(recording, task_id, query)
+  }
+}
+
+proof fn unknown_one_launch_back(recording: Recording, task_id: Int?, unknown: UnknownAddress) {
+  require launch_has(recording, task_id, unknown)
+  claim task_with(recording.tasks, task_id) is some(task)
+    and (returns_to(recording.modules, task.stack, unknown)
+      or launch_has(recording, task.parent, unknown))
+
+  task = task_with(recording.tasks, task_id) else return
+  prove every steps: Steps {
+    if steps.count > 0
+        and task_behind(recording.tasks, task_id, steps.count) is some(found)
+        and returns_to(recording.modules, found.stack, unknown) {
+      launch_has(recording, task.parent, unknown)
+    }
+  } by {
+    unknown_is_found(recording, task.parent, unknown, Steps { count: steps.count - 1 })
+  }
+}
+
+proof fn unknown_is_found(
+  recording: Recording,
+  task_id: Int?,
+  unknown: UnknownAddress,
+  steps: Steps,
+) {
+  claim if task_behind(recording.tasks, task_id, steps.count) is some(task)
+      and returns_to(recording.modules, task.stack, unknown) {
+    launch_has(recording, task_id, unknown)
   }
 }
 
