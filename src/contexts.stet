@@ -5,7 +5,7 @@ import ./call_tree { CallTree, leads_to, runs_nest }
 // Which of a recursive function's calls gives a sample its context.
 pub type Anchor =
   | outermost  // Recursion is cut out, so no function is twice in one chain of contexts.
-  | innermost  // A chain of contexts is just as the stack has it.
+  | innermost  // Each frame has a context of its own, so a chain of them is a stack.
 
 // A function, as reached by one chain of callers. `caller` is the position of another context.
 pub data Context { function: Size, caller: Size?, samples: Int = 0, outcomes: List<Outcome> = [] }
@@ -63,7 +63,11 @@ pub fn Contexts.of(
 
     caller = frame.parent.map(parent => of_frame[parent])
     node = if node_of_frame is some(nodes) { nodes[at] } else { 0 }
-    position = positions.get_or_insert((caller, frame.function, node), all.size)
+    position = match anchor {
+      :outermost => positions.get_or_insert((caller, frame.function, node), all.size)
+      :innermost => all.size
+    }
+
     if position == all.size { all.push(Context { function: frame.function, caller }) }
     of_frame.push(position)
     outermost[frame.function] = at

@@ -37,7 +37,7 @@ pub fn strongest_dependence(contexts: [Context], members: [Size], goal: Goal) ->
       surplus += average.surplus(outcome.callee, outcome.samples, context.samples)
     }
 
-    Walker { member, reached: member, surplus }
+    Walker { member, next: context.caller, surplus }
   })
 
   // Each round looks one caller further back, so the shortest of equal chains is found first.
@@ -90,8 +90,8 @@ fn Dependence.is_rarer_twin(self, rival: Dependence?) -> Bool {
   @misplaced == other.misplaced and @via.size == other.via.size and @samples < other.samples
 }
 
-// One of the node's contexts, and the caller that the search has got back to from it.
-data Walker { member: Size, reached: Size?, surplus: i128 }
+// One of the node's contexts, and the next of its callers that the search will look at.
+data Walker { member: Size, next: Size?, surplus: i128 }
 
 // The node's contexts whose callers begin with `via`.
 data Group { via: Via, walkers: List<Walker> }
@@ -111,15 +111,14 @@ fn Group.can_split(self) -> Bool {
 fn Group.split_by_caller(self, contexts: [Context]) -> List<Group> {
   var parts = Map<Size?, List<Walker>>()
   for walker in @walkers {
-    at = walker.reached else panic("no group is split past the start of the stack")
-    reached = contexts[at].caller
-    caller = reached.map(position => contexts[position].function)
-    parts.get_or_insert(caller, []).push(Walker { ..walker, reached })
+    caller = walker.next.map(at => contexts[at].function)
+    next = if walker.next is some(at) { contexts[at].caller } else { none }
+    parts.get_or_insert(caller, []).push(Walker { ..walker, next })
   }
 
   parts.keys()
     .sorted_by(caller => caller else -1)
-    .map(caller => Group { via: @via + [caller], walkers: parts[caller] })
+    .map(caller => Group { via: @via + [caller], walkers: replace(edit parts[caller], []) })
 }
 
 // The outcomes of several contexts, added up.

@@ -2,6 +2,7 @@
 //
 // This is measured on the stacks as they were recorded. On the folded ones, a function would seem
 // to have one caller and one behavior wherever its callers or callees are in [other].
+import parallel
 import ./contexts { Anchor, Contexts }
 import ./dependence { strongest_dependence }
 import ./fold { other }
@@ -62,11 +63,15 @@ fn of_functions(
     // Ties go by rank, so that the order of a recording's samples doesn't matter.
     var contexts = Contexts.of(profile.tree, profile.functions.size, anchor, node_of_frame)
     contexts.renumber(profile.functions.map(function => rank_of[function]))
-    for (node, function), members in contexts.by_node_and_function(node_of_frame) {
-      var loss = loss_of(node, anchor, contexts, members, ranked_labels) else continue
+    groups = contexts.by_node_and_function(node_of_frame).entry_list()
+    found = parallel.map(groups, group => {
+      (node, function) = group.key
+      var loss = try loss_of(node, anchor, contexts, group.value, ranked_labels)
       if layout.function_of(node) == other { loss.function = ranked_labels[function] }
-      losses.push(loss)
-    }
+      some(loss)
+    })
+
+    losses.append(found.filter_map(loss => loss))
   }
 
   losses
