@@ -43,7 +43,6 @@ pub fn Builder.enter(edit self, frame: Frame) -> Size {
 
   position = @positions.get_or_insert(frame, @frames.size)
   if position == @frames.size { @frames.push(frame) }
-  proof entering_keeps_stacks(old @frames, @frames)
   position
 }
 
@@ -74,7 +73,6 @@ pub fn Builder.finish(self, tallies: [Tally]) -> CallTree {
   var frames = copy @frames, ends = List<Size>.filled(@frames.size, 0)
   proof places_differ(@frames, places)
   for at, frame in @frames {
-    invariant frames.size == @frames.size and ends.size == @frames.size
     invariant every done in 0..at { is_moved(@frames, frames, places, done) }
     invariant every done in 0..at { ends.get(places[done]) == end_of(@frames, done) }
 
@@ -86,13 +84,6 @@ pub fn Builder.finish(self, tallies: [Tally]) -> CallTree {
   proof moved_is_depth_first(@frames, frames, places, ends)
   var own = List<Samples>.filled(@frames.size, 0)
   for at, tally in tallies {
-    invariant own.size == frames.size
-    invariant every functions: List<Function> {
-      every query: Query {
-        counted(frames, own, functions, query) == tallied(@frames, functions, query, tallies[..at])
-      }
-    }
-
     spec before = own
     own[places[tally.frame]] += tally.count
     prove every functions: List<Function> {
@@ -118,7 +109,6 @@ fn Builder.subtree_sizes(self) -> List<Size> {
 
   var sizes = List<Size>.filled(@frames.size, 1)
   for at, frame in reverse @frames {
-    invariant sizes.size == @frames.size
     invariant every p in 0..@frames.size { sizes[p] == 1 + below(@frames, p, max(at, p + 1)) }
 
     if frame.parent is some(parent) { sizes[parent] += sizes[at] }
@@ -135,7 +125,6 @@ fn Builder.depth_first_places(self, sizes: [Size]) -> List<Size> {
   var places = List<Size>(), next_child = List<Size>(), next_root: Size = 0
   for at, frame in @frames {
     invariant places.size == at and next_child.size == at
-    invariant every done in 0..at { places[done] == place_of(@frames, done) }
     invariant every p in 0..at { next_child[p] == end_of(@frames, p) - below(@frames, p, at) }
     invariant next_root == end_of(@frames, -1) - below(@frames, -1, at)
 
@@ -175,12 +164,7 @@ pub fn CallTree.own_by_key(self, keys: [Size], key_count: Size) -> List<Int> {
   claim every key in 0..key_count { result[key] == @samples_at(keys, key, @frames.size) }
 
   var counts = List.filled(key_count, 0)
-  for at, own in @own {
-    invariant every key in 0..key_count { counts[key] == @samples_at(keys, key, at) }
-
-    counts[keys[at]] += own
-  }
-
+  for at, own in @own { counts[keys[at]] += own }
   counts
 }
 

@@ -30,7 +30,6 @@ pub fn Contexts.of(
   var outermost = List<Size?>.filled(function_count, none)  // each function's latest such call
   for at, frame in tree.frames {
     invariant of_frame.size == at and outermost.size == function_count
-    invariant every i in 0..at { all.get(of_frame[i])?.function == tree.frames[i].function }
     invariant every key, position in positions { all.get(position)?.function == key.1 }
     invariant every function, call in outermost {
       if call is some(outer) { outer < at and tree.frames[outer].function == function }
@@ -42,16 +41,6 @@ pub fn Contexts.of(
         outermost.get(tree.frames[i].function) is some(some(outer))
           and leads_to(tree.frames, outer, i)
           and of_frame[outer] == of_frame[i]
-      }
-    }
-
-    invariant every inner in 0..at {
-      every i in 0..inner {
-        if anchor is :outermost
-            and inner < tree.ends[i]
-            and tree.frames[i].function == tree.frames[inner].function {
-          of_frame[i] == of_frame[inner]
-        }
       }
     }
 

@@ -65,18 +65,7 @@ fn originals(contexts: [Context], function_count: Size) -> List<Variant> {
 
   var variants =
     List.filled_by(function_count, function => Variant { function, via: [], members: [] })
-  for at, context in contexts {
-    invariant every variant in variants {
-      every member in variant.members { contexts.get(member)?.function == variant.function }
-    }
-
-    invariant every i in 0..at {
-      variants.get(contexts[i].function) is some(variant) and variant.members.has(i)
-    }
-
-    variants[context.function].members.push(at)
-  }
-
+  for at, context in contexts { variants[context.function].members.push(at) }
   variants
 }
 
@@ -105,8 +94,6 @@ fn separate_chain(
 
   var changed = List<Size>(), function = variants[at].function
   for step, caller in via {
-    invariant if share_out(old variants, contexts) { share_out(variants, contexts) }
-
     if separate(edit variants, contexts, function, via[step..]) is some(source) {
       changed.extend([source, variants.size - 1])
     }

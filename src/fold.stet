@@ -2,7 +2,7 @@
 part proofs/folding
 
 import json { Json }
-import ./call_tree { Builder, CallTree, Frame, Tally, frame_counts, tallied }
+import ./call_tree { Builder, CallTree, Frame, Tally, frame_counts }
 import ./function { Function }
 import ./meaning { Query }
 import ./profile { Profile }
@@ -104,9 +104,7 @@ fn ranking(costs: [Cost]) -> List<Function> {
 
   claim if costs.all_distinct(cost => cost.function) { result.all_distinct(function => function) }
 
-  sorted = costliest_first(costs)
-  proof permutation_distinct(sorted, costs, cost => cost.function)
-  sorted.map(cost => cost.function)
+  costliest_first(costs).map(cost => cost.function)
 }
 
 // Ties go by name, so that the order of a recording's samples doesn't matter.
@@ -178,15 +176,6 @@ fn fold_tree(profile: Profile, functions: [Function]) -> (CallTree, List<Size>) 
     is_folded = functions[moved.function].kind is :other
     position = if is_folded { builder.enter_group(moved) } else { builder.enter(moved) }
     tallies.push(Tally { frame: position, count: profile.tree.own[at] })
-  }
-
-  prove every query: Query {
-    if is_kept(query.function, functions) {
-      tallied(builder.frames, functions, query, tallies)
-        == profile.tree.samples_for(profile.functions, query)
-    }
-  } by {
-    tallies_are_own_counts(profile, builder.frames, functions, tallies, query)
   }
 
   places = builder.places()

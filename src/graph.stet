@@ -2,7 +2,7 @@
 part proofs/nodes
 
 import json { Json }
-import ./call_tree { CallTree, Frame, Link, frame_counts, leads_to, runs_nest }
+import ./call_tree { CallTree, Frame, Link, frame_counts, leads_to }
 import ./fold { FoldedCode, other }
 import ./function { Function, Kind, UnknownAddress }
 import ./labels { caller_labels, labels_of }

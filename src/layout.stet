@@ -43,8 +43,6 @@ pub fn Layout.of(profile: Profile, limits: Limits) -> Layout {
   reserve = limits.copies_within((limits.max_nodes - needed) / nodes_per_reserved_copy)
   var room = limits.max_nodes - reserve
   loop {
-    invariant needed <= room <= limits.max_nodes
-
     // If functions were crowded out for copies that weren't needed, give them that room back. A
     // function that comes out of [other] can make another copy needless, so this may repeat.
     layout = lay_out(profile, limits, room)
@@ -87,15 +85,7 @@ pub fn Layout.node_of_frame(self) -> List<Size> {
 
   var node_of_context = List<Size>.filled(@contexts.all.size, 0)
   for node, variant in @variants {
-    invariant node_of_context.size == @contexts.all.size
-    invariant every context in 0..@contexts.all.size {
-      if is_member(@variants[..node], context) {
-        @variants.get(node_of_context[context])?.function == @contexts.all[context].function
-      }
-    }
-
     for at, member in variant.members {
-      invariant node_of_context.size == @contexts.all.size
       invariant every context in 0..@contexts.all.size {
         if is_member(@variants[..node], context) or variant.members[..at].has(context) {
           @variants.get(node_of_context[context])?.function == @contexts.all[context].function

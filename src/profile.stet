@@ -1,9 +1,7 @@
 // Turns a recording's stacks of addresses into a call tree of functions.
 part proofs/resolver
 
-import ./call_tree {
-  Builder, CallTree, Frame, Link, Tally, caller_counts, frame_counts, growing_keeps_stacks, tallied,
-}
+import ./call_tree { Builder, CallTree, Frame, Link, Tally, caller_counts, frame_counts, tallied }
 import ./function { Function, UnknownAddress }
 import ./meaning {
   Query, Steps, address_counts, callers_count, is_sampled, is_unknown, launch_counts, launch_has,
@@ -100,9 +98,7 @@ fn tasks_by_id(tasks: [Task]) -> Map<Int, Task> {
   }
 
   var by_id = Map<Int, Task>()
-  for at, task in tasks {
-    invariant every id: Int { by_id.get(id) == task_with(tasks[..at], id) }
-
+  for task in tasks {
     if by_id.has(task.id) { fail Invalid { reason: "two tasks have the id {task.id}" } }
     by_id[task.id] = task
   }
@@ -238,21 +234,7 @@ fn Resolver.add_callers(edit self, return_addresses: [Address], start: Top) -> T
   }
 
   var top = start
-  for at, address in reverse return_addresses {
-    invariant @keeps(old self)
-      and @adds_no_samples(old self)
-      and @has_frame(top.frame)
-      and (top.frame is not none or start.frame is none)
-    invariant every query: Query {
-      @counts_below(query, top.frame)
-        == (callers_count(@recording.modules, return_addresses[at..], query)
-          or @counts_below(query, start.frame))
-    }
-
-    invariant every unknown: UnknownAddress {
-      if returns_to(@recording.modules, return_addresses[at..], unknown) { @unknown.has(unknown) }
-    }
-
+  for address in reverse return_addresses {
     top = Top { frame: @add_address(address, is_return_address: true, top: top) }
   }
 

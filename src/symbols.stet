@@ -32,7 +32,6 @@ pub fn Symbols.new(modules: [Module]) -> Symbols {
     )
   }
 
-  prove every code: i128 { agree_at(spans, modules, code) }
   Symbols {
     modules: arrange(spans, "the address space", 0, i128(1) << 64),
     tables: proof_only(modules),
@@ -59,7 +58,6 @@ pub fn Symbols.locate(self, address: Address, is_return_address: Bool) -> Locati
 
   var functions = List<Str>(), inside: [Span] = module.inside
   while span_at(inside, code) is some(function) {
-    invariant are_in_order(inside)
     invariant functions + names_in(inside, code) == names_in(module.inside, code)
 
     functions.push(function.name)
@@ -121,8 +119,6 @@ fn arrange(take spans: List<Span>, owner: Str, start: i128, end: i128) -> List<S
   spans.sort_by(span => span.start)
 
   for at, span in spans {
-    invariant are_in_order(spans[..at])
-
     if span.start < start or span.end > end {
       fail Invalid { reason: "{span.name} doesn't fit inside {owner}" }
     }
@@ -130,10 +126,6 @@ fn arrange(take spans: List<Span>, owner: Str, start: i128, end: i128) -> List<S
     if at > 0 and spans[at - 1].end > span.start {
       fail Invalid { reason: "{spans[at - 1].name} and {span.name} overlap in {owner}" }
     }
-  }
-
-  prove every code: i128 { span_with(spans, code) == span_with(old spans, code) } by {
-    sorting_keeps_spans(old spans, spans, code)
   }
 
   spans

@@ -92,7 +92,7 @@ proof fn subtree_is_run(frames: [Frame], outer: Int, at: Int) {
   if leads_to(frames, outer, at) {
     inside_caller(frames, outer, at)
   } else if leads_to(frames, at, outer) {
-    inside_caller(frames, at, outer)
+    inside_caller(frames, at, outer)  // A caller comes before the run of what it calls.
   } else {
     apart(frames, outer, at)
   }
@@ -147,7 +147,6 @@ proof fn moving_keeps_callers(
   claim leads_to(moved, places[outer], places[at]) == leads_to(frames, outer, at)
 
   subtree_is_run(frames, outer, at)
-  prove is_moved(frames, moved, places, at)
   if frames[at].parent is some(parent) {
     moving_keeps_callers(frames, moved, places, outer, parent)
   }
@@ -168,12 +167,6 @@ proof fn moved_is_depth_first(frames: [Frame], moved: [Frame], places: [Size], e
   require every at in 0..frames.size { ends.get(places[at]) == end_of(frames, at) }
   claim parents_come_first(moved)
   claim are_subtree_ends(moved, ends)
-
-  prove every at in 0..places.size {
-    places[at] < places.size and follows_parent(moved, places[at])
-  } by {
-    prove is_moved(frames, moved, places, at)
-  }
 
   places_fill_tree(frames, places)
   prove every at in 0..places.size { is_subtree_end(moved, ends, places[at]) } by {
@@ -215,14 +208,7 @@ pub proof fn runs_nest(tree: CallTree, at: Int) {
       if leads_to(tree.frames, outer, middle) and at < tree.ends[middle] { at < tree.ends[outer] }
     }
   } by {
-    prove is_subtree_end(tree.frames, tree.ends, outer)
-      and is_subtree_end(tree.frames, tree.ends, middle)
     leads_on(tree.frames, outer, middle, at)
-  }
-
-  prove is_subtree_end(tree.frames, tree.ends, at)
-  prove every outer in 0..at { leads_to(tree.frames, outer, at) == (at < tree.ends[outer]) } by {
-    prove is_subtree_end(tree.frames, tree.ends, outer)
   }
 }
 

@@ -76,7 +76,6 @@ proof fn only_node(layout: Layout, keys: [Size], query: Query, frame: Int, node:
 
   tree = layout.folding.tree
   if not query.is_inclusive { return }
-  runs_nest(tree, frame)
   found = counting_frame(tree.frames, layout.folding.functions, query, frame)
   prove every outer in 0..=frame {
     if frame < tree.ends[outer] and stands_in(layout, keys[outer], query) {

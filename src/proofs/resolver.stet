@@ -80,8 +80,6 @@ proof fn frames_are_kept(
       frame_counts(more_frames, more_functions, query, at)
         == frame_counts(frames, functions, query, at)
     }
-  } by {
-    growing_keeps_stacks(frames, functions, more_frames, more_functions, query, at)
   }
 }
 
@@ -125,29 +123,6 @@ proof fn unknown_one_launch_back(recording: Recording, task_id: Int?, unknown: U
   claim task_with(recording.tasks, task_id) is some(task)
     and (returns_to(recording.modules, task.stack, unknown)
       or launch_has(recording, task.parent, unknown))
-
-  task = task_with(recording.tasks, task_id) else return
-  prove every steps: Steps {
-    if steps.count > 0
-        and task_behind(recording.tasks, task_id, steps.count) is some(found)
-        and returns_to(recording.modules, found.stack, unknown) {
-      launch_has(recording, task.parent, unknown)
-    }
-  } by {
-    unknown_is_found(recording, task.parent, unknown, Steps { count: steps.count - 1 })
-  }
-}
-
-proof fn unknown_is_found(
-  recording: Recording,
-  task_id: Int?,
-  unknown: UnknownAddress,
-  steps: Steps,
-) {
-  claim if task_behind(recording.tasks, task_id, steps.count) is some(task)
-      and returns_to(recording.modules, task.stack, unknown) {
-    launch_has(recording, task_id, unknown)
-  }
 }
 
 proof fn tallies_are_samples(
@@ -165,13 +140,4 @@ proof fn tallies_are_samples(
   }
 
   claim tallied(frames, functions, query, tallies) == recorded_samples(recording, query)
-
-  prove every n in 0..=tallies.size {
-    tallied(frames, functions, query, tallies[..n])
-      == recording.samples[..n].sum(sample => if sample_counts(recording, sample, query) {
-        sample.count
-      } else {
-        0
-      })
-  }
 }

@@ -34,14 +34,3 @@ spec fn agree_at(spans: [Span], modules: [Module], code: Int) -> Bool {
   module = module_at(modules, code) else return span_with(spans, code) is none
   span_with(spans, code) is some(span) and stands_for(span, module)
 }
-
-proof fn sorting_keeps_spans(listed: [Span], sorted: [Span], code: Int) {
-  require is_permutation(sorted, listed.filter(span => span.start < span.end)), are_in_order(sorted)
-  claim span_with(sorted, code) == span_with(listed, code)
-
-  permutation_has_same_items(sorted, listed.filter(span => span.start < span.end))
-  if span_with(listed, code) is some(span) {
-    prove listed.filter(each => each.start < each.end).has(span)
-    prove sorted.has(span)
-  }
-}

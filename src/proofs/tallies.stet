@@ -14,45 +14,8 @@ proof fn moving_keeps_stacks(
   claim frame_counts(moved, functions, query, places[at])
     == frame_counts(frames, functions, query, at)
 
-  prove is_moved(frames, moved, places, at)
-
   if frames[at].parent is some(parent) {
     moving_keeps_stacks(frames, moved, places, functions, query, parent)
-  }
-}
-
-proof fn entering_keeps_stacks(frames: [Frame], more: [Frame]) {
-  require frames.is_prefix_of(more)
-  claim every functions: List<Function> {
-    every query: Query {
-      every at in 0..frames.size {
-        frame_counts(more, functions, query, at) == frame_counts(frames, functions, query, at)
-      }
-    }
-  } by {
-    growing_keeps_stacks(frames, functions, more, functions, query, at)
-  }
-}
-
-pub proof fn growing_keeps_stacks(
-  frames: [Frame],
-  functions: [Function],
-  more_frames: [Frame],
-  more_functions: [Function],
-  query: Query,
-  at: Int,
-) {
-  require frames.is_prefix_of(more_frames), 0 <= at < frames.size
-  require every frame in frames {
-    more_functions.get(frame.function) == functions.get(frame.function)
-  }
-
-  decreases at
-  claim frame_counts(more_frames, more_functions, query, at)
-    == frame_counts(frames, functions, query, at)
-
-  if frames[at].parent is some(parent) and parent < at {
-    growing_keeps_stacks(frames, functions, more_frames, more_functions, query, parent)
   }
 }
 
