@@ -7,6 +7,8 @@
 - Two rules can collide: every module with unknown addresses needs a node, and there may be more
   such modules than the node limit allows. Neither rule gives way. The recording is refused, and the
   message names the smallest limit that would do.
+- Rule 6 has one limit. A caller inside a recursion is missed if it's more than 64 callers back,
+  since a search with no limit is quadratic on a long chain of tasks. Is 64 enough?
 - Rule 6 is taken to cover folded functions too, so the node limit doesn't bound a graph's `lost`.
   That doubled the file of the largest test recording, mostly with losses of a few samples. Should
   a folded function's small losses be left out of the file?

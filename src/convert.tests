@@ -191,3 +191,13 @@ test "and that of one whose functions and copies compete for the nodes" (seed: u
   limits = Limits { max_nodes: 6 + rng.below(14), min_percent: Percent.units(rng.below(3000)) }
   expect_rules_hold(recording_of(sketches.map(sketch => sketch[..])), limits)
 }
+
+test "a dependence behind recursion is found as far as 64 callers back" {
+  depth = each(2, 63, 64)
+  (first, second) = ("r a {"r ".repeat(depth)}f x 6", "r b {"r ".repeat(depth)}f y 4")
+  recording = recording_of([first, second])
+  limits = Limits { max_nodes: 99, min_percent: 0 }
+  expect convert(recording, limits).lost.map(loss => (loss.via.size, loss.misplaced))
+    == if depth < 64 { [(depth + 1, 3)] } else { [] }
+  expect_rules_hold(recording, limits)
+}

@@ -27,6 +27,9 @@ pub type Goal = report | copy_within(room: Int, min_misplaced: Int)
 // chance alone misplaces many samples, but only a small share of them.
 const min_difference_ratio = 10
 
+// How far back a chain of callers is followed through recursion.
+const callers_always_followed = 64
+
 // `members` are the contexts that one node stands for. Returns none if nothing meets the goal.
 pub fn strongest_dependence(contexts: [Context], members: [Size], goal: Goal) -> Dependence? {
   average = Behavior.of(contexts, members)
@@ -100,12 +103,13 @@ fn Group.members(self) -> List<Size> { @walkers.map(walker => walker.member) }
 
 fn Group.surplus(self) -> i128 { @walkers.sum(walker => walker.surplus) }
 
-// A chain isn't followed past a caller that it repeats, or recursion could make it as long as the
+// A long chain isn't followed once it repeats a caller, or recursion could make it as long as the
 // recording, and the search quadratic.
 fn Group.can_split(self) -> Bool {
   if @walkers.size <= 1 { return false }
   furthest = @via.last() else return true
-  furthest is not none and @via.count(caller => caller == furthest) == 1
+  if furthest is none { return false }
+  @via.size < callers_always_followed or @via.count(caller => caller == furthest) == 1
 }
 
 fn Group.split_by_caller(self, contexts: [Context]) -> List<Group> {

@@ -201,19 +201,19 @@ fn visits_of(stacks: [Placed], node: Int, name: Str, anchor: Anchor) -> List<Vis
     if stack.nodes[innermost] != node { return none }
     callers = match anchor {
       :outermost => callers_of(stack.names, name)
-      :innermost => up_to_first_repeat(stack.names[..innermost].reversed())
+      :innermost => callers_in_reach(stack.names[..innermost].reversed())
     }
 
     Visit { callers, callee: stack.names.get(innermost + 1), count: stack.count }
   })
 }
 
-fn up_to_first_repeat(names: [Text]) -> List<Text> {
+fn callers_in_reach(names: [Text]) -> List<Text> {
   var callers = List<Text>()
   for name in names {
     is_repeat = callers.has(name)
     callers.push(name)
-    if is_repeat { return callers }
+    if is_repeat and callers.size >= 64 { return callers }
   }
 
   callers.push(root)
