@@ -25,6 +25,10 @@ test "of two callers that differ, the rarer is named" {
   expect describe(["a f x 60", "f 40"]) == "via start: 24 of 40, self 40 not 16"
 }
 
+test "a caller that behaves as the average does isn't named" {
+  expect describe(["a f x 9", "a f y 9", "b f x 2", "c f y 2"]) == "via b: 1 of 2, x 2 not 1"
+}
+
 test "a dependence is found behind shared callers" {
   expect describe(["m a w v f x 60", "m b w v f y 40"]) == "via v w b: 24 of 40, y 40 not 16"
 }

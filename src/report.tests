@@ -74,6 +74,11 @@ test "so are the function and the callee of a loss" {
     .ends_with("  x (net)  f (gl) <- f (app) <- b\n")
 }
 
+test "and so is a function that's copied" {
+  recording = recording_of(["main a f@gl x 6", "main b f@gl y 4", "f 1"])
+  expect report(convert(recording, limits), "title", top: 9).contains("  f (gl) <- b\n")
+}
+
 test "a dependence is reported whether its callers, its callees or the function itself is folded" {
   recording = recording_of(["main a f x 30", "main b f y 30"])
   graph = convert(recording, Limits { max_nodes: each(1..=6), min_percent: 0.1 })

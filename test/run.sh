@@ -27,6 +27,19 @@ ln -s in in.graph.json
 expect_exit 1 "$PROGRAM" in --out .
 expect_text in '"stack"'
 
+# Nor may a hard link to a recording that isn't named.
+mkdir linked
+cp in archived
+ln archived linked/in.graph.json
+expect_exit 1 "$PROGRAM" in --out linked
+expect_text linked/in.graph.json '"stack"'
+
+# A pipe in a graph's place isn't read to see whether it's a recording, which would never end.
+mkdir piped
+mkfifo piped/in.graph.json
+expect_exit 1 timeout 20 "$PROGRAM" in --out piped
+expect_text err "it's a pipe"
+
 expect_exit 1 "$PROGRAM" missing --out graphs
 expect_text err 'no such file or folder'
 
