@@ -10,8 +10,8 @@
 - Rule 6 has one limit. A caller inside a recursion is missed if it's more than 64 callers back,
   since a search with no limit is quadratic on a long chain of tasks. Is 64 enough?
 - Rule 6 is taken to cover folded functions too, so the node limit doesn't bound a graph's `lost`.
-  That doubled the file of the largest test recording, mostly with losses of a few samples. Should
-  a folded function's small losses be left out of the file?
+  On large test recordings that makes the file two to four times as big. Should a folded function's
+  small losses be left out of it?
 
 ## Rules that must always hold
 1. The functions' own sample counts add up exactly to the recording's total.
@@ -38,6 +38,7 @@
 - A file that's in a graph's place is kept if it's named in the run, or reads as a recording, or
   can't be read at all. Any other is replaced.
 - A recording that's refused leaves any earlier graph of the same name as it was.
+- Copies are chosen on the folded stacks, so none is made for one of the callers in `[other]`.
 - Copies are made one at a time, each time the one that puts the most misplaced samples right per
   caller in its `via`. Of two callers that tie, the rarer gets the copy.
 - A copy has to put at least `--min-percent` of all samples right, and its callers' outcomes have to
