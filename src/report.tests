@@ -92,3 +92,19 @@ test "so is the context that's lost by merging functions that each have one call
   expect report(convert(recording, Limits { max_nodes: 5, min_percent: 0 }), "title", top: 9)
     .ends_with("  y   [other] <- b\n")
 }
+
+test "a dependence is reported though the function is called again further in" {
+  lines = each(["a f g f x 6", "b f h f x 4"], ["f a f g f x 6", "f b f h f x 4"])
+  expect report(convert(recording_of(lines), limits), "title", top: 9).lines().any(line => {
+    line.words().list().first_items(6) == ["3", "4", "4", "1", "h", "f"] and line.ends_with("<- b")
+  })
+}
+
+test "or though it's in unknown code or folded code that's entered again" {
+  unknown = recording_of(["?gl a ?gl x ?gl 6", "?gl b ?gl y ?gl 4"])
+  expect convert(unknown, limits).lost.map(loss => (loss.via, loss.callee)) == [(["b"], "y")]
+
+  folded = recording_of(["a p x r 3", "b q y r 2", "a 9", "b 9", "x 9", "y 9"])
+  graph = convert(folded, Limits { max_nodes: 5, min_percent: 0 })
+  expect graph.lost.any(loss => graph.nodes[loss.node].kind is :other and loss.via == ["b"])
+}
