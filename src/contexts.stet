@@ -1,17 +1,25 @@
 // Sorts a call tree's samples by each function's calling context, and by what it did there.
-// Each sample is in at most one context of each function.
+// Each sample is in at most one context of each function and call number.
 import ./call_tree { CallTree, leads_to, runs_nest }
 
 // Which of a recursive function's calls gives a sample its context.
 pub type Anchor =
   | outermost  // Recursion is cut out, so no function is twice in one chain of contexts.
   | innermost  // Each frame has a context of its own, so a chain of them is a stack.
+  | numbered   // The same, but a sample is in the context of each call, and not just of the last.
 
 // A function, as reached by one chain of callers. `caller` is the position of another context.
-pub data Context { function: Size, caller: Size?, samples: Int = 0, outcomes: List<Outcome> = [] }
+// If calls are numbered, the function's outermost call on a stack is 1.
+pub data Context {
+  function: Size,
+  caller: Size?,
+  call_number: Size? = none,
+  samples: Int = 0,
+  outcomes: List<Outcome> = [],
+}
 
-// Samples in which the function's innermost call was calling `callee`, or if that's none, was
-// running its own code. A context's outcomes add up to its samples.
+// Samples in which the function's innermost call, or its numbered one, was calling `callee`, or if
+// that's none, was running its own code. A context's outcomes add up to its samples.
 pub data Outcome { callee: Size?, samples: Int }
 
 pub data Contexts { all: List<Context>, of_frame: List<Size> }
@@ -54,7 +62,7 @@ pub fn Contexts.of(
     node = if node_of_frame is some(nodes) { nodes[at] } else { 0 }
     position = match anchor {
       :outermost => positions.get_or_insert((caller, frame.function, node), all.size)
-      :innermost => all.size
+      :innermost | :numbered => all.size
     }
 
     if position == all.size { all.push(Context { function: frame.function, caller }) }
@@ -62,7 +70,7 @@ pub fn Contexts.of(
     outermost[frame.function] = at
   }
 
-  add_outcomes(edit all, of_frame, tree, function_count)
+  add_outcomes(edit all, of_frame, tree, function_count, anchor)
   Contexts { all, of_frame }
 }
 
@@ -71,21 +79,38 @@ pub spec fn Contexts.are_for(self, tree: CallTree) -> Bool {
     and every at, frame in tree.frames { @all.get(@of_frame[at])?.function == frame.function }
 }
 
-fn add_outcomes(edit contexts: [Context], of_frame: [Size], tree: CallTree, function_count: Size) {
+fn add_outcomes(
+  edit contexts: [Context],
+  of_frame: [Size],
+  tree: CallTree,
+  function_count: Size,
+  anchor: Anchor,
+) {
   claim every at, context in contexts { context.function == (old contexts)[at].function }
 
-  leaving = samples_leaving(tree, function_count)
+  recursion = Recursion.of(tree, function_count)
   for at, frame in tree.frames {
-    contexts[of_frame[at]].add(none, tree.own[at])
-    if frame.parent is some(parent) { contexts[of_frame[parent]].add(frame.function, leaving[at]) }
+    edit context = contexts[of_frame[at]]
+    if anchor is :numbered { context.call_number = recursion.call_numbers[at] }
+    context.add(none, tree.own[at])
+
+    parent = frame.parent else continue
+    samples = if anchor is :numbered { tree.samples_through(at) } else { recursion.leaving[at] }
+    contexts[of_frame[parent]].add(frame.function, samples)
   }
+}
+
+// Both lists have an item for each frame.
+data Recursion {
+  call_numbers: List<Size>,  // how many calls of its function are on its stack, itself included
+  leaving: List<Int>,        // the samples through it that don't come back to its caller's function
 }
 
 // A frame on the path from the root to the one that's being visited.
 data Step { frame: Size, outer_depth: Size? }  // where on the path its function was before
 
-// For each frame, the samples through it that don't come back to its caller's function.
-fn samples_leaving(tree: CallTree, function_count: Size) -> List<Int> {
+fn Recursion.of(tree: CallTree, function_count: Size) -> Recursion {
+  var call_numbers = List<Size>.filled(tree.frames.size, 1)
   var leaving = List.filled_by(tree.frames.size, at => tree.samples_through(at))
   var path = List<Step>(), innermost_depth = List<Size?>.filled(function_count, none)
   for at, frame in tree.frames {
@@ -96,10 +121,13 @@ fn samples_leaving(tree: CallTree, function_count: Size) -> List<Int> {
 
     outer_depth = replace(edit innermost_depth[frame.function], path.size)
     path.push(Step { frame: at, outer_depth })
-    if outer_depth is some(depth) { leaving[path[depth + 1].frame] -= tree.samples_through(at) }
+    if outer_depth is some(depth) {
+      call_numbers[at] = call_numbers[path[depth].frame] + 1
+      leaving[path[depth + 1].frame] -= tree.samples_through(at)
+    }
   }
 
-  leaving
+  Recursion { call_numbers, leaving }
 }
 
 // Gives each function the number that `new_ids` has for it.
@@ -110,12 +138,18 @@ pub fn Contexts.renumber(edit self, new_ids: [Size]) {
   }
 }
 
-// Groups the contexts, apart from those that have no samples.
-pub fn Contexts.by_node_and_function(self, node_of_frame: [Size]) -> Map<(Size, Size), List<Size>> {
-  var members = Map<(Size, Size), List<Size>>(), is_listed = List.filled(@all.size, false)
-  for frame, context in @of_frame {
-    if not replace(edit is_listed[context], true) and @all[context].samples > 0 {
-      members.get_or_insert((node_of_frame[frame], @all[context].function), []).push(context)
+// What contexts have in common if their behavior is compared.
+pub data Subject { node: Size, function: Size, call_number: Size? }
+
+// Groups the contexts, apart from those that have no samples. A function's calls come outermost
+// first.
+pub fn Contexts.by_subject(self, node_of_frame: [Size]) -> Map<Subject, List<Size>> {
+  var members = Map<Subject, List<Size>>(), is_listed = List.filled(@all.size, false)
+  for frame, at in @of_frame {
+    Context { function, call_number, samples, .. } = @all[at]
+    if not replace(edit is_listed[at], true) and samples > 0 {
+      subject = Subject { node: node_of_frame[frame], function, call_number }
+      members.get_or_insert(subject, []).push(at)
     }
   }
 

@@ -36,3 +36,8 @@ test "anchored at the innermost call, a sample is in that call's context alone" 
   expect describe(["f g f x 2", "f g 1"], :innermost)
     == ["f: g 1", "f g: self 1, f 2", "f g f: x 2", "f g f x: self 2"]
 }
+
+test "if calls are numbered, a sample is in the context of each" {
+  expect describe(["f g f x 2", "f g 1"], :numbered)
+    == ["f: g 3", "f g: self 1, f 2", "f g f: x 2", "f g f x: self 2"]
+}

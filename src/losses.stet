@@ -3,7 +3,7 @@
 // This is measured on the stacks as they were recorded. On the folded ones, a function would seem
 // to have one caller and one behavior wherever its callers or callees are in [other].
 import parallel
-import ./contexts { Anchor, Contexts }
+import ./contexts { Anchor, Contexts, Subject }
 import ./dependence { strongest_dependence }
 import ./fold { other }
 import ./function { Function }
@@ -12,12 +12,13 @@ import ./layout { Layout }
 import ./profile { Profile }
 
 // The callers whose behavior a node hides most, or if `function` is given, those of one function
-// that's folded into the node. `call` says which of its recursive calls they lead to, and the other
-// fields are those of a Dependence.
+// that's folded into the node. `call` and `call_number` say which of its recursive calls they lead
+// to, and the other fields are those of a Dependence.
 pub data Loss {
   node: Size,
   function: Text? = none,
   call: Anchor,
+  call_number: Size? = none,
   via: List<Text>,
   samples: Int,
   misplaced: Int,
@@ -37,7 +38,7 @@ pub fn losses_of(
   found =
     of_functions(profile, layout, node_of_frame, labels) + of_other(layout, node_of_frame, labels)
 
-  // Under recursion, a function may depend on who first called it or on who last did.
+  // Under recursion, any of a function's calls may depend on its callers. Ties go to the first.
   for loss in found {
     edit rival = worst.get_or_insert((loss.node, loss.function), loss)
     if loss.misplaced > rival.misplaced { rival = loss }
@@ -63,10 +64,17 @@ fn of_functions(
     // Ties go by rank, so that the order of a recording's samples doesn't matter.
     var contexts = Contexts.of(profile.tree, profile.functions.size, anchor, node_of_frame)
     contexts.renumber(profile.functions.map(function => rank_of[function]))
-    groups = contexts.by_node_and_function(node_of_frame).entry_list()
-    found = parallel.map(groups, group => {
-      (node, function) = group.key
-      var loss = try loss_of(node, anchor, contexts, group.value, ranked_labels)
+    var groups = contexts.by_subject(node_of_frame)
+    if anchor is :numbered {
+      // Without recursion, a function's first call is its innermost, which has been searched.
+      recursive =
+        Set.of(groups.keys().filter(each => each.call_number == 2).map(each => each.function))
+      groups.retain((subject, _) => recursive.has(subject.function))
+    }
+
+    found = parallel.map(groups.entry_list(), group => {
+      Subject { node, function, .. } = group.key
+      var loss = try loss_of(group.key, anchor, contexts, group.value, ranked_labels)
       if layout.function_of(node) == other { loss.function = ranked_labels[function] }
       some(loss)
     })
@@ -82,25 +90,31 @@ fn of_other(layout: Layout, node_of_frame: [Size], labels: Map<Function, Text>) 
   folding = layout.folding
   if folding.folded.is_empty() { return [] }
   kept_labels = folding.functions.map(function => labels[function])
-  inner = Contexts.of(folding.tree, folding.functions.size, :innermost)
 
   var losses = List<Loss>()
   for anchor in Anchor.all {
-    contexts = if anchor is :outermost { layout.contexts } else { inner }
-    for (node, _), members in contexts.by_node_and_function(node_of_frame) {
-      if layout.function_of(node) != other { continue }
-      losses.push(loss_of(node, anchor, contexts, members, kept_labels) else continue)
+    contexts = Contexts.of(folding.tree, folding.functions.size, anchor)
+    for subject, members in contexts.by_subject(node_of_frame) {
+      if layout.function_of(subject.node) != other { continue }
+      losses.push(loss_of(subject, anchor, contexts, members, kept_labels) else continue)
     }
   }
 
   losses
 }
 
-fn loss_of(node: Size, call: Anchor, contexts: Contexts, members: [Size], labels: [Text]) -> Loss? {
+fn loss_of(
+  subject: Subject,
+  call: Anchor,
+  contexts: Contexts,
+  members: [Size],
+  labels: [Text],
+) -> Loss? {
   found = try strongest_dependence(contexts.all, members, :report)
   Loss {
-    node,
+    node: subject.node,
     call,
+    call_number: subject.call_number,
     via: caller_labels(labels, found.via),
     samples: found.samples,
     misplaced: found.misplaced,

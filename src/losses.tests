@@ -12,6 +12,18 @@ fn stacks_of(starts: [List<Text>], ends: [List<Text>]) -> List<Text> {
   List.filled_by(starts.size, at => "{starts[at].join(" ")} f {ends[at].join(" ")} 1").sorted()
 }
 
+// The calls that each stack has. How often it has one only says how deep a recursion went.
+fn calls_on(stacks: [Text]) -> List<List<Text>> {
+  stacks
+    .map(stack => {
+      words = stack.words().list()
+      Set.of(List.filled_by(words.size, at => "{words.get(at - 1) else ""}>{words[at]}"))
+        .keys()
+        .sorted()
+    })
+    .sorted()
+}
+
 // This knows nothing of how losses are measured. If a graph could have come from either of two
 // recordings, it has lost something. Only how deep a recursion went isn't counted as a loss, so the
 // stacks trade their ends at the same depth of `f`.
@@ -26,6 +38,8 @@ test "two recordings that differ can't share a graph that's said to lose nothing
     (stacks, traded) = (stacks_of(starts, ends), stacks_of(starts, ends.reversed()))
     first = convert(recording_of(stacks.map(stack => stack[..])), limits)
     second = convert(recording_of(traded.map(stack => stack[..])), limits)
-    if first.file_text() == second.file_text() and first.lost.is_empty() { expect stacks == traded }
+    if first.file_text() == second.file_text() and first.lost.is_empty() {
+      expect calls_on(stacks) == calls_on(traded)
+    }
   }
 }

@@ -70,12 +70,18 @@ fn expect_loss(graph: Graph, stacks: [Placed], node: Node, function: Text?) -> I
   name = function else node.shown_name()
   reported = graph.lost.filter(loss => loss.node == node.id and loss.function == function)
   expect reported.size <= 1
-  expect reported.sum(loss => loss.misplaced) == max(
+  var most = max(
     most_misplaced(visits_of(stacks, node.id, name, :outermost)),
     most_misplaced(visits_of(stacks, node.id, name, :innermost)),
   )
+  for number in 1..=(stacks.map(stack => calls_of(stack, name).size).max() else 0) {
+    most = max(most, most_misplaced(visits_of(stacks, node.id, name, :numbered, number)))
+  }
+
+  expect reported.sum(loss => loss.misplaced) == most
   for loss in reported {
-    all = visits_of(stacks, node.id, name, loss.call)
+    expect (loss.call is :numbered) == (loss.call_number is not none)
+    all = visits_of(stacks, node.id, name, loss.call, loss.call_number)
     part = all.filter(visit => visit.callers.first_items(loss.via.size) == loss.via)
     expect loss.samples == total(part) and loss.misplaced == misplaced(part, all)
     expect loss.actual == total_in(part, loss.callee)
@@ -195,16 +201,28 @@ fn samples_where(stacks: [Placed], is_counted: fn(Placed) -> Bool) -> Int {
 
 pub data Visit { callers: List<Text>, callee: Text?, count: Int }
 
-fn visits_of(stacks: [Placed], node: Int, name: Str, anchor: Anchor) -> List<Visit> {
+// Where the function is on the stack.
+fn calls_of(stack: Placed, name: Str) -> List<Int> {
+  List.filled_by(stack.names.size, at => at).filter(at => stack.names[at] == name)
+}
+
+fn visits_of(
+  stacks: [Placed],
+  node: Int,
+  name: Str,
+  anchor: Anchor,
+  call_number: Int? = none,
+) -> List<Visit> {
   stacks.filter_map(stack => {
-    innermost = try stack.names.find_last_where(each => each == name)
-    if stack.nodes[innermost] != node { return none }
+    calls = calls_of(stack, name)
+    call = try calls.get((call_number else calls.size) - 1)
+    if stack.nodes[call] != node { return none }
     callers = match anchor {
       :outermost => callers_of(stack.names, name)
-      :innermost => callers_in_reach(stack.names[..innermost].reversed())
+      :innermost | :numbered => callers_in_reach(stack.names[..call].reversed())
     }
 
-    Visit { callers, callee: stack.names.get(innermost + 1), count: stack.count }
+    Visit { callers, callee: stack.names.get(call + 1), count: stack.count }
   })
 }
 

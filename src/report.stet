@@ -3,6 +3,7 @@ import printf
 import unicode
 import ./graph { Graph }
 import ./labels { self_label }
+import ./losses { Loss }
 
 pub type RowLimit = Int where it >= 1
 
@@ -57,7 +58,7 @@ fn losses(graph: Graph, top: RowLimit) -> Text {
 
   rows = graph.lost.map(loss => {
     function = loss.function else graph.nodes[loss.node].shown_name()
-    name = function + if loss.call is :innermost { " (innermost)" } else { "" }
+    name = function + which_call(loss)
     row: List<Text> = [
       loss.misplaced.with_commas(),
       loss.samples.with_commas(),
@@ -72,6 +73,11 @@ fn losses(graph: Graph, top: RowLimit) -> Text {
   header: List<Text> = ["misplaced", "of", "actual", "implied", "in", "function <- callers"]
   "Calling context that the graph loses:\n"
     + first_rows(header, rows, [:right, :right, :right, :right], top)
+}
+
+fn which_call(loss: Loss) -> Text {
+  if loss.call_number is some(number) { return " (call {number})" }
+  if loss.call is :innermost { " (innermost)" } else { "" }
 }
 
 fn first_rows(
