@@ -80,6 +80,16 @@ test "nor a damaged one that is named" with scenarios {
   })
 }
 
+test "nor one that has a mistake in it, and isn't named" with scenarios {
+  with_tool(() => {
+    precious =
+      each(`{"samples": [{"stack": []}], "browser": "57"}`, `{"samples": [{"stack": []}, {"st`)
+    write_file("old/a.graph.json", precious)
+    expect run_command("a.json -o old").exit_code == 1
+    expect read_file("old/a.graph.json") == precious
+  })
+}
+
 test "a graph replaces an earlier one, unless its recording is refused" with scenarios {
   with_tool(() => {
     expect run_command("a.json -o out").exit_code == 0
