@@ -87,6 +87,10 @@ pub fn Graph.file_text(self) -> Text {
   json.encode(self) + "\n"
 }
 
+pub fn is_graph(contents: [u8]) -> Bool {
+  contents.utf8() is some(text) and json.try_decode<Graph>(text) is not none
+}
+
 pub fn Node.shown_name(self) -> Str { @label else @name }
 
 // The samples that are listed for an address under its module, or none if it isn't listed.

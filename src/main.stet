@@ -3,6 +3,7 @@ import cli
 import io
 import system
 import ./convert { convert }
+import ./graph { is_graph }
 import ./layout { CopyLimit, Limits, NodeLimit, Percent }
 import ./recording { Invalid, Recording }
 import ./report { RowLimit, report }
@@ -10,6 +11,12 @@ import ./report { RowLimit, report }
 // Files are only written by `io.save`, which replaces them whole, and never over a recording.
 claim never uses files except [files.read, io.make_folders, io.save]
 claim before io.save(path, _, _) { last is_recording(path, _) returned false }
+
+// The only file that a save can replace is one that was read and found to be a graph.
+claim before io.save(path, _, _) {
+  (last io.stat(path) returned found and found?.kind != :file)
+    or (last io.read(path, _) returned contents and is_graph(contents))
+}
 
 // Converts sampled recordings into call graphs.
 data Options {
