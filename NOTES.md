@@ -35,8 +35,8 @@
   are ignored. Any other overlap, or a symbol that sticks out of its owner, refuses the recording.
 - A repeated task id refuses the recording, and so does a cycle of tasks that a sample leads to.
 - A sample with an empty stack counts toward a function called `[no stack]`.
-- A file that's in a graph's place is kept if it's named in the run, or reads as a recording, or
-  can't be read at all. Any other is replaced.
+- A file that's in a graph's place is only replaced if it reads as a graph. Any other is kept, even
+  an empty one or a damaged graph, and the recording is reported as not converted.
 - A recording that's refused leaves any earlier graph of the same name as it was.
 - Copies are chosen on the folded stacks, so none is made for one of the callers in `[other]`.
 - Copies are made one at a time, each time the one that puts the most misplaced samples right per

@@ -87,6 +87,7 @@ pub fn Graph.file_text(self) -> Text {
   json.encode(self) + "\n"
 }
 
+// No recording passes, since its `samples` are a list and a graph's are a number.
 pub fn is_graph(contents: [u8]) -> Bool {
   contents.utf8() is some(text) and json.try_decode<Graph>(text) is not none
 }

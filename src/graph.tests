@@ -1,3 +1,5 @@
+import random
+import ./drawn { draw_recording }
 import ./layout { Limits }
 import ./sketch { recording_of }
 
@@ -35,4 +37,15 @@ test "the file's format" {
     "lost":[],"unknown":[{"module":"gl","addresses":{"0x8":2}}],"folded":[],"unjoined":0}
     `
   expect graph_of(["main 1", "main ?gl 2"]).file_text() == expected.replace("\n", "") + "\n"
+}
+
+test "a graph's file is taken for a graph, but no recording is, whole or in part" (seed: u64) {
+  var rng = random.new(seed)
+  recording = draw_recording(edit rng)
+  profile = Profile.of(recording)
+  graph = Graph.of(profile, Layout.of(profile, Limits { max_nodes: 9, min_percent: 0 }))
+  expect is_graph(graph.file_text())
+
+  text = json.encode_deep(recording)
+  expect not is_graph(text) and not is_graph(text.bytes[..rng.below(text.size)])
 }

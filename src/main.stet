@@ -8,9 +8,8 @@ import ./layout { CopyLimit, Limits, NodeLimit, Percent }
 import ./recording { Invalid, Recording }
 import ./report { RowLimit, report }
 
-// Files are only written by `io.save`, which replaces them whole, and never over a recording.
+// Files are only written by `io.save`, which replaces them whole.
 claim never uses files except [files.read, io.make_folders, io.save]
-claim before io.save(path, _, _) { last is_recording(path, _) returned false }
 
 // The only file that a save can replace is one that was read and found to be a graph.
 claim before io.save(path, _, _) {
@@ -32,9 +31,6 @@ Options is cli.Cli { recordings as "RECORDING", out as "-o --out FOLDER" }
 
 type Files = List<cli.File> where it.size > 0
 
-// A file's device and inode, which are the same whichever path leads to it.
-type FileId = (Int, Int)
-
 fn graph_name(recording: cli.File) -> Text {
   name = recording.text().split('/').last() else ""
   "{name.trim_suffix(".json")}.graph.json"
@@ -52,19 +48,11 @@ fn check_names_differ(recordings: [cli.File]) {
   }
 }
 
-fn file_id(path: Path) -> FileId? { io.stat(path).map(stat => (stat.device, stat.inode)) }
+// Any file but a graph may be a recording, even if this program can't read it as one. `io.save`
+// itself refuses what isn't a file.
+fn may_save_at(path: Path) -> Bool { io.stat(path)?.kind != :file or is_graph(io.read(path)) }
 
-// A file that's named in this run counts as a recording even if it can't be read as one.
-fn is_recording(path: Path, inputs: Set<FileId>) -> Bool {
-  stat = io.stat(path) else return false
-  if inputs.has((stat.device, stat.inode)) { return true }
-  if stat.kind is not :file { return false }
-  contents = io.read(path)
-  _ = Recording.parse(contents) catch _ { return false }
-  true
-}
-
-fn convert_file(file: cli.File, options: Options, inputs: Set<FileId>) {
+fn convert_file(file: cli.File, options: Options) {
   limits = Limits {
     max_nodes: options.max_nodes,
     min_percent: options.min_percent,
@@ -73,8 +61,10 @@ fn convert_file(file: cli.File, options: Options, inputs: Set<FileId>) {
 
   graph = convert(Recording.parse(io.read(file.path())), limits)
   out: Path = "{options.out.path()}/{graph_name(file)}"
-  if is_recording(out, inputs) {
-    fail Invalid { reason: "its graph, {graph_name(file)}, would overwrite a recording" }
+  if not may_save_at(out) {
+    fail Invalid {
+      reason: "its graph, {graph_name(file)}, would overwrite a file that isn't a graph",
+    }
   }
 
   io.make_folders(options.out.path())
@@ -88,13 +78,10 @@ fn main() -> u8 {
   options = cli.read<Options>("callgraph") catch e { return cli.report(e) }
   check_names_differ(options.recordings) catch e { return cli.report(e) }
 
-  // A recording that can't be examined can't be read either, and is reported in its turn.
-  inputs = Set.of(options.recordings.filter_map(file => file_id(file.path()) catch _ { none }))
-
   // One bad recording shouldn't hold up the rest of an archive.
   var exit_code: u8 = 0
   for file in options.recordings {
-    convert_file(file, options, inputs) catch e {
+    convert_file(file, options) catch e {
       exit_code = match e {
         Invalid(invalid) => report_error("{file.text()}: {invalid.reason}")
         io.Error(error) => report_error("{error.unquoted()}")

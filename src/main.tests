@@ -54,7 +54,7 @@ test "a graph never overwrites a recording" with scenarios {
     result = run_command("a.json a.graph.json -o .")
     expect result.exit_code == 1
     expect result.stderr
-      == "callgraph: a.json: its graph, a.graph.json, would overwrite a recording\n"
+      == "callgraph: a.json: its graph, a.graph.json, would overwrite a file that isn't a graph\n"
     expect read_file("a.graph.json") == precious
   })
 }
@@ -65,7 +65,7 @@ test "nor one that isn't named in the run" with scenarios {
     write_file("old/a.graph.json", precious)
     expect run_command("a.json -o old") == CommandResult {
       exit_code: 1,
-      stderr: "callgraph: a.json: its graph, a.graph.json, would overwrite a recording\n",
+      stderr: "callgraph: a.json: its graph, a.graph.json, would overwrite a file that isn't a graph\n",
     }
 
     expect read_file("old/a.graph.json") == precious
@@ -101,9 +101,19 @@ test "a graph replaces an earlier one, unless its recording is refused" with sce
   })
 }
 
+test "a graph is replaced even if it's named in the run, as a pattern would name it"
+    with scenarios {
+  with_tool(() => {
+    expect run_command("a.json -o .").exit_code == 0
+    write_file("a.json", recording_text(["main 9"]))
+    expect run_command("a.graph.json a.json -o .").stderr.lines().size == 1
+    expect saved_graph("a.graph.json").samples == 9
+  })
+}
+
 test "whatever fails, a graph is the old one or the new one" with scenarios {
   with_tool(() => {
-    write_file("old/a.graph.json", "the old graph")
+    expect run_command("a.json -o old --max-nodes 2").exit_code == 0
     check_all_or_nothing("a.json -o old")
   })
 }
