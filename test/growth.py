@@ -1,11 +1,13 @@
 #!/usr/bin/env python3
-# Checks that the built program, $PROGRAM, takes time in step with a recording's size.
-import json, os, resource, subprocess
+# Checks that the built program, $PROGRAM, takes time in step with a recording's size, whichever of
+# its parts grows. Each shape is given numbers in an order that's costly for a list kept sorted.
+import json, os, random, resource, subprocess
 
 SMALL, FACTOR = 20_000, 8
 
 # Caches and sorting add something to FACTOR. Quadratic work would multiply it by itself.
 MOST_GROWTH = 3 * FACTOR
+SECONDS_OF_NOISE = 1
 
 
 def address(function):
@@ -16,39 +18,71 @@ def sample(*functions):
     return {"stack": [address(function) for function in reversed(functions)]}
 
 
-def engine(count):
-    functions = [{"name": f"f{at}", "start": hex(at * 16), "size": "0x10"} for at in range(count)]
-    return [{"name": "engine", "start": "0x0", "size": hex(count * 16), "functions": functions}]
+def span(name, at):
+    return {"name": name, "start": hex(at * 16), "size": "0x10"}
+
+
+def engine(order):
+    functions = [span(f"f{at}", at) for at in order]
+    return [{"name": "engine", "start": "0x0", "size": hex(len(order) * 16), "functions": functions}]
 
 
 # One function meets the others in ascending order, and a second in `order`.
 def many_callees(order):
     samples = [sample(0, at) for at in sorted(order)] + [sample(1, at) for at in order]
-    return {"modules": engine(len(order)), "samples": samples}
+    return {"modules": engine(order), "samples": samples}
 
 
-# The least of `runs`, in CPU time, which other work on the machine hardly changes.
-def seconds_for(recording, runs):
+def many_callers(order):
+    samples = [sample(at) for at in sorted(order)] + [sample(at, 0, 1 + at % 2) for at in order]
+    return {"modules": engine(order), "samples": samples}
+
+
+def many_tasks(order):
+    tasks = [{"id": at, **sample(at), "parent": at // 2 if at else None} for at in order]
+    samples = [{**sample(0, 1 + at % 2), "task": at} for at in order]
+    return {"modules": engine(order), "tasks": tasks, "samples": samples}
+
+
+def many_unknown_addresses(order):
+    return {"samples": [sample(at, at + len(order)) for at in order]}
+
+
+def many_modules_that_share_a_name(order):
+    modules = [{**span(f"m{at}", at), "functions": [span("init", 0)]} for at in order]
+    return {"modules": modules, "samples": [sample(at) for at in order]}
+
+
+# This is CPU time, which other work on the machine changes least.
+def seconds_for(recording):
     with open("in.json", "w") as file:
         file.write(json.dumps(recording))
 
-    def used():
-        return resource.getrusage(resource.RUSAGE_CHILDREN).ru_utime
-
-    times = []
-    for _ in range(runs):
-        before = used()
-        command = [os.environ["PROGRAM"], "in.json", "-o", "out"]
-        subprocess.run(command, check=True, stdout=subprocess.DEVNULL, timeout=600)
-        times.append(used() - before)
-    return min(times)
+    before = resource.getrusage(resource.RUSAGE_CHILDREN)
+    command = [os.environ["PROGRAM"], "in.json", "-o", "out"]
+    subprocess.run(command, check=True, stdout=subprocess.DEVNULL, timeout=600)
+    after = resource.getrusage(resource.RUSAGE_CHILDREN)
+    return after.ru_utime + after.ru_stime - before.ru_utime - before.ru_stime
 
 
-def descending(count):
-    return list(reversed(range(count)))
+# Descending, but for a shuffled tenth.
+def order_of(count):
+    order = list(reversed(range(count)))
+    order[: count // 10] = random.Random(1).sample(order[: count // 10], count // 10)
+    return order
 
 
-small = seconds_for(many_callees(descending(SMALL)), runs=1)
-large = seconds_for(many_callees(descending(SMALL * FACTOR)), runs=1)
-print(f"{small:.2f} s, then {large:.2f} s")
-assert large <= MOST_GROWTH * small
+too_slow = []
+for shape in [
+    many_callees,
+    many_callers,
+    many_tasks,
+    many_unknown_addresses,
+    many_modules_that_share_a_name,
+]:
+    small, large = (seconds_for(shape(order_of(count))) for count in [SMALL, SMALL * FACTOR])
+    print(f"{shape.__name__}: {small:.2f} s, then {large:.2f} s")
+    if large > MOST_GROWTH * small + SECONDS_OF_NOISE:
+        too_slow.append(shape.__name__)
+
+assert not too_slow, too_slow
