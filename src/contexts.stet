@@ -98,6 +98,8 @@ fn add_outcomes(
     samples = if anchor is :numbered { tree.samples_through(at) } else { recursion.leaving[at] }
     contexts[of_frame[parent]].add(frame.function, samples)
   }
+
+  for edit context in contexts { merge(edit context.outcomes) }
 }
 
 // Both lists have an item for each frame.
@@ -159,10 +161,14 @@ pub fn Contexts.by_subject(self, node_of_frame: [Size]) -> Map<Subject, List<Siz
 fn Context.add(edit self, callee: Size?, samples: Int) {
   if samples == 0 { return }
   @samples += samples
-  at = @outcomes.partition_point(outcome => (outcome.callee else -1) < (callee else -1))
-  if at < @outcomes.size and @outcomes[at].callee == callee {
-    @outcomes[at].samples += samples
-  } else {
-    @outcomes.insert(at, Outcome { callee, samples })
-  }
+  @outcomes.push(Outcome { callee, samples })
+}
+
+// Leaves one outcome for each callee.
+fn merge(edit outcomes: List<Outcome>) {
+  if outcomes.size <= 1 { return }
+  outcomes.sort_by(outcome => outcome.callee else -1)
+  outcomes = outcomes.chunks_by(outcome => outcome.callee).map(run => {
+    Outcome { callee: run[0].callee, samples: run.sum(outcome => outcome.samples) }
+  })
 }
