@@ -108,3 +108,11 @@ test "or though it's in unknown code or folded code that's entered again" {
   graph = convert(folded, Limits { max_nodes: 5, min_percent: 0 })
   expect graph.lost.any(loss => graph.nodes[loss.node].kind is :other and loss.via == ["b"])
 }
+
+test "a loss says which copy it's in" {
+  lines = ["a f p f x 60", "a f q f y 40", "b f p f y 59", "b f q f x 40"]
+  expect report(convert(recording_of(lines), limits), "title", top: 9).lines().last_items(2) == [
+    "       24  40      40       16  y   f (innermost) <- q",
+    "       24  40      40       16  x   f (innermost) <- q (in the copy f <- b)",
+  ]
+}
