@@ -1,4 +1,6 @@
+import random
 import ./convert { convert }
+import ./drawn { draw_recording }
 import ./layout { Limits }
 import ./sketch { recording_of }
 
@@ -115,4 +117,19 @@ test "a loss says which copy it's in" {
     "       24  40      40       16  y   f (innermost) <- q",
     "       24  40      40       16  x   f (innermost) <- q (in the copy f <- b)",
   ]
+}
+
+test "no loss reads the same as it would in another node of its function" (seed: u64) {
+  var rng = random.new(seed)
+  roomy = Limits { max_nodes: 5 + rng.below(20), min_percent: 0 }
+  graph = convert(draw_recording(edit rng), roomy)
+  text = report(graph, "title", top: Int.max_value())
+  for at, loss in graph.lost {
+    label = graph.nodes[loss.node].shown_name()
+    for rival in graph.nodes.filter(node => node.shown_name() == label and node.id != loss.node) {
+      var moved = copy graph
+      moved.lost[at].node = rival.id
+      expect report(moved, "title", top: Int.max_value()) != text
+    }
+  }
 }
