@@ -1,7 +1,7 @@
 // Tells a person what a graph kept and what it lost.
 import printf
 import unicode
-import ./graph { Graph }
+import ./graph { Graph, Node }
 import ./labels { self_label }
 import ./losses { Loss }
 
@@ -57,15 +57,15 @@ fn losses(graph: Graph, top: RowLimit) -> Text {
   if graph.lost.is_empty() { return "No lost calling context was found.\n" }
 
   rows = graph.lost.map(loss => {
-    function = loss.function else graph.nodes[loss.node].shown_name()
-    name = function + which_call(loss)
+    node = graph.nodes[loss.node]
+    name = (loss.function else node.shown_name()) + which_call(loss)
     row: List<Text> = [
       loss.misplaced.with_commas(),
       loss.samples.with_commas(),
       loss.actual.with_commas(),
       loss.implied.with_commas(),
       loss.callee else self_label,
-      chain(name, loss.via),
+      chain(name, loss.via) + which_copy(node),
     ]
     row
   })
@@ -78,6 +78,11 @@ fn losses(graph: Graph, top: RowLimit) -> Text {
 fn which_call(loss: Loss) -> Text {
   if loss.call_number is some(number) { return " (call {number})" }
   if loss.call is :innermost { " (innermost)" } else { "" }
+}
+
+fn which_copy(node: Node) -> Text {
+  via = node.via else return ""
+  " (in the copy {chain(node.shown_name(), via)})"
 }
 
 fn first_rows(
