@@ -174,3 +174,16 @@ test "README's example" with scenarios {
     expect run_command("page_load.json --out graphs") == CommandResult { stdout: expected }
   })
 }
+
+test "each option reaches the graph or the report" with scenarios {
+  with_tool(() => {
+    write_file("c.json", recording_text([
+      "a f x 60", "b f y 30", "a g x 6", "b g y 2", "p 1", "q 1",
+    ]))
+    expect run_command("c.json -o out").stdout.contains("100 samples in 10 nodes")
+    expect run_command("c.json -o out --max-nodes 3").stdout.contains("100 samples in 3 nodes")
+    expect run_command("c.json -o out --max-copies 1").stdout.contains("100 samples in 9 nodes")
+    expect run_command("c.json -o out --min-percent 5").stdout.contains("100 samples in 8 nodes")
+    expect run_command("c.json -o out --top 1").stdout.contains("and 1 more in the graph's file")
+  })
+}
