@@ -7,11 +7,21 @@
 - Two rules can collide: every module with unknown addresses needs a node, and there may be more
   such modules than the node limit allows. Neither rule gives way. The recording is refused, and the
   message names the smallest limit that would do.
-- Rule 6 has one limit. A caller inside a recursion is missed if it's more than 64 callers back,
-  since a search with no limit is quadratic on a long chain of tasks. Is 64 enough?
+- Copies are chosen by what a function's innermost call did. With `a f g f x` and `b f h f x`, the
+  report says that `f` depends on its caller, but `f` gets no copy. Should outer calls count too?
+  That would change the nodes of most graphs that have recursion, unknown code or `[other]`.
+- Rule 6 stops 64 callers back in a recursion, since a search with no limit is quadratic on a long
+  chain of tasks. Further back it only finds callers outside the recursion, and only for what a
+  function's innermost call did. The report doesn't say when it stopped. Is 64 enough?
+- Rule 6 only compares callers that share a node. If `f` is copied for `a`, and calls `x` there and
+  `y` elsewhere, nothing is reported even if `x` and `y` are both in `[other]`. The callers are still
+  apart, and it's the callees' names that are gone. Should that count as lost context?
 - Rule 6 is taken to cover folded functions too, so the node limit doesn't bound a graph's `lost`.
-  On large test recordings that makes the file two to four times as big. Should a folded function's
-  small losses be left out of it?
+  On large test recordings that makes the file two to four times as big, and a stack of thousands of
+  different functions can make it a hundred times as big as the recording (see README.md). Should a
+  folded function's small losses be left out, or a long `via` be cut?
+- A graph is named after its recording's file alone. So `2019/a.json` and `2020/a.json` are refused
+  in one run, but in two runs the second graph replaces the first. Should a graph name its source?
 
 ## Rules that must always hold
 1. The functions' own sample counts add up exactly to the recording's total.
@@ -32,7 +42,8 @@
 - A function that's named `[root]`, `[self]` or `[other]` has its module in its label. If two labels
   would still be the same, the later one by module and name gets a `'` added.
 - Of symbols with exactly the same range, the first listed is used. Symbols and modules of size 0
-  are ignored. Any other overlap, or a symbol that sticks out of its owner, refuses the recording.
+  are ignored. Any other overlap refuses the recording, and so does a symbol that sticks out of its
+  owner, even if the owner's size is 0.
 - A repeated task id refuses the recording, and so does a cycle of tasks that a sample leads to.
 - A sample with an empty stack counts toward a function called `[no stack]`.
 - A file that's in a graph's place is only replaced if it reads as a graph. Any other is kept, even
