@@ -90,6 +90,15 @@ test "nor one that has a mistake in it, and isn't named" with scenarios {
   })
 }
 
+test "a graph is kept if a later run has another recording of the same name" with scenarios {
+  with_tool(() => {
+    write_file("old/a.json", recording_text(["main 9"]))
+    expect run_command("old/a.json -o out").exit_code == 0
+    expect run_command("a.json -o out").exit_code == 1
+    expect saved_graph("out/a.graph.json").samples == 9
+  })
+}
+
 test "a graph replaces an earlier one, unless its recording is refused" with scenarios {
   with_tool(() => {
     expect run_command("a.json -o out").exit_code == 0
