@@ -12,7 +12,11 @@ import ./meaning { Query }
 import ./profile { Profile }
 import ./recording { Address }
 
+// `source` is the recording's path, and `sha256` is the hash of its file. Older graphs have
+// neither.
 pub data Graph {
+  source: Text? = none,
+  sha256: Text? = none,
   samples: Int,
   nodes: List<Node>,
   calls: List<Call>,

@@ -1,9 +1,11 @@
 // callgraph RECORDING... --out FOLDER
 import cli
+import codec
 import io
+import sha256 { sha256 }
 import system
 import ./convert { convert }
-import ./graph { is_graph }
+import ./graph { Graph, is_graph }
 import ./layout { CopyLimit, Limits, NodeLimit, Percent }
 import ./recording { Invalid, Recording }
 import ./report { RowLimit, report }
@@ -52,6 +54,14 @@ fn check_names_differ(recordings: [cli.File]) {
 // itself refuses what isn't a file.
 fn may_save_at(path: Path) -> Bool { io.stat(path)?.kind != :file or is_graph(io.read(path)) }
 
+fn hash_of(contents: [u8]) -> Text { codec.hex(sha256(contents)) }
+
+// The file is read once, so that the hash is of the bytes that are converted.
+fn read_recording(file: cli.File) -> (Recording, Text) {
+  contents = io.read(file.path())
+  (Recording.parse(contents), hash_of(contents))
+}
+
 fn convert_file(file: cli.File, options: Options) {
   limits = Limits {
     max_nodes: options.max_nodes,
@@ -59,7 +69,8 @@ fn convert_file(file: cli.File, options: Options) {
     max_copies: options.max_copies,
   }
 
-  graph = convert(Recording.parse(io.read(file.path())), limits)
+  (recording, hash) = read_recording(file)
+  graph = Graph { ..convert(recording, limits), source: file.text(), sha256: hash }
   out: Path = "{options.out.path()}/{graph_name(file)}"
   if not may_save_at(out) {
     fail Invalid {

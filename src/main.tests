@@ -23,6 +23,17 @@ test "each recording gets a graph" with scenarios {
   })
 }
 
+// The hash is the one that sha256sum prints.
+test "a graph has its recording's path as it was typed, and the hash of its bytes" with scenarios {
+  with_tool(() => {
+    write_file("old/c.json", "\{\"samples\": []}\n")
+    expect run_command("./old//c.json -o out").exit_code == 0
+    graph = saved_graph("out/c.graph.json")
+    expect graph.source == "./old//c.json"
+    expect graph.sha256 == "8ea387d0cafc09e02115304bbb6c6f80b9a5088dd064184dec24a70b8590bbc0"
+  })
+}
+
 test "a bad recording is reported, and the others are still converted" with scenarios {
   with_tool(() => {
     write_file("bad.json", `{"samples": [{"stack": ["7"]}]}`)
