@@ -2,6 +2,7 @@
 import cli
 import codec
 import io
+import json
 import sha256 { sha256 }
 import system
 import ./convert { convert }
@@ -17,6 +18,15 @@ claim never uses files except [files.read, io.make_folders, io.save]
 claim before io.save(path, _, _) {
   (last io.stat(path) returned found and found?.kind != :file)
     or (last io.read(path, _) returned contents and is_graph(contents))
+}
+
+// Nor can it replace a graph that was made from other bytes than the recording's.
+claim before io.save(path, _, _) {
+  (last io.stat(path) returned found and found?.kind != :file)
+    or (last io.read(path, _) returned contents
+      and contents.utf8() is some(text)
+      and last Recording.parse(recorded) returned _
+      and json.try_decode<Graph>(text)?.sha256 == hash_of(recorded))
 }
 
 // Converts sampled recordings into call graphs.

@@ -1,6 +1,9 @@
 // These tests run the real main on a simulated machine.
 import json
-import server/scenarios { CommandResult, check_all_or_nothing, read_file, run_command, write_file }
+import random
+import server/scenarios {
+  CommandResult, check_all_or_nothing, check_concurrent, read_file, run_command, write_file,
+}
 import ./graph { Graph }
 import ./losses { Loss }
 import ./sketch { recording_of }
@@ -107,6 +110,47 @@ test "a graph is kept if a later run has another recording of the same name" wit
     expect run_command("old/a.json -o out").exit_code == 0
     expect run_command("a.json -o out").exit_code == 1
     expect saved_graph("out/a.graph.json").samples == 9
+  })
+}
+
+test "in any series of runs, a graph stays that of the first bytes to get its name" (seed: u64)
+    with scenarios {
+  var rng = random.new(seed)
+
+  // The first two are the same recording in other bytes.
+  texts: List<Text> = [
+    recording_text(["main 1"]),
+    recording_text(["main 1"]) + " ",
+    recording_text(["a b 2"]),
+  ]
+  with_tool(() => {
+    var owners = Map<Text, (Text, Text)>()  // the bytes behind each graph, and their latest path
+    for _ in 0..6 {
+      name: Text = ["a", "b"][rng.below(2)]
+      path = "{["", "old/"][rng.below(2)]}{name}{["", ".json"][rng.below(2)]}"
+      text = texts[rng.below(texts.size)]
+      write_file(path, text)
+      before = read_file("out/{name}.graph.json")
+      result = run_command("{path} -o out --max-nodes {1 + rng.below(2)}")
+      if owners.get(name) is some((owner, _)) and owner != text {
+        expect result.exit_code == 1 and result.stdout.is_empty()
+        expect read_file("out/{name}.graph.json") == before
+      } else {
+        expect result.exit_code == 0
+        owners[name] = (text, path)
+      }
+
+      expect saved_graph("out/{name}.graph.json").source == owners[name].1
+    }
+  })
+}
+
+test "of two runs at once that want one name, only one gets it" with scenarios {
+  with_tool(() => {
+    write_file("old/a.json", recording_text(["main 9"]))
+    check_concurrent("a.json -o out", "old/a.json -o out")
+    results = [run_command("a.json -o out"), run_command("old/a.json -o out")]
+    expect results.count(result => result.exit_code == 0) == 1
   })
 }
 
