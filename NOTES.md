@@ -20,8 +20,6 @@
   On large test recordings that makes the file two to four times as big, and a stack of thousands of
   different functions can make it a hundred times as big as the recording (see README.md). Should a
   folded function's small losses be left out, or a long `via` be cut?
-- A graph is named after its recording's file alone. So `2019/a.json` and `2020/a.json` are refused
-  in one run, but in two runs the second graph replaces the first. Should a graph name its source?
 
 ## Rules that must always hold
 1. The functions' own sample counts add up exactly to the recording's total.
@@ -32,6 +30,7 @@
 5. A worker's samples count toward the code that launched its task.
 6. The report tells me which callers a function behaves most differently for, if the graph hides it.
 7. Converting never overwrites a recording, and never leaves half a graph.
+8. Unless I give `--replace`, converting never replaces a graph made from other bytes.
 
 ## Other rules
 - Functions are ranked by inclusive samples, then by their own samples, then by module and name.
@@ -47,7 +46,9 @@
 - A repeated task id refuses the recording, and so does a cycle of tasks that a sample leads to.
 - A sample with an empty stack counts toward a function called `[no stack]`.
 - A file that's in a graph's place is only replaced if it reads as a graph. Any other is kept, even
-  an empty one or a damaged graph, and the recording is reported as not converted.
+  an empty one or a damaged graph, and even with `--replace`.
+- A graph that's replaced takes the new run's path as its `source`.
+- Runs that share an output folder take turns to check and save, by a lock (flock) on the folder.
 - A recording that's refused leaves any earlier graph of the same name as it was.
 - Copies are chosen on the folded stacks, so none is made for one of the callers in `[other]`.
 - Copies are made one at a time, each time the one that puts the most misplaced samples right per

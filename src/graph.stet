@@ -91,10 +91,8 @@ pub fn Graph.file_text(self) -> Text {
   json.encode(self) + "\n"
 }
 
-// No recording passes, since its `samples` are a list and a graph's are a number.
-pub fn is_graph(contents: [u8]) -> Bool {
-  contents.utf8() is some(text) and json.try_decode<Graph>(text) is not none
-}
+// No recording reads as one, since its `samples` are a list and a graph's are a number.
+pub fn read_graph(contents: [u8]) -> Graph? { json.try_decode<Graph>(try contents.utf8()) }
 
 pub fn Node.shown_name(self) -> Str { @label else @name }
 

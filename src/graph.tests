@@ -44,8 +44,8 @@ test "a graph's file is taken for a graph, but no recording is, whole or in part
   recording = draw_recording(edit rng)
   profile = Profile.of(recording)
   graph = Graph.of(profile, Layout.of(profile, Limits { max_nodes: 9, min_percent: 0 }))
-  expect is_graph(graph.file_text())
+  expect read_graph(graph.file_text()) == graph
 
   text = json.encode_deep(recording)
-  expect not is_graph(text) and not is_graph(text.bytes[..rng.below(text.size)])
+  expect read_graph(text) is none and read_graph(text.bytes[..rng.below(text.size)]) is none
 }

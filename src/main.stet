@@ -2,31 +2,32 @@
 import cli
 import codec
 import io
-import json
 import sha256 { sha256 }
 import system
 import ./convert { convert }
-import ./graph { Graph, is_graph }
+import ./graph { Graph, read_graph }
 import ./layout { CopyLimit, Limits, NodeLimit, Percent }
 import ./recording { Invalid, Recording }
 import ./report { RowLimit, report }
 
 // Files are only written by `io.save`, which replaces them whole.
-claim never uses files except [files.read, io.make_folders, io.save]
+claim never uses files except [files.read, io.lock, io.make_folders, io.save]
 
-// The only file that a save can replace is one that was read and found to be a graph.
-claim before io.save(path, _, _) {
-  (last io.stat(path) returned found and found?.kind != :file)
-    or (last io.read(path, _) returned contents and is_graph(contents))
-}
-
-// Nor can it replace a graph that was made from other bytes than the recording's.
+// The only file that a save can replace is one that was read and found to be a graph. Without
+// --replace, that graph has the hash of the bytes that are being converted.
 claim before io.save(path, _, _) {
   (last io.stat(path) returned found and found?.kind != :file)
     or (last io.read(path, _) returned contents
-      and contents.utf8() is some(text)
-      and last Recording.parse(recorded) returned _
-      and json.try_decode<Graph>(text)?.sha256 == hash_of(recorded))
+      and read_graph(contents) is some(kept)
+      and ((last cli.read<Options>(_, _, _, _, _) returned options and options.replace)
+        or (last Recording.parse(recorded) returned _ and kept.sha256 == hash_of(recorded))))
+}
+
+// What's saved is a graph with that hash, so a later run can tell whose it is.
+claim before io.save(_, text, _) {
+  if read_graph(text) returns saved {
+    last Recording.parse(recorded) returned _ and saved?.sha256 == hash_of(recorded)
+  }
 }
 
 // Converts sampled recordings into call graphs.
@@ -36,6 +37,7 @@ data Options {
   max_nodes: NodeLimit = 500,  // the most nodes that a graph may have
   max_copies: CopyLimit?,      // the most of those that may be copies of a function
   min_percent: Percent = 0.1,  // the smallest share of the samples that's worth a node
+  replace: Bool,               // replace a graph even if it was made from another recording
   top: RowLimit = 10,          // the most rows to print in each table
 }
 
@@ -60,16 +62,40 @@ fn check_names_differ(recordings: [cli.File]) {
   }
 }
 
-// Any file but a graph may be a recording, even if this program can't read it as one. `io.save`
-// itself refuses what isn't a file.
-fn may_save_at(path: Path) -> Bool { io.stat(path)?.kind != :file or is_graph(io.read(path)) }
-
 fn hash_of(contents: [u8]) -> Text { codec.hex(sha256(contents)) }
 
 // The file is read once, so that the hash is of the bytes that are converted.
 fn read_recording(file: cli.File) -> (Recording, Text) {
   contents = io.read(file.path())
   (Recording.parse(contents), hash_of(contents))
+}
+
+// Any file but a graph may be a recording, even if this program can't read it as one.
+fn check_replaceable(contents: [u8], graph: Graph, name: Str, replace_any: Bool) {
+  kept = read_graph(contents)
+    else fail Invalid { reason: "its graph, {name}, would overwrite a file that isn't a graph" }
+  if replace_any or kept.sha256 == graph.sha256 { return }
+
+  which: Text = if kept.source is some(source) {
+    "one made from other bytes, in {source}"
+  } else {
+    "one that doesn't name its recording"
+  }
+
+  fail Invalid { reason: "its graph, {name}, would overwrite {which} (--replace allows that)" }
+}
+
+fn save(graph: Graph, folder: Path, name: Str, replace_any: Bool) {
+  text = graph.file_text()
+  path: Path = "{folder}/{name}"
+  io.make_folders(folder)
+
+  // Runs take turns, or another could save its graph between the check and the save.
+  _lock = io.lock("{folder}/")
+
+  // `io.save` itself refuses what isn't a file.
+  if io.stat(path)?.kind == :file { check_replaceable(io.read(path), graph, name, replace_any) }
+  io.save(path, text)
 }
 
 fn convert_file(file: cli.File, options: Options) {
@@ -81,15 +107,7 @@ fn convert_file(file: cli.File, options: Options) {
 
   (recording, hash) = read_recording(file)
   graph = Graph { ..convert(recording, limits), source: file.text(), sha256: hash }
-  out: Path = "{options.out.path()}/{graph_name(file)}"
-  if not may_save_at(out) {
-    fail Invalid {
-      reason: "its graph, {graph_name(file)}, would overwrite a file that isn't a graph",
-    }
-  }
-
-  io.make_folders(options.out.path())
-  io.save(out, graph.file_text())
+  save(graph, options.out.path(), graph_name(file), options.replace)
   Console.print(report(graph, "{file.text()} -> {graph_name(file)}", options.top))
 }
 

@@ -54,7 +54,7 @@ test "a bad recording is reported, and the others are still converted" with scen
 test "two recordings can't share a graph's name" with scenarios {
   with_tool(() => {
     write_file("b.json", recording_text([]))
-    result = run_command("b.json old/b -o out")
+    result = run_command(each("b.json old/b -o out", "b.json old/b -o out --replace"))
     expect result.exit_code == 2
     expect result.stderr.contains("would both become b.graph.json")
     expect read_file("out/b.graph.json") is none
@@ -65,7 +65,7 @@ test "a graph never overwrites a recording" with scenarios {
   with_tool(() => {
     precious = recording_text(["main 1"])
     write_file("a.graph.json", precious)
-    result = run_command("a.json a.graph.json -o .")
+    result = run_command(each("a.json a.graph.json -o .", "a.json a.graph.json -o . --replace"))
     expect result.exit_code == 1
     expect result.stderr
       == "callgraph: a.json: its graph, a.graph.json, would overwrite a file that isn't a graph\n"
@@ -99,7 +99,7 @@ test "nor one that has a mistake in it, and isn't named" with scenarios {
     precious =
       each(`{"samples": [{"stack": []}], "browser": "57"}`, `{"samples": [{"stack": []}, {"st`)
     write_file("old/a.graph.json", precious)
-    expect run_command("a.json -o old").exit_code == 1
+    expect run_command(each("a.json -o old", "a.json -o old --replace")).exit_code == 1
     expect read_file("old/a.graph.json") == precious
   })
 }
@@ -108,12 +108,16 @@ test "a graph is kept if a later run has another recording of the same name" wit
   with_tool(() => {
     write_file("old/a.json", recording_text(["main 9"]))
     expect run_command("old/a.json -o out").exit_code == 0
-    expect run_command("a.json -o out").exit_code == 1
+    expect run_command("a.json -o out") == CommandResult {
+      exit_code: 1,
+      stderr: "callgraph: a.json: its graph, a.graph.json, would overwrite one made from other bytes, in old/a.json (--replace allows that)\n",
+    }
+
     expect saved_graph("out/a.graph.json").samples == 9
   })
 }
 
-test "in any series of runs, a graph stays that of the first bytes to get its name" (seed: u64)
+test "in any series of runs, only --replace gives a graph's name to other bytes" (seed: u64)
     with scenarios {
   var rng = random.new(seed)
 
@@ -131,9 +135,11 @@ test "in any series of runs, a graph stays that of the first bytes to get its na
       text = texts[rng.below(texts.size)]
       write_file(path, text)
       before = read_file("out/{name}.graph.json")
-      result = run_command("{path} -o out --max-nodes {1 + rng.below(2)}")
-      if owners.get(name) is some((owner, _)) and owner != text {
+      flag = ["", "", "", " --replace"][rng.below(4)]
+      result = run_command("{path} -o out --max-nodes {1 + rng.below(2)}{flag}")
+      if flag.is_empty() and owners.get(name) is some((owner, source)) and owner != text {
         expect result.exit_code == 1 and result.stdout.is_empty()
+        expect result.stderr.contains(" {source} (--replace")
         expect read_file("out/{name}.graph.json") == before
       } else {
         expect result.exit_code == 0
@@ -154,13 +160,37 @@ test "of two runs at once that want one name, only one gets it" with scenarios {
   })
 }
 
+const graph_without_a_source = `
+  {"samples":3,"nodes":[
+  {"id":0,"name":"paint","module":"app","kind":"function","self":3,"inclusive":3},
+  {"id":1,"name":"main","module":"app","kind":"function","self":0,"inclusive":3}],"calls":[
+  {"callee":1,"samples":3,"kinds":["call"]},{"caller":1,"callee":0,"samples":3,"kinds":["call"]}],
+  "lost":[],"unknown":[],"folded":[],"unjoined":0}
+  `
+
+test "a graph from before they named their recordings needs --replace" with scenarios {
+  with_tool(() => {
+    write_file("c.json", recording_text(["main paint 3"]))
+    write_file("old/c.graph.json", graph_without_a_source)
+    refused = run_command("c.json a.json -o old")
+    expect refused.exit_code == 1 and refused.stdout.starts_with("a.json -> a.graph.json\n")
+    expect refused.stderr
+      == "callgraph: c.json: its graph, c.graph.json, would overwrite one that doesn't name its recording (--replace allows that)\n"
+    expect read_file("old/c.graph.json") == graph_without_a_source
+
+    expect run_command("c.json -o old --replace").exit_code == 0
+    expect run_command("c.json -o old").exit_code == 0
+    expect saved_graph("old/c.graph.json").source == "c.json"
+  })
+}
+
 test "a graph replaces an earlier one, unless its recording is refused" with scenarios {
   with_tool(() => {
     expect run_command("a.json -o out").exit_code == 0
     write_file("a.json", recording_text(["main ?gl 9"]))
-    expect run_command("a.json -o out --max-nodes 1").exit_code == 1
+    expect run_command("a.json -o out --replace --max-nodes 1").exit_code == 1
     expect saved_graph("out/a.graph.json").samples == 4
-    expect run_command("a.json -o out").exit_code == 0
+    expect run_command("a.json -o out --replace").exit_code == 0
     expect saved_graph("out/a.graph.json").samples == 9
   })
 }
@@ -170,7 +200,7 @@ test "a graph is replaced even if it's named in the run, as a pattern would name
   with_tool(() => {
     expect run_command("a.json -o .").exit_code == 0
     write_file("a.json", recording_text(["main 9"]))
-    expect run_command("a.graph.json a.json -o .").stderr.lines().size == 1
+    expect run_command("a.graph.json a.json -o . --replace").stderr.lines().size == 1
     expect saved_graph("a.graph.json").samples == 9
   })
 }

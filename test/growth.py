@@ -59,7 +59,7 @@ def seconds_for(recording):
         file.write(json.dumps(recording))
 
     before = resource.getrusage(resource.RUSAGE_CHILDREN)
-    command = [os.environ["PROGRAM"], "in.json", "-o", "out"]
+    command = [os.environ["PROGRAM"], "in.json", "-o", "out", "--replace"]
     subprocess.run(command, check=True, stdout=subprocess.DEVNULL, timeout=600)
     after = resource.getrusage(resource.RUSAGE_CHILDREN)
     return after.ru_utime + after.ru_stime - before.ru_utime - before.ru_stime

@@ -40,6 +40,16 @@ mkfifo piped/in.graph.json
 expect_exit 1 timeout 20 "$PROGRAM" in --out piped
 expect_text err "it's a pipe"
 
+# Of many runs at once whose recordings share a name, one saves its graph and the rest keep it.
+for year in 1 2 3 4 5 6 7 8; do
+  mkdir "$year"
+  echo "{\"samples\": [{\"stack\": [], \"count\": $year}]}" > "$year/a.json"
+  ("$PROGRAM" "$year/a.json" --out years > /dev/null 2>&1 && echo "$year" >> converted) &
+done
+wait
+[ "$(wc -l < converted)" -eq 1 ] || { echo "these all saved a graph: $(cat converted)"; exit 1; }
+expect_text years/a.graph.json "\"source\":\"$(cat converted)/a.json\""
+
 expect_exit 1 "$PROGRAM" missing --out graphs
 expect_text err 'no such file or folder'
 
