@@ -133,3 +133,15 @@ test "no loss reads the same as it would in another node of its function" (seed:
     }
   }
 }
+
+test "a search that stopped short of a dependence says so" {
+  calls = "r ".repeat(70)
+  differs = recording_of(["main a {calls}x r 600", "main b {calls}y r 400"])
+  expect report(convert(differs, limits), "title", top: 9).ends_with(
+    "nodes\n\nNo lost calling context was found.\nFunctions not searched beyond 64 callers: 1\n"
+  )
+
+  alike = recording_of(["main a {calls}x 600", "main b {calls}x 400"])
+  expect report(convert(alike, limits), "title", top: 9)
+    .ends_with("nodes\n\nNo lost calling context was found.\n")
+}
