@@ -1,4 +1,4 @@
-import random
+import random { Rng }
 import ./drawn { draw_recording }
 import ./layout { Percent }
 import ./model { expect_matches_model, function_of, functions_in }
@@ -200,4 +200,22 @@ test "a dependence behind recursion is found as far as 64 callers back" {
   expect convert(recording, limits).lost.map(loss => (loss.via.size, loss.misplaced))
     == if depth < 64 { [(depth + 1, 3)] } else { [] }
   expect_rules_hold(recording, limits)
+}
+
+fn draw_words(edit rng: Rng, words: [Str]) -> Text {
+  List.filled_by(rng.below(3), _ => "{words[rng.below(words.size)]} ").join("")
+}
+
+// The stacks differ at both ends of a recursion that's about as long as a search's limit.
+test "a deep recursion's graph matches the model" {
+  var rng = random.new(each(0..60))
+  cycle = ["r ", "r q ", "r ?gl ", "r => q "][rng.below(4)]
+  middle = cycle.repeat((60 + rng.below(10)) / if cycle == "r " { 1 } else { 2 })
+  sketches = List.filled_by(2 + rng.below(3), _ => {
+    start = draw_words(edit rng, ["a", "b", "r", "=> a"])
+    "{start}{middle}{draw_words(edit rng, ["x", "y", "r"])}{["r ", ""][rng.below(2)]}{1 + rng.below(50)}"
+  })
+
+  limits = Limits { max_nodes: 2 + rng.below(8), min_percent: 0, max_copies: rng.below(3) }
+  expect_rules_hold(recording_of(sketches.map(sketch => sketch[..])), limits)
 }

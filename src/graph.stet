@@ -21,6 +21,7 @@ pub data Graph {
   nodes: List<Node>,
   calls: List<Call>,
   lost: List<Loss>,
+  cut_short: List<Text> = [],
   unknown: List<UnknownCode>,
   folded: List<FoldedCode>,
   unjoined: Int,

@@ -50,38 +50,52 @@ fn expect_calls(graph: Graph, stacks: [Placed]) {
 // Every function is measured on the recorded stacks, and [other] as a whole on the folded ones.
 fn expect_losses(graph: Graph, labels: Map<Function, Text>, recorded: [Stack], folded: [Placed]) {
   unfolded = List.filled_by(recorded.size, at => unfold(graph, labels, recorded[at], folded[at]))
-  var loss_count = 0
+  var findings = List<Finding>()
   for node in graph.nodes {
     is_other = node.kind is :other
     stacks = if is_other { folded } else { unfolded[..] }
-    loss_count += expect_loss(graph, stacks, node, function: none)
+    findings.push(expect_loss(graph, stacks, node, function: none))
     if not is_other { continue }
     for function in functions_in(recorded).filter(function => not is_kept(graph, function)) {
-      loss_count += expect_loss(graph, unfolded, node, labels[function])
+      findings.push(expect_loss(graph, unfolded, node, labels[function]))
     }
   }
 
-  expect graph.lost.size == loss_count
+  expect graph.lost.size == findings.count(finding => finding.misplaced > 0)
   expect graph.lost.map(loss => -loss.misplaced).is_sorted()
+
+  cut_short = findings.filter(finding => finding.is_cut_short).map(finding => finding.name)
+  expect graph.cut_short == Set.of(cut_short).keys().sorted()
 }
 
-// Returns how many losses the graph lists for this node and function.
-fn expect_loss(graph: Graph, stacks: [Placed], node: Node, function: Text?) -> Int {
+// What a search should find of one function in one node.
+data Finding { name: Text, misplaced: Int, is_cut_short: Bool }
+
+fn expect_loss(graph: Graph, stacks: [Placed], node: Node, function: Text?) -> Finding {
   name = function else node.shown_name()
-  reported = graph.lost.filter(loss => loss.node == node.id and loss.function == function)
-  expect reported.size <= 1
-  var most = max(
-    most_misplaced(visits_of(stacks, node.id, name, :outermost)),
-    most_misplaced(visits_of(stacks, node.id, name, :innermost)),
-  )
+  var searches: List<List<Visit>> = [
+    visits_of(stacks, node.id, name, :outermost),
+    visits_of(stacks, node.id, name, :innermost),
+  ]
   for number in 1..=(stacks.map(stack => calls_of(stack, name).size).max() else 0) {
-    most = max(most, most_misplaced(visits_of(stacks, node.id, name, :numbered, number)))
+    searches.push(visits_of(stacks, node.id, name, :numbered, number))
   }
 
+  most = searches.map(all => most_misplaced(all.map(visit => visit.in_reach()))).max() else 0
+  is_cut_short = searches.any(all => left_together(all).any(set => most_within(set, all) > most))
+
+  // Whatever the measure, the limit hides nothing in silence, and calls that are alike hide
+  // nothing.
+  expect is_cut_short or searches.all(all => most_misplaced(all) <= most)
+  expect not is_cut_short or searches.any(all => left_together(all).any(set => not is_alike(set)))
+
+  reported = graph.lost.filter(loss => loss.node == node.id and loss.function == function)
+  expect reported.size <= 1
   expect reported.sum(loss => loss.misplaced) == most
   for loss in reported {
     expect (loss.call is :numbered) == (loss.call_number is not none)
     all = visits_of(stacks, node.id, name, loss.call, loss.call_number)
+      .map(visit => visit.in_reach())
     part = all.filter(visit => visit.callers.first_items(loss.via.size) == loss.via)
     expect loss.samples == total(part) and loss.misplaced == misplaced(part, all)
     expect loss.actual == total_in(part, loss.callee)
@@ -89,7 +103,7 @@ fn expect_loss(graph: Graph, stacks: [Placed], node: Node, function: Text?) -> I
     expect loss.actual > loss.implied
   }
 
-  reported.size
+  Finding { name, misplaced: most, is_cut_short }
 }
 
 fn expect_unknown_addresses(graph: Graph, stacks: [Stack]) {
@@ -199,7 +213,8 @@ fn samples_where(stacks: [Placed], is_counted: fn(Placed) -> Bool) -> Int {
   stacks.filter(stack => is_counted(stack)).sum(stack => stack.count)
 }
 
-pub data Visit { callers: List<Text>, callee: Text?, count: Int }
+// `links` says how each frame up to the call was entered.
+pub data Visit { callers: List<Text>, callee: Text?, count: Int, links: List<Link> = [] }
 
 // Where the function is on the stack.
 fn calls_of(stack: Placed, name: Str) -> List<Int> {
@@ -219,23 +234,40 @@ fn visits_of(
     if stack.nodes[call] != node { return none }
     callers = match anchor {
       :outermost => callers_of(stack.names, name)
-      :innermost | :numbered => callers_in_reach(stack.names[..call].reversed())
+      :innermost | :numbered => stack.names[..call].reversed() + [root]
     }
 
-    Visit { callers, callee: stack.names.get(call + 1), count: stack.count }
+    links = copy stack.links[..call + 1]
+    Visit { callers, callee: stack.names.get(call + 1), count: stack.count, links }
   })
 }
 
-fn callers_in_reach(names: [Text]) -> List<Text> {
-  var callers = List<Text>()
-  for name in names {
-    is_repeat = callers.has(name)
-    callers.push(name)
-    if is_repeat and callers.size >= 64 { return callers }
+// The visit, with just the callers that a search follows.
+fn Visit.in_reach(self) -> Visit {
+  for at, name in @callers {
+    if at + 1 >= 64 and @callers[..at].has(name) {
+      return Visit { ..self, callers: copy @callers[..at + 1] }
+    }
   }
 
-  callers.push(root)
-  callers
+  self
+}
+
+// The sets of visits that a search stops before it can tell apart.
+fn left_together(all: [Visit]) -> List<List<Visit>> {
+  stopped = all.filter(visit => visit.in_reach().callers.last() != root)
+  stopped.group_by(visit => visit.in_reach().callers).values()
+}
+
+fn by_call(set: [Visit]) -> List<List<Visit>> {
+  set.group_by(visit => (visit.callers, visit.links)).values()
+}
+
+fn is_alike(set: [Visit]) -> Bool { by_call(set).all(call => distance(call, set) == 0) }
+
+// What the set's calls misplace one by one.
+fn most_within(set: [Visit], all: [Visit]) -> Int {
+  by_call(set).sum(call => distance(call, all)).ceil_div(2 * total(all))
 }
 
 pub fn total(visits: [Visit]) -> Int { visits.sum(visit => visit.count) }
