@@ -10,9 +10,6 @@
 - Copies are chosen by what a function's innermost call did. With `a f g f x` and `b f h f x`, the
   report says that `f` depends on its caller, but `f` gets no copy. Should outer calls count too?
   That would change the nodes of most graphs that have recursion, unknown code or `[other]`.
-- Rule 6 stops 64 callers back in a recursion, since a search with no limit is quadratic on a long
-  chain of tasks. Further back it only finds callers outside the recursion, and only for what a
-  function's innermost call did. The report doesn't say when it stopped. Is 64 enough?
 - Rule 6 only compares callers that share a node. If `f` is copied for `a`, and calls `x` there and
   `y` elsewhere, nothing is reported even if `x` and `y` are both in `[other]`. The callers are still
   apart, and it's the callees' names that are gone. Should that count as lost context?
@@ -31,6 +28,7 @@
 6. The report tells me which callers a function behaves most differently for, if the graph hides it.
 7. Converting never overwrites a recording, and never leaves half a graph.
 8. Unless I give `--replace`, converting never replaces a graph made from other bytes.
+9. A search that may have missed a worse loss says so.
 
 ## Other rules
 - Functions are ranked by inclusive samples, then by their own samples, then by module and name.
@@ -50,6 +48,9 @@
 - A graph that's replaced takes the new run's path as its `source`.
 - Runs that share an output folder take turns to check and save, by a lock (flock) on the folder.
 - A recording that's refused leaves any earlier graph of the same name as it was.
+- A function is in `cut_short` if the calls in a set that the limit left together misplace more, one
+  by one, than the worst loss that was found for it in that node, by any of its calls. So a larger
+  loss is possible but not certain, and a loss in one copy doesn't excuse another.
 - Copies are chosen on the folded stacks, so none is made for one of the callers in `[other]`.
 - Copies are made one at a time, each time the one that puts the most misplaced samples right per
   caller in its `via`. Of two callers that tie, the rarer gets the copy.

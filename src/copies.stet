@@ -3,7 +3,7 @@
 // Each context belongs to the copy of its function with the longest `via` that it matches. Since
 // contexts are anchored at the outermost call, a sample is never in two copies of a function.
 import ./contexts { Context }
-import ./dependence { Dependence, Goal, Via, gains_more_per_node, strongest_dependence }
+import ./dependence { Dependence, Goal, Via, gains_more_per_node, search_callers }
 
 // One node of the graph. A function's original has an empty `via`.
 pub data Variant { function: Size, via: Via, members: List<Size> }
@@ -26,7 +26,7 @@ pub fn make_copies(
 
   var variants = originals(contexts, function_count)
   goal = Goal.copy_within(room, min_misplaced)
-  var wanted = variants.map(variant => strongest_dependence(contexts, variant.members, goal))
+  var wanted = variants.map(variant => search_callers(contexts, variant.members, goal).strongest)
   while most_wanted(wanted) is some(at) {
     invariant share_out(variants, contexts)
 
@@ -38,7 +38,7 @@ pub fn make_copies(
     wanted.grow_to(variants.size, none)
     next_goal = Goal.copy_within(room - (variants.size - function_count), min_misplaced)
     for each in changed {
-      wanted[each] = strongest_dependence(contexts, variants[each].members, next_goal)
+      wanted[each] = search_callers(contexts, variants[each].members, next_goal).strongest
     }
   }
 

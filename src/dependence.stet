@@ -28,10 +28,14 @@ pub type Goal = report | copy_within(room: Int, min_misplaced: Int)
 const min_difference_ratio = 10
 
 // How far back a chain of callers is followed through recursion.
-const callers_always_followed = 64
+pub const callers_always_followed = 64
 
-// `members` are the contexts that one node stands for. Returns none if nothing meets the goal.
-pub fn strongest_dependence(contexts: [Context], members: [Size], goal: Goal) -> Dependence? {
+// `strongest` is none if nothing meets the goal. A chain that's too long to follow can't do better
+// than both that and `most_hidden` misplaced samples.
+pub data Search { strongest: Dependence?, most_hidden: Int }
+
+// `members` are the contexts that one node stands for.
+pub fn search_callers(contexts: [Context], members: [Size], goal: Goal) -> Search {
   average = Behavior.of(contexts, members)
   walkers = members.map(member => {
     context = contexts[member]
@@ -45,14 +49,21 @@ pub fn strongest_dependence(contexts: [Context], members: [Size], goal: Goal) ->
 
   // Each round looks one caller further back, so the shortest of equal chains is found first.
   var best: Dependence? = none, groups: List<Group> = [Group { via: [], walkers }]
+  var most_hidden = 0
   loop {
     // No part of a group can misplace more than its members do one by one.
     groups.retain(group => {
+      if not group.can_split() { return false }
       most = average.to_samples(group.surplus())
-      group.can_split() and goal.is_improved(most, group.via.size + 1, best)
+      if group.is_at_limit() {
+        most_hidden = max(most_hidden, most)
+        return false
+      }
+
+      goal.is_improved(most, group.via.size + 1, best)
     })
 
-    if groups.is_empty() { return best }
+    if groups.is_empty() { return Search { strongest: best, most_hidden } }
 
     for group in replace(edit groups, []) {
       parts = group.split_by_caller(contexts)
@@ -103,13 +114,13 @@ fn Group.members(self) -> List<Size> { @walkers.map(walker => walker.member) }
 
 fn Group.surplus(self) -> i128 { @walkers.sum(walker => walker.surplus) }
 
+fn Group.can_split(self) -> Bool { @walkers.size > 1 and @via.last() is not some(none) }
+
 // A long chain isn't followed once it repeats a caller, or recursion could make it as long as the
 // recording, and the search quadratic.
-fn Group.can_split(self) -> Bool {
-  if @walkers.size <= 1 { return false }
-  furthest = @via.last() else return true
-  if furthest is none { return false }
-  @via.size < callers_always_followed or @via.count(caller => caller == furthest) == 1
+fn Group.is_at_limit(self) -> Bool {
+  furthest = @via.last() else return false
+  @via.size >= callers_always_followed and @via.count(caller => caller == furthest) > 1
 }
 
 fn Group.split_by_caller(self, contexts: [Context]) -> List<Group> {

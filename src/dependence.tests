@@ -9,7 +9,7 @@ fn describe(lines: [Str]) -> Text {
   contexts = Contexts.of(profile.tree, names.size, :outermost).all
   members =
     List<Size>.filled_by(contexts.size, at => at).filter(at => names[contexts[at].function] == "f")
-  found = strongest_dependence(contexts, members, :report) else return "none"
+  found = search_callers(contexts, members, :report).strongest else return "none"
   via = found.via.map(caller => if caller is some(id) { names[id] } else { "start" }).join(" ")
   callee = if found.callee is some(id) { names[id] } else { "self" }
   "via {via}: {found.misplaced} of {found.samples}, {callee} {found.actual} not {found.implied}"

@@ -75,11 +75,13 @@ pub fn Graph.of(profile: Profile, layout: Layout) -> Graph {
   node_of_frame = layout.node_of_frame()
   labels = labels_of(profile.functions + [other])
   kept_labels = layout.folding.functions.map(function => labels[function])
+  losses = losses_of(profile, layout, node_of_frame, labels)
   Graph {
     samples: tree.total(),
     nodes: nodes_of(layout, node_of_frame, kept_labels),
     calls: calls_between(tree, node_of_frame),
-    lost: losses_of(profile, layout, node_of_frame, labels),
+    lost: losses.lost,
+    cut_short: losses.cut_short,
     unknown: by_module(profile.unknown),
     folded: layout.folding.folded,
     unjoined: profile.unjoined,

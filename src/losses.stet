@@ -4,7 +4,7 @@
 // to have one caller and one behavior wherever its callers or callees are in [other].
 import parallel
 import ./contexts { Anchor, Contexts, Subject }
-import ./dependence { strongest_dependence }
+import ./dependence { Search, search_callers }
 import ./fold { other }
 import ./function { Function }
 import ./labels { caller_labels }
@@ -27,24 +27,39 @@ pub data Loss {
   implied: Int,
 }
 
-// Returns the worst loss first. `node_of_frame` is for the frames of the folded tree.
+// `lost` has the worst loss first. `cut_short` has the labels of the functions that may have a
+// worse one, beyond the callers that a search follows.
+pub data Losses { lost: List<Loss>, cut_short: List<Text> }
+
+// What one search found of the function with this label, in one node.
+data Finding { node: Size, label: Text, loss: Loss?, most_hidden: Int }
+
+// `node_of_frame` is for the frames of the folded tree.
 pub fn losses_of(
   profile: Profile,
   layout: Layout,
   node_of_frame: [Size],
   labels: Map<Function, Text>,
-) -> List<Loss> {
-  var worst = Map<(Size, Text?), Loss>()
-  found =
+) -> Losses {
+  var worst = Map<(Size, Text), Loss>()
+  findings =
     of_functions(profile, layout, node_of_frame, labels) + of_other(layout, node_of_frame, labels)
 
   // Under recursion, any of a function's calls may depend on its callers. Ties go to the first.
-  for loss in found {
-    edit rival = worst.get_or_insert((loss.node, loss.function), loss)
+  for finding in findings {
+    loss = finding.loss else continue
+    edit rival = worst.get_or_insert((finding.node, finding.label), loss)
     if loss.misplaced > rival.misplaced { rival = loss }
   }
 
-  worst.values().sorted_by(loss => (-loss.misplaced, loss.node, loss.function else ""))
+  cut_short = findings.filter(finding => {
+    finding.most_hidden > (worst.get((finding.node, finding.label))?.misplaced else 0)
+  })
+
+  Losses {
+    lost: worst.values().sorted_by(loss => (-loss.misplaced, loss.node, loss.function else "")),
+    cut_short: Set.of(cut_short.map(finding => finding.label)).keys().sorted(),
+  }
 }
 
 fn of_functions(
@@ -52,14 +67,14 @@ fn of_functions(
   layout: Layout,
   node_of_folded_frame: [Size],
   labels: Map<Function, Text>,
-) -> List<Loss> {
+) -> List<Finding> {
   folding = layout.folding
   node_of_frame = folding.frame_of.map(frame => node_of_folded_frame[frame])
   rank_of =
     Map.of(List<Size>.filled_by(folding.ranked.size, at => at), at => (folding.ranked[at], at))
   ranked_labels = folding.ranked.map(function => labels[function])
 
-  var losses = List<Loss>()
+  var findings = List<Finding>()
   for anchor in Anchor.all {
     // Ties go by rank, so that the order of a recording's samples doesn't matter.
     var contexts = Contexts.of(profile.tree, profile.functions.size, anchor, node_of_frame)
@@ -73,53 +88,62 @@ fn of_functions(
     }
 
     found = parallel.map(groups.entry_list(), group => {
-      Subject { node, function, .. } = group.key
-      var loss = try loss_of(group.key, anchor, contexts, group.value, ranked_labels)
-      if layout.function_of(node) == other { loss.function = ranked_labels[function] }
-      some(loss)
+      is_folded = layout.function_of(group.key.node) == other
+      finding_of(group.key, anchor, contexts, group.value, ranked_labels, is_folded)
     })
 
-    losses.append(found.filter_map(loss => loss))
+    findings.append(found.filter_map(finding => finding))
   }
 
-  losses
+  findings
 }
 
 // [other] also loses which of its callers lead to which of its callees.
-fn of_other(layout: Layout, node_of_frame: [Size], labels: Map<Function, Text>) -> List<Loss> {
+fn of_other(layout: Layout, node_of_frame: [Size], labels: Map<Function, Text>) -> List<Finding> {
   folding = layout.folding
   if folding.folded.is_empty() { return [] }
   kept_labels = folding.functions.map(function => labels[function])
 
-  var losses = List<Loss>()
+  var findings = List<Finding>()
   for anchor in Anchor.all {
     contexts = Contexts.of(folding.tree, folding.functions.size, anchor)
     for subject, members in contexts.by_subject(node_of_frame) {
       if layout.function_of(subject.node) != other { continue }
-      losses.push(loss_of(subject, anchor, contexts, members, kept_labels) else continue)
+      finding = finding_of(subject, anchor, contexts, members, kept_labels, is_folded: false)
+      findings.push(finding else continue)
     }
   }
 
-  losses
+  findings
 }
 
-fn loss_of(
+// Returns none if there's no loss, and no room for a hidden one.
+fn finding_of(
   subject: Subject,
   call: Anchor,
   contexts: Contexts,
   members: [Size],
   labels: [Text],
-) -> Loss? {
-  found = try strongest_dependence(contexts.all, members, :report)
-  Loss {
-    node: subject.node,
-    call,
-    call_number: subject.call_number,
-    via: caller_labels(labels, found.via),
-    samples: found.samples,
-    misplaced: found.misplaced,
-    callee: found.callee.map(id => labels[id]),
-    actual: found.actual,
-    implied: found.implied,
-  }
+  is_folded: Bool,
+) -> Finding? {
+  Search { strongest, most_hidden } = search_callers(contexts.all, members, :report)
+  if strongest is none and most_hidden == 0 { return none }
+
+  label = labels[subject.function]
+  loss = strongest.map(found => {
+    Loss {
+      node: subject.node,
+      function: if is_folded { label } else { none },
+      call,
+      call_number: subject.call_number,
+      via: caller_labels(labels, found.via),
+      samples: found.samples,
+      misplaced: found.misplaced,
+      callee: found.callee.map(id => labels[id]),
+      actual: found.actual,
+      implied: found.implied,
+    }
+  })
+
+  Finding { node: subject.node, label, loss, most_hidden }
 }

@@ -1,6 +1,6 @@
 import random { Rng }
 import ./convert { convert }
-import ./layout { Limits }
+import ./layout { Limits, NodeLimit }
 import ./sketch { recording_of }
 
 fn draw_frames(edit rng: Rng) -> List<Text> {
@@ -42,4 +42,34 @@ test "two recordings that differ can't share a graph that's said to lose nothing
       expect calls_on(stacks) == calls_on(traded)
     }
   }
+}
+
+fn cut_short(lines: [Text], max_nodes: NodeLimit = 99) -> List<Text> {
+  limits = Limits { max_nodes, min_percent: 0, max_copies: 0 }
+  convert(recording_of(lines.map(line => line[..])), limits).cut_short
+}
+
+test "functions that were cut short are listed once each and in order, folded or not" {
+  (r, q) = ("r ".repeat(70), "q ".repeat(70))
+  lines: List<Text> = ["a {r}x r 60", "b {r}y r 40", "a {q}x {q}x q 6", "b {q}y {q}y q 4"]
+  expect cut_short(lines, max_nodes: each(1, 99)) == ["q", "r"]
+}
+
+test "so is [other] as a whole" {
+  calls = "k p ".repeat(40)
+  lines: List<Text> = ["a {calls}x k p 6", "b {calls}y k p 4", "a b k x y 99", "z 1"]
+  expect cut_short(lines, max_nodes: 6) == ["[other]", "p"]
+}
+
+test "a function isn't listed if its calls are alike, though they differ from the rest" {
+  calls = "r ".repeat(70)
+  expect cut_short(["a {calls}x 6", "a {calls}y 3", "b {calls}x 2", "b {calls}y 1", "c r z 5"])
+    .is_empty()
+}
+
+test "nor if the limit can't hide more than was found, by any of its calls" {
+  calls = "r ".repeat(70)
+  lines: List<Text> = ["a {calls}x r 6", "b {calls}y r 4"]
+  expect cut_short(lines) == ["r"]
+  expect cut_short(lines + ["c r x r 60", "d r y r 40"]).is_empty()
 }

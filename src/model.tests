@@ -84,8 +84,7 @@ fn expect_loss(graph: Graph, stacks: [Placed], node: Node, function: Text?) -> F
   most = searches.map(all => most_misplaced(all.map(visit => visit.in_reach()))).max() else 0
   is_cut_short = searches.any(all => left_together(all).any(set => most_within(set, all) > most))
 
-  // Whatever the measure, the limit hides nothing in silence, and calls that are alike hide
-  // nothing.
+  // The limit never hides a larger loss in silence, and calls that are alike can't hide one.
   expect is_cut_short or searches.all(all => most_misplaced(all) <= most)
   expect not is_cut_short or searches.any(all => left_together(all).any(set => not is_alike(set)))
 

@@ -1,6 +1,7 @@
 // Tells a person what a graph kept and what it lost.
 import printf
 import unicode
+import ./dependence { callers_always_followed }
 import ./graph { Graph, Node }
 import ./labels { self_label }
 import ./losses { Loss }
@@ -8,7 +9,7 @@ import ./losses { Loss }
 pub type RowLimit = Int where it >= 1
 
 pub fn report(graph: Graph, title: Str, top: RowLimit) -> Text {
-  sections = [summary(graph, title), copies(graph, top), losses(graph, top)]
+  sections = [summary(graph, title), copies(graph, top), losses(graph, top) + omissions(graph)]
   sections.filter(section => not section.is_empty()).join("\n")
 }
 
@@ -73,6 +74,13 @@ fn losses(graph: Graph, top: RowLimit) -> Text {
   header: List<Text> = ["misplaced", "of", "actual", "implied", "in", "function <- callers"]
   "Calling context that the graph loses:\n"
     + first_rows(header, rows, [:right, :right, :right, :right], top)
+}
+
+// What the list of losses leaves out.
+fn omissions(graph: Graph) -> Text {
+  if graph.cut_short.is_empty() { return "" }
+  count = graph.cut_short.size.with_commas()
+  "Functions not searched beyond {callers_always_followed} callers: {count}\n"
 }
 
 fn which_call(loss: Loss) -> Text {
