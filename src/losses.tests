@@ -73,3 +73,11 @@ test "nor if the limit can't hide more than was found, by any of its calls" {
   expect cut_short(lines) == ["r"]
   expect cut_short(lines + ["c r x r 60", "d r y r 40"]).is_empty()
 }
+
+test "a long chain of functions that all depend on its start doesn't swamp the graph" {
+  names = List.filled_by(200, at => "c{at}")
+  var lines = List.filled_by(names.size, at => "a {names[..at + 1].join(" ")} 1")
+  lines.push("b {names.join(" ")} 1")
+  limits = Limits { max_nodes: 10, min_percent: 0.1 }
+  expect convert(recording_of(lines.map(line => line[..])), limits).file_text().size < 15_000
+}
