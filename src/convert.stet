@@ -9,6 +9,12 @@ import ./recording { Recording }
 
 pub fn convert(recording: Recording, limits: Limits) -> Graph {
   claim if succeeds { result.nodes.size <= limits.max_nodes }
+
+  // However large the recording is, the node limit also bounds the size of the losses.
+  claim if succeeds {
+    result.lost.size <= 2 * limits.max_nodes and every loss in result.lost { loss.via.size <= 64 }
+  }
+
   claim if succeeds {
     result.samples == recording.samples.sum(sample => sample.count)
   }
