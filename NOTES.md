@@ -1,22 +1,7 @@
 # Notes
 
 ## Open questions
-- SPEC.md names no format for the recordings or for the viewer. Both are JSON of this project's own
-  design (see README.md). Do the team's archive and viewer need an adapter, or should the formats
-  change?
-- Two rules can collide: every module with unknown addresses needs a node, and there may be more
-  such modules than the node limit allows. Neither rule gives way. The recording is refused, and the
-  message names the smallest limit that would do.
-- Copies are chosen by what a function's innermost call did. With `a f g f x` and `b f h f x`, the
-  report says that `f` depends on its caller, but `f` gets no copy. Should outer calls count too?
-  That would change the nodes of most graphs that have recursion, unknown code or `[other]`.
-- Rule 6 only compares callers that share a node. If `f` is copied for `a`, and calls `x` there and
-  `y` elsewhere, nothing is reported even if `x` and `y` are both in `[other]`. The callers are still
-  apart, and it's the callees' names that are gone. Should that count as lost context?
-- Rule 6 is taken to cover folded functions too, so the node limit doesn't bound a graph's `lost`.
-  On large test recordings that makes the file two to four times as big, and a stack of thousands of
-  different functions can make it a hundred times as big as the recording (see README.md). Should a
-  folded function's small losses be left out, or a long `via` be cut?
+None.
 
 ## Rules that must always hold
 1. The functions' own sample counts add up exactly to the recording's total.
@@ -26,9 +11,11 @@
 4. A graph never has more nodes than its limit.
 5. A worker's samples count toward the code that launched its task.
 6. The report tells me which callers a function behaves most differently for, if the graph hides it.
+   A folded function's loss may only be counted, but every loss that's found is listed or counted.
 7. Converting never overwrites a recording, and never leaves half a graph.
 8. Unless I give `--replace`, converting never replaces a graph made from other bytes.
 9. A search that may have missed a worse loss says so.
+10. A graph never lists more than twice as many losses as its node limit.
 
 ## Other rules
 - Functions are ranked by inclusive samples, then by their own samples, then by module and name.
@@ -41,6 +28,8 @@
 - Of symbols with exactly the same range, the first listed is used. Symbols and modules of size 0
   are ignored. Any other overlap refuses the recording, and so does a symbol that sticks out of its
   owner, even if the owner's size is 0.
+- A recording with more modules of unknown code than the node limit has room for is refused, and the
+  message names the smallest limit that would do.
 - A repeated task id refuses the recording, and so does a cycle of tasks that a sample leads to.
 - A sample with an empty stack counts toward a function called `[no stack]`.
 - A file that's in a graph's place is only replaced if it reads as a graph. Any other is kept, even
@@ -51,6 +40,11 @@
 - A function is in `cut_short` if the calls in a set that the limit left together misplace more, one
   by one, than the worst loss that was found for it in that node, by any of its calls. So a larger
   loss is possible but not certain, and a loss in one copy doesn't excuse another.
+- A folded function's loss is compared with `--min-percent` as it's printed, rounded up.
+- Only a loss's own `via` is ever cut, and not a copy's, even where a loss's row names that copy.
+- Losses only compare callers that share a node. If copies keep the callers apart, nothing is
+  reported, even if the callees that they differ by are all in `[other]`.
+- Copies are chosen by what a function's innermost call did. A loss in an outer call gets no copy.
 - Copies are chosen on the folded stacks, so none is made for one of the callers in `[other]`.
 - Copies are made one at a time, each time the one that puts the most misplaced samples right per
   caller in its `via`. Of two callers that tie, the rarer gets the copy.

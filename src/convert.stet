@@ -74,5 +74,5 @@ fn graph_of(profile: Profile, limits: Limits) -> Graph {
     }
   }
 
-  Graph.of(profile, Layout.of(profile, limits))
+  Graph.of(profile, Layout.of(profile, limits), limits)
 }

@@ -106,7 +106,7 @@ fn expect_rules_hold(take recording: Recording, limits: Limits) {
   graph = convert(recording, limits)
   expect graph.nodes.map(node => Choice { name: node.shown_name(), via: node.via else [] })
     == plain_choices(stacks, limits)
-  expect_matches_model(graph, stacks)
+  expect_matches_model(graph, stacks, limits)
   expect graph.nodes.size <= limits.max_nodes
   expect graph.nodes.count(node => node.via is not none)
     <= (limits.max_copies else limits.max_nodes)
@@ -217,5 +217,17 @@ test "a deep recursion's graph matches the model" {
   })
 
   limits = Limits { max_nodes: 2 + rng.below(8), min_percent: 0, max_copies: rng.below(3) }
+  expect_rules_hold(recording_of(sketches.map(sketch => sketch[..])), limits)
+}
+
+test "and so does that of a long chain with no recursion, whose losses are cut" {
+  var rng = random.new(each(0..10))
+  middle = List.filled_by(61 + rng.below(10), at => "c{at} ").join("")
+  sketches = List.filled_by(2 + rng.below(3), _ => {
+    start = draw_words(edit rng, ["a", "b", "=> a"])
+    "{start}{middle}{draw_words(edit rng, ["x", "y", "f"])}{1 + rng.below(50)}"
+  })
+
+  limits = Limits { max_nodes: 1 + rng.below(90), min_percent: 0, max_copies: 0 }
   expect_rules_hold(recording_of(sketches.map(sketch => sketch[..])), limits)
 }

@@ -6,8 +6,8 @@ import ./call_tree { CallTree, Frame, Link, frame_counts, leads_to }
 import ./fold { FoldedCode, other }
 import ./function { Function, Kind, UnknownAddress }
 import ./labels { caller_labels, labels_of }
-import ./layout { Layout }
-import ./losses { Loss, losses_of }
+import ./layout { Layout, Limits }
+import ./losses { Loss, Unlisted, losses_of }
 import ./meaning { Query }
 import ./profile { Profile }
 import ./recording { Address }
@@ -21,6 +21,7 @@ pub data Graph {
   nodes: List<Node>,
   calls: List<Call>,
   lost: List<Loss>,
+  unlisted: Unlisted = Unlisted {},
   cut_short: List<Text> = [],
   unknown: List<UnknownCode>,
   folded: List<FoldedCode>,
@@ -49,7 +50,7 @@ pub data UnknownCode { module: Text?, addresses: Map<Address, Int> }
 pub Graph is Json
 pub Node is Json { own as "self" }
 
-pub fn Graph.of(profile: Profile, layout: Layout) -> Graph {
+pub fn Graph.of(profile: Profile, layout: Layout, limits: Limits) -> Graph {
   claim result.nodes.size == layout.variants.size
   claim result.nodes.sum(node => node.own) == layout.folding.tree.own.sum()
   claim result.samples == layout.folding.tree.own.sum()
@@ -75,12 +76,13 @@ pub fn Graph.of(profile: Profile, layout: Layout) -> Graph {
   node_of_frame = layout.node_of_frame()
   labels = labels_of(profile.functions + [other])
   kept_labels = layout.folding.functions.map(function => labels[function])
-  losses = losses_of(profile, layout, node_of_frame, labels)
+  losses = losses_of(profile, layout, node_of_frame, labels, limits)
   Graph {
     samples: tree.total(),
     nodes: nodes_of(layout, node_of_frame, kept_labels),
     calls: calls_between(tree, node_of_frame),
     lost: losses.lost,
+    unlisted: losses.unlisted,
     cut_short: losses.cut_short,
     unknown: by_module(profile.unknown),
     folded: layout.folding.folded,

@@ -5,7 +5,8 @@ import ./sketch { recording_of }
 
 fn graph_of(lines: [Str]) -> Graph {
   profile = Profile.of(recording_of(lines))
-  Graph.of(profile, Layout.of(profile, Limits { max_nodes: 100, min_percent: 0 }))
+  limits = Limits { max_nodes: 100, min_percent: 0 }
+  Graph.of(profile, Layout.of(profile, limits), limits)
 }
 
 fn call_lines(graph: Graph) -> List<Text> {
@@ -34,7 +35,7 @@ test "the file's format" {
     {"id":1,"name":"[unknown in gl]","module":"gl","kind":"unknown","self":2,"inclusive":2}],"calls":[
     {"callee":0,"samples":3,"kinds":["call"]},
     {"caller":0,"callee":1,"samples":2,"kinds":["call"]}],
-    "lost":[],"cut_short":[],
+    "lost":[],"unlisted":{"losses":0,"largest":0},"cut_short":[],
     "unknown":[{"module":"gl","addresses":{"0x8":2}}],"folded":[],"unjoined":0}
     `
   expect graph_of(["main 1", "main ?gl 2"]).file_text() == expected.replace("\n", "") + "\n"
@@ -44,9 +45,22 @@ test "a graph's file is taken for a graph, but no recording is, whole or in part
   var rng = random.new(seed)
   recording = draw_recording(edit rng)
   profile = Profile.of(recording)
-  graph = Graph.of(profile, Layout.of(profile, Limits { max_nodes: 9, min_percent: 0 }))
+  limits = Limits { max_nodes: 9, min_percent: 0 }
+  graph = Graph.of(profile, Layout.of(profile, limits), limits)
   expect read_graph(graph.file_text()) == graph
 
   text = json.encode_deep(recording)
   expect read_graph(text) is none and read_graph(text.bytes[..rng.below(text.size)]) is none
+}
+
+test "an older graph is still one, however long its losses' chains are" {
+  via = json.encode(List.filled_by(100, at => "c{at}"))
+  text = `
+    {"samples":2,"nodes":[{"id":0,"name":"[other]","kind":"other","self":2,"inclusive":2}],
+    "calls":[{"callee":0,"samples":2,"kinds":["call"]}],
+    "lost":[{"node":0,"function":"f","call":"outermost","via":VIA,
+    "samples":1,"misplaced":1,"actual":1,"implied":0}],
+    "unknown":[],"folded":[{"module":"app","functions":104,"self":2}],"unjoined":0}
+    `
+  expect read_graph(text.replace("VIA", via)) is not none
 }

@@ -58,14 +58,18 @@ fn lay_out(profile: Profile, limits: Limits, room_for_functions: Int) -> Layout 
   claim result.folding.tree.own.sum() == profile.tree.own.sum()
   claim result.shows_unknown_code(profile) and result.keeps_counts(profile)
 
-  min_samples = profile.tree.total().mul_div(limits.min_percent.units, 100_000, :ceiling)
-    else panic("a share is at most the total")
+  min_samples = limits.min_samples(profile.tree.total())
   folding = fold(profile, room_for_functions, min_samples)
   function_count = folding.functions.size
   contexts = Contexts.of(folding.tree, function_count, :outermost)
   room = limits.copies_within(limits.max_nodes - function_count)
   variants = make_copies(contexts.all, function_count, room, min_samples)
   Layout { folding, contexts, variants }
+}
+
+// The fewest samples that are at least `min_percent` of the total.
+pub fn Limits.min_samples(self, total: Int) -> Int {
+  total.mul_div(@min_percent.units, 100_000, :ceiling) else panic("a share is at most the total")
 }
 
 fn Limits.copies_within(self, room: Int) -> Int { min(room, @max_copies else room) }

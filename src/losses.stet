@@ -4,22 +4,24 @@
 // to have one caller and one behavior wherever its callers or callees are in [other].
 import parallel
 import ./contexts { Anchor, Contexts, Subject }
-import ./dependence { Search, search_callers }
+import ./dependence { Search, Via, search_callers }
 import ./fold { other }
 import ./function { Function }
 import ./labels { caller_labels }
-import ./layout { Layout }
+import ./layout { Layout, Limits }
 import ./profile { Profile }
 
 // The callers whose behavior a node hides most, or if `function` is given, those of one function
 // that's folded into the node. `call` and `call_number` say which of its recursive calls they lead
-// to, and the other fields are those of a Dependence.
+// to, `skipped` counts the callers that were cut from the middle of `via`, and the other fields are
+// those of a Dependence.
 pub data Loss {
   node: Size,
   function: Text? = none,
   call: Anchor,
   call_number: Size? = none,
   via: List<Text>,
+  skipped: Size? = none,
   samples: Int,
   misplaced: Int,
   callee: Text?,
@@ -29,10 +31,19 @@ pub data Loss {
 
 // `lost` has the worst loss first. `cut_short` has the labels of the functions that may have a
 // worse one, beyond the callers that a search follows.
-pub data Losses { lost: List<Loss>, cut_short: List<Text> }
+pub data Losses { lost: List<Loss>, unlisted: Unlisted, cut_short: List<Text> }
 
-// What one search found of the function with this label, in one node.
-data Finding { node: Size, label: Text, loss: Loss?, most_hidden: Int }
+// How many losses were found but not listed, and the most samples that one of them misplaces.
+pub data Unlisted { losses: Int = 0, largest: Int = 0 }
+
+// A long `via` keeps this many callers at each end.
+pub const callers_at_each_end = 32
+
+// What one search found of the function with this label, in one node. `function` is as in a Loss.
+type Finding { node: Size, function: Text?, label: Text, loss: Loss?, most_hidden: Int }
+  claim if @loss is some(loss) {
+    loss.node == @node and loss.function == @function and loss.via.size <= 2 * callers_at_each_end
+  }
 
 // `node_of_frame` is for the frames of the folded tree.
 pub fn losses_of(
@@ -40,26 +51,80 @@ pub fn losses_of(
   layout: Layout,
   node_of_frame: [Size],
   labels: Map<Function, Text>,
+  limits: Limits,
 ) -> Losses {
-  var worst = Map<(Size, Text), Loss>()
+  claim result.lost.size <= layout.variants.size + limits.max_nodes
+  claim every loss in result.lost { loss.via.size <= 2 * callers_at_each_end }
+
+  var worst = Map<(Size, Text?), Loss>()
   findings =
     of_functions(profile, layout, node_of_frame, labels) + of_other(layout, node_of_frame, labels)
 
   // Under recursion, any of a function's calls may depend on its callers. Ties go to the first.
   for finding in findings {
+    invariant every key, loss in worst {
+      key == (loss.node, loss.function)
+        and loss.node < layout.variants.size
+        and loss.via.size <= 2 * callers_at_each_end
+    }
+
     loss = finding.loss else continue
-    edit rival = worst.get_or_insert((finding.node, finding.label), loss)
+    edit rival = worst.get_or_insert((finding.node, finding.function), loss)
     if loss.misplaced > rival.misplaced { rival = loss }
   }
 
   cut_short = findings.filter(finding => {
-    finding.most_hidden > (worst.get((finding.node, finding.label))?.misplaced else 0)
+    finding.most_hidden > (worst.get((finding.node, finding.function))?.misplaced else 0)
   })
 
+  found = worst.values().sorted_by(loss => (-loss.misplaced, loss.node, loss.function else ""))
+  proof one_own_loss_per_node(found, layout.variants.size)
+  (lost, unlisted) = shortlist(found, limits.max_nodes, limits.min_samples(profile.tree.total()))
   Losses {
-    lost: worst.values().sorted_by(loss => (-loss.misplaced, loss.node, loss.function else "")),
+    lost,
+    unlisted,
     cut_short: Set.of(cut_short.map(finding => finding.label)).keys().sorted(),
   }
+}
+
+proof fn one_own_loss_per_node(found: [Loss], node_count: Size) {
+  require found.all_distinct(loss => (loss.node, loss.function))
+  require every loss in found { loss.node < node_count }
+  claim found.count(loss => loss.function is none) <= node_count
+
+  pigeonhole_in_range(found.filter(loss => loss.function is none), loss => loss.node, 0, node_count)
+}
+
+// Lists each node's own loss, and the first `room` of the folded functions' that are large enough.
+fn shortlist(found: [Loss], room: Int, min_misplaced: Int) -> (List<Loss>, Unlisted) {
+  require room >= 0
+  claim result.0.size <= found.count(loss => loss.function is none) + room
+  claim every loss in result.0 {
+    found.has(loss) and (loss.function is none or loss.misplaced >= min_misplaced)
+  }
+
+  // Every loss is either listed or counted, and only a folded function's can be left out.
+  claim result.0.size + result.1.losses == found.size
+  claim every loss in found {
+    result.0.has(loss) or (loss.function is not none and loss.misplaced <= result.1.largest)
+  }
+
+  var listed = List<Loss>(), unlisted = Unlisted {}, room_left = room
+  for at, loss in found {
+    invariant listed.size + room_left == found[..at].count(each => each.function is none) + room
+
+    if loss.function is none {
+      listed.push(loss)
+    } else if loss.misplaced >= min_misplaced and room_left > 0 {
+      listed.push(loss)
+      room_left -= 1
+    } else {
+      unlisted.losses += 1
+      unlisted.largest = max(unlisted.largest, loss.misplaced)
+    }
+  }
+
+  (listed, unlisted)
 }
 
 fn of_functions(
@@ -68,6 +133,8 @@ fn of_functions(
   node_of_folded_frame: [Size],
   labels: Map<Function, Text>,
 ) -> List<Finding> {
+  claim every finding in result { finding.node < layout.variants.size }
+
   folding = layout.folding
   node_of_frame = folding.frame_of.map(frame => node_of_folded_frame[frame])
   rank_of =
@@ -100,6 +167,8 @@ fn of_functions(
 
 // [other] also loses which of its callers lead to which of its callees.
 fn of_other(layout: Layout, node_of_frame: [Size], labels: Map<Function, Text>) -> List<Finding> {
+  claim every finding in result { finding.node < layout.variants.size }
+
   folding = layout.folding
   if folding.folded.is_empty() { return [] }
   kept_labels = folding.functions.map(function => labels[function])
@@ -130,13 +199,16 @@ fn finding_of(
   if strongest is none and most_hidden == 0 { return none }
 
   label = labels[subject.function]
+  function: Text? = if is_folded { label } else { none }
   loss = strongest.map(found => {
+    (via, skipped) = cut_middle(found.via)
     Loss {
       node: subject.node,
-      function: if is_folded { label } else { none },
+      function,
       call,
       call_number: subject.call_number,
-      via: caller_labels(labels, found.via),
+      via: caller_labels(labels, via),
+      skipped,
       samples: found.samples,
       misplaced: found.misplaced,
       callee: found.callee.map(id => labels[id]),
@@ -145,5 +217,12 @@ fn finding_of(
     }
   })
 
-  Finding { node: subject.node, label, loss, most_hidden }
+  Finding { node: subject.node, function, label, loss, most_hidden }
+}
+
+// Returns the ends of a long chain, and how many callers were between them.
+fn cut_middle(via: Via) -> (Via, Size?) {
+  skipped = via.size - 2 * callers_at_each_end
+  if skipped <= 0 { return (via, none) }
+  (via[..callers_at_each_end] + via[callers_at_each_end + skipped..], skipped)
 }

@@ -279,5 +279,7 @@ test "each option reaches the graph or the report" with scenarios {
     expect run_command("c.json -o out --max-copies 1").stdout.contains("100 samples in 9 nodes")
     expect run_command("c.json -o out --min-percent 5").stdout.contains("100 samples in 8 nodes")
     expect run_command("c.json -o out --top 1").stdout.contains("and 1 more in the graph's file")
+    expect run_command("c.json -o out --max-nodes 1").stdout
+      .ends_with("\nUnlisted losses in [other]: 1, the largest misplacing 2\n\n")
   })
 }

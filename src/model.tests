@@ -5,13 +5,15 @@ import ./contexts { Anchor }
 import ./fold { FoldedCode }
 import ./function { Function }
 import ./graph { Graph, Node }
+import ./layout { Limits }
+import ./losses { Loss, Unlisted }
 import ./plain_stacks { Stack }
 import ./recording { Address }
 
 const root = "[root]"
 pub const other = Function { name: "[other]", module: none, kind: :other }
 
-pub fn expect_matches_model(graph: Graph, recorded: [Stack]) {
+pub fn expect_matches_model(graph: Graph, recorded: [Stack], limits: Limits) {
   labels = plain_labels(functions_in(recorded))
   stacks = recorded.map(stack => place(graph, labels, stack))
   for node in graph.nodes {
@@ -23,7 +25,7 @@ pub fn expect_matches_model(graph: Graph, recorded: [Stack]) {
 
   expect graph.unjoined == recorded.filter(stack => stack.is_unjoined).sum(stack => stack.count)
   expect_calls(graph, stacks)
-  expect_losses(graph, labels, recorded, stacks)
+  expect_losses(graph, labels, recorded, stacks, limits)
   expect_unknown_addresses(graph, recorded)
   expect_folded_code(graph, recorded)
 }
@@ -48,7 +50,13 @@ fn expect_calls(graph: Graph, stacks: [Placed]) {
 }
 
 // Every function is measured on the recorded stacks, and [other] as a whole on the folded ones.
-fn expect_losses(graph: Graph, labels: Map<Function, Text>, recorded: [Stack], folded: [Placed]) {
+fn expect_losses(
+  graph: Graph,
+  labels: Map<Function, Text>,
+  recorded: [Stack],
+  folded: [Placed],
+  limits: Limits,
+) {
   unfolded = List.filled_by(recorded.size, at => unfold(graph, labels, recorded[at], folded[at]))
   var findings = List<Finding>()
   for node in graph.nodes {
@@ -61,15 +69,30 @@ fn expect_losses(graph: Graph, labels: Map<Function, Text>, recorded: [Stack], f
     }
   }
 
-  expect graph.lost.size == findings.count(finding => finding.misplaced > 0)
-  expect graph.lost.map(loss => -loss.misplaced).is_sorted()
+  found = findings
+    .filter(finding => finding.misplaced > 0)
+    .sorted_by(finding => (-finding.misplaced, finding.node, finding.function else ""))
+  worth_listing = found.filter(finding => {
+    finding.function is not none
+      and finding.misplaced * 100_000 >= graph.samples * limits.min_percent.units
+  })
+
+  left_out = found.filter(finding => {
+    finding.function is not none and not worth_listing.first_items(limits.max_nodes).has(finding)
+  })
+
+  listed = found.filter(finding => not left_out.has(finding))
+  expect graph.lost.map(loss => (loss.node, loss.function, loss.misplaced))
+    == listed.map(finding => (finding.node, finding.function, finding.misplaced))
+  expect graph.unlisted
+    == Unlisted { losses: left_out.size, largest: left_out.first()?.misplaced else 0 }
 
   cut_short = findings.filter(finding => finding.is_cut_short).map(finding => finding.name)
   expect graph.cut_short == Set.of(cut_short).keys().sorted()
 }
 
 // What a search should find of one function in one node.
-data Finding { name: Text, misplaced: Int, is_cut_short: Bool }
+data Finding { node: Size, function: Text?, name: Text, misplaced: Int, is_cut_short: Bool }
 
 fn expect_loss(graph: Graph, stacks: [Placed], node: Node, function: Text?) -> Finding {
   name = function else node.shown_name()
@@ -88,21 +111,37 @@ fn expect_loss(graph: Graph, stacks: [Placed], node: Node, function: Text?) -> F
   expect is_cut_short or searches.all(all => most_misplaced(all) <= most)
   expect not is_cut_short or searches.any(all => left_together(all).any(set => not is_alike(set)))
 
-  reported = graph.lost.filter(loss => loss.node == node.id and loss.function == function)
-  expect reported.size <= 1
-  expect reported.sum(loss => loss.misplaced) == most
-  for loss in reported {
+  for loss in graph.lost.filter(loss => loss.node == node.id and loss.function == function) {
     expect (loss.call is :numbered) == (loss.call_number is not none)
     all = visits_of(stacks, node.id, name, loss.call, loss.call_number)
       .map(visit => visit.in_reach())
-    part = all.filter(visit => visit.callers.first_items(loss.via.size) == loss.via)
-    expect loss.samples == total(part) and loss.misplaced == misplaced(part, all)
-    expect loss.actual == total_in(part, loss.callee)
-    expect loss.implied == total(part) * total_in(all, loss.callee) / total(all)
+
+    // Chains that were cut may differ in just the callers that are gone.
+    length = loss.via.size + (loss.skipped else 0)
+    parts = all.group_by(visit => copy visit.callers.first_items(length))
+    expect parts.any((via, part) => {
+      shortened(via) == (loss.via, loss.skipped) and has_numbers_of(loss, part, all)
+    })
+
     expect loss.actual > loss.implied
   }
 
-  Finding { name, misplaced: most, is_cut_short }
+  Finding { node: node.id, function, name, misplaced: most, is_cut_short }
+}
+
+fn shortened(via: List<Text>) -> (List<Text>, Size?) {
+  if via.size <= 64 {
+    (via, none)
+  } else {
+    (via.first_items(32) + via.last_items(32), via.size - 64)
+  }
+}
+
+fn has_numbers_of(loss: Loss, part: [Visit], all: [Visit]) -> Bool {
+  loss.samples == total(part)
+    and loss.misplaced == misplaced(part, all)
+    and loss.actual == total_in(part, loss.callee)
+    and loss.implied == total(part) * total_in(all, loss.callee) / total(all)
 }
 
 fn expect_unknown_addresses(graph: Graph, stacks: [Stack]) {

@@ -4,7 +4,7 @@ import unicode
 import ./dependence { callers_always_followed }
 import ./graph { Graph, Node }
 import ./labels { self_label }
-import ./losses { Loss }
+import ./losses { Loss, callers_at_each_end }
 
 pub type RowLimit = Int where it >= 1
 
@@ -55,7 +55,9 @@ fn copies(graph: Graph, top: RowLimit) -> Text {
 }
 
 fn losses(graph: Graph, top: RowLimit) -> Text {
-  if graph.lost.is_empty() { return "No lost calling context was found.\n" }
+  if graph.lost.is_empty() {
+    return if graph.unlisted.losses > 0 { "" } else { "No lost calling context was found.\n" }
+  }
 
   rows = graph.lost.map(loss => {
     node = graph.nodes[loss.node]
@@ -66,7 +68,7 @@ fn losses(graph: Graph, top: RowLimit) -> Text {
       loss.actual.with_commas(),
       loss.implied.with_commas(),
       loss.callee else self_label,
-      chain(name, loss.via) + which_copy(node),
+      chain(name, shown_callers(loss)) + which_copy(node),
     ]
     row
   })
@@ -78,9 +80,27 @@ fn losses(graph: Graph, top: RowLimit) -> Text {
 
 // What the list of losses leaves out.
 fn omissions(graph: Graph) -> Text {
-  if graph.cut_short.is_empty() { return "" }
-  count = graph.cut_short.size.with_commas()
-  "Functions not searched beyond {callers_always_followed} callers: {count}\n"
+  var text = ""
+  if graph.unlisted.losses > 0 {
+    (count, largest) = (graph.unlisted.losses.with_commas(), graph.unlisted.largest.with_commas())
+    text.add("Unlisted losses in [other]: {count}, the largest misplacing {largest}\n")
+  }
+
+  if not graph.cut_short.is_empty() {
+    count = graph.cut_short.size.with_commas()
+    text.add("Functions not searched beyond {callers_always_followed} callers: {count}\n")
+  }
+
+  text
+}
+
+fn shown_callers(loss: Loss) -> List<Text> {
+  var callers = copy loss.via
+  if loss.skipped is some(count) {
+    callers.insert(callers_at_each_end, "({count.with_commas()} more)")
+  }
+
+  callers
 }
 
 fn which_call(loss: Loss) -> Text {

@@ -145,3 +145,59 @@ test "a search that stopped short of a dependence says so" {
   expect report(convert(alike, limits), "title", top: 9)
     .ends_with("nodes\n\nNo lost calling context was found.\n")
 }
+
+const two_nodes = Limits { max_nodes: 2, min_percent: 0.1 }
+
+test "a folded function's loss is only counted if it's under the smallest share" {
+  at = recording_of(["a f x 6", "b f y 4", "z 2990"])
+  expect report(convert(at, two_nodes), "title", top: 9).lines().last_items(4) == [
+    "",
+    "Calling context that the graph loses:",
+    "misplaced  of  actual  implied  in  function <- callers",
+    "        3   4       4        1  y   f <- b",
+  ]
+
+  under = recording_of(["a f x 6", "b f y 4", "z 2991"])
+  expect report(convert(under, two_nodes), "title", top: 9)
+    .ends_with("10 self samples\n\nUnlisted losses in [other]: 1, the largest misplacing 3\n")
+}
+
+test "or if as many as the node limit come before it" {
+  recording = recording_of([
+    "a f x 60", "b f y 40", "a g x 30", "b g y 20", "a h x 6", "b h y 4", "a k x 1", "b k y 1",
+    "z 1000",
+  ])
+  expect report(convert(recording, two_nodes), "title", top: 1).lines().last_items(3) == [
+    "       24  40      40       16  y   f <- b",
+    "and 1 more in the graph's file",
+    "Unlisted losses in [other]: 2, the largest misplacing 3",
+  ]
+}
+
+test "unlisted losses come before the searches that were cut short" {
+  calls = "r ".repeat(70)
+  recording = recording_of(["a {calls}x r 6", "b {calls}y r 4", "a f p 6000", "b f q 4000"])
+  graph = convert(recording, Limits { max_nodes: 1, min_percent: 50 })
+  expect report(graph, "title", top: 9).lines().last_items(3) == [
+    "",
+    "Unlisted losses in [other]: 1, the largest misplacing 2,400",
+    "Functions not searched beyond 64 callers: 1",
+  ]
+}
+
+fn numbered(from: Int, down_to: Int) -> Text {
+  List.filled_by(from - down_to + 1, at => "c{from - at}").join(" <- ")
+}
+
+test "a chain of more than 64 callers shows where it was cut" {
+  (count, expected) = each(
+    (63, numbered(63, 1)),
+    (64, "{numbered(64, 33)} <- (1 more) <- {numbered(31, 1)}"),
+    (200, "{numbered(200, 169)} <- (137 more) <- {numbered(31, 1)}"),
+  )
+  shared = List.filled_by(count, at => "c{at + 1}").join(" ")
+  recording = recording_of(["a {shared} f x 6", "b {shared} f y 4"])
+  graph = convert(recording, Limits { max_nodes: 500, min_percent: 0.1, max_copies: 0 })
+  expect report(graph, "title", top: 9)
+    .ends_with("\n        3   4       4        1  y   f <- {expected} <- b\n")
+}

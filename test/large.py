@@ -37,7 +37,7 @@ def convert(name, tasks, samples, max_nodes, *options):
 
     with open(f"out/{name}.graph.json") as file:
         graph = json.load(file)
-    assert len(graph["nodes"]) <= max_nodes
+    assert len(graph["nodes"]) <= max_nodes and len(graph["lost"]) <= 2 * max_nodes
     assert sum(node["self"] for node in graph["nodes"]) == graph["samples"] == len(samples)
     return graph
 
