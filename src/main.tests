@@ -184,6 +184,29 @@ test "a graph from before they named their recordings needs --replace" with scen
   })
 }
 
+test "each recording of a batch is converted or refused by itself" with scenarios {
+  with_tool(() => {
+    write_file("old/a.json", recording_text(["main layout 7"]))
+    write_file("b.json", recording_text(["main 7"]))  // This has the bytes of old/b.
+    write_file("d.json", recording_text(["main 1"]))
+    write_file("old/d.graph.json", recording_text(["main 2"]))
+    expect run_command("a.json old/b -o old").exit_code == 0
+
+    moved = run_command("old/a.json b.json -o old --max-nodes 2")
+    expect moved.exit_code == 1 and moved.stderr.contains(", in a.json (--replace")
+    expect moved.stdout
+      == "b.json -> b.graph.json\n7 samples in 1 node\n\nNo lost calling context was found.\n\n"
+
+    forced = run_command("d.json old/a.json -o old --replace")
+    expect forced.exit_code == 1 and forced.stdout.starts_with("old/a.json -> a.graph.json\n")
+    expect forced.stderr
+      == "callgraph: d.json: its graph, d.graph.json, would overwrite a file that isn't a graph\n"
+    expect read_file("old/d.graph.json") == recording_text(["main 2"])
+
+    expect run_command("a.json -o old").stderr.contains(", in old/a.json (--replace")
+  })
+}
+
 test "a graph replaces an earlier one, unless its recording is refused" with scenarios {
   with_tool(() => {
     expect run_command("a.json -o out").exit_code == 0
