@@ -73,6 +73,7 @@ pub fn Builder.finish(self, tallies: [Tally]) -> CallTree {
   var frames = copy @frames, ends = List<Size>.filled(@frames.size, 0)
   proof places_differ(@frames, places)
   for at, frame in @frames {
+    // Each frame so far is in its place, and has the end of its subtree.
     invariant every done in 0..at { is_moved(@frames, frames, places, done) }
     invariant every done in 0..at { ends.get(places[done]) == end_of(@frames, done) }
 
