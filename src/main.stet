@@ -36,10 +36,9 @@ data Options {
   out: cli.File,               // the folder for the graphs: NAME.json becomes NAME.graph.json there
   max_nodes: NodeLimit = 500,  // the most nodes that a graph may have
   max_copies: CopyLimit?,      // the most of those that may be copies of a function
-  // the smallest share of the samples that's worth a node or a folded loss
-  min_percent: Percent = 0.1,
-  replace: Bool,       // replace a graph even if it was made from another recording
-  top: RowLimit = 10,  // the most rows to print in each table
+  min_percent: Percent = 0.1,  // the smallest share of the samples for a node or a folded loss
+  replace: Bool,               // replace a graph even if it was made from another recording
+  top: RowLimit = 10,          // the most rows to print in each table
 }
 
 Options is cli.Cli { recordings as "RECORDING", out as "-o --out FOLDER" }
