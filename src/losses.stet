@@ -154,6 +154,8 @@ fn of_functions(
       groups.retain((subject, _) => recursive.has(subject.function))
     }
 
+    // A lone context has none to differ from, and a deep recursion has one for each of its calls.
+    groups.retain((_, members) => members.size > 1)
     found = parallel.map(groups.entry_list(), group => {
       is_folded = layout.function_of(group.key.node) == other
       finding_of(group.key, anchor, contexts, group.value, ranked_labels, is_folded)
