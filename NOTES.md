@@ -1,14 +1,16 @@
 # Notes
 
 ## Open questions
-None.
+- With `f` split and recursive, does the copy `g <- f <- b` mean that `b` called the `f` that called
+  `g`, or the outermost `f`? I took the first, so that the copy is called by the node `f <- b`. An
+  `outermost` loss's `via` still means the second, as the ticket says.
 
 ## Rules that must always hold
 1. The functions' own sample counts add up exactly to the recording's total.
 2. Recursion never counts one sample twice toward a function's inclusive cost, even when that
    function is kept as several copies.
 3. Unknown addresses stay visible under their module.
-4. A graph never has more nodes than its limit.
+4. A graph never has more nodes than its limit, whatever I name.
 5. A worker's samples count toward the code that launched its task.
 6. The report tells me which callers a function behaves most differently for, if the graph hides it.
    A folded function's loss may only be counted, but every loss that's found is listed or counted.
@@ -16,6 +18,10 @@ None.
 8. Unless I give `--replace`, converting never replaces a graph made from other bytes.
 9. A search that may have missed a worse loss says so.
 10. A graph never lists more than twice as many losses as its node limit.
+11. A function that I name is never in `[other]`.
+12. A split function's copy holds exactly its caller's calls.
+13. Keeping or splitting never changes what a function's nodes add up to, self or inclusive.
+14. No node's `self` exceeds its `inclusive`.
 
 ## Other rules
 - Functions are ranked by inclusive samples, then by their own samples, then by module and name.
@@ -28,8 +34,13 @@ None.
 - Of symbols with exactly the same range, the first listed is used. Symbols and modules of size 0
   are ignored. Any other overlap refuses the recording, and so does a symbol that sticks out of its
   owner, even if the owner's size is 0.
-- A recording with more modules of unknown code than the node limit has room for is refused, and the
-  message names the smallest limit that would do.
+- The required minimum of nodes is one for each module's unknown code, those that `--keep` and
+  `--split` call for, and one more if any function is left. A recording whose minimum is over the
+  node limit is refused, and the message names the smallest limit that would do.
+- A NAME is the argument after its option, even if it starts with a dash, as `-[View draw]` does.
+- A NAME is compared with names, and not with labels, so a label's added `'` matches nothing. A real
+  function that's named `[other]` does match, and so does `[no stack]`.
+- A sample counts once toward a caller's share of a split function, however often it has that call.
 - A repeated task id refuses the recording, and so does a cycle of tasks that a sample leads to.
 - A sample with an empty stack counts toward a function called `[no stack]`.
 - A file that's in a graph's place is only replaced if it reads as a graph. Any other is kept, even
@@ -44,11 +55,15 @@ None.
 - Only a loss's own `via` is ever cut, and not a copy's, even where a loss's row names that copy.
 - Losses only compare callers that share a node. If copies keep the callers apart, nothing is
   reported, even if the callees that they differ by are all in `[other]`.
-- Copies are chosen by what a function's innermost call did. A loss in an outer call gets no copy.
-- Copies are chosen on the folded stacks, so none is made for one of the callers in `[other]`.
-- Copies are made one at a time, each time the one that puts the most misplaced samples right per
+- Of a node's losses that tie, `outermost` is listed, then `innermost`, then the lowest call number.
+- Automatic copies are chosen by what a function's innermost call did. A loss in an outer call gets
+  no copy.
+- They're chosen on the folded stacks, so none is made for one of the callers in `[other]`.
+- They're made one at a time, each time the one that puts the most misplaced samples right per
   caller in its `via`. Of two callers that tie, the rarer gets the copy.
-- A copy has to put at least `--min-percent` of all samples right, and its callers' outcomes have to
+- An automatic copy needs room for a node per caller in its `via`, even if some of those are there
+  already, as a split function's are.
+- It has to put at least `--min-percent` of all samples right, and its callers' outcomes have to
   differ from the other callers' by at least a tenth.
-- When the node limit binds, copies get up to a fifth of the nodes beyond the required minimum.
-  What they don't need goes back to functions.
+- When the node limit binds, automatic copies get up to a fifth of the nodes beyond the required
+  minimum. What they don't need goes back to functions.
