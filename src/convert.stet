@@ -1,11 +1,11 @@
 // The whole conversion, from a recording to its graph.
-import ./fold { least_room }
 import ./function { UnknownAddress }
 import ./graph { Graph, listed_samples }
 import ./layout { Layout, Limits }
 import ./meaning { Query, is_sampled, recorded_samples, samples_stopped_at }
 import ./profile { Profile }
 import ./recording { Recording }
+import ./request { Request }
 
 pub fn convert(recording: Recording, limits: Limits) -> Graph {
   claim if succeeds { result.nodes.size <= limits.max_nodes }
@@ -51,7 +51,7 @@ pub fn convert(recording: Recording, limits: Limits) -> Graph {
 }
 
 fn graph_of(profile: Profile, limits: Limits) -> Graph {
-  claim fails == (limits.max_nodes < least_room(profile))
+  claim fails == (limits.max_nodes < Request.of(profile, limits).least_nodes(profile))
   claim if succeeds {
     every function in profile.functions {
       if function.kind is :unknown {

@@ -2,7 +2,9 @@ import random { Rng }
 import ./drawn { draw_recording }
 import ./layout { Percent }
 import ./model { expect_matches_model, function_of, functions_in }
-import ./plain_choices { Choice, fewest_nodes, inclusive, is_worth_a_node, plain_choices }
+import ./plain_choices {
+  Choice, fewest_nodes, inclusive, is_worth_a_node, never_folded, plain_choices,
+}
 import ./plain_stacks { plain_stacks }
 import ./recording { Invalid }
 import ./sketch { recording_of }
@@ -62,6 +64,20 @@ test "so does the room of a copy that's needless once those functions are back" 
   expect names(lines, Limits { max_nodes: 11, min_percent: 0 }).sorted().join("") == "abcdefghijk"
 }
 
+test "a function that's named is kept ahead of costlier ones" {
+  lines = ["a 990", "b 7", "c 2", "d 1"]
+  expect names(lines, Limits { max_nodes: 9, min_percent: 1, keep: ["d"] }) == ["a", "d", "[other]"]
+  expect names(lines, Limits { max_nodes: 2, min_percent: 0, keep: ["d"] }) == ["d", "[other]"]
+}
+
+test "the minimum has one more node only if a function is left" {
+  limits = Limits { max_nodes: 2, min_percent: 0, keep: ["a", "b"] }
+  expect names(["a b 1"], limits) == ["b", "a"]
+  expect names(["a b c 1"], limits) fails Invalid {
+    reason: "what you named can't stay visible in under 3 nodes",
+  }
+}
+
 test "the largest limits work" {
   limits = Limits { max_nodes: Int.max_value(), min_percent: 0, max_copies: Int.max_value() }
   expect names(["a f 2", "b f a 1"], limits).count(name => name == "f") == 2
@@ -94,12 +110,19 @@ fn recording_from(lines: [Line]) -> Recording {
   recording_of(sketches.map(sketch => sketch[..]))
 }
 
+fn refusal(recording: Recording, limits: Limits) -> Text? {
+  _ = convert(recording, limits) catch invalid { return invalid.reason }
+  none
+}
+
 fn expect_rules_hold(take recording: Recording, limits: Limits) {
   stacks = plain_stacks(recording)
   recorded = functions_in(stacks)
   unknown = recorded.filter(function => function.kind is :unknown)
-  if limits.max_nodes < fewest_nodes(stacks) {
-    expect convert(recording, limits) fails Invalid { .. }
+  required = never_folded(stacks, limits)
+  fewest = fewest_nodes(stacks, limits)
+  if limits.max_nodes < fewest {
+    expect refusal(recording, limits)?.ends_with(" under {fewest} nodes") == true
     return
   }
 
@@ -117,15 +140,15 @@ fn expect_rules_hold(take recording: Recording, limits: Limits) {
   // All of a function's copies together count each of its samples once.
   for function in recorded {
     nodes = graph.nodes.filter(node => function_of(node) == function)
-    if nodes.is_empty() and not unknown.has(function) { continue }
+    if nodes.is_empty() and not required.has(function) { continue }
     expect nodes.sum(node => node.inclusive) == inclusive(stacks, function)
   }
 
-  // No function is folded while a cheaper one is kept, or while it's worth a node that's free.
+  // No function is folded while a cheaper one is kept unasked, or while it's worth a free node.
   kept = graph.nodes.filter(node => node.kind is :function).map(node => function_of(node))
   for function in recorded.filter(each => each.kind is :function and not kept.has(each)) {
     cost = inclusive(stacks, function)
-    expect kept.all(each => inclusive(stacks, each) >= cost)
+    expect kept.all(each => required.has(each) or inclusive(stacks, each) >= cost)
     expect graph.nodes.size == limits.max_nodes or not is_worth_a_node(cost, stacks, limits)
   }
 
@@ -230,4 +253,23 @@ test "and so does that of a long chain with no recursion, whose losses are cut" 
 
   limits = Limits { max_nodes: 1 + rng.below(90), min_percent: 0, max_copies: 0 }
   expect_rules_hold(recording_of(sketches.map(sketch => sketch[..])), limits)
+}
+
+fn draw_names(edit rng: Rng, names: [Str]) -> List<Text> {
+  List.filled_by(rng.below(4), _ => "{names[rng.below(names.size)]}")
+}
+
+fn draw_limits(edit rng: Rng, names: [Str]) -> Limits {
+  Limits {
+    max_nodes: 1 + rng.below(40),
+    min_percent: Percent.units(rng.below(2) * rng.below(30_000)),
+    max_copies: if rng.below(4) == 0 { rng.below(3) } else { none },
+    keep: draw_names(edit rng, names),
+  }
+}
+
+test "a drawn recording's graph matches the model, whatever is named" (seed: u64) {
+  var rng = random.new(seed)
+  names = ["a", "b", "c", "a (gl)", "d (app)", "[other]", "[root]", "[no stack]", "[unknown]"]
+  expect_rules_hold(draw_recording(edit rng), draw_limits(edit rng, names))
 }

@@ -22,19 +22,25 @@ pub FoldedCode is Json { own as "self" }
 
 pub const other = Function { name: "[other]", module: none, kind: :other }
 
-// The fewest functions that a profile can be folded into. Unknown code is never folded.
-pub fn least_room(profile: Profile) -> Int {
-  unknown = profile.functions.count(function => function.kind is :unknown)
-  unknown + if unknown < profile.functions.size { 1 } else { 0 }
+// Unknown code is never folded, and nor is a function that was asked for.
+pub fn is_required(function: Function, requested: Set<Function>) -> Bool {
+  function.kind is :unknown or requested.has(function)
 }
 
-// Keeps the costliest functions that fit in `room` and are on at least `min_samples` stacks.
-pub fn fold(profile: Profile, room: Int, min_samples: Int) -> Folding {
-  require room >= least_room(profile)
+// The fewest functions that a profile can be folded into.
+pub fn least_room(profile: Profile, requested: Set<Function>) -> Int {
+  required = profile.functions.count(function => is_required(function, requested))
+  required + if required < profile.functions.size { 1 } else { 0 }
+}
+
+// Keeps the required functions, and then the costliest that fit in `room` and are on at least
+// `min_samples` stacks.
+pub fn fold(profile: Profile, requested: Set<Function>, room: Int, min_samples: Int) -> Folding {
+  require room >= least_room(profile, requested)
   claim result.functions.size <= room
   claim result.tree.own.sum() == profile.tree.own.sum()
   claim every function in profile.functions {
-    if function.kind is :unknown { result.functions.has(function) }
+    if is_required(function, requested) { result.functions.has(function) }
   }
 
   claim result.functions.all_distinct(function => function)
@@ -48,20 +54,20 @@ pub fn fold(profile: Profile, room: Int, min_samples: Int) -> Folding {
   }
 
   costs = costs_of(profile)
-  unknown = costs.filter(cost => cost.function.kind is :unknown)
-  named = costliest_first(costs.filter(cost => cost.function.kind is not :unknown))
-  major_count = named.count(cost => cost.inclusive >= min_samples)
-  kept_count = how_many_to_keep(named.size, major_count, room - unknown.size)
+  required = costs.filter(cost => is_required(cost.function, requested))
+  optional = costliest_first(costs.filter(cost => not is_required(cost.function, requested)))
+  major_count = optional.count(cost => cost.inclusive >= min_samples)
+  kept_count = how_many_to_keep(optional.size, major_count, room - required.size)
 
-  proof kept_are_distinct(costs, unknown, named, kept_count)
-  kept = unknown + named[..kept_count]
+  proof kept_are_distinct(costs, requested, required, optional, kept_count)
+  kept = required + optional[..kept_count]
   var functions = ranking(kept)
   prove not functions.has(other)
   prove every cost in costs {
-    kept.has(cost) or (cost.function.kind is :function and kept_count < named.size)
+    kept.has(cost) or (cost.function.kind is :function and kept_count < optional.size)
   }
 
-  if kept_count < named.size { functions.push(other) }
+  if kept_count < optional.size { functions.push(other) }
 
   prove every cost in costs { functions.has(cost.function) or functions.last() == other }
   prove every function in profile.functions {
@@ -72,7 +78,7 @@ pub fn fold(profile: Profile, room: Int, min_samples: Int) -> Folding {
   Folding {
     functions,
     tree,
-    folded: by_module(named[kept_count..]),
+    folded: by_module(optional[kept_count..]),
     ranked: ranking(costs),
     frame_of,
   }

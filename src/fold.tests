@@ -1,7 +1,7 @@
 import ./sketch { recording_of, stacks_in }
 
 fn folding_of(lines: [Str], room: Int = 100, min_samples: Int = 0) -> Folding {
-  fold(Profile.of(recording_of(lines)), room, min_samples)
+  fold(Profile.of(recording_of(lines)), Set(), room, min_samples)
 }
 
 fn stacks_of(folding: Folding) -> List<Text> { stacks_in(folding.tree, folding.functions) }

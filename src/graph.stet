@@ -101,6 +101,8 @@ pub fn read_graph(contents: [u8]) -> Graph? { json.try_decode<Graph>(try content
 
 pub fn Node.shown_name(self) -> Str { @label else @name }
 
+pub fn Node.function(self) -> Function { Function { name: @name, module: @module, kind: @kind } }
+
 // The samples that are listed for an address under its module, or none if it isn't listed.
 pub spec fn listed_samples(listed: [UnknownCode], unknown: UnknownAddress) -> Int? {
   at = listed.find_where(code => code.module == unknown.module) else return none

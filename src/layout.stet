@@ -6,12 +6,18 @@ import ./function { Function }
 import ./meaning { Query }
 import ./profile { Profile }
 import ./recording { Invalid }
+import ./request { Request }
 
 pub type NodeLimit = Int where it >= 1
 pub type CopyLimit = Int where it >= 0
 pub type Percent = Decimal(3) where 0 <= it <= 100
 
-pub data Limits { max_nodes: NodeLimit, min_percent: Percent, max_copies: CopyLimit? = none }
+pub data Limits {
+  max_nodes: NodeLimit,
+  min_percent: Percent,
+  max_copies: CopyLimit? = none,
+  keep: List<Text> = [],  // the names of functions that are never folded
+}
 
 // There's a node for each variant.
 pub type Layout {
@@ -28,16 +34,18 @@ pub type Layout {
 const nodes_per_reserved_copy = 5
 
 pub fn Layout.of(profile: Profile, limits: Limits) -> Layout {
-  claim fails == (limits.max_nodes < least_room(profile))
+  claim fails == (limits.max_nodes < Request.of(profile, limits).least_nodes(profile))
   claim if succeeds { result.variants.size <= limits.max_nodes }
   claim if succeeds { result.folding.tree.own.sum() == profile.tree.own.sum() }
   claim if succeeds {
     result.shows_unknown_code(profile) and result.keeps_counts(profile)
   }
 
-  needed = least_room(profile)
+  request = Request.of(profile, limits)
+  needed = request.least_nodes(profile)
   if limits.max_nodes < needed {
-    fail Invalid { reason: "its unknown addresses can't stay visible in under {needed} nodes" }
+    what = if request.kept.is_empty() { "its unknown addresses" } else { "what you named" }
+    fail Invalid { reason: "{what} can't stay visible in under {needed} nodes" }
   }
 
   reserve = limits.copies_within((limits.max_nodes - needed) / nodes_per_reserved_copy)
@@ -45,21 +53,21 @@ pub fn Layout.of(profile: Profile, limits: Limits) -> Layout {
   loop {
     // If functions were crowded out for copies that weren't needed, give them that room back. A
     // function that comes out of [other] can make another copy needless, so this may repeat.
-    layout = lay_out(profile, limits, room)
+    layout = lay_out(profile, limits, request, room)
     unused = limits.max_nodes - layout.variants.size
     if unused == 0 or layout.folding.functions.size < room { return layout }
     room += unused
   }
 }
 
-fn lay_out(profile: Profile, limits: Limits, room_for_functions: Int) -> Layout {
-  require least_room(profile) <= room_for_functions <= limits.max_nodes
+fn lay_out(profile: Profile, limits: Limits, request: Request, room_for_functions: Int) -> Layout {
+  require least_room(profile, request.kept) <= room_for_functions <= limits.max_nodes
   claim result.folding.functions.size <= result.variants.size <= limits.max_nodes
   claim result.folding.tree.own.sum() == profile.tree.own.sum()
   claim result.shows_unknown_code(profile) and result.keeps_counts(profile)
 
   min_samples = limits.min_samples(profile.tree.total())
-  folding = fold(profile, room_for_functions, min_samples)
+  folding = fold(profile, request.kept, room_for_functions, min_samples)
   function_count = folding.functions.size
   contexts = Contexts.of(folding.tree, function_count, :outermost)
   room = limits.copies_within(limits.max_nodes - function_count)

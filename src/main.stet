@@ -37,11 +37,14 @@ data Options {
   max_nodes: NodeLimit = 500,  // the most nodes that a graph may have
   max_copies: CopyLimit?,      // the most of those that may be copies of a function
   min_percent: Percent = 0.1,  // the smallest share of the samples for a node or a folded loss
+  keep: List<cli.AnyText>,     // never fold the functions with this name
   replace: Bool,               // replace a graph even if it was made from another recording
   top: RowLimit = 10,          // the most rows to print in each table
 }
 
-Options is cli.Cli { recordings as "RECORDING", out as "-o --out FOLDER" }
+Options is cli.Cli {
+  recordings as "RECORDING", out as "-o --out FOLDER", keep as "--keep NAME"
+}
 
 type Files = List<cli.File> where it.size > 0
 
@@ -103,12 +106,13 @@ fn convert_file(file: cli.File, options: Options) {
     max_nodes: options.max_nodes,
     min_percent: options.min_percent,
     max_copies: options.max_copies,
+    keep: options.keep.map(name => name.text()),
   }
 
   (recording, hash) = read_recording(file)
   graph = Graph { ..convert(recording, limits), source: file.text(), sha256: hash }
   save(graph, options.out.path(), graph_name(file), options.replace)
-  Console.print(report(graph, "{file.text()} -> {graph_name(file)}", options.top))
+  Console.print(report(graph, "{file.text()} -> {graph_name(file)}", options.top, limits.keep))
 }
 
 fn report_error(message: Str) -> u8 { io.report(1, "callgraph: {system.unquoted_line(message)}") }

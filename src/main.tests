@@ -306,3 +306,74 @@ test "each option reaches the graph or the report" with scenarios {
       .ends_with("\nUnlisted losses in [other]: 1, the largest misplacing 2\n\n")
   })
 }
+
+// Runs the command on these recordings, and returns its result.
+fn run_on(recordings: [(Str, List<Str>)], options: Str) -> CommandResult {
+  for (path, lines) in recordings { write_file(path, recording_text(lines)) }
+  run_command("{recordings.map(((path, _)) => path).join(" ")} -o out {options}")
+}
+
+test "named functions are kept, and names that match nothing are listed" with scenarios {
+  lines: List<Str> = [
+    "main work 9979",
+    "main init 1",
+    "main init@gl 2",
+    "main load 3",
+    "main load@gl 4",
+    "main Map<K,V>.get 5",
+    "main tiny 6",
+    "main ?net 10",
+  ]
+  options = "--keep init --keep 'load (gl)' --keep 'Map<K,V>.get' --keep gone"
+    + " --keep '[unknown in net]' --keep gone --keep '[other]'"
+  expected = """
+    names.json -> names.graph.json
+    10,010 samples in 8 nodes
+    Folded into [other]: 2 functions, 9 self samples
+    Unknown in net: 1 address, 10 self samples
+    No function matches: [other]
+    No function matches: [unknown in net]
+    No function matches: gone
+
+    No lost calling context was found.
+
+
+    """
+  with_tool(() => {
+    expect run_on([("names.json", lines)], options) == CommandResult { stdout: expected }
+  })
+}
+
+test "a name may start with a dash, and can't control the terminal" with scenarios {
+  with_tool(() => {
+    result =
+      run_on([("c.json", ["-[draw] a b 1"])], "--max-nodes 2 --keep '-[draw]' --keep '\u{1b}'")
+    expect saved_graph("out/c.graph.json").nodes[0].name == "-[draw]"
+    expect result.stdout.contains(" sample\nNo function matches: \u{fffd}\n\n")
+  })
+}
+
+test "a recording whose named functions don't fit is refused, and the others go on" with scenarios {
+  recordings: List<(Str, List<Str>)> = [
+    ("tight.json", ["main c 5", "main d 3", "main ?net 2", "main ?gl 1"]),
+    ("crowded.json", ["main a 50", "main b 30", "main c 15", "main d 5"]),
+  ]
+  expected = """
+    crowded.json -> crowded.graph.json
+    100 samples in 4 nodes
+    Folded into [other]: 2 functions, 80 self samples
+
+    No lost calling context was found.
+
+
+    """
+  with_tool(() => {
+    expect run_on(recordings, "--keep c --keep d --max-nodes 4") == CommandResult {
+      exit_code: 1,
+      stdout: expected,
+      stderr: "callgraph: tight.json: what you named can't stay visible in under 5 nodes\n",
+    }
+
+    expect read_file("out/tight.graph.json") is none
+  })
+}

@@ -10,7 +10,7 @@ import ./plain_stacks { Stack }
 pub data Choice { name: Text, via: List<Text> = [] }
 
 pub fn plain_choices(stacks: [Stack], limits: Limits) -> List<Choice> {
-  spare = limits.max_nodes - fewest_nodes(stacks)
+  spare = limits.max_nodes - fewest_nodes(stacks, limits)
   reserve = min(spare / 5, limits.max_copies else spare)
   var room = limits.max_nodes - reserve
   loop {
@@ -21,9 +21,20 @@ pub fn plain_choices(stacks: [Stack], limits: Limits) -> List<Choice> {
   }
 }
 
-pub fn fewest_nodes(stacks: [Stack]) -> Int {
-  functions = functions_in(stacks)
-  min(functions.count(function => function.kind is :unknown) + 1, functions.size)
+pub fn fewest_nodes(stacks: [Stack], limits: Limits) -> Int {
+  min(never_folded(stacks, limits).size + 1, functions_in(stacks).size)
+}
+
+pub fn never_folded(stacks: [Stack], limits: Limits) -> List<Function> {
+  functions_in(stacks)
+    .filter(function => function.kind is :unknown or is_named(function, limits.keep))
+}
+
+fn is_named(function: Function, names: [Text]) -> Bool {
+  function.kind is :function and names.any(name => {
+    name == function.name
+      or (function.module is some(module) and name == "{function.name} ({module})")
+  })
 }
 
 pub fn inclusive(stacks: [Stack], function: Function) -> Int {
@@ -84,13 +95,14 @@ fn functions_to_keep(stacks: [Stack], limits: Limits, room: Int) -> List<Functio
     (-inclusive(stacks, function), -own(stacks, function), function.module else "", function.name)
   })
 
+  required = never_folded(stacks, limits)
   var kept = all.filter(function => {
-    function.kind is :unknown or is_worth_a_node(inclusive(stacks, function), stacks, limits)
+    required.has(function) or is_worth_a_node(inclusive(stacks, function), stacks, limits)
   })
 
   if all.size <= room and kept.size >= all.size - 1 { return all }
   while kept.size >= room {
-    kept.remove(kept.find_last_where(function => function.kind is :function) else panic("no room"))
+    kept.remove(kept.find_last_where(function => not required.has(function)) else panic("no room"))
   }
 
   kept.push(other)

@@ -5,15 +5,21 @@ import ./dependence { callers_always_followed }
 import ./graph { Graph, Node }
 import ./labels { self_label }
 import ./losses { Loss, callers_at_each_end }
+import ./names { unmatched_names }
 
 pub type RowLimit = Int where it >= 1
 
-pub fn report(graph: Graph, title: Str, top: RowLimit) -> Text {
-  sections = [summary(graph, title), copies(graph, top), losses(graph, top) + omissions(graph)]
+// `names` are those that the graph was made with.
+pub fn report(graph: Graph, title: Str, top: RowLimit, names: [Text] = []) -> Text {
+  sections = [
+    summary(graph, title, names),
+    copies(graph, top),
+    losses(graph, top) + omissions(graph),
+  ]
   sections.filter(section => not section.is_empty()).join("\n")
 }
 
-fn summary(graph: Graph, title: Str) -> Text {
+fn summary(graph: Graph, title: Str, names: [Text]) -> Text {
   var lines: List<Text> = [
     title,
     "{samples(graph.samples)} in {counted(graph.nodes.size, "node", "nodes")}",
@@ -33,6 +39,11 @@ fn summary(graph: Graph, title: Str) -> Text {
 
   if graph.unjoined > 0 {
     lines.push("Launched by an unrecorded task: {samples(graph.unjoined)}")
+  }
+
+  // Every function that a name matches has a node.
+  for name in unmatched_names(graph.nodes.map(node => node.function()), names) {
+    lines.push("No function matches: {name}")
   }
 
   lines.map(line => printf.replace_control_chars(line) + "\n").join("")

@@ -1,15 +1,21 @@
 // Why folding keeps each function once.
 part of fold
 
-proof fn kept_are_distinct(costs: [Cost], unknown: [Cost], named: [Cost], kept_count: Size) {
-  require costs.all_distinct(cost => cost.function), kept_count <= named.size
-  require unknown == costs.filter(cost => cost.function.kind is :unknown)
-  require is_permutation(named, costs.filter(cost => cost.function.kind is not :unknown))
-  claim (unknown + named[..kept_count]).all_distinct(cost => cost.function)
+proof fn kept_are_distinct(
+  costs: [Cost],
+  requested: Set<Function>,
+  required: [Cost],
+  optional: [Cost],
+  kept_count: Size,
+) {
+  require costs.all_distinct(cost => cost.function), kept_count <= optional.size
+  require required == costs.filter(cost => is_required(cost.function, requested))
+  require is_permutation(optional, costs.filter(cost => not is_required(cost.function, requested)))
+  claim (required + optional[..kept_count]).all_distinct(cost => cost.function)
 
   permutation_distinct(
-    named,
-    costs.filter(cost => cost.function.kind is not :unknown),
+    optional,
+    costs.filter(cost => not is_required(cost.function, requested)),
     cost => cost.function,
   )
 }
