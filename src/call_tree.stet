@@ -205,6 +205,58 @@ pub fn CallTree.inclusive_by_key(self, keys: [Size], key_count: Size) -> List<In
   counts
 }
 
+// Like `inclusive_by_key`, if frames with one key have one function. Of a function's keys, a sample
+// counts only for that of the innermost call on its stack.
+pub fn CallTree.innermost_by_key(self, keys: [Size], key_count: Size) -> List<Int> {
+  require keys.size == @frames.size
+  claim result.size == key_count
+  claim every function: Int {
+    every key in 0..key_count {
+      if @is_key_of(keys, key, function) {
+        result[key] == @samples_within(keys, key, function, @frames.size, @frames.size)
+      }
+    }
+  }
+
+  var counts = List.filled(key_count, 0)
+  for at, outer in @outer_calls() {
+    invariant counts.size == key_count
+    invariant every function: Int {
+      every key in 0..key_count {
+        if @is_key_of(keys, key, function) {
+          counts[key] == @samples_within(keys, key, function, at, @frames.size)
+        }
+      }
+    }
+
+    // A call takes its samples from the one that it's inside.
+    samples = @samples_through(at)
+    if outer is some(call) { counts[keys[call]] -= samples }
+    counts[keys[at]] += samples
+  }
+
+  counts
+}
+
+// For each frame, finds the nearest one that leads to it and has the same function.
+fn CallTree.outer_calls(self) -> List<Size?> {
+  claim result.size == @frames.size
+  claim every at, outer in result {
+    (outer else -1) == @innermost_call(@frames[at].function, at, at)
+  }
+
+  var outer_calls = List<Size?>(), latest = Map<Size, Size>()
+  for at, frame in @frames {
+    // A call that has ended is only passed once, since later searches start from this frame.
+    var outer: Size? = latest.get(frame.function)
+    while outer is some(call) and @ends[call] <= at { outer = outer_calls[call] }
+    outer_calls.push(outer)
+    latest[frame.function] = at
+  }
+
+  outer_calls
+}
+
 // The samples at `position` count for the frame's function and its callers, and no others change.
 pub spec fn Builder.has_entered(self, earlier: Builder, frame: Frame, position: Int) -> Bool {
   (@frames == earlier.frames or @frames == earlier.frames + [frame])
@@ -326,6 +378,48 @@ pub spec fn CallTree.samples_with(self, keys: [Size], key: Int, frame_count: Int
   if frame_count <= 0 or frame_count > @own.size { return 0 }
   last = frame_count - 1
   @samples_with(keys, key, last) + if @has_on_stack(keys, key, last) { @own[last] } else { 0 }
+}
+
+// True if only this function's frames have the key.
+pub spec fn CallTree.is_key_of(self, keys: [Size], key: Int, function: Int) -> Bool {
+  every at in 0..min(keys.size, @frames.size) {
+    keys[at] != key or @frames[at].function == function
+  }
+}
+
+// Of the first `call_count` frames, the function's innermost one on this frame's stack, or else -1.
+pub spec fn CallTree.innermost_call(self, function: Int, frame: Int, call_count: Int) -> Int {
+  decreases call_count
+  claim result == -1 or (0 <= result < call_count and @is_call_around(function, result, frame))
+  claim if call_count <= @frames.size {
+    every later in result + 1..call_count { not @is_call_around(function, later, frame) }
+  }
+
+  if call_count <= 0 or call_count > @frames.size { return -1 }
+  last = call_count - 1
+  if @is_call_around(function, last, frame) { last } else { @innermost_call(function, frame, last) }
+}
+
+pub spec fn CallTree.is_call_around(self, function: Int, call: Int, frame: Int) -> Bool {
+  0 <= call < @frames.size and @frames[call].function == function and call <= frame < @ends[call]
+}
+
+// The samples that stop at one of the first `frame_count` frames, if that call has the key.
+pub spec fn CallTree.samples_within(
+  self,
+  keys: [Size],
+  key: Int,
+  function: Int,
+  call_count: Int,
+  frame_count: Int,
+) -> Int {
+  decreases frame_count
+  claim if 0 <= frame_count <= @own.size { result <= @own[..frame_count].sum() }
+
+  if frame_count <= 0 or frame_count > @own.size { return 0 }
+  last = frame_count - 1
+  @samples_within(keys, key, function, call_count, last)
+    + if keys.get(@innermost_call(function, last, call_count)) == key { @own[last] } else { 0 }
 }
 
 proof fn counts_whole_run(tree: CallTree, keys: [Size], key: Int, from: Int, to: Int) {

@@ -40,3 +40,25 @@ test "the counts are those of the plain stacks" (stacks: List<Stack>) {
       == stacks.filter(stack => stack.functions.has(function)).sum(stack => Int(stack.count))
   }
 }
+
+// Each function has a key for its calls by function 0, and another for the rest.
+fn key_of(function: Size, caller: Size?) -> Size {
+  2 * function + if caller == 0 { 1 } else { 0 }
+}
+
+test "of a function's keys, a sample counts for its innermost call's" (stacks: List<Stack>) {
+  tree = tree_of(stacks)
+  keys = tree.frames.map(frame => {
+    key_of(frame.function, frame.parent.map(parent => tree.frames[parent].function))
+  })
+
+  var expected = List.filled(8, 0)
+  for stack in stacks {
+    for function in 0..4 {
+      at = stack.functions.find_last_where(each => each == function) else continue
+      expected[key_of(function, stack.functions.get(at - 1))] += Int(stack.count)
+    }
+  }
+
+  expect tree.innermost_by_key(keys, 8) == expected
+}

@@ -130,9 +130,7 @@ fn nodes_of(layout: Layout, node_of_frame: [Size], labels: [Text]) -> List<Node>
   proved require are_nodes_of_frames(layout, node_of_frame)
   claim result.size == layout.variants.size
   claim result.sum(node => node.own) == layout.folding.tree.own.sum()
-  claim every id, node in result {
-    node.inclusive == layout.folding.tree.samples_with(node_of_frame, id, node_of_frame.size)
-  }
+  claim every id, node in result { node.inclusive == inclusive_of(layout, node_of_frame, id) }
 
   claim every node in result { node.inclusive <= layout.folding.tree.own.sum() }
   claim every id, variant in layout.variants {
@@ -146,7 +144,7 @@ fn nodes_of(layout: Layout, node_of_frame: [Size], labels: [Text]) -> List<Node>
   }
 
   own = layout.folding.tree.own_by_key(node_of_frame, layout.variants.size)
-  inclusive = layout.folding.tree.inclusive_by_key(node_of_frame, layout.variants.size)
+  inclusive = layout.folding.tree.innermost_by_key(node_of_frame, layout.variants.size)
   var nodes = List<Node>()
   for id, variant in layout.variants {
     invariant nodes.size == id and nodes.sum(node => node.own) == own[..id].sum()

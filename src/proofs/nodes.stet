@@ -13,6 +13,12 @@ spec fn are_nodes_of_frames(layout: Layout, keys: [Size]) -> Bool {
     }
 }
 
+// The samples in which the node has the innermost call of its function.
+spec fn inclusive_of(layout: Layout, keys: [Size], node: Int) -> Int {
+  variant = layout.variants.get(node) else return 0
+  layout.folding.tree.samples_within(keys, node, variant.function, keys.size, keys.size)
+}
+
 // What the samples that stop at a frame add to a node's count, if the node is one of the
 // function's.
 spec fn share(layout: Layout, keys: [Size], query: Query, node: Int, frame: Int) -> Int {
