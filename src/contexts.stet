@@ -24,7 +24,8 @@ pub data Outcome { callee: Size?, samples: Int }
 
 pub data Contexts { all: List<Context>, of_frame: List<Size> }
 
-// If frames have been given nodes, those of different nodes don't share a context.
+// If frames have been given nodes, those of different nodes don't share a context. A recursive call
+// that's cut out then has its outermost call's callers, but its own node.
 pub fn Contexts.of(
   tree: CallTree,
   function_count: Size,
@@ -32,7 +33,9 @@ pub fn Contexts.of(
   node_of_frame: [Size]? = none,
 ) -> Contexts {
   claim result.are_for(tree)
-  claim if anchor is :outermost { tree.is_keyed_once_per_stack(result.of_frame) }
+  claim if anchor is :outermost and node_of_frame is none {
+    tree.is_keyed_once_per_stack(result.of_frame)
+  }
 
   var all = List<Context>(), of_frame = List<Size>(), positions = Map<(Size?, Size, Size), Size>()
   var outermost = List<Size?>.filled(function_count, none)  // each function's latest such call
@@ -45,7 +48,10 @@ pub fn Contexts.of(
 
     // A call that's in progress has the context of its function's outermost one.
     invariant every i in 0..at {
-      if anchor is :outermost and at < tree.ends[i] and at < tree.frames.size {
+      if anchor is :outermost
+          and node_of_frame is none
+          and at < tree.ends[i]
+          and at < tree.frames.size {
         outermost.get(tree.frames[i].function) is some(some(outer))
           and leads_to(tree.frames, outer, i)
           and of_frame[outer] == of_frame[i]
@@ -53,13 +59,19 @@ pub fn Contexts.of(
     }
 
     proof runs_nest(tree, at)
+    node = node_at(node_of_frame, at)
+    var caller = frame.parent.map(parent => of_frame[parent])
     if anchor is :outermost and outermost[frame.function] is some(outer) and at < tree.ends[outer] {
-      of_frame.push(of_frame[outer])
-      continue
+      if node_at(node_of_frame, outer) == node {
+        of_frame.push(of_frame[outer])
+        continue
+      }
+
+      caller = all[of_frame[outer]].caller
+    } else {
+      outermost[frame.function] = at
     }
 
-    caller = frame.parent.map(parent => of_frame[parent])
-    node = if node_of_frame is some(nodes) { nodes[at] } else { 0 }
     position = match anchor {
       :outermost => positions.get_or_insert((caller, frame.function, node), all.size)
       :innermost | :numbered => all.size
@@ -67,11 +79,14 @@ pub fn Contexts.of(
 
     if position == all.size { all.push(Context { function: frame.function, caller }) }
     of_frame.push(position)
-    outermost[frame.function] = at
   }
 
   add_outcomes(edit all, of_frame, tree, function_count, anchor)
   Contexts { all, of_frame }
+}
+
+fn node_at(node_of_frame: [Size]?, at: Size) -> Size {
+  if node_of_frame is some(nodes) { nodes[at] } else { 0 }
 }
 
 pub spec fn Contexts.are_for(self, tree: CallTree) -> Bool {
@@ -143,8 +158,7 @@ pub fn Contexts.renumber(edit self, new_ids: [Size]) {
 // What contexts have in common if their behavior is compared.
 pub data Subject { node: Size, function: Size, call_number: Size? }
 
-// Groups the contexts, apart from those that have no samples. A function's calls come outermost
-// first.
+// Groups the contexts, apart from those that have no samples.
 pub fn Contexts.by_subject(self, node_of_frame: [Size]) -> Map<Subject, List<Size>> {
   var members = Map<Subject, List<Size>>(), is_listed = List.filled(@all.size, false)
   for frame, at in @of_frame {

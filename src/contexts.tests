@@ -1,10 +1,14 @@
 import ./profile { Profile }
 import ./sketch { recording_of }
 
-fn describe(lines: [Str], anchor: Anchor = :outermost) -> List<Text> {
+fn describe(
+  lines: [Str],
+  anchor: Anchor = :outermost,
+  node_of_frame: [Size]? = none,
+) -> List<Text> {
   profile = Profile.of(recording_of(lines))
   var paths = List<Text>(), descriptions = List<Text>()
-  for at, context in Contexts.of(profile.tree, profile.functions.size, anchor).all {
+  for at, context in Contexts.of(profile.tree, profile.functions.size, anchor, node_of_frame).all {
     name = profile.functions[context.function].name
     paths.push(if context.caller is some(caller) { "{paths[caller]} {name}" } else { name })
     outcomes = context.outcomes.map(outcome => {
@@ -40,4 +44,10 @@ test "anchored at the innermost call, a sample is in that call's context alone" 
 test "if calls are numbered, a sample is in the context of each" {
   expect describe(["f g f x 2", "f g 1"], :numbered)
     == ["f: g 3", "f g: self 1, f 2", "f g f: x 2", "f g f x: self 2"]
+}
+
+test "an inner call in another node has its own outcomes, and the outermost call's callers" {
+  nodes: List<Size> = [0, 1, 2, 3, 4]
+  expect describe(["a f g f x 2", "a f g 1"], :outermost, nodes[..])
+    == ["a: f 3", "a f: g 1", "a f g: self 1, f 2", "a f: x 2", "a f x: self 2"]
 }

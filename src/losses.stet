@@ -60,7 +60,7 @@ pub fn losses_of(
   findings =
     of_functions(profile, layout, node_of_frame, labels) + of_other(layout, node_of_frame, labels)
 
-  // Under recursion, any of a function's calls may depend on its callers. Ties go to the first.
+  // Under recursion, any of a function's calls may depend on its callers.
   for finding in findings {
     invariant every key, loss in worst {
       key == (loss.node, loss.function)
@@ -70,7 +70,7 @@ pub fn losses_of(
 
     loss = finding.loss else continue
     edit rival = worst.get_or_insert((finding.node, finding.function), loss)
-    if loss.misplaced > rival.misplaced { rival = loss }
+    if loss.rank() < rival.rank() { rival = loss }
   }
 
   cut_short = findings.filter(finding => {
@@ -86,6 +86,9 @@ pub fn losses_of(
     cut_short: Set.of(cut_short.map(finding => finding.label)).keys().sorted(),
   }
 }
+
+// The worst comes first. Ties go by the call, so that the order of the samples doesn't matter.
+fn Loss.rank(self) -> (Int, Int, Int) { (-@misplaced, Int(@call), @call_number else 0) }
 
 proof fn one_own_loss_per_node(found: [Loss], node_count: Size) {
   require found.all_distinct(loss => (loss.node, loss.function))
@@ -177,7 +180,7 @@ fn of_other(layout: Layout, node_of_frame: [Size], labels: Map<Function, Text>) 
 
   var findings = List<Finding>()
   for anchor in Anchor.all {
-    contexts = Contexts.of(folding.tree, folding.functions.size, anchor)
+    contexts = Contexts.of(folding.tree, folding.functions.size, anchor, node_of_frame)
     for subject, members in contexts.by_subject(node_of_frame) {
       if layout.function_of(subject.node) != other { continue }
       finding = finding_of(subject, anchor, contexts, members, kept_labels, is_folded: false)

@@ -104,7 +104,8 @@ fn expect_loss(graph: Graph, stacks: [Placed], node: Node, function: Text?) -> F
     searches.push(visits_of(stacks, node.id, name, :numbered, number))
   }
 
-  most = searches.map(all => most_misplaced(all.map(visit => visit.in_reach()))).max() else 0
+  worst = searches.map(all => most_misplaced(all.map(visit => visit.in_reach())))
+  most = worst.max() else 0
   is_cut_short = searches.any(all => left_together(all).any(set => most_within(set, all) > most))
 
   // The limit never hides a larger loss in silence, and calls that are alike can't hide one.
@@ -113,6 +114,11 @@ fn expect_loss(graph: Graph, stacks: [Placed], node: Node, function: Text?) -> F
 
   for loss in graph.lost.filter(loss => loss.node == node.id and loss.function == function) {
     expect (loss.call is :numbered) == (loss.call_number is not none)
+
+    // Ties go to the first search.
+    position = if loss.call is :outermost { 0 } else { 1 + (loss.call_number else 0) }
+    expect worst.find(most) == position
+
     all = visits_of(stacks, node.id, name, loss.call, loss.call_number)
       .map(visit => visit.in_reach())
 
