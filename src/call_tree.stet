@@ -153,6 +153,11 @@ pub fn CallTree.total(self) -> Int {
   @samples_before[@frames.size]
 }
 
+// The function of the frame just outside this one, or none at the start of the stack.
+pub fn CallTree.caller_of(self, frame: Frame) -> Size? {
+  frame.parent.map(parent => @frames[parent].function)
+}
+
 // Counts the samples whose stack passes through this frame or stops at it.
 pub fn CallTree.samples_through(self, frame: Size) -> Int {
   @samples_before[@ends[frame]] - @samples_before[frame]
@@ -314,12 +319,12 @@ pub spec fn caller_counts(
   query.is_inclusive and caller is some(at) and frame_counts(frames, functions, query, at)
 }
 
-// True if all of a function's frames on one stack have the same key.
-pub spec fn CallTree.is_keyed_once_per_stack(self, keys: [Size]) -> Bool {
+// True if all of a function's frames on one stack have the same key, unless it's in `split`.
+pub spec fn CallTree.is_keyed_once_per_stack(self, keys: [Size], split: Set<Size>) -> Bool {
   keys.size == @frames.size and every inner in 0..@frames.size {
     every outer in 0..inner {
       if inner < @ends[outer] and @frames[outer].function == @frames[inner].function {
-        keys[outer] == keys[inner]
+        keys[outer] == keys[inner] or split.has(@frames[inner].function)
       }
     }
   }

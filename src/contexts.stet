@@ -26,19 +26,24 @@ pub data Contexts { all: List<Context>, of_frame: List<Size> }
 
 // If frames have been given nodes, those of different nodes don't share a context. A recursive call
 // that's cut out then has its outermost call's callers, but its own node.
+//
+// A function in `split` has just one context for each direct caller, inside recursion too. So what
+// it calls can't be told apart by anything further back, and no copy's `via` goes there.
 pub fn Contexts.of(
   tree: CallTree,
   function_count: Size,
   anchor: Anchor,
   node_of_frame: [Size]? = none,
+  split: Set<Size> = Set(),
 ) -> Contexts {
   claim result.are_for(tree)
   claim if anchor is :outermost and node_of_frame is none {
-    tree.is_keyed_once_per_stack(result.of_frame)
+    tree.is_keyed_once_per_stack(result.of_frame, split)
   }
 
   var all = List<Context>(), of_frame = List<Size>(), positions = Map<(Size?, Size, Size), Size>()
   var outermost = List<Size?>.filled(function_count, none)  // each function's latest such call
+  var by_caller = Map<(Size, Size?), Size>()
   for at, frame in tree.frames {
     invariant of_frame.size == at and outermost.size == function_count
     invariant every key, position in positions { all.get(position)?.function == key.1 }
@@ -61,6 +66,13 @@ pub fn Contexts.of(
     proof runs_nest(tree, at)
     node = node_at(node_of_frame, at)
     var caller = frame.parent.map(parent => of_frame[parent])
+    if split.has(frame.function) {
+      position = by_caller.get_or_insert((frame.function, tree.caller_of(frame)), all.size)
+      if position == all.size { all.push(Context { function: frame.function, caller }) }
+      of_frame.push(position)
+      continue
+    }
+
     if anchor is :outermost and outermost[frame.function] is some(outer) and at < tree.ends[outer] {
       if node_at(node_of_frame, outer) == node {
         of_frame.push(of_frame[outer])

@@ -1,42 +1,54 @@
 // Gives separate nodes to the functions whose behavior depends most on their callers.
 //
 // Each context belongs to the copy of its function with the longest `via` that it matches. Since
-// contexts are anchored at the outermost call, a sample is never in two copies of a function.
+// contexts are anchored at the outermost call, a sample is never in two copies of a function. The
+// exception is a function that's split, whose nodes are settled beforehand.
 import ./contexts { Context }
 import ./dependence { Dependence, Goal, Via, gains_more_per_node, search_callers }
 
 // One node of the graph. A function's original has an empty `via`.
-pub data Variant { function: Size, via: Via, members: List<Size> }
+pub data Variant { function: Size, via: Via, members: List<Size>, is_split: Bool = false }
 
-// Returns each function's original, followed by its copies, of which there are at most `room` in
-// all.
+// The nodes of a function that's split. Each `via` is one caller, or is empty for the remaining
+// ones.
+pub data Split { function: Size, vias: List<Via> } where not vias.is_empty()
+
+// The nodes that split functions have beyond one each.
+pub fn extra_nodes(splits: [Split]) -> Int { splits.sum(split => split.vias.size - 1) }
+
+// Returns each function's original, followed by its copies. At most `room` of those are automatic.
 pub fn make_copies(
   contexts: [Context],
   function_count: Size,
+  splits: [Split],
   room: Int,
   min_misplaced: Int,
 ) -> List<Variant> {
   require room >= 0
-  claim function_count <= result.size <= function_count + room
+  claim 0 <= result.size - function_count - extra_nodes(splits) <= room
   claim every function in 0..function_count {
     any variant in result { variant.function == function }
   }
 
   claim share_out(result, contexts)
 
-  var variants = originals(contexts, function_count)
+  var variants = required_variants(contexts, function_count, splits)
+  required_count = variants.size
   goal = Goal.copy_within(room, min_misplaced)
-  var wanted = variants.map(variant => search_callers(contexts, variant.members, goal).strongest)
+  var wanted = variants.map(variant => {
+    if variant.is_split { none } else { search_callers(contexts, variant.members, goal).strongest }
+  })
+
   while most_wanted(wanted) is some(at) {
     invariant share_out(variants, contexts)
 
-    room_left = room - (variants.size - function_count)
+    room_left = room - (variants.size - required_count)
     via = wanted[at]?.via else panic("it's wanted")
     var changed: List<Size> = [at]
     if via.size <= room_left { changed = separate_chain(edit variants, contexts, at, via) }
 
     wanted.grow_to(variants.size, none)
-    next_goal = Goal.copy_within(room - (variants.size - function_count), min_misplaced)
+    next_goal = Goal.copy_within(room - (variants.size - required_count), min_misplaced)
     for each in changed {
       wanted[each] = search_callers(contexts, variants[each].members, next_goal).strongest
     }
@@ -58,14 +70,35 @@ pub spec fn is_member(variants: [Variant], context: Int) -> Bool {
   }
 }
 
-fn originals(contexts: [Context], function_count: Size) -> List<Variant> {
-  claim result.size == function_count
-  claim every at, variant in result { variant.function == at }
+// Each function has a variant at its own position, and a split one's others come after all those.
+fn required_variants(contexts: [Context], function_count: Size, splits: [Split]) -> List<Variant> {
+  claim result.size == function_count + extra_nodes(splits)
+  claim every at in 0..function_count { result[at].function == at }
   claim share_out(result, contexts)
 
   var variants =
     List.filled_by(function_count, function => Variant { function, via: [], members: [] })
-  for at, context in contexts { variants[context.function].members.push(at) }
+  var positions = Map<(Size, Via), Size>()
+  for split in splits {
+    for at, via in split.vias {
+      variant = Variant { function: split.function, via, members: [], is_split: true }
+      positions[(split.function, via)] = if at == 0 { split.function } else { variants.size }
+      if at == 0 { variants[split.function] = variant } else { variants.push(variant) }
+    }
+  }
+
+  for at, context in contexts {
+    var position = context.function
+    if variants[position].is_split {
+      via: Via = [context.caller.map(caller => contexts[caller].function)]
+      position = positions.get((context.function, via))
+        else positions.get((context.function, []))
+        else panic("a split function has a node for each of its calls")
+    }
+
+    variants[position].members.push(at)
+  }
+
   variants
 }
 
@@ -81,7 +114,8 @@ fn most_wanted(wanted: [Dependence?]) -> Size? {
 }
 
 // A copy only helps if the graph can tell its callers from the others. So the functions between it
-// and the far end of `via` are copied too. Returns the positions of the variants that changed.
+// and the far end of `via` are copied too, apart from a split one, which has its copies. Returns
+// the positions of the variants that changed.
 fn separate_chain(
   edit variants: List<Variant>,
   contexts: [Context],
@@ -94,6 +128,7 @@ fn separate_chain(
 
   var changed = List<Size>(), function = variants[at].function
   for step, caller in via {
+    if variants[function].is_split { break }
     if separate(edit variants, contexts, function, via[step..]) is some(source) {
       changed.extend([source, variants.size - 1])
     }

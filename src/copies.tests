@@ -7,7 +7,7 @@ fn copies_of(lines: [Str], room: Size = 100, min_misplaced: Int = 0) -> List<Tex
   profile = Profile.of(recording_of(lines))
   names = profile.functions.map(function => function.name)
   contexts = Contexts.of(profile.tree, names.size, :outermost).all
-  make_copies(contexts, names.size, room, min_misplaced)
+  make_copies(contexts, names.size, [], room, min_misplaced)
     .filter(variant => not variant.via.is_empty())
     .map(variant => {
       callers = variant.via.map(caller => if caller is some(id) { names[id] } else { "start" })

@@ -29,7 +29,8 @@ pub data Graph {
 }
 
 // A node's `id` is its position in the graph's list. A copy has the labels of the callers that it's
-// for in `via`, nearest first. A node's own label is its name, unless it has a `label`.
+// for in `via`, nearest first. A node's own label is its name, unless it has a `label`. `split`
+// is true or none.
 pub data Node {
   id: Size,
   name: Text,
@@ -37,6 +38,7 @@ pub data Node {
   module: Text?,
   kind: Kind,
   via: List<Text>?,
+  split: Bool?,
   own: Int,
   inclusive: Int,
 }
@@ -158,6 +160,7 @@ fn nodes_of(layout: Layout, node_of_frame: [Size], labels: [Text]) -> List<Node>
       module: function.module,
       kind: function.kind,
       via: if variant.via.is_empty() { none } else { caller_labels(labels, variant.via) },
+      split: if variant.is_split { true } else { none },
       own: own[id],
       inclusive: inclusive[id],
     })

@@ -1,6 +1,6 @@
 // Decides which nodes a graph has, sharing its limit between functions and their copies.
 import ./contexts { Contexts }
-import ./copies { Variant, is_member, make_copies, share_out }
+import ./copies { Variant, extra_nodes, is_member, make_copies, share_out }
 import ./fold { Folding, fold, is_kept, least_room }
 import ./function { Function }
 import ./meaning { Query }
@@ -16,18 +16,20 @@ pub data Limits {
   max_nodes: NodeLimit,
   min_percent: Percent,
   max_copies: CopyLimit? = none,
-  keep: List<Text> = [],  // the names of functions that are never folded
+  keep: List<Text> = [],   // the names of functions that are never folded
+  split: List<Text> = [],  // and of those that also get a copy for each caller
 }
 
 // There's a node for each variant.
 pub type Layout {
   pub readonly folding: Folding,
+  pub readonly split: Set<Size>,  // positions in the folding's functions
   pub readonly contexts: Contexts,
   pub readonly variants: List<Variant>,
 }
   claim @folding.functions.all_distinct(function => function)
   claim @contexts.are_for(@folding.tree)
-    and @folding.tree.is_keyed_once_per_stack(@contexts.of_frame)
+    and @folding.tree.is_keyed_once_per_stack(@contexts.of_frame, @split)
   claim share_out(@variants, @contexts.all)
 
 // When not everything fits, copies may take one node in this many away from functions.
@@ -49,7 +51,7 @@ pub fn Layout.of(profile: Profile, limits: Limits) -> Layout {
   }
 
   reserve = limits.copies_within((limits.max_nodes - needed) / nodes_per_reserved_copy)
-  var room = limits.max_nodes - reserve
+  var room = limits.max_nodes - extra_nodes(request.splits) - reserve
   loop {
     // If functions were crowded out for copies that weren't needed, give them that room back. A
     // function that comes out of [other] can make another copy needless, so this may repeat.
@@ -61,18 +63,22 @@ pub fn Layout.of(profile: Profile, limits: Limits) -> Layout {
 }
 
 fn lay_out(profile: Profile, limits: Limits, request: Request, room_for_functions: Int) -> Layout {
-  require least_room(profile, request.kept) <= room_for_functions <= limits.max_nodes
-  claim result.folding.functions.size <= result.variants.size <= limits.max_nodes
+  require least_room(profile, request.kept) <= room_for_functions
+  require room_for_functions + extra_nodes(request.splits) <= limits.max_nodes
+  claim result.folding.functions.size + extra_nodes(request.splits) <= result.variants.size
+  claim result.variants.size <= limits.max_nodes
   claim result.folding.tree.own.sum() == profile.tree.own.sum()
   claim result.shows_unknown_code(profile) and result.keeps_counts(profile)
 
   min_samples = limits.min_samples(profile.tree.total())
   folding = fold(profile, request.kept, room_for_functions, min_samples)
   function_count = folding.functions.size
-  contexts = Contexts.of(folding.tree, function_count, :outermost)
-  room = limits.copies_within(limits.max_nodes - function_count)
-  variants = make_copies(contexts.all, function_count, room, min_samples)
-  Layout { folding, contexts, variants }
+  splits = request.splits_among(profile, folding.functions)
+  split = Set.of(splits.map(each => each.function))
+  contexts = Contexts.of(folding.tree, function_count, :outermost, split: split)
+  room = limits.copies_within(limits.max_nodes - function_count - extra_nodes(splits))
+  variants = make_copies(contexts.all, function_count, splits, room, min_samples)
+  Layout { folding, split, contexts, variants }
 }
 
 // The fewest samples that are at least `min_percent` of the total.
@@ -92,8 +98,8 @@ pub fn Layout.node_of_frame(self) -> List<Size> {
     @variants.get(result[at])?.function == frame.function
   }
 
-  // No sample is in two copies of a function.
-  claim @folding.tree.is_keyed_once_per_stack(result)
+  // No sample is in two copies of a function, unless it's split.
+  claim @folding.tree.is_keyed_once_per_stack(result, @split)
 
   var node_of_context = List<Size>.filled(@contexts.all.size, 0)
   for node, variant in @variants {

@@ -35,15 +35,19 @@ data Options {
   recordings: Files,
   out: cli.File,               // the folder for the graphs: NAME.json becomes NAME.graph.json there
   max_nodes: NodeLimit = 500,  // the most nodes that a graph may have
-  max_copies: CopyLimit?,      // the most of those that may be copies of a function
+  max_copies: CopyLimit?,      // the most of those that may be automatic copies
   min_percent: Percent = 0.1,  // the smallest share of the samples for a node or a folded loss
   keep: List<cli.AnyText>,     // never fold the functions with this name
+  split: List<cli.AnyText>,    // keep them, and give them a copy for each direct caller
   replace: Bool,               // replace a graph even if it was made from another recording
   top: RowLimit = 10,          // the most rows to print in each table
 }
 
 Options is cli.Cli {
-  recordings as "RECORDING", out as "-o --out FOLDER", keep as "--keep NAME"
+  recordings as "RECORDING",
+  out as "-o --out FOLDER",
+  keep as "--keep NAME",
+  split as "--split NAME"
 }
 
 type Files = List<cli.File> where it.size > 0
@@ -107,12 +111,14 @@ fn convert_file(file: cli.File, options: Options) {
     min_percent: options.min_percent,
     max_copies: options.max_copies,
     keep: options.keep.map(name => name.text()),
+    split: options.split.map(name => name.text()),
   }
 
   (recording, hash) = read_recording(file)
   graph = Graph { ..convert(recording, limits), source: file.text(), sha256: hash }
   save(graph, options.out.path(), graph_name(file), options.replace)
-  Console.print(report(graph, "{file.text()} -> {graph_name(file)}", options.top, limits.keep))
+  title = "{file.text()} -> {graph_name(file)}"
+  Console.print(report(graph, title, options.top, limits.keep + limits.split))
 }
 
 fn report_error(message: Str) -> u8 { io.report(1, "callgraph: {system.unquoted_line(message)}") }

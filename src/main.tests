@@ -325,7 +325,7 @@ test "named functions are kept, and names that match nothing are listed" with sc
     "main ?net 10",
   ]
   options = "--keep init --keep 'load (gl)' --keep 'Map<K,V>.get' --keep gone"
-    + " --keep '[unknown in net]' --keep gone --keep '[other]'"
+    + " --keep '[unknown in net]' --split gone --split '[other]'"
   expected = """
     names.json -> names.graph.json
     10,010 samples in 8 nodes
@@ -375,5 +375,183 @@ test "a recording whose named functions don't fit is refused, and the others go 
     }
 
     expect read_file("out/tight.graph.json") is none
+  })
+}
+
+test "a split function has a copy for each caller, inside recursion too" with scenarios {
+  lines: List<Str> = [
+    "main Layout Block Layout Text 600",
+    "main Layout Block Layout Table Layout Measure 300",
+    "main Layout Block Layout Table Layout 100",
+  ]
+  expected = """
+    page.json -> page.graph.json
+    1,000 samples in 8 nodes
+
+    Copies that keep their callers apart:
+    inclusive  self  function <- callers
+          600     0  Layout <- Block
+          400   100  Layout <- Table
+            0     0  Layout <- main
+
+    No lost calling context was found.
+
+
+    """
+  with_tool(() => {
+    expect run_on([("page.json", lines)], "--split Layout --max-copies 0")
+      == CommandResult { stdout: expected }
+  })
+}
+
+test "its caller may be a launcher, unknown code, the root or what it's inlined in" with scenarios {
+  lines: List<Str> = [
+    "f 100", "main a+f 400", "main b => f 250", "main ?net f 190", "main c f 50", "main d f 6",
+    "main e f 4",
+  ]
+  expected = """
+    callers.json -> callers.graph.json
+    1,000 samples in 12 nodes
+    Folded into [other]: 2 functions, 0 self samples
+    Unknown in net: 1 address, 0 self samples
+
+    Copies that keep their callers apart:
+    inclusive  self  function <- callers
+          400   400  f <- a
+          250   250  f <- b
+          190   190  f <- [unknown in net]
+          100   100  f <- [root]
+           50    50  f <- c
+
+    No lost calling context was found.
+
+
+    """
+  with_tool(() => {
+    expect run_on([("callers.json", lines)], "--split f --min-percent 5 --max-copies 0")
+      == CommandResult { stdout: expected }
+  })
+}
+
+test "a loss is in the node of the call that it measures" with scenarios {
+  lines: List<Str> = [
+    "main a f g f x 60", "main b f g f y 40", "main a f g f g 25", "main a f f 10",
+  ]
+  expected = """
+    mutual.json -> mutual.graph.json
+    135 samples in 10 nodes
+
+    Copies that keep their callers apart:
+    inclusive  self  function <- callers
+          125     0  f <- g
+          125    25  g <- f
+           10    10  f <- f
+            0     0  f <- a
+            0     0  f <- b
+
+    Calling context that the graph loses:
+    misplaced  of  actual  implied  in      function <- callers
+           28  40      40       12  y       f <- b (in the copy f <- g)
+           20  25      25        5  [self]  g (innermost) <- f <- g (in the copy g <- f)
+
+
+    """
+  with_tool(() => {
+    expect run_on([("mutual.json", lines)], "--split f --split g --keep f --max-copies 0")
+      == CommandResult { stdout: expected }
+  })
+}
+
+test "a split function's nodes and callers come first within the limit" with scenarios {
+  recordings: List<(Str, List<Str>)> = [
+    ("over.json", ["main a f x 50", "main b f y 30", "main f f 20", "main c f 1"]),
+    ("fits.json", ["main a f x 50", "main b f y 30", "main f f 20"]),
+  ]
+  expected = """
+    fits.json -> fits.graph.json
+    100 samples in 8 nodes
+    Folded into [other]: 2 functions, 80 self samples
+
+    Copies that keep their callers apart:
+    inclusive  self  function <- callers
+           50     0  f <- a
+           30     0  f <- b
+           20    20  f <- f
+            0     0  f <- main
+
+    No lost calling context was found.
+
+
+    """
+  with_tool(() => {
+    expect run_on(recordings, "--split f --max-nodes 8") == CommandResult {
+      exit_code: 1,
+      stdout: expected,
+      stderr: "callgraph: over.json: what you named can't stay visible in under 10 nodes\n",
+    }
+  })
+}
+
+test "an automatic copy looks no further back than a split function's caller" with scenarios {
+  recordings: List<(Str, List<Str>)> = [
+    ("near.json", ["main a f g x 60", "main b f g y 40"]),
+    ("far.json", ["main a pool f g x 60", "main b pool f g y 40"]),
+  ]
+  expected = """
+    near.json -> near.graph.json
+    100 samples in 9 nodes
+
+    Copies that keep their callers apart:
+    inclusive  self  function <- callers
+           60     0  f <- a
+           40     0  f <- b
+           40     0  g <- f <- b
+
+    No lost calling context was found.
+
+    far.json -> far.graph.json
+    100 samples in 8 nodes
+
+    Copies that keep their callers apart:
+    inclusive  self  function <- callers
+          100     0  f <- pool
+
+    Calling context that the graph loses:
+    misplaced  of  actual  implied  in  function <- callers
+           24  40      40       16  y   g <- f <- pool <- b
+
+
+    """
+  with_tool(() => {
+    expect run_on(recordings, "--split f") == CommandResult { stdout: expected }
+  })
+}
+
+test "one module's function is split, and its outer call has a loss" with scenarios {
+  lines: List<Str> = [
+    "main a p draw x draw 30",
+    "main b p draw y draw 20",
+    "main c draw@gl 7",
+    "main d draw@gl 3",
+  ]
+  expected = """
+    shared.json -> shared.graph.json
+    60 samples in 12 nodes
+
+    Copies that keep their callers apart:
+    inclusive  self  function <- callers
+           30    30  draw (app) <- x
+           20    20  draw (app) <- y
+            0     0  draw (app) <- p
+
+    Calling context that the graph loses:
+    misplaced  of  actual  implied  in  function <- callers
+           12  20      20        8  y   draw (app) (call 1) <- p <- b (in the copy draw (app) <- p)
+
+
+    """
+  with_tool(() => {
+    expect run_on([("shared.json", lines)], "--split 'draw (app)' --max-copies 0")
+      == CommandResult { stdout: expected }
   })
 }

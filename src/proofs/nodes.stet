@@ -7,10 +7,9 @@ spec fn stands_in(layout: Layout, node: Int, query: Query) -> Bool {
 }
 
 spec fn are_nodes_of_frames(layout: Layout, keys: [Size]) -> Bool {
-  layout.folding.tree.is_keyed_once_per_stack(keys)
-    and every at, frame in layout.folding.tree.frames {
-      layout.variants.get(keys[at])?.function == frame.function
-    }
+  keys.size == layout.folding.tree.frames.size and every at, frame in layout.folding.tree.frames {
+    layout.variants.get(keys[at])?.function == frame.function
+  }
 }
 
 // The samples in which the node has the innermost call of its function.
