@@ -1,11 +1,12 @@
 import random { Rng }
 import ./drawn { draw_recording }
 import ./layout { Percent }
-import ./model { expect_matches_model, function_of, functions_in }
+import ./model { expect_matches_model, function_of, functions_in, plain_labels, root }
 import ./plain_choices {
-  Choice, fewest_nodes, inclusive, is_worth_a_node, never_folded, plain_choices,
+  Choice, direct_callers, fewest_nodes, inclusive, is_worth_a_node, never_folded, own,
+  plain_choices,
 }
-import ./plain_stacks { plain_stacks }
+import ./plain_stacks { Stack, plain_stacks }
 import ./recording { Invalid }
 import ./sketch { recording_of }
 
@@ -131,7 +132,7 @@ fn expect_rules_hold(take recording: Recording, limits: Limits) {
     == plain_choices(stacks, limits)
   expect_matches_model(graph, stacks, limits)
   expect graph.nodes.size <= limits.max_nodes
-  expect graph.nodes.count(node => node.via is not none)
+  expect graph.nodes.count(node => node.via is not none and node.split is none)
     <= (limits.max_copies else limits.max_nodes)
   expect graph.nodes.sum(node => node.own) == recording.samples.sum(sample => sample.count)
   expect graph.folded.sum(code => code.own)
@@ -142,7 +143,11 @@ fn expect_rules_hold(take recording: Recording, limits: Limits) {
     nodes = graph.nodes.filter(node => function_of(node) == function)
     if nodes.is_empty() and not required.has(function) { continue }
     expect nodes.sum(node => node.inclusive) == inclusive(stacks, function)
+    expect nodes.sum(node => node.own) == own(stacks, function)
   }
+
+  expect graph.nodes.all(node => node.own <= node.inclusive)
+  expect_copies_hold_their_calls(graph, stacks)
 
   // No function is folded while a cheaper one is kept unasked, or while it's worth a free node.
   kept = graph.nodes.filter(node => node.kind is :function).map(node => function_of(node))
@@ -162,6 +167,22 @@ fn expect_rules_hold(take recording: Recording, limits: Limits) {
   expect convert(recording, limits).file_text() == graph.file_text()
 }
 
+// This doesn't use the model's way of placing calls in nodes.
+fn expect_copies_hold_their_calls(graph: Graph, stacks: [Stack]) {
+  labels = plain_labels(functions_in(stacks))
+  for node in graph.nodes.filter(node => node.split is not none) {
+    some([caller]) = node.via else continue
+    function = function_of(node)
+    for call in graph.calls.filter(call => function_of(graph.nodes[call.callee]) == function) {
+      label = if call.caller is some(id) { graph.nodes[id].shown_name() } else { root }
+      expect (call.callee == node.id) == (label == caller)
+    }
+
+    held = stacks.filter(stack => direct_callers(stack, function, labels).last() == caller)
+    expect node.inclusive == inclusive(held, function) and node.own == own(held, function)
+  }
+}
+
 test "any recording's graph matches the model" (
   lines: List<Line>,
   max_nodes: Few,
@@ -173,8 +194,7 @@ test "any recording's graph matches the model" (
 }
 
 // Many short stacks share enough callers to get chains of copies, which generated lists seldom do.
-test "a busy recording's graph matches the model" {
-  var rng = random.new(each(0..40))
+fn draw_busy_recording(edit rng: Rng) -> Recording {
   lines = List.filled_by(30, _ => {
     steps = List.filled_by(1 + rng.below(6), depth => {
       Step { word: Word.all[rng.below(depth + 2)], is_launched: rng.below(8) == 0 }
@@ -183,7 +203,13 @@ test "a busy recording's graph matches the model" {
     Line { steps, count: 1 + rng.below(50) }
   })
 
-  expect_rules_hold(recording_from(lines), Limits { max_nodes: 3 + rng.below(60), min_percent: 0 })
+  recording_from(lines)
+}
+
+test "a busy recording's graph matches the model" {
+  var rng = random.new(each(0..40))
+  recording = draw_busy_recording(edit rng)
+  expect_rules_hold(recording, Limits { max_nodes: 3 + rng.below(60), min_percent: 0 })
 }
 
 test "so does the graph of one with drawn tables and tasks" (seed: u64) {
@@ -230,8 +256,7 @@ fn draw_words(edit rng: Rng, words: [Str]) -> Text {
 }
 
 // The stacks differ at both ends of a recursion that's about as long as a search's limit.
-test "a deep recursion's graph matches the model" {
-  var rng = random.new(each(0..60))
+fn draw_deep_recursion(edit rng: Rng) -> Recording {
   cycle = ["r ", "r q ", "r ?gl ", "r => q "][rng.below(4)]
   middle = cycle.repeat((60 + rng.below(10)) / if cycle == "r " { 1 } else { 2 })
   sketches = List.filled_by(2 + rng.below(3), _ => {
@@ -239,8 +264,14 @@ test "a deep recursion's graph matches the model" {
     "{start}{middle}{draw_words(edit rng, ["x", "y", "r"])}{["r ", ""][rng.below(2)]}{1 + rng.below(50)}"
   })
 
+  recording_of(sketches.map(sketch => sketch[..]))
+}
+
+test "a deep recursion's graph matches the model" {
+  var rng = random.new(each(0..60))
+  recording = draw_deep_recursion(edit rng)
   limits = Limits { max_nodes: 2 + rng.below(8), min_percent: 0, max_copies: rng.below(3) }
-  expect_rules_hold(recording_of(sketches.map(sketch => sketch[..])), limits)
+  expect_rules_hold(recording, limits)
 }
 
 test "and so does that of a long chain with no recursion, whose losses are cut" {
@@ -265,6 +296,7 @@ fn draw_limits(edit rng: Rng, names: [Str]) -> Limits {
     min_percent: Percent.units(rng.below(2) * rng.below(30_000)),
     max_copies: if rng.below(4) == 0 { rng.below(3) } else { none },
     keep: draw_names(edit rng, names),
+    split: draw_names(edit rng, names),
   }
 }
 
@@ -272,4 +304,65 @@ test "a drawn recording's graph matches the model, whatever is named" (seed: u64
   var rng = random.new(seed)
   names = ["a", "b", "c", "a (gl)", "d (app)", "[other]", "[root]", "[no stack]", "[unknown]"]
   expect_rules_hold(draw_recording(edit rng), draw_limits(edit rng, names))
+}
+
+test "so does a busy one's, where automatic copies meet split functions" {
+  var rng = random.new(each(0..60))
+  expect_rules_hold(draw_busy_recording(edit rng), Limits {
+    max_nodes: 10 + rng.below(50),
+    min_percent: Percent.units(rng.below(2) * rng.below(8000)),
+    split: draw_names(edit rng, ["a", "b", "c", "d", "e"]),
+  })
+}
+
+test "and a deep recursion's" {
+  var rng = random.new(each(0..30))
+  recording = draw_deep_recursion(edit rng)
+  split: List<Text> = [["r", "q"][rng.below(2)]]
+  expect_rules_hold(recording, Limits { max_nodes: 6 + rng.below(12), min_percent: 0, split })
+}
+
+test "and that of one with many minor callers, which may be folded together" (seed: u64) {
+  var rng = random.new(seed)
+  sketches = List.filled_by(4 + rng.below(12), _ => {
+    inner = draw_words(edit rng, ["f", "g", "h"])
+    "m{rng.below(9)} f {inner}{["x", "y"][rng.below(2)]} {1 + rng.below(3)}"
+  })
+
+  expect_rules_hold(recording_of(sketches.map(sketch => sketch[..])), Limits {
+    max_nodes: 4 + rng.below(20),
+    min_percent: Percent.units(rng.below(20_000)),
+    split: ["f"] + draw_names(edit rng, ["g", "x", "m0"]),
+  })
+}
+
+const split_f = Limits { max_nodes: 99, min_percent: 10, split: ["f"] }
+
+fn vias(lines: [Str], name: Str) -> List<Text> {
+  nodes = convert(recording_of(lines), split_f).nodes.filter(node => node.name == name)
+  nodes.map(node => (node.via else []).join(" "))
+}
+
+test "a caller's share counts each sample once, and isn't added to other minor callers'" {
+  expect vias(["a f 9", "b f 1"], "f") == ["a", "b"]
+  expect vias(["a f 19", "a f b f b f b f 1"], "f") == ["", "a"]
+  expect vias(["a f 17", "b f 1", "c f 1", "d f 1"], "f") == ["", "a"]
+}
+
+test "an automatic copy follows the call of a split function that called it" {
+  expect vias(["f a f g x 6", "f b f g y 4"], "g") == ["", "f b"]
+  expect vias(["a f h f g x 6", "b f h f g y 4"], "g") == [""]
+}
+
+test "of a split node's calls that tie, the outer is reported, whichever is sampled first" {
+  var lines: List<Str> = [
+    "a p f x f 5", "b p f y f 5",
+    "c f a p f x f 5", "c f b p f y f 5",
+  ]
+  if each(false, true) { lines.reverse() }
+  graph = convert(recording_of(lines), split_f)
+  expect graph.lost
+      .filter(loss => graph.nodes[loss.node].via == ["p"])
+      .map(loss => loss.call_number)
+    == [1]
 }

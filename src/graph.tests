@@ -3,9 +3,9 @@ import ./drawn { draw_recording }
 import ./layout { Limits }
 import ./sketch { recording_of }
 
-fn graph_of(lines: [Str]) -> Graph {
+fn graph_of(lines: [Str], split: List<Text> = []) -> Graph {
   profile = Profile.of(recording_of(lines))
-  limits = Limits { max_nodes: 100, min_percent: 0 }
+  limits = Limits { max_nodes: 100, min_percent: 0, split }
   Graph.of(profile, Layout.of(profile, limits), limits)
 }
 
@@ -39,6 +39,22 @@ test "the file's format" {
     "unknown":[{"module":"gl","addresses":{"0x8":2}}],"folded":[],"unjoined":0}
     `
   expect graph_of(["main 1", "main ?gl 2"]).file_text() == expected.replace("\n", "") + "\n"
+}
+
+test "only a split function's nodes say so" {
+  expected = `
+    {"samples":3,"nodes":[
+    {"id":0,"name":"f","module":"app","kind":"function","via":["f"],"split":true,"self":2,"inclusive":2},
+    {"id":1,"name":"f","module":"app","kind":"function","via":["main"],"split":true,"self":1,"inclusive":1},
+    {"id":2,"name":"main","module":"app","kind":"function","self":0,"inclusive":3}],"calls":[
+    {"callee":2,"samples":3,"kinds":["call"]},
+    {"caller":0,"callee":0,"samples":2,"kinds":["call"]},
+    {"caller":1,"callee":0,"samples":2,"kinds":["call"]},
+    {"caller":2,"callee":1,"samples":3,"kinds":["call"]}],
+    `
+  expect graph_of(["main f 1", "main f f f f 2"], split: ["f"])
+    .file_text()
+    .starts_with(expected.replace("\n", ""))
 }
 
 test "a graph's file is taken for a graph, but no recording is, whole or in part" (seed: u64) {

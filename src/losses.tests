@@ -29,7 +29,13 @@ fn calls_on(stacks: [Text]) -> List<List<Text>> {
 // stacks trade their ends at the same depth of `f`.
 test "two recordings that differ can't share a graph that's said to lose nothing" (seed: u64) {
   var rng = random.new(seed)
-  limits = Limits { max_nodes: 99, min_percent: 0, max_copies: rng.below(3) }
+  limits = Limits {
+    max_nodes: 99,
+    min_percent: 0,
+    max_copies: rng.below(3),
+    split: each([], ["f"], ["f", "g"]),
+  }
+
   for _ in 0..50 {
     starts = List.filled_by(2, _ => draw_frames(edit rng))
     ends = List.filled_by(2, _ => draw_frames(edit rng))

@@ -10,7 +10,7 @@ import ./losses { Loss, Unlisted }
 import ./plain_stacks { Stack }
 import ./recording { Address }
 
-const root = "[root]"
+pub const root = "[root]"
 pub const other = Function { name: "[other]", module: none, kind: :other }
 
 pub fn expect_matches_model(graph: Graph, recorded: [Stack], limits: Limits) {
@@ -19,8 +19,12 @@ pub fn expect_matches_model(graph: Graph, recorded: [Stack], limits: Limits) {
   for node in graph.nodes {
     expect node.shown_name() == labels[function_of(node)]
     expect node.own == samples_where(stacks, stack => stack.nodes.last() == node.id)
-    expect node.inclusive == samples_where(stacks, stack => stack.nodes.has(node.id))
-    expect node.inclusive > 0
+    expect samples_where(stacks, stack => stack.nodes.has(node.id)) > 0
+    expect node.split == if is_named(function_of(node), limits.split) { true } else { none }
+    expect node.inclusive == samples_where(stacks, stack => {
+      if node.split is none { return stack.nodes.has(node.id) }
+      calls_of(stack, node.shown_name()).last() is some(call) and stack.nodes[call] == node.id
+    })
   }
 
   expect graph.unjoined == recorded.filter(stack => stack.is_unjoined).sum(stack => stack.count)
@@ -28,6 +32,13 @@ pub fn expect_matches_model(graph: Graph, recorded: [Stack], limits: Limits) {
   expect_losses(graph, labels, recorded, stacks, limits)
   expect_unknown_addresses(graph, recorded)
   expect_folded_code(graph, recorded)
+}
+
+pub fn is_named(function: Function, names: [Text]) -> Bool {
+  function.kind is :function and names.any(name => {
+    name == function.name
+      or (function.module is some(module) and name == "{function.name} ({module})")
+  })
 }
 
 pub fn functions_in(stacks: [Stack]) -> List<Function> {
@@ -197,7 +208,7 @@ fn place(graph: Graph, labels: Map<Function, Text>, stack: Stack) -> Placed {
   frames = fold_stack(stack, graph.nodes.map(node => function_of(node)), labels)
   names = frames.map(((name, _)) => name)
   Placed {
-    nodes: names.map(name => node_for(graph, names, name)),
+    nodes: List.filled_by(names.size, at => node_for(graph, names, names[at], names.get(at - 1))),
     names,
     links: frames.map(((_, link)) => link),
     count: stack.count,
@@ -226,17 +237,24 @@ fn unfold(graph: Graph, labels: Map<Function, Text>, stack: Stack, folded: Place
     name = labels[frame.function]
     is_in_run = frame.function.kind is :unknown and placed.names.last() == name
     if is_in_run and frame.link is not :launch { continue }
+    shown = labels[if is_kept(graph, frame.function) { frame.function } else { other }]
+    placed.nodes.push(node_for(graph, folded.names, shown, placed.names.last()))
     placed.names.push(name)
     placed.links.push(frame.link)
-    shown = labels[if is_kept(graph, frame.function) { frame.function } else { other }]
-    placed.nodes.push(node_for(graph, folded.names, shown))
   }
 
   placed
 }
 
-fn node_for(graph: Graph, names: [Text], name: Str) -> Int {
-  callers = callers_of(names, name)
+// `names` is the folded stack, and `caller` is just outside the call.
+fn node_for(graph: Graph, names: [Text], name: Str, caller: Text?) -> Int {
+  split = graph.nodes.filter(node => node.split is not none).map(node => "{node.shown_name()}")
+  callers: List<Text> = if split.has(name) {
+    [caller else root]
+  } else {
+    callers_of(names, name, split)
+  }
+
   matching = graph.nodes.filter(node => {
     via = node.via else []
     node.shown_name() == name and callers.first_items(via.size) == via
@@ -245,12 +263,14 @@ fn node_for(graph: Graph, names: [Text], name: Str) -> Int {
   matching.max_by(node => node.via?.size else 0)?.id else panic("{name} has no node")
 }
 
-// The caller of the function's outermost call, then the caller of that one's, and so on.
-pub fn callers_of(names: [Text], name: Str) -> List<Text> {
+// The caller of the function's outermost call, then the caller of that one's, and so on. For a
+// copy, that ends at a call of a function in `split`, with that call's own caller.
+pub fn callers_of(names: [Text], name: Str, split: [Text] = []) -> List<Text> {
   outermost = names.find_where(each => each == name) else panic("it's on the stack")
   if outermost == 0 { return [root] }
   var callers: List<Text> = [names[outermost - 1]]
-  callers + callers_of(names, names[outermost - 1])
+  if split.has(names[outermost - 1]) { return callers + [names.get(outermost - 2) else root] }
+  callers + callers_of(names, names[outermost - 1], split)
 }
 
 fn samples_where(stacks: [Placed], is_counted: fn(Placed) -> Bool) -> Int {

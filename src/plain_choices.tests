@@ -2,7 +2,8 @@
 import ./function { Function }
 import ./layout { Limits }
 import ./model {
-  Visit, callers_of, distance, fold_stack, functions_in, misplaced, other, plain_labels, total,
+  Visit, callers_of, distance, fold_stack, functions_in, is_named, misplaced, other, plain_labels,
+  root, total,
 }
 import ./plain_stacks { Stack }
 
@@ -12,29 +13,60 @@ pub data Choice { name: Text, via: List<Text> = [] }
 pub fn plain_choices(stacks: [Stack], limits: Limits) -> List<Choice> {
   spare = limits.max_nodes - fewest_nodes(stacks, limits)
   reserve = min(spare / 5, limits.max_copies else spare)
-  var room = limits.max_nodes - reserve
+  extra = functions_in(stacks).sum(function => vias_of(stacks, limits, function).size - 1)
+  var room = limits.max_nodes - extra - reserve
   loop {
     choices = choose(stacks, limits, room)
-    copy_count = choices.count(choice => not choice.via.is_empty())
+    copy_count = choices.size - Set.of(choices.map(choice => choice.name)).size
     if room + copy_count >= limits.max_nodes { return choices }
     room = limits.max_nodes - copy_count
   }
 }
 
 pub fn fewest_nodes(stacks: [Stack], limits: Limits) -> Int {
-  min(never_folded(stacks, limits).size + 1, functions_in(stacks).size)
+  required = never_folded(stacks, limits)
+  is_any_left = functions_in(stacks).size > required.size
+  required.sum(function => vias_of(stacks, limits, function).size) + if is_any_left { 1 } else { 0 }
 }
 
 pub fn never_folded(stacks: [Stack], limits: Limits) -> List<Function> {
-  functions_in(stacks)
-    .filter(function => function.kind is :unknown or is_named(function, limits.keep))
+  functions = functions_in(stacks)
+  labels = plain_labels(functions)
+  functions.filter(function => {
+    function.kind is :unknown
+      or is_named(function, limits.keep + limits.split)
+      or functions.any(callee => vias_of(stacks, limits, callee).has([labels[function]]))
+  })
 }
 
-fn is_named(function: Function, names: [Text]) -> Bool {
-  function.kind is :function and names.any(name => {
-    name == function.name
-      or (function.module is some(module) and name == "{function.name} ({module})")
-  })
+// The nodes that a function has if it's kept, apart from automatic copies.
+fn vias_of(stacks: [Stack], limits: Limits, function: Function) -> List<List<Text>> {
+  if not is_named(function, limits.split) { return [[]] }
+  labels = plain_labels(functions_in(stacks))
+  var samples = Map<Text, Int>()
+  for stack in stacks {
+    for caller in Set.of(direct_callers(stack, function, labels)) {
+      samples.get_or_insert(caller, 0) += stack.count
+    }
+  }
+
+  var vias = List<List<Text>>()
+  for caller, count in samples {
+    vias.push_unique(if is_worth_a_node(count, stacks, limits) { [caller] } else { [] })
+  }
+
+  vias
+}
+
+// The caller of each of the function's calls on the recorded stack, outermost first.
+pub fn direct_callers(stack: Stack, function: Function, labels: Map<Function, Text>) -> List<Text> {
+  var callers = List<Text>(), caller: Text = root
+  for frame in stack.frames {
+    if frame.function == function { callers.push(caller) }
+    caller = labels[frame.function]
+  }
+
+  callers
 }
 
 pub fn inclusive(stacks: [Stack], function: Function) -> Int {
@@ -42,7 +74,7 @@ pub fn inclusive(stacks: [Stack], function: Function) -> Int {
   through.sum(stack => stack.count)
 }
 
-fn own(stacks: [Stack], function: Function) -> Int {
+pub fn own(stacks: [Stack], function: Function) -> Int {
   stacks.filter(stack => stack.frames.last()?.function == function).sum(stack => stack.count)
 }
 
@@ -54,23 +86,27 @@ fn choose(stacks: [Stack], limits: Limits, room_for_functions: Int) -> List<Choi
   kept = functions_to_keep(stacks, limits, room_for_functions)
   labels = plain_labels(functions_in(stacks))
   names = kept.map(function => labels[function])
+  split = kept.filter(function => is_named(function, limits.split)).map(each => labels[each])
   var visits = Map<Text, List<Visit>>()
   for stack in stacks {
     folded = fold_stack(stack, kept, labels).map(((name, _)) => name)
     for name in Set.of(folded) {
       innermost = folded.find_last_where(each => each == name) else panic("it's on the stack")
       callee: Text? = folded.get(innermost + 1)
-      visit = Visit { callers: callers_of(folded, name), callee, count: stack.count }
+      visit = Visit { callers: callers_of(folded, name, split), callee, count: stack.count }
       visits.get_or_insert(name, []).push(visit)
     }
   }
 
-  var choices = names.map(name => Choice { name })
-  most_nodes = min(limits.max_nodes, names.size + (limits.max_copies else limits.max_nodes))
+  var choices = kept.flat_map(function => {
+    vias_of(stacks, limits, function).map(via => Choice { name: labels[function], via })
+  })
+
+  most_nodes = min(limits.max_nodes, choices.size + (limits.max_copies else limits.max_nodes))
   loop {
     // Ties go to the older node, the shorter chain, the rarer callers and the costlier callers.
     var best: Candidate? = none
-    for choice in choices {
+    for choice in choices.filter(each => not split.has(each.name)) {
       candidates = candidates_in(visits_to(choice, choices, visits), choice.name)
         .sorted_by(each => (each.via.size, each.samples, ranks(each.via, names)))
       for candidate in candidates {
@@ -85,7 +121,7 @@ fn choose(stacks: [Stack], limits: Limits, room_for_functions: Int) -> List<Choi
 
     chosen = best
       else return choices.sorted_by(each => (ranks([each.name], names), ranks(each.via, names)))
-    copy_chain(edit choices, visits, chosen)
+    copy_chain(edit choices, visits, chosen, split)
   }
 }
 
@@ -130,9 +166,15 @@ fn candidates_in(all: [Visit], name: Str) -> List<Candidate> {
 }
 
 // Copies the function, and each caller along its chain that would mix these samples with others.
-fn copy_chain(edit choices: List<Choice>, visits: Map<Text, List<Visit>>, chosen: Candidate) {
+fn copy_chain(
+  edit choices: List<Choice>,
+  visits: Map<Text, List<Visit>>,
+  chosen: Candidate,
+  split: [Text],
+) {
   for step in 0..chosen.via.size {
     name = if step == 0 { chosen.name } else { chosen.via[step - 1] }
+    if split.has(name) { continue }
     via = copy chosen.via[step..]
     mixed = visits_to(choice_for(name, via, choices), choices, visits)
     if 0 < mixed.count(visit => is_via(visit.callers, via)) < mixed.size {
