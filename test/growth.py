@@ -54,12 +54,12 @@ def many_modules_that_share_a_name(order):
 
 
 # This is CPU time, which other work on the machine changes least.
-def seconds_for(recording):
+def seconds_for(recording, options):
     with open("in.json", "w") as file:
         file.write(json.dumps(recording))
 
     before = resource.getrusage(resource.RUSAGE_CHILDREN)
-    command = [os.environ["PROGRAM"], "in.json", "-o", "out", "--replace"]
+    command = [os.environ["PROGRAM"], "in.json", "-o", "out", "--replace", *options]
     subprocess.run(command, check=True, stdout=subprocess.DEVNULL, timeout=600)
     after = resource.getrusage(resource.RUSAGE_CHILDREN)
     return after.ru_utime + after.ru_stime - before.ru_utime - before.ru_stime
@@ -72,17 +72,23 @@ def order_of(count):
     return order
 
 
+ROOMY = ["--min-percent", "0", "--max-nodes", str(4 * SMALL * FACTOR)]
+
 too_slow = []
-for shape in [
-    many_callees,
-    many_callers,
-    many_tasks,
-    many_unknown_addresses,
-    many_modules_that_share_a_name,
+for shape, *options in [
+    (many_callees,),
+    (many_callers,),
+    (many_callers, "--split", "f0", *ROOMY),
+    (many_tasks,),
+    (many_unknown_addresses,),
+    (many_modules_that_share_a_name,),
+    (many_modules_that_share_a_name, "--split", "init", *ROOMY),
 ]:
-    small, large = (seconds_for(shape(order_of(count))) for count in [SMALL, SMALL * FACTOR])
-    print(f"{shape.__name__}: {small:.2f} s, then {large:.2f} s")
+    recordings = (shape(order_of(count)) for count in [SMALL, SMALL * FACTOR])
+    small, large = (seconds_for(recording, options) for recording in recordings)
+    name = " ".join([shape.__name__, *options])
+    print(f"{name}: {small:.2f} s, then {large:.2f} s")
     if large > MOST_GROWTH * small + SECONDS_OF_NOISE:
-        too_slow.append(shape.__name__)
+        too_slow.append(name)
 
 assert not too_slow, too_slow

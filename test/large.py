@@ -39,6 +39,7 @@ def convert(name, tasks, samples, max_nodes, *options):
         graph = json.load(file)
     assert len(graph["nodes"]) <= max_nodes and len(graph["lost"]) <= 2 * max_nodes
     assert sum(node["self"] for node in graph["nodes"]) == graph["samples"] == len(samples)
+    assert all(node["self"] <= node["inclusive"] for node in graph["nodes"])
     return graph
 
 
@@ -47,6 +48,11 @@ def inclusive_by_name(graph):
     for node in graph["nodes"]:
         counts[node["name"]] += node["inclusive"]
     return counts
+
+
+def split_nodes(graph):
+    nodes = [node for node in graph["nodes"] if "split" in node]
+    return {(node["name"], *node.get("via", [])): node["inclusive"] for node in nodes}
 
 
 # Random walks over a call graph with hot paths, shared utilities, cycles and a pool of workers.
@@ -77,7 +83,10 @@ def busy_engine():
             samples[-1]["stack"].insert(0, hex(JIT + rng.randrange(0x10000)))
             expected["[unknown in jit]"] += 1
 
-    for limits in [(500,), (5000, "--min-percent", "0")]:
+    ranked = [name for name, _ in expected.most_common() if name != "[unknown in jit]"]
+    split, kept = ranked[:10], ranked[-100:]
+    named = [f"--split={name}" for name in split] + [f"--keep={name}" for name in kept]
+    for limits in [(500,), (5000, "--min-percent", "0"), (1000, *named)]:
         graph = convert("busy", tasks, samples, *limits)
         counts = inclusive_by_name(graph)
         del counts["[other]"]
@@ -85,10 +94,14 @@ def busy_engine():
         assert any("via" in node for node in graph["nodes"])
         assert sum(graph["unknown"][0]["addresses"].values()) == expected["[unknown in jit]"]
 
+    assert {name for name, *_ in split_nodes(graph)} == set(split) and set(kept) <= set(counts)
+
 
 def deep_recursion():
-    graph = convert("deep", [], [{"stack": addresses([1, 2] * (5 * SAMPLES))}], 500)
-    assert inclusive_by_name(graph) == {"f1": 1, "f2": 1}
+    samples = [{"stack": addresses([1, 2] * (5 * SAMPLES))}]
+    assert inclusive_by_name(convert("deep", [], samples, 500)) == {"f1": 1, "f2": 1}
+    graph = convert("deep", [], samples, 500, "--split", "f1")
+    assert split_nodes(graph) == {("f1", "[root]"): 0, ("f1", "f2"): 1}
 
 
 # Each task launches the next, so the joined stacks' total length is quadratic in the file's size.
@@ -102,6 +115,8 @@ def long_chain_of_tasks():
     graph = convert("chain", tasks, samples, 500)
     expected = {"f1": SAMPLES, "f2": SAMPLES, "f3": jobs.count(3), "f4": jobs.count(4)}
     assert inclusive_by_name(graph) == expected
+    graph = convert("chain", tasks, samples, 500, "--split", "f1", "--split", "f2")
+    assert split_nodes(graph) == {("f1", "[root]"): 0, ("f1", "f2"): SAMPLES, ("f2", "f1"): SAMPLES}
 
 
 busy_engine()
