@@ -4,6 +4,10 @@
 - With `f` split and recursive, does the copy `g <- f <- b` mean that `b` called the `f` that called
   `g`, or the outermost `f`? I took the first, so that the copy is called by the node `f <- b`. An
   `outermost` loss's `via` still means the second, as the ticket says.
+- Should an outer call of a split node be compared with its calls at other depths? As before, it's
+  only compared with calls that have its number, and splitting can put those in other nodes. So with
+  `f` split, the stacks `a f p f x f` and `b p f y f` report no loss, though `f <- p` calls `x` in
+  one and `y` in the other. Rule 6 may want that reported, but it would take a new kind of loss.
 
 ## Rules that must always hold
 1. The functions' own sample counts add up exactly to the recording's total.

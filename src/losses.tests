@@ -26,7 +26,7 @@ fn calls_on(stacks: [Text]) -> List<List<Text>> {
 
 // This knows nothing of how losses are measured. If a graph could have come from either of two
 // recordings, it has lost something. Only how deep a recursion went isn't counted as a loss, so the
-// stacks trade their ends at the same depth of `f`.
+// stacks trade their ends at the same depth of `f`, and of any other function that's split.
 test "two recordings that differ can't share a graph that's said to lose nothing" (seed: u64) {
   var rng = random.new(seed)
   limits = Limits {
@@ -36,10 +36,12 @@ test "two recordings that differ can't share a graph that's said to lose nothing
     split: each([], ["f"], ["f", "g"]),
   }
 
+  aligned = limits.split + ["f"]
   for _ in 0..50 {
     starts = List.filled_by(2, _ => draw_frames(edit rng))
     ends = List.filled_by(2, _ => draw_frames(edit rng))
-    if starts[0].count(name => name == "f") != starts[1].count(name => name == "f") { continue }
+    depths = starts.map(start => aligned.map(function => start.count(name => name == function)))
+    if depths[0] != depths[1] { continue }
 
     (stacks, traded) = (stacks_of(starts, ends), stacks_of(starts, ends.reversed()))
     first = convert(recording_of(stacks.map(stack => stack[..])), limits)
@@ -48,6 +50,14 @@ test "two recordings that differ can't share a graph that's said to lose nothing
       expect calls_on(stacks) == calls_on(traded)
     }
   }
+}
+
+// In both stacks, the node `g <- f` has one call, but it's the second of `g` in one of them.
+test "a split node's outer call isn't compared with one that has another number" {
+  recording = recording_of(["f h g f g 1", "f i f g g 1"])
+  limits = Limits { max_nodes: 99, min_percent: 0, split: ["f"] }
+  expect convert(recording, limits).lost.map(loss => loss.call_number) == [1]
+  expect convert(recording, Limits { ..limits, split: ["f", "g"] }).lost.is_empty()
 }
 
 fn cut_short(lines: [Text], max_nodes: NodeLimit = 99) -> List<Text> {
