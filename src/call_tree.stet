@@ -212,7 +212,12 @@ pub fn CallTree.inclusive_by_key(self, keys: [Size], key_count: Size) -> List<In
 
 // Like `inclusive_by_key`, if frames with one key have one function. Of a function's keys, a sample
 // counts only for that of the innermost call on its stack.
-pub fn CallTree.innermost_by_key(self, keys: [Size], key_count: Size) -> List<Int> {
+pub fn CallTree.innermost_by_key(
+  self,
+  keys: [Size],
+  key_count: Size,
+  function_count: Size,
+) -> List<Int> {
   require keys.size == @frames.size
   claim result.size == key_count
   claim every function: Int {
@@ -224,7 +229,7 @@ pub fn CallTree.innermost_by_key(self, keys: [Size], key_count: Size) -> List<In
   }
 
   var counts = List.filled(key_count, 0)
-  for at, outer in @outer_calls() {
+  for at, outer in @outer_calls(function_count) {
     invariant counts.size == key_count
     invariant every function: Int {
       every key in 0..key_count {
@@ -244,16 +249,16 @@ pub fn CallTree.innermost_by_key(self, keys: [Size], key_count: Size) -> List<In
 }
 
 // For each frame, finds the nearest one that leads to it and has the same function.
-fn CallTree.outer_calls(self) -> List<Size?> {
+fn CallTree.outer_calls(self, function_count: Size) -> List<Size?> {
   claim result.size == @frames.size
   claim every at, outer in result {
     (outer else -1) == @innermost_call(@frames[at].function, at, at)
   }
 
-  var outer_calls = List<Size?>(), latest = Map<Size, Size>()
+  var outer_calls = List<Size?>(), latest = List<Size?>.filled(function_count, none)
   for at, frame in @frames {
     // A call that has ended is only passed once, since later searches start from this frame.
-    var outer: Size? = latest.get(frame.function)
+    var outer = latest[frame.function]
     while outer is some(call) and @ends[call] <= at { outer = outer_calls[call] }
     outer_calls.push(outer)
     latest[frame.function] = at

@@ -60,5 +60,5 @@ test "of a function's keys, a sample counts for its innermost call's" (stacks: L
     }
   }
 
-  expect tree.innermost_by_key(keys, 8) == expected
+  expect tree.innermost_by_key(keys, 8, 4) == expected
 }

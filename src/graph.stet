@@ -3,7 +3,7 @@ part proofs/nodes
 
 import json { Json }
 import ./call_tree { CallTree, Frame, Link, frame_counts, leads_to }
-import ./fold { FoldedCode, other }
+import ./fold { FoldedCode, Folding, other }
 import ./function { Function, Kind, UnknownAddress }
 import ./labels { caller_labels, labels_of }
 import ./layout { Layout, Limits }
@@ -145,13 +145,14 @@ fn nodes_of(layout: Layout, node_of_frame: [Size], labels: [Text]) -> List<Node>
       == layout.folding.tree.samples_for(layout.folding.functions, query)
   }
 
-  own = layout.folding.tree.own_by_key(node_of_frame, layout.variants.size)
-  inclusive = layout.folding.tree.innermost_by_key(node_of_frame, layout.variants.size)
+  Folding { tree, functions, .. } = layout.folding
+  own = tree.own_by_key(node_of_frame, layout.variants.size)
+  inclusive = tree.innermost_by_key(node_of_frame, layout.variants.size, functions.size)
   var nodes = List<Node>()
   for id, variant in layout.variants {
     invariant nodes.size == id and nodes.sum(node => node.own) == own[..id].sum()
 
-    function = layout.folding.functions[variant.function]
+    function = functions[variant.function]
     label = labels[variant.function]
     nodes.push(Node {
       id,
