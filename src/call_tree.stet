@@ -1,6 +1,6 @@
 // A recording's stacks, merged where they begin alike. Nothing here recurses, since a chain of
 // tasks can make a stack as deep as the recording is long.
-part proofs/depth_first, proofs/tallies
+part proofs/depth_first, proofs/innermost, proofs/tallies
 
 import ./function { Function }
 import ./meaning { Query }
@@ -228,6 +228,12 @@ pub fn CallTree.innermost_by_key(
     }
   }
 
+  prove every function: Int {
+    every key in 0..key_count { @samples_within(keys, key, function, 0, @frames.size) == 0 }
+  } by {
+    none_within(self, keys, key, function, @frames.size)
+  }
+
   var counts = List.filled(key_count, 0)
   for at, outer in @outer_calls(function_count) {
     invariant counts.size == key_count
@@ -243,6 +249,15 @@ pub fn CallTree.innermost_by_key(
     samples = @samples_through(at)
     if outer is some(call) { counts[keys[call]] -= samples }
     counts[keys[at]] += samples
+    prove every function: Int {
+      every key in 0..key_count {
+        if @is_key_of(keys, key, function) {
+          counts[key] == @samples_within(keys, key, function, at + 1, @frames.size)
+        }
+      }
+    } by {
+      call_takes_samples(self, keys, key, function, at, @frames.size)
+    }
   }
 
   counts
@@ -257,9 +272,21 @@ fn CallTree.outer_calls(self, function_count: Size) -> List<Size?> {
 
   var outer_calls = List<Size?>(), latest = List<Size?>.filled(function_count, none)
   for at, frame in @frames {
+    invariant outer_calls.size == at and latest.size == function_count
+    invariant every i in 0..at {
+      (outer_calls[i] else -1) == @innermost_call(@frames[i].function, i, i)
+    }
+
+    invariant every function, call in latest { @may_be_innermost(function, call, at) }
+
     // A call that has ended is only passed once, since later searches start from this frame.
     var outer = latest[frame.function]
-    while outer is some(call) and @ends[call] <= at { outer = outer_calls[call] }
+    while outer is some(call) and @ends[call] <= at {
+      invariant @may_be_innermost(frame.function, outer, at)
+
+      outer = outer_calls[call]
+    }
+
     outer_calls.push(outer)
     latest[frame.function] = at
   }
@@ -305,6 +332,7 @@ pub spec fn tallied(frames: [Frame], functions: [Function], query: Query, tallie
 // True if the samples that stop at this frame count for the query.
 pub spec fn frame_counts(frames: [Frame], functions: [Function], query: Query, at: Int) -> Bool {
   decreases at
+  claim if result { functions.has(query.function) }
 
   frame = frames.get(at) else return false
   functions.get(frame.function) == query.function

@@ -47,6 +47,7 @@ pub fn Contexts.of(
   for at, frame in tree.frames {
     invariant of_frame.size == at and outermost.size == function_count
     invariant every key, position in positions { all.get(position)?.function == key.1 }
+    invariant every key, position in by_caller { all.get(position)?.function == key.0 }
     invariant every function, call in outermost {
       if call is some(outer) { outer < at and tree.frames[outer].function == function }
     }
@@ -55,6 +56,7 @@ pub fn Contexts.of(
     invariant every i in 0..at {
       if anchor is :outermost
           and node_of_frame is none
+          and not split.has(tree.frames[i].function)
           and at < tree.ends[i]
           and at < tree.frames.size {
         outermost.get(tree.frames[i].function) is some(some(outer))

@@ -1,4 +1,5 @@
 // The whole conversion, from a recording to its graph.
+import ./call_tree { absent_has_none }
 import ./function { UnknownAddress }
 import ./graph { Graph, listed_samples }
 import ./layout { Layout, Limits }
@@ -20,7 +21,7 @@ pub fn convert(recording: Recording, limits: Limits) -> Graph {
   }
 
   claim if succeeds {
-    every node in result.nodes { node.inclusive <= result.samples }
+    every node in result.nodes { node.own <= node.inclusive <= result.samples }
   }
 
   claim if succeeds {
@@ -28,10 +29,13 @@ pub fn convert(recording: Recording, limits: Limits) -> Graph {
   }
 
   // A function's nodes add up to just the samples that the recording has for it, own or inclusive.
-  // That holds for each function that has a node, and for every module's unknown code.
+  // That holds for each function that has a node or is named, and for every module's unknown code.
+  // So a function that's named has none of its samples in [other].
   claim if succeeds {
     every query: Query {
-      if result.shows(query.function) or query.function.kind is :unknown {
+      if result.shows(query.function)
+          or limits.names(query.function)
+          or query.function.kind is :unknown {
         result.samples_for(query) == recorded_samples(recording, query)
       }
     }
@@ -54,7 +58,7 @@ fn graph_of(profile: Profile, limits: Limits) -> Graph {
   claim fails == (limits.max_nodes < Request.of(profile, limits).least_nodes(profile))
   claim if succeeds {
     every function in profile.functions {
-      if function.kind is :unknown {
+      if function.kind is :unknown or limits.names(function) {
         any node in result.nodes { node.stands_for(function) }
       }
     }
@@ -62,7 +66,9 @@ fn graph_of(profile: Profile, limits: Limits) -> Graph {
 
   claim if succeeds {
     every query: Query {
-      if result.shows(query.function) or query.function.kind is :unknown {
+      if result.shows(query.function)
+          or limits.names(query.function)
+          or query.function.kind is :unknown {
         result.samples_for(query) == profile.tree.samples_for(profile.functions, query)
       }
     }
@@ -72,6 +78,12 @@ fn graph_of(profile: Profile, limits: Limits) -> Graph {
     every unknown: UnknownAddress {
       listed_samples(result.unknown, unknown) == profile.unknown.get(unknown)
     }
+  }
+
+  prove every query: Query {
+    profile.functions.has(query.function) or profile.tree.samples_for(profile.functions, query) == 0
+  } by {
+    absent_has_none(profile.tree, profile.functions, query)
   }
 
   Graph.of(profile, Layout.of(profile, limits), limits)

@@ -32,7 +32,8 @@ pub fn make_copies(
 
   claim share_out(result, contexts)
 
-  var variants = required_variants(contexts, function_count, splits)
+  var variants = required_variants(function_count, splits)
+  add_members(edit variants, contexts, function_count)
   required_count = variants.size
   goal = Goal.copy_within(room, min_misplaced)
   var wanted = variants.map(variant => {
@@ -71,25 +72,48 @@ pub spec fn is_member(variants: [Variant], context: Int) -> Bool {
 }
 
 // Each function has a variant at its own position, and a split one's others come after all those.
-fn required_variants(contexts: [Context], function_count: Size, splits: [Split]) -> List<Variant> {
+// They have no members yet.
+fn required_variants(function_count: Size, splits: [Split]) -> List<Variant> {
+  require every split in splits { split.function < function_count }
   claim result.size == function_count + extra_nodes(splits)
   claim every at in 0..function_count { result[at].function == at }
-  claim share_out(result, contexts)
+  claim every variant in result { variant.members.is_empty() }
 
   var variants =
     List.filled_by(function_count, function => Variant { function, via: [], members: [] })
-  var positions = Map<(Size, Via), Size>()
-  for split in splits {
-    for at, via in split.vias {
-      variant = Variant { function: split.function, via, members: [], is_split: true }
-      positions[(split.function, via)] = if at == 0 { split.function } else { variants.size }
-      if at == 0 { variants[split.function] = variant } else { variants.push(variant) }
-    }
+  for at, split in splits {
+    invariant variants.size == function_count + splits[..at].sum(each => each.vias.size - 1)
+
+    nodes =
+      split.vias.map(via => Variant { function: split.function, via, members: [], is_split: true })
+    variants[split.function] = nodes[0]
+    variants.extend(nodes[1..])
   }
 
+  variants
+}
+
+// Gives each context to its function's original, or if that's split, to the node for its caller.
+fn add_members(edit variants: [Variant], contexts: [Context], function_count: Size) {
+  proved require function_count <= variants.size
+  proved require every at in 0..function_count { variants[at].function == at }
+  proved require every variant in variants { variant.members.is_empty() }
+  claim every at, variant in old variants { variants[at].function == variant.function }
+  claim share_out(variants, contexts)
+
+  var positions = Map<(Size, Via), Size>()
+  for at, variant in variants {
+    invariant every key, position in positions { variants.get(position)?.function == key.0 }
+
+    if variant.is_split { positions[(variant.function, variant.via)] = at }
+  }
+
+  is_split = variants[..function_count].map(variant => variant.is_split)
   for at, context in contexts {
+    invariant every i, variant in old variants { variants[i].function == variant.function }
+
     var position = context.function
-    if variants[position].is_split {
+    if is_split[context.function] {
       via: Via = [context.caller.map(caller => contexts[caller].function)]
       position = positions.get((context.function, via))
         else positions.get((context.function, []))
@@ -98,8 +122,6 @@ fn required_variants(contexts: [Context], function_count: Size, splits: [Split])
 
     variants[position].members.push(at)
   }
-
-  variants
 }
 
 fn most_wanted(wanted: [Dependence?]) -> Size? {

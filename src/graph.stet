@@ -2,7 +2,7 @@
 part proofs/nodes
 
 import json { Json }
-import ./call_tree { CallTree, Frame, Link, frame_counts, leads_to }
+import ./call_tree { CallTree, Frame, Link, frame_counts, leads_to, own_is_within }
 import ./fold { FoldedCode, Folding, other }
 import ./function { Function, Kind, UnknownAddress }
 import ./labels { caller_labels, labels_of }
@@ -56,7 +56,7 @@ pub fn Graph.of(profile: Profile, layout: Layout, limits: Limits) -> Graph {
   claim result.nodes.size == layout.variants.size
   claim result.nodes.sum(node => node.own) == layout.folding.tree.own.sum()
   claim result.samples == layout.folding.tree.own.sum()
-  claim every node in result.nodes { node.inclusive <= result.samples }
+  claim every node in result.nodes { node.own <= node.inclusive <= result.samples }
   claim every id, variant in layout.variants {
     layout.folding.functions.get(variant.function) is some(function)
       and result.nodes[id].stands_for(function)
@@ -134,7 +134,7 @@ fn nodes_of(layout: Layout, node_of_frame: [Size], labels: [Text]) -> List<Node>
   claim result.sum(node => node.own) == layout.folding.tree.own.sum()
   claim every id, node in result { node.inclusive == inclusive_of(layout, node_of_frame, id) }
 
-  claim every node in result { node.inclusive <= layout.folding.tree.own.sum() }
+  claim every node in result { node.own <= node.inclusive <= layout.folding.tree.own.sum() }
   claim every id, variant in layout.variants {
     layout.folding.functions.get(variant.function) is some(function)
       and result[id].stands_for(function)
@@ -148,6 +148,11 @@ fn nodes_of(layout: Layout, node_of_frame: [Size], labels: [Text]) -> List<Node>
   Folding { tree, functions, .. } = layout.folding
   own = tree.own_by_key(node_of_frame, layout.variants.size)
   inclusive = tree.innermost_by_key(node_of_frame, layout.variants.size, functions.size)
+  prove every id, variant in layout.variants { tree.is_key_of(node_of_frame, id, variant.function) }
+  prove every id, variant in layout.variants { own[id] <= inclusive[id] } by {
+    own_is_within(tree, node_of_frame, id, variant.function, node_of_frame.size)
+  }
+
   var nodes = List<Node>()
   for id, variant in layout.variants {
     invariant nodes.size == id and nodes.sum(node => node.own) == own[..id].sum()

@@ -1,9 +1,9 @@
 // Decides which nodes a graph has, sharing its limit between functions and their copies.
 import ./contexts { Contexts }
 import ./copies { Variant, extra_nodes, is_member, make_copies, share_out }
-import ./fold { Folding, fold, is_kept, least_room }
+import ./fold { Folding, fold, is_kept, is_required, least_room }
 import ./function { Function }
-import ./meaning { Query }
+import ./meaning { Query, is_named }
 import ./profile { Profile }
 import ./recording { Invalid }
 import ./request { Request }
@@ -40,7 +40,7 @@ pub fn Layout.of(profile: Profile, limits: Limits) -> Layout {
   claim if succeeds { result.variants.size <= limits.max_nodes }
   claim if succeeds { result.folding.tree.own.sum() == profile.tree.own.sum() }
   claim if succeeds {
-    result.shows_unknown_code(profile) and result.keeps_counts(profile)
+    result.shows_required(profile, Request.of(profile, limits)) and result.keeps_counts(profile)
   }
 
   request = Request.of(profile, limits)
@@ -68,7 +68,7 @@ fn lay_out(profile: Profile, limits: Limits, request: Request, room_for_function
   claim result.folding.functions.size + extra_nodes(request.splits) <= result.variants.size
   claim result.variants.size <= limits.max_nodes
   claim result.folding.tree.own.sum() == profile.tree.own.sum()
-  claim result.shows_unknown_code(profile) and result.keeps_counts(profile)
+  claim result.shows_required(profile, request) and result.keeps_counts(profile)
 
   min_samples = limits.min_samples(profile.tree.total())
   folding = fold(profile, request.kept, room_for_functions, min_samples)
@@ -117,6 +117,10 @@ pub fn Layout.node_of_frame(self) -> List<Size> {
   @contexts.of_frame.map(context => node_of_context[context])
 }
 
+pub spec fn Limits.names(self, function: Function) -> Bool {
+  is_named(function, @keep) or is_named(function, @split)
+}
+
 pub spec fn Layout.keeps_counts(self, profile: Profile) -> Bool {
   every query: Query {
     if is_kept(query.function, @folding.functions) {
@@ -126,9 +130,9 @@ pub spec fn Layout.keeps_counts(self, profile: Profile) -> Bool {
   }
 }
 
-pub spec fn Layout.shows_unknown_code(self, profile: Profile) -> Bool {
+pub spec fn Layout.shows_required(self, profile: Profile, request: Request) -> Bool {
   every function in profile.functions {
-    if function.kind is :unknown {
+    if is_required(function, request.kept) {
       any variant in @variants { @folding.functions.get(variant.function) == function }
     }
   }

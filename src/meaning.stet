@@ -7,6 +7,13 @@ import ./recording { Address, Module, Recording, Sample, Symbol, Task }
 // anywhere on their stack.
 pub data Query { function: Function, is_inclusive: Bool }
 
+// True if one of the names is the function's, alone or followed by its module.
+pub spec fn is_named(function: Function, names: [Text]) -> Bool {
+  function.kind is :function
+    and (names.has(function.name)
+      or (function.module is some(module) and names.has("{function.name} ({module})")))
+}
+
 // A sample counts once or not at all, however often the function is on its stack.
 pub spec fn recorded_samples(recording: Recording, query: Query) -> Int {
   recording.samples.sum(sample => if sample_counts(recording, sample, query) {

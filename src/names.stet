@@ -1,9 +1,12 @@
 // Matches the names that --keep and --split are given with functions.
 import system
 import ./function { Function }
+import ./meaning { is_named }
 
 // Returns those of the functions that any of the names matches.
 pub fn named_functions(functions: [Function], names: [Text]) -> Set<Function> {
+  claim every function in functions { result.has(function) == is_named(function, names) }
+
   if names.is_empty() { return Set() }
   wanted = Set.of(names)
   Set.of(functions.filter(function => names_of(function).any(name => wanted.has(name))))

@@ -11,6 +11,10 @@ import ./profile { Profile }
 pub data Request { kept: Set<Function>, splits: List<Split> }
 
 pub fn Request.of(profile: Profile, limits: Limits) -> Request {
+  claim every function in profile.functions {
+    if limits.names(function) { result.kept.has(function) }
+  }
+
   var kept = named_functions(profile.functions, limits.keep + limits.split)
   split = named_functions(profile.functions, limits.split)
   splits = splits_of(profile, split, limits.min_samples(profile.tree.total()))

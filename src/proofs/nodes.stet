@@ -23,7 +23,8 @@ spec fn inclusive_of(layout: Layout, keys: [Size], node: Int) -> Int {
 spec fn share(layout: Layout, keys: [Size], query: Query, node: Int, frame: Int) -> Int {
   tree = layout.folding.tree
   is_counted = if query.is_inclusive {
-    tree.has_on_stack(keys, node, frame)
+    layout.variants.get(node) is some(variant)
+      and keys.get(tree.innermost_call(variant.function, frame, keys.size)) == node
   } else {
     keys.get(frame) == node
   }
@@ -31,7 +32,7 @@ spec fn share(layout: Layout, keys: [Size], query: Query, node: Int, frame: Int)
   if stands_in(layout, node, query) and is_counted { tree.own.get(frame) else 0 } else { 0 }
 }
 
-// The frame, among this one and its callers, that makes its samples count for the query.
+// The innermost frame, among this one and its callers, that makes its samples count for the query.
 spec fn counting_frame(frames: [Frame], functions: [Function], query: Query, at: Int) -> Int? {
   decreases at
   claim (result is not none) == frame_counts(frames, functions, query, at)
@@ -60,7 +61,7 @@ proof fn callers_count_too(
   require query.is_inclusive, leads_to(frames, outer, at)
   require functions.get(frames[outer].function) == query.function
   decreases at
-  claim frame_counts(frames, functions, query, at)
+  claim counting_frame(frames, functions, query, at) is some(found) and found >= outer
 
   if outer != at and frames[at].parent is some(parent) {
     callers_count_too(frames, functions, query, outer, parent)
@@ -80,14 +81,15 @@ proof fn only_node(layout: Layout, keys: [Size], query: Query, frame: Int, node:
         }
 
   tree = layout.folding.tree
-  if not query.is_inclusive { return }
-  found = counting_frame(tree.frames, layout.folding.functions, query, frame)
-  prove every outer in 0..=frame {
-    if frame < tree.ends[outer] and stands_in(layout, keys[outer], query) {
-      found is some(at) and keys[at] == keys[outer]
-    }
-  } by {
-    callers_count_too(tree.frames, layout.folding.functions, query, outer, frame)
+  if not query.is_inclusive or not stands_in(layout, node, query) { return }
+  function = layout.variants[node].function
+  call = tree.innermost_call(function, frame, keys.size)
+  if call >= 0 {
+    callers_count_too(tree.frames, layout.folding.functions, query, call, frame)
+  }
+
+  if counting_frame(tree.frames, layout.folding.functions, query, frame) is some(found) {
+    prove tree.is_call_around(function, found, frame)
   }
 }
 
@@ -125,7 +127,13 @@ proof fn shares_of_node(layout: Layout, keys: [Size], query: Query, node: Int, c
     == if not stands_in(layout, node, query) {
       0
     } else if query.is_inclusive {
-      layout.folding.tree.samples_with(keys, node, count)
+      layout.folding.tree.samples_within(
+        keys,
+        node,
+        layout.variants[node].function,
+        keys.size,
+        count,
+      )
     } else {
       layout.folding.tree.samples_at(keys, node, count)
     }
@@ -138,7 +146,7 @@ proof fn nodes_add_up(layout: Layout, keys: [Size], nodes: [Node], query: Query)
   require every id, node in nodes {
     node.stands_for(query.function) == stands_in(layout, id, query)
       and node.own == layout.folding.tree.samples_at(keys, id, keys.size)
-      and node.inclusive == layout.folding.tree.samples_with(keys, id, keys.size)
+      and node.inclusive == inclusive_of(layout, keys, id)
   }
 
   claim nodes.sum(node => node.samples_for(query))
