@@ -363,6 +363,11 @@ pub spec fn CallTree.is_keyed_once_per_stack(self, keys: [Size], split: Set<Size
   }
 }
 
+pub spec fn calling_function(frames: [Frame], at: Int) -> Size? {
+  parent = frames.get(at)?.parent else return none
+  frames.get(parent)?.function
+}
+
 pub spec fn parents_come_first(frames: [Frame]) -> Bool {
   every at in 0..frames.size { follows_parent(frames, at) }
 }

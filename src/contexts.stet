@@ -1,6 +1,6 @@
 // Sorts a call tree's samples by each function's calling context, and by what it did there.
 // Each sample is in at most one context of each function and call number.
-import ./call_tree { CallTree, leads_to, runs_nest }
+import ./call_tree { CallTree, calling_function, leads_to, runs_nest }
 
 // Which of a recursive function's calls gives a sample its context.
 pub type Anchor =
@@ -36,7 +36,7 @@ pub fn Contexts.of(
   node_of_frame: [Size]? = none,
   split: Set<Size> = Set(),
 ) -> Contexts {
-  claim result.are_for(tree)
+  claim result.are_for(tree) and result.know_callers(tree, split)
   claim if anchor is :outermost and node_of_frame is none {
     tree.is_keyed_once_per_stack(result.of_frame, split)
   }
@@ -47,7 +47,18 @@ pub fn Contexts.of(
   for at, frame in tree.frames {
     invariant of_frame.size == at and outermost.size == function_count
     invariant every key, position in positions { all.get(position)?.function == key.1 }
-    invariant every key, position in by_caller { all.get(position)?.function == key.0 }
+    invariant every context in all { (context.caller else -1) < all.size }
+    invariant every i in 0..at { all.get(of_frame[i])?.function == tree.frames[i].function }
+    invariant every key, position in by_caller {
+      all.get(position)?.function == key.0 and direct_caller(all, position) == key.1
+    }
+
+    invariant every i in 0..at {
+      if split.has(tree.frames[i].function) {
+        direct_caller(all, of_frame[i]) == calling_function(tree.frames, i)
+      }
+    }
+
     invariant every function, call in outermost {
       if call is some(outer) { outer < at and tree.frames[outer].function == function }
     }
@@ -108,6 +119,21 @@ pub spec fn Contexts.are_for(self, tree: CallTree) -> Bool {
     and every at, frame in tree.frames { @all.get(@of_frame[at])?.function == frame.function }
 }
 
+// A split function's context has the direct caller of each of its frames.
+pub spec fn Contexts.know_callers(self, tree: CallTree, split: Set<Size>) -> Bool {
+  every at, frame in tree.frames {
+    if split.has(frame.function) {
+      @of_frame.get(at) is some(context)
+        and direct_caller(@all, context) == calling_function(tree.frames, at)
+    }
+  }
+}
+
+pub spec fn direct_caller(contexts: [Context], at: Int) -> Size? {
+  caller = contexts.get(at)?.caller else return none
+  contexts.get(caller)?.function
+}
+
 fn add_outcomes(
   edit contexts: [Context],
   of_frame: [Size],
@@ -115,7 +141,9 @@ fn add_outcomes(
   function_count: Size,
   anchor: Anchor,
 ) {
-  claim every at, context in contexts { context.function == (old contexts)[at].function }
+  claim every at, context in contexts {
+    context.function == (old contexts)[at].function and context.caller == (old contexts)[at].caller
+  }
 
   recursion = Recursion.of(tree, function_count)
   for at, frame in tree.frames {

@@ -3,7 +3,7 @@
 // Each context belongs to the copy of its function with the longest `via` that it matches. Since
 // contexts are anchored at the outermost call, a sample is never in two copies of a function. The
 // exception is a function that's split, whose nodes are settled beforehand.
-import ./contexts { Context }
+import ./contexts { Context, direct_caller }
 import ./dependence { Dependence, Goal, Via, gains_more_per_node, search_callers }
 
 // One node of the graph. A function's original has an empty `via`.
@@ -30,7 +30,8 @@ pub fn make_copies(
     any variant in result { variant.function == function }
   }
 
-  claim share_out(result, contexts)
+  claim share_out(result, contexts) and follow_callers(result, contexts)
+  claim are_marked(result, splits)
 
   var variants = required_variants(function_count, splits)
   add_members(edit variants, contexts, function_count)
@@ -41,7 +42,8 @@ pub fn make_copies(
   })
 
   while most_wanted(wanted) is some(at) {
-    invariant share_out(variants, contexts)
+    invariant share_out(variants, contexts) and follow_callers(variants, contexts)
+    invariant are_marked(variants, splits)
 
     room_left = room - (variants.size - required_count)
     via = wanted[at]?.via else panic("it's wanted")
@@ -71,6 +73,32 @@ pub spec fn is_member(variants: [Variant], context: Int) -> Bool {
   }
 }
 
+// A split function's variants say so, and no others do.
+pub spec fn are_marked(variants: [Variant], splits: [Split]) -> Bool {
+  every variant in variants {
+    variant.is_split == any split in splits { split.function == variant.function }
+  }
+}
+
+// A split function's copy has all the contexts with its caller, and no others.
+pub spec fn follow_callers(variants: [Variant], contexts: [Context]) -> Bool {
+  every variant in variants {
+    every member in variant.members {
+      if variant.is_split {
+        is_node_for(variants, variant, direct_caller(contexts, member))
+      }
+    }
+  }
+}
+
+// True if the variant is the copy for this caller, or has the remaining callers and there's none.
+pub spec fn is_node_for(variants: [Variant], variant: Variant, caller: Size?) -> Bool {
+  variant.via == [caller]
+    or (variant.via.is_empty() and every rival in variants {
+      not (rival.is_split and rival.function == variant.function and rival.via == [caller])
+    })
+}
+
 // Each function has a variant at its own position, and a split one's others come after all those.
 // They have no members yet.
 fn required_variants(function_count: Size, splits: [Split]) -> List<Variant> {
@@ -78,11 +106,15 @@ fn required_variants(function_count: Size, splits: [Split]) -> List<Variant> {
   claim result.size == function_count + extra_nodes(splits)
   claim every at in 0..function_count { result[at].function == at }
   claim every variant in result { variant.members.is_empty() }
+  claim are_marked(result, splits)
 
   var variants =
     List.filled_by(function_count, function => Variant { function, via: [], members: [] })
   for at, split in splits {
     invariant variants.size == function_count + splits[..at].sum(each => each.vias.size - 1)
+    invariant every i in 0..function_count { variants[i].function == i }
+    invariant every i in function_count..variants.size { variants[i].is_split }
+    invariant are_marked(variants, splits[..at])
 
     nodes =
       split.vias.map(via => Variant { function: split.function, via, members: [], is_split: true })
@@ -98,19 +130,26 @@ fn add_members(edit variants: [Variant], contexts: [Context], function_count: Si
   proved require function_count <= variants.size
   proved require every at in 0..function_count { variants[at].function == at }
   proved require every variant in variants { variant.members.is_empty() }
-  claim every at, variant in old variants { variants[at].function == variant.function }
-  claim share_out(variants, contexts)
+  claim every at, variant in old variants { variants[at].is_like(variant) }
+  claim share_out(variants, contexts) and follow_callers(variants, contexts)
 
   var positions = Map<(Size, Via), Size>()
   for at, variant in variants {
-    invariant every key, position in positions { variants.get(position)?.function == key.0 }
+    invariant every key, position in positions {
+      variants.get(position) is some(found) and (found.function, found.via) == key
+    }
+
+    invariant every i in 0..at {
+      if variants[i].is_split { positions.has((variants[i].function, variants[i].via)) }
+    }
 
     if variant.is_split { positions[(variant.function, variant.via)] = at }
   }
 
   is_split = variants[..function_count].map(variant => variant.is_split)
   for at, context in contexts {
-    invariant every i, variant in old variants { variants[i].function == variant.function }
+    invariant every i, variant in old variants { variants[i].is_like(variant) }
+    invariant follow_callers(variants, contexts)
 
     var position = context.function
     if is_split[context.function] {
@@ -121,6 +160,22 @@ fn add_members(edit variants: [Variant], contexts: [Context], function_count: Si
     }
 
     variants[position].members.push(at)
+  }
+}
+
+spec fn Variant.is_like(self, other: Variant) -> Bool {
+  @function == other.function and @via == other.via and @is_split == other.is_split
+}
+
+// True if the only changes are to variants that aren't split, and copies of those.
+spec fn keep_splits(variants: [Variant], earlier: [Variant]) -> Bool {
+  every at, variant in variants {
+    if earlier.get(at) is some(before) {
+      variant.is_like(before) and (not variant.is_split or variant.members == before.members)
+    } else {
+      not variant.is_split
+        and any source in earlier { source.function == variant.function and not source.is_split }
+    }
   }
 }
 
@@ -136,8 +191,7 @@ fn most_wanted(wanted: [Dependence?]) -> Size? {
 }
 
 // A copy only helps if the graph can tell its callers from the others. So the functions between it
-// and the far end of `via` are copied too, apart from a split one, which has its copies. Returns
-// the positions of the variants that changed.
+// and the far end of `via` are copied too. Returns the positions of the variants that changed.
 fn separate_chain(
   edit variants: List<Variant>,
   contexts: [Context],
@@ -147,10 +201,12 @@ fn separate_chain(
   claim (old variants).size <= variants.size <= (old variants).size + via.size
   claim every i, variant in old variants { variants[i].function == variant.function }
   claim if share_out(old variants, contexts) { share_out(variants, contexts) }
+  claim keep_splits(variants, old variants)
 
   var changed = List<Size>(), function = variants[at].function
   for step, caller in via {
-    if variants[function].is_split { break }
+    invariant keep_splits(variants, old variants)
+
     if separate(edit variants, contexts, function, via[step..]) is some(source) {
       changed.extend([source, variants.size - 1])
     }
@@ -161,8 +217,8 @@ fn separate_chain(
   changed
 }
 
-// Adds a copy of the function for the callers `via`, unless they're already apart from the others.
-// Returns the position of the variant that it was taken from.
+// Adds a copy of the function for the callers `via`, unless it's split or they're already apart
+// from the others. Returns the position of the variant that it was taken from.
 fn separate(
   edit variants: List<Variant>,
   contexts: [Context],
@@ -172,6 +228,7 @@ fn separate(
   claim (old variants).size <= variants.size <= (old variants).size + 1
   claim every i, variant in old variants { variants[i].function == variant.function }
   claim if share_out(old variants, contexts) { share_out(variants, contexts) }
+  claim keep_splits(variants, old variants)
 
   source = variants.find_max_by(variant => {
     if variant.function == function and variant.via == via.first_items(variant.via.size) {
@@ -179,7 +236,9 @@ fn separate(
     } else {
       -1
     }
-  }) else panic("every function has an original")
+  }) else panic("every function has a variant")
+
+  if variants[source].is_split { return none }
 
   var moved = List<Size>(), staying = List<Size>()
   for at, member in variants[source].members {

@@ -1,6 +1,9 @@
 // Decides which nodes a graph has, sharing its limit between functions and their copies.
+import ./call_tree { calling_function }
 import ./contexts { Contexts }
-import ./copies { Variant, extra_nodes, is_member, make_copies, share_out }
+import ./copies {
+  Variant, extra_nodes, follow_callers, is_member, is_node_for, make_copies, share_out,
+}
 import ./fold { Folding, fold, is_kept, is_required, least_room }
 import ./function { Function }
 import ./meaning { Query, is_named }
@@ -30,7 +33,9 @@ pub type Layout {
   claim @folding.functions.all_distinct(function => function)
   claim @contexts.are_for(@folding.tree)
     and @folding.tree.is_keyed_once_per_stack(@contexts.of_frame, @split)
-  claim share_out(@variants, @contexts.all)
+  claim share_out(@variants, @contexts.all) and follow_callers(@variants, @contexts.all)
+  claim @contexts.know_callers(@folding.tree, @split)
+  claim every variant in @variants { variant.is_split == @split.has(variant.function) }
 
 // When not everything fits, copies may take one node in this many away from functions.
 const nodes_per_reserved_copy = 5
@@ -101,12 +106,15 @@ pub fn Layout.node_of_frame(self) -> List<Size> {
   // No sample is in two copies of a function, unless it's split.
   claim @folding.tree.is_keyed_once_per_stack(result, @split)
 
+  // A split function's call goes to its own caller's copy, if there is one.
+  claim @places_calls_by_caller(result)
+
   var node_of_context = List<Size>.filled(@contexts.all.size, 0)
   for node, variant in @variants {
     for at, member in variant.members {
       invariant every context in 0..@contexts.all.size {
         if is_member(@variants[..node], context) or variant.members[..at].has(context) {
-          @variants.get(node_of_context[context])?.function == @contexts.all[context].function
+          @variants.get(node_of_context[context]) is some(owner) and owner.members.has(context)
         }
       }
 
@@ -115,6 +123,14 @@ pub fn Layout.node_of_frame(self) -> List<Size> {
   }
 
   @contexts.of_frame.map(context => node_of_context[context])
+}
+
+pub spec fn Layout.places_calls_by_caller(self, node_of_frame: [Size]) -> Bool {
+  every at, node in node_of_frame {
+    if @variants.get(node) is some(variant) and variant.is_split {
+      is_node_for(@variants, variant, calling_function(@folding.tree.frames, at))
+    }
+  }
 }
 
 pub spec fn Limits.names(self, function: Function) -> Bool {
