@@ -1,7 +1,7 @@
 // The whole conversion, from a recording to its graph.
 import ./call_tree { absent_has_none }
 import ./function { UnknownAddress }
-import ./graph { Graph, listed_samples }
+import ./graph { Graph, goes_by_caller, listed_samples }
 import ./layout { Layout, Limits }
 import ./meaning { Query, is_sampled, recorded_samples, samples_stopped_at }
 import ./profile { Profile }
@@ -41,6 +41,11 @@ pub fn convert(recording: Recording, limits: Limits) -> Graph {
     }
   }
 
+  // A split function's copy has all the calls by the caller in its `via`, and no others.
+  claim if succeeds {
+    every call in result.calls { goes_by_caller(result.nodes, call) }
+  }
+
   // Each unknown address on a sample's stack is listed under its module, with its own samples.
   claim if succeeds {
     every unknown: UnknownAddress {
@@ -56,6 +61,10 @@ pub fn convert(recording: Recording, limits: Limits) -> Graph {
 
 fn graph_of(profile: Profile, limits: Limits) -> Graph {
   claim fails == (limits.max_nodes < Request.of(profile, limits).least_nodes(profile))
+  claim if succeeds {
+    every call in result.calls { goes_by_caller(result.nodes, call) }
+  }
+
   claim if succeeds {
     every function in profile.functions {
       if function.kind is :unknown or limits.names(function) {

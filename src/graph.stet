@@ -1,11 +1,14 @@
 // The graph that the viewer stores: functions, and the calls between them.
-part proofs/nodes
+part proofs/calls, proofs/nodes
 
 import json { Json }
-import ./call_tree { CallTree, Frame, Link, frame_counts, leads_to, own_is_within }
+import ./call_tree {
+  CallTree, Frame, Link, calling_function, frame_counts, leads_to, own_is_within,
+}
+import ./copies { Variant }
 import ./fold { FoldedCode, Folding, other }
 import ./function { Function, Kind, UnknownAddress }
-import ./labels { caller_labels, labels_of }
+import ./labels { caller_labels, labels_of, root_label }
 import ./layout { Layout, Limits }
 import ./losses { Loss, Unlisted, losses_of }
 import ./meaning { Query }
@@ -70,6 +73,7 @@ pub fn Graph.of(profile: Profile, layout: Layout, limits: Limits) -> Graph {
     any function in layout.folding.functions { node.stands_for(function) }
   }
 
+  claim every call in result.calls { goes_by_caller(result.nodes, call) }
   claim every unknown: UnknownAddress {
     listed_samples(result.unknown, unknown) == profile.unknown.get(unknown)
   }
@@ -79,10 +83,16 @@ pub fn Graph.of(profile: Profile, layout: Layout, limits: Limits) -> Graph {
   labels = labels_of(profile.functions + [other])
   kept_labels = layout.folding.functions.map(function => labels[function])
   losses = losses_of(profile, layout, node_of_frame, labels, limits)
+  nodes = nodes_of(layout, node_of_frame, kept_labels)
+  calls = calls_between(tree, node_of_frame)
+  prove every call in calls { goes_by_caller(nodes, call) } by {
+    call_goes_by_caller(layout, node_of_frame, kept_labels, nodes, call)
+  }
+
   Graph {
     samples: tree.total(),
-    nodes: nodes_of(layout, node_of_frame, kept_labels),
-    calls: calls_between(tree, node_of_frame),
+    nodes,
+    calls,
     lost: losses.lost,
     unlisted: losses.unlisted,
     cut_short: losses.cut_short,
@@ -111,6 +121,22 @@ pub spec fn listed_samples(listed: [UnknownCode], unknown: UnknownAddress) -> In
   listed[at].addresses.get(unknown.offset)
 }
 
+// True unless the callee is split, and is another caller's copy or isn't the one for this caller.
+pub spec fn goes_by_caller(nodes: [Node], call: Call) -> Bool {
+  callee = nodes.get(call.callee) else return false
+  if callee.split is none { return true }
+  if callee.via is not none { return is_copy_for(nodes, callee, call.caller) }
+  every rival in nodes {
+    not (rival.stands_for(callee.function()) and is_copy_for(nodes, rival, call.caller))
+  }
+}
+
+spec fn is_copy_for(nodes: [Node], node: Node, caller: Size?) -> Bool {
+  some([label]) = node.via else return false
+  id = caller else return label == root_label
+  nodes.get(id) is some(found) and label == found.shown_name()
+}
+
 pub spec fn Graph.shows(self, function: Function) -> Bool {
   function.kind is not :other and any node in @nodes { node.stands_for(function) }
 }
@@ -132,6 +158,7 @@ fn nodes_of(layout: Layout, node_of_frame: [Size], labels: [Text]) -> List<Node>
   proved require are_nodes_of_frames(layout, node_of_frame)
   claim result.size == layout.variants.size
   claim result.sum(node => node.own) == layout.folding.tree.own.sum()
+  claim every id, node in result { shows_variant(node, layout.variants[id], labels) }
   claim every id, node in result { node.inclusive == inclusive_of(layout, node_of_frame, id) }
 
   claim every node in result { node.own <= node.inclusive <= layout.folding.tree.own.sum() }
@@ -156,6 +183,7 @@ fn nodes_of(layout: Layout, node_of_frame: [Size], labels: [Text]) -> List<Node>
   var nodes = List<Node>()
   for id, variant in layout.variants {
     invariant nodes.size == id and nodes.sum(node => node.own) == own[..id].sum()
+    invariant every i in 0..id { shows_variant(nodes[i], layout.variants[i], labels) }
 
     function = functions[variant.function]
     label = labels[variant.function]
@@ -183,8 +211,12 @@ fn nodes_of(layout: Layout, node_of_frame: [Size], labels: [Text]) -> List<Node>
 }
 
 fn calls_between(tree: CallTree, node_of_frame: [Size]) -> List<Call> {
+  claim every call in result { is_made(tree, node_of_frame, call.caller, call.callee) }
+
   var calls = List<Call>(), positions = Map<(Size?, Size), Size>(), call_of_frame = List<Size>()
   for at, frame in tree.frames {
+    invariant every call in calls { is_made(tree, node_of_frame, call.caller, call.callee) }
+
     caller = frame.parent.map(parent => node_of_frame[parent])
     callee = node_of_frame[at]
     position = positions.get_or_insert((caller, callee), calls.size)

@@ -3,7 +3,7 @@ import ./dependence { Via }
 import ./function { Function }
 
 // These stand where a caller or a callee would: the start of the stack, and a function's own code.
-const root_label = "[root]"
+pub const root_label = "[root]"
 pub const self_label = "[self]"
 
 // A label is the function's name, followed by its module if the name is shared.
