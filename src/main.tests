@@ -292,6 +292,34 @@ test "README's example" with scenarios {
   })
 }
 
+test "README's ways from a loss to a split" with scenarios {
+  scenarios.run(main, autostart: false, files: [("page_load.json", example)], () => {
+    lines =
+      run_command("page_load.json --out graphs --split Alloc").stdout.lines().map(line => "{line}")
+    expect lines[6..] == [
+      "inclusive  self  function <- callers",
+      "    1,995     0  RunTask <- Paint",
+      "    1,000   900  Alloc <- Reflow",
+      "      500   420  Alloc <- Paint",
+      "",
+      "Calling context that the graph loses:",
+      "misplaced     of  actual  implied  in           function <- callers",
+      "    1,120  2,400   2,400    1,280  MeasureText  Reflow (innermost) <- Reflow <- Reflow",
+      "",
+    ]
+
+    expect run_command("page_load.json --out graphs --split Reflow").exit_code == 0
+    expect saved_graph("graphs/page_load.graph.json").lost[0].misplaced == 755
+
+    write_file("c.json", recording_text([
+      "main Layout Block Layout Text 6",
+      "main Layout Table Layout 4",
+    ]))
+    expect run_command("c.json -o out").stdout.contains("  Layout (innermost) <- Table\n")
+    expect run_command("c.json -o out --split Layout").stdout.contains("No lost calling context")
+  })
+}
+
 test "each option reaches the graph or the report" with scenarios {
   with_tool(() => {
     write_file("c.json", recording_text([
