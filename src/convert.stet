@@ -62,6 +62,10 @@ pub fn convert(recording: Recording, limits: Limits) -> Graph {
 fn graph_of(profile: Profile, limits: Limits) -> Graph {
   claim fails == (limits.max_nodes < Request.of(profile, limits).least_nodes(profile))
   claim if succeeds {
+    result.lost.size <= 2 * limits.max_nodes and every loss in result.lost { loss.via.size <= 64 }
+  }
+
+  claim if succeeds {
     every call in result.calls { goes_by_caller(result.nodes, call) }
   }
 

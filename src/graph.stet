@@ -58,6 +58,8 @@ pub Node is Json { own as "self" }
 pub fn Graph.of(profile: Profile, layout: Layout, limits: Limits) -> Graph {
   claim result.nodes.size == layout.variants.size
   claim result.nodes.sum(node => node.own) == layout.folding.tree.own.sum()
+  claim result.lost.size <= layout.variants.size + limits.max_nodes
+  claim every loss in result.lost { loss.via.size <= 64 }
   claim result.samples == layout.folding.tree.own.sum()
   claim every node in result.nodes { node.own <= node.inclusive <= result.samples }
   claim every id, variant in layout.variants {
