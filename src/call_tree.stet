@@ -230,13 +230,10 @@ pub fn CallTree.innermost_by_key(
 
   prove every function: Int {
     every key in 0..key_count { @samples_within(keys, key, function, 0, @frames.size) == 0 }
-  } by {
-    none_within(self, keys, key, function, @frames.size)
   }
 
   var counts = List.filled(key_count, 0)
   for at, outer in @outer_calls(function_count) {
-    invariant counts.size == key_count
     invariant every function: Int {
       every key in 0..key_count {
         if @is_key_of(keys, key, function) {
@@ -272,7 +269,6 @@ fn CallTree.outer_calls(self, function_count: Size) -> List<Size?> {
 
   var outer_calls = List<Size?>(), latest = List<Size?>.filled(function_count, none)
   for at, frame in @frames {
-    invariant outer_calls.size == at and latest.size == function_count
     invariant every i in 0..at {
       (outer_calls[i] else -1) == @innermost_call(@frames[i].function, i, i)
     }

@@ -43,7 +43,6 @@ pub fn make_copies(
 
   while most_wanted(wanted) is some(at) {
     invariant share_out(variants, contexts) and follow_callers(variants, contexts)
-    invariant are_marked(variants, splits)
 
     room_left = room - (variants.size - required_count)
     via = wanted[at]?.via else panic("it's wanted")
@@ -148,7 +147,6 @@ fn add_members(edit variants: [Variant], contexts: [Context], function_count: Si
 
   is_split = variants[..function_count].map(variant => variant.is_split)
   for at, context in contexts {
-    invariant every i, variant in old variants { variants[i].is_like(variant) }
     invariant follow_callers(variants, contexts)
 
     var position = context.function

@@ -185,7 +185,6 @@ fn nodes_of(layout: Layout, node_of_frame: [Size], labels: [Text]) -> List<Node>
   var nodes = List<Node>()
   for id, variant in layout.variants {
     invariant nodes.size == id and nodes.sum(node => node.own) == own[..id].sum()
-    invariant every i in 0..id { shows_variant(nodes[i], layout.variants[i], labels) }
 
     function = functions[variant.function]
     label = labels[variant.function]

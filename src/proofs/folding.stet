@@ -13,6 +13,7 @@ proof fn kept_are_distinct(
   require is_permutation(optional, costs.filter(cost => not is_required(cost.function, requested)))
   claim (required + optional[..kept_count]).all_distinct(cost => cost.function)
 
+  // Sorting the optional functions repeats none of them.
   permutation_distinct(
     optional,
     costs.filter(cost => not is_required(cost.function, requested)),

@@ -1,13 +1,6 @@
 // Why `CallTree.innermost_by_key` gives each sample to a function's innermost call.
 part of call_tree
 
-proof fn none_within(tree: CallTree, keys: [Size], key: Int, function: Int, frame_count: Int) {
-  decreases frame_count
-  claim tree.samples_within(keys, key, function, 0, frame_count) == 0
-
-  if frame_count > 0 { none_within(tree, keys, key, function, frame_count - 1) }
-}
-
 // All that a frame leads to has the same calls further out.
 proof fn same_outer_call(tree: CallTree, function: Int, at: Int, frame: Int, call_count: Int) {
   require leads_to(tree.frames, at, frame), 0 <= call_count <= at
@@ -69,7 +62,6 @@ pub proof fn own_is_within(
   last = frame_count - 1
   own_is_within(tree, keys, key, function, last)
   runs_nest(tree, last)
-  prove if keys[last] == key { tree.is_call_around(function, last, last) }
 }
 
 // True if the call is one of the function's before `at`, and its later ones have ended by then.

@@ -87,10 +87,6 @@ proof fn only_node(layout: Layout, keys: [Size], query: Query, frame: Int, node:
   if call >= 0 {
     callers_count_too(tree.frames, layout.folding.functions, query, call, frame)
   }
-
-  if counting_frame(tree.frames, layout.folding.functions, query, frame) is some(found) {
-    prove tree.is_call_around(function, found, frame)
-  }
 }
 
 proof fn shares_of_frame(layout: Layout, keys: [Size], query: Query, frame: Int) {

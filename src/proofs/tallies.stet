@@ -43,7 +43,4 @@ proof fn one_count_changed(
 // A function that wasn't sampled has no samples.
 pub proof fn absent_has_none(tree: CallTree, functions: [Function], query: Query) {
   claim functions.has(query.function) or tree.samples_for(functions, query) == 0
-
-  if functions.has(query.function) { return }
-  prove every at in 0..tree.own.size { not frame_counts(tree.frames, functions, query, at) }
 }
