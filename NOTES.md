@@ -1,20 +1,16 @@
 # Notes
 
 ## Open questions
-- With `f` split and recursive, does the copy `g <- f <- b` mean that `b` called the `f` that called
-  `g`, or the outermost `f`? I took the first, so that the copy is called by the node `f <- b`. An
-  `outermost` loss's `via` still means the second, as the ticket says.
-- Should an outer call of a split node be compared with its calls at other depths? As before, it's
-  only compared with calls that have its number, and splitting can put those in other nodes. So with
-  `f` split, the stacks `a f p f x f` and `b p f y f` report no loss, though `f <- p` calls `x` in
-  one and `y` in the other. Rule 6 may want that reported, but it would take a new kind of loss.
+- Should `--fold` also fold a module's unknown code? The ticket says that the module's code goes into
+  `[other]`, but doesn't name rule 3, which keeps unknown addresses visible under their module. I kept
+  rule 3, so the node `[unknown in MODULE]` stays, and only the module's named functions are folded.
 
 ## Rules that must always hold
 1. The functions' own sample counts add up exactly to the recording's total.
 2. Recursion never counts one sample twice toward a function's inclusive cost, even when that
    function is kept as several copies.
 3. Unknown addresses stay visible under their module.
-4. A graph never has more nodes than its limit, whatever I name.
+4. A graph never has more nodes than its limit, whatever I name or fold.
 5. A worker's samples count toward the code that launched its task.
 6. The report tells me which callers a function behaves most differently for, if the graph hides it.
    A folded function's loss may only be counted, but every loss that's found is listed or counted.
@@ -26,10 +22,16 @@
 12. A split function's copy holds exactly its caller's calls.
 13. Keeping or splitting never changes what a function's nodes add up to, self or inclusive.
 14. No node's `self` exceeds its `inclusive`.
+15. Folding a module never changes what a function that's still shown adds up to, self or inclusive.
 
 ## Other rules
 - Functions are ranked by inclusive samples, then by their own samples, then by module and name.
-- A single minor function keeps its name if it fits, since folding it would save nothing.
+- A single minor function keeps its name if it fits, since folding it would save nothing. But if
+  `--fold` folds anything, `[other]` is there anyway, and it's folded too.
+- `--fold` folds all of a module's functions, however costly, except those that `--keep` and `--split`
+  call for. If it leaves none to fold, the graph is the same as without it.
+- A MODULE matches if any of its code is on a sample's joined stack, even if that's all unknown or
+  kept. It matches every module with that name, and code that's in no module can't be named.
 - A run of folded frames, or of one module's unknown frames, is one frame, unless a task was
   launched inside it.
 - A function is identified by its module's name and its own, so two with the same names are one.
@@ -41,10 +43,13 @@
 - The required minimum of nodes is one for each module's unknown code, those that `--keep` and
   `--split` call for, and one more if any function is left. A recording whose minimum is over the
   node limit is refused, and the message names the smallest limit that would do.
-- A NAME is the argument after its option, even if it starts with a dash, as `-[View draw]` does.
+- A NAME or a MODULE is the argument after its option, even if it starts with a dash, as
+  `-[View draw]` does.
 - A NAME is compared with names, and not with labels, so a label's added `'` matches nothing. A real
   function that's named `[other]` does match, and so does `[no stack]`.
 - A sample counts once toward a caller's share of a split function, however often it has that call.
+- With `f` split and recursive, the copy `g <- f <- b` means that `b` called the `f` that called `g`.
+  In an `outermost` loss's `via`, it means that `b` called the outermost `f`.
 - A repeated task id refuses the recording, and so does a cycle of tasks that a sample leads to.
 - A sample with an empty stack counts toward a function called `[no stack]`.
 - A file that's in a graph's place is only replaced if it reads as a graph. Any other is kept, even
