@@ -1,4 +1,4 @@
-// Folds a profile's minor functions together, into one called [other].
+// Folds a profile's minor functions and unwanted modules into one called [other].
 part proofs/folding
 
 import json { Json }
@@ -27,15 +27,30 @@ pub fn is_required(function: Function, requested: Set<Function>) -> Bool {
   function.kind is :unknown or requested.has(function)
 }
 
+// A function of one of these modules is folded whatever it costs, unless it's required.
+fn is_unwanted(function: Function, requested: Set<Function>, modules: Set<Text>) -> Bool {
+  function.module is some(module) and modules.has(module) and not is_required(function, requested)
+}
+
+fn is_optional(function: Function, requested: Set<Function>, modules: Set<Text>) -> Bool {
+  not is_required(function, requested) and not is_unwanted(function, requested, modules)
+}
+
 // The fewest functions that a profile can be folded into.
 pub fn least_room(profile: Profile, requested: Set<Function>) -> Int {
   required = profile.functions.count(function => is_required(function, requested))
   required + if required < profile.functions.size { 1 } else { 0 }
 }
 
-// Keeps the required functions, and then the costliest that fit in `room` and are on at least
-// `min_samples` stacks.
-pub fn fold(profile: Profile, requested: Set<Function>, room: Int, min_samples: Int) -> Folding {
+// Keeps the required functions, and then the costliest outside `modules` that fit in `room` and are
+// on at least `min_samples` stacks.
+pub fn fold(
+  profile: Profile,
+  requested: Set<Function>,
+  modules: Set<Text>,
+  room: Int,
+  min_samples: Int,
+) -> Folding {
   require room >= least_room(profile, requested)
   claim result.functions.size <= room
   claim result.tree.own.sum() == profile.tree.own.sum()
@@ -55,19 +70,21 @@ pub fn fold(profile: Profile, requested: Set<Function>, room: Int, min_samples: 
 
   costs = costs_of(profile)
   required = costs.filter(cost => is_required(cost.function, requested))
-  optional = costliest_first(costs.filter(cost => not is_required(cost.function, requested)))
+  unwanted = costs.filter(cost => is_unwanted(cost.function, requested, modules))
+  optional = costliest_first(costs.filter(cost => is_optional(cost.function, requested, modules)))
   major_count = optional.count(cost => cost.inclusive >= min_samples)
-  kept_count = how_many_to_keep(optional.size, major_count, room - required.size)
+  kept_count = how_many_to_keep(optional.size, major_count, unwanted.size, room - required.size)
+  folded = unwanted + optional[kept_count..]
 
-  proof kept_are_distinct(costs, requested, required, optional, kept_count)
+  proof kept_are_distinct(costs, requested, modules, required, optional, kept_count)
   kept = required + optional[..kept_count]
   var functions = ranking(kept)
   prove not functions.has(other)
   prove every cost in costs {
-    kept.has(cost) or (cost.function.kind is :function and kept_count < optional.size)
+    kept.has(cost) or (cost.function.kind is :function and not folded.is_empty())
   }
 
-  if kept_count < optional.size { functions.push(other) }
+  if not folded.is_empty() { functions.push(other) }
 
   prove every cost in costs { functions.has(cost.function) or functions.last() == other }
   prove every function in profile.functions {
@@ -75,13 +92,7 @@ pub fn fold(profile: Profile, requested: Set<Function>, room: Int, min_samples: 
   }
 
   (tree, frame_of) = fold_tree(profile, functions)
-  Folding {
-    functions,
-    tree,
-    folded: by_module(optional[kept_count..]),
-    ranked: ranking(costs),
-    frame_of,
-  }
+  Folding { functions, tree, folded: by_module(folded), ranked: ranking(costs), frame_of }
 }
 
 pub spec fn is_kept(function: Function, kept: [Function]) -> Bool {
@@ -123,9 +134,9 @@ fn costliest_first(costs: [Cost]) -> List<Cost> {
   })
 }
 
-fn how_many_to_keep(count: Size, major_count: Size, room: Int) -> Size {
-  // Folding one function alone would lose its name and save nothing.
-  if count <= room and count - major_count <= 1 { return count }
+fn how_many_to_keep(count: Size, major_count: Size, unwanted_count: Size, room: Int) -> Size {
+  // Unless [other] is there anyway, folding one function would lose its name and save nothing.
+  if unwanted_count == 0 and count <= room and count - major_count <= 1 { return count }
   min(major_count, room - 1)
 }
 

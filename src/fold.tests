@@ -1,7 +1,12 @@
 import ./sketch { recording_of, stacks_in }
 
-fn folding_of(lines: [Str], room: Int = 100, min_samples: Int = 0) -> Folding {
-  fold(Profile.of(recording_of(lines)), Set(), room, min_samples)
+fn folding_of(
+  lines: [Str],
+  room: Int = 100,
+  min_samples: Int = 0,
+  modules: [Text] = [],
+) -> Folding {
+  fold(Profile.of(recording_of(lines)), Set(), Set.of(modules), room, min_samples)
 }
 
 fn stacks_of(folding: Folding) -> List<Text> { stacks_in(folding.tree, folding.functions) }
@@ -34,4 +39,21 @@ test "recursion doesn't make a function look costlier" {
 test "unknown code is kept, however small" {
   folding = folding_of(["main ?gl 1", "main ?net 1", "main hot 98"], room: 3, min_samples: 50)
   expect stacks_of(folding) == ["[other] 98", "[other] ?gl 1", "[other] ?net 1"]
+}
+
+test "a module's function is folded even if it's alone, and takes a single minor one with it" {
+  expect stacks_of(folding_of(["a 2", "b@gl 9"], modules: ["gl"])) == ["a 2", "[other] 9"]
+  expect stacks_of(folding_of(["a 2", "b@gl 9", "c 1"], min_samples: 2, modules: ["gl"]))
+    == ["a 2", "[other] 10"]
+}
+
+test "a folded module's unknown code is kept" {
+  folding = folding_of(["main draw@gl ?gl 5", "main ?gl draw@gl 3"], modules: ["gl"])
+  expect stacks_of(folding) == ["main [other] ?gl 5", "main ?gl [other] 3"]
+  expect folding.folded == [FoldedCode { module: "gl", functions: 1, own: 3 }]
+}
+
+test "a single minor function keeps its name if the modules have nothing to fold" {
+  folding = folding_of(["a ?gl 9", "b 1", "5"], min_samples: 2, modules: ["gl", "net", ""])
+  expect stacks_of(folding) == ["a ?gl 9", "b 1", "[no stack] 5"]
 }

@@ -4,7 +4,7 @@ import ./recording { Address }
 pub type Kind =
   | function
   | unknown  // all of one module's addresses that no table names
-  | other    // the minor functions, once they're folded together
+  | other    // the functions that are folded together
 
 pub data Function { name: Text, module: Text?, kind: Kind }
 

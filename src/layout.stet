@@ -21,6 +21,7 @@ pub data Limits {
   max_copies: CopyLimit? = none,
   keep: List<Text> = [],   // the names of functions that are never folded
   split: List<Text> = [],  // and of those that also get a copy for each caller
+  fold: List<Text> = [],   // the names of modules whose other functions are always folded
 }
 
 // There's a node for each variant.
@@ -76,7 +77,7 @@ fn lay_out(profile: Profile, limits: Limits, request: Request, room_for_function
   claim result.shows_required(profile, request) and result.keeps_counts(profile)
 
   min_samples = limits.min_samples(profile.tree.total())
-  folding = fold(profile, request.kept, room_for_functions, min_samples)
+  folding = fold(profile, request.kept, Set.of(limits.fold), room_for_functions, min_samples)
   function_count = folding.functions.size
   splits = request.splits_among(profile, folding.functions)
   split = Set.of(splits.map(each => each.function))

@@ -39,6 +39,7 @@ data Options {
   min_percent: Percent = 0.1,  // the smallest share of the samples for a node or a folded loss
   keep: List<cli.AnyText>,     // never fold the functions with this name
   split: List<cli.AnyText>,    // keep them, and give them a copy for each direct caller
+  fold: List<cli.AnyText>,     // fold this module's functions into [other], however costly
   replace: Bool,               // replace a graph even if it was made from another recording
   top: RowLimit = 10,          // the most rows to print in each table
 }
@@ -47,7 +48,8 @@ Options is cli.Cli {
   recordings as "RECORDING",
   out as "-o --out FOLDER",
   keep as "--keep NAME",
-  split as "--split NAME"
+  split as "--split NAME",
+  fold as "--fold MODULE"
 }
 
 type Files = List<cli.File> where it.size > 0
@@ -112,6 +114,7 @@ fn convert_file(file: cli.File, options: Options) {
     max_copies: options.max_copies,
     keep: options.keep.map(name => name.text()),
     split: options.split.map(name => name.text()),
+    fold: options.fold.map(name => name.text()),
   }
 
   (recording, hash) = read_recording(file)

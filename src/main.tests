@@ -583,3 +583,112 @@ test "one module's function is split, and its outer call has a loss" with scenar
       == CommandResult { stdout: expected }
   })
 }
+
+// Checks the whole report of one recording, after its title.
+fn expect_report(lines: List<Str>, options: Str, expected: Str) {
+  with_tool(() => {
+    expect run_on([("c.json", lines)], options)
+      == CommandResult { stdout: "c.json -> c.graph.json\n{expected}\n\n" }
+  })
+}
+
+test "a module is folded however costly it is, and what it calls is kept" with scenarios {
+  lines: List<Str> = [
+    "main qsort@libc merge@libc compare 500",
+    "main qsort@libc merge+swap@libc 300",
+    "main qsort@libc 200",
+  ]
+  expected = """
+    1,000 samples in 3 nodes
+    Folded into [other]: 3 functions, 500 self samples
+
+    No lost calling context was found.
+    """
+  expect_report(lines, "--fold libc", expected)
+}
+
+test "the room that a folded module frees goes to other functions" with scenarios {
+  lines: List<Str> = [
+    "main parse read@libc sys@libc 400",
+    "main read@libc sys@libc 300",
+    "main layout 150",
+    "main paint 100",
+    "main idle 30",
+    "main log 20",
+  ]
+  expected = """
+    1,000 samples in 5 nodes
+    Folded into [other]: 4 functions, 750 self samples
+
+    No lost calling context was found.
+    """
+  expect_report(lines, "--fold libc --max-nodes 5 --max-copies 0", expected)
+}
+
+test "what --keep and --split call for is kept in a folded module" with scenarios {
+  lines: List<Str> = [
+    "main malloc@libc grow@libc mmap@libc 400",
+    "main qsort@libc merge@libc compare 350",
+    "main find compare 250",
+  ]
+  expected = """
+    1,000 samples in 7 nodes
+    Folded into [other]: 3 functions, 400 self samples
+
+    Copies that keep their callers apart:
+    inclusive  self  function <- callers
+          350   350  compare <- merge
+          250   250  compare <- find
+
+    Calling context that the graph loses:
+    misplaced   of  actual  implied  in     function <- callers
+          187  350     350      163  merge  [other] <- main
+    """
+  expect_report(lines, "--fold libc --keep malloc --split compare --max-copies 0", expected)
+}
+
+test "[other] gets automatic copies when it holds a module" with scenarios {
+  lines: List<Str> = [
+    "main a qsort@libc merge@libc byName 60",
+    "main b qsort@libc merge@libc bySize 40",
+  ]
+  expected = """
+    100 samples in 7 nodes
+    Folded into [other]: 2 functions, 0 self samples
+
+    Copies that keep their callers apart:
+    inclusive  self  function <- callers
+           40     0  [other] <- b
+
+    No lost calling context was found.
+    """
+  expect_report(lines, "--fold libc", expected)
+}
+
+test "a folded module's functions keep their labels and losses" with scenarios {
+  lines: List<Str> = [
+    "main a init@libc fast@libc 60",
+    "main b init@libc slow@libc 40",
+    "main init 10",
+  ]
+  expected = """
+    110 samples in 5 nodes
+    Folded into [other]: 3 functions, 100 self samples
+
+    Calling context that the graph loses:
+    misplaced  of  actual  implied  in    function <- callers
+           24  40      40       16  slow  init (libc) <- b
+    """
+  expect_report(lines, "--fold libc", expected)
+}
+
+test "every module may be folded" with scenarios {
+  lines: List<Str> = ["main draw memcpy@libc 70", "main post => worker@libc job 30"]
+  expected = """
+    100 samples in 1 node
+    Folded into [other]: 6 functions, 100 self samples
+
+    No lost calling context was found.
+    """
+  expect_report(lines, "--fold app --fold libc --max-copies 0", expected)
+}

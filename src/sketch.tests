@@ -7,13 +7,16 @@ table Library | start: u64 {
   gl          | 0x2000
   net         | 0x3000
   app         | 0x1000
+  libc        | 0x4000
+  libm        | 0x5000
 }
 
 const slot_size = 0x10
 
 // Each line is a stack, outermost frame first, and its count, as in "main paint+blend 3".
 // - "paint+blend" is an address in `paint`, where `blend` is inlined. Both are in the module "app".
-// - "init@gl" is a function of the module "gl" or "net". It can't be the first one that's named.
+// - "init@gl" is a function of another Library. One of "gl" or "net" can't be the first that's
+//   named.
 // - "?gl" and "?net" are unknown addresses in those modules, and "?" is in no module.
 // - "main post => loop job" is a worker's stack, "loop job", in a task that "main post" launched.
 pub fn recording_of(lines: [Str]) -> Recording {
