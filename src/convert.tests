@@ -3,8 +3,8 @@ import ./drawn { draw_recording }
 import ./layout { Percent }
 import ./model { expect_matches_model, function_of, functions_in, plain_labels, root }
 import ./plain_choices {
-  Choice, direct_callers, fewest_nodes, inclusive, is_worth_a_node, never_folded, own,
-  plain_choices,
+  Choice, always_folded, direct_callers, fewest_nodes, inclusive, is_worth_a_node, never_folded,
+  own, plain_choices,
 }
 import ./plain_stacks { Stack, plain_stacks }
 import ./recording { Invalid }
@@ -149,9 +149,13 @@ fn expect_rules_hold(take recording: Recording, limits: Limits) {
   expect graph.nodes.all(node => node.own <= node.inclusive)
   expect_copies_hold_their_calls(graph, stacks)
 
-  // No function is folded while a cheaper one is kept unasked, or while it's worth a free node.
   kept = graph.nodes.filter(node => node.kind is :function).map(node => function_of(node))
+  away = always_folded(stacks, limits)
+  expect not kept.any(function => away.has(function))
+
+  // No other is folded while a cheaper one is kept unasked, or while it's worth a free node.
   for function in recorded.filter(each => each.kind is :function and not kept.has(each)) {
+    if away.has(function) { continue }
     cost = inclusive(stacks, function)
     expect kept.all(each => required.has(each) or inclusive(stacks, each) >= cost)
     expect graph.nodes.size == limits.max_nodes or not is_worth_a_node(cost, stacks, limits)
@@ -334,6 +338,64 @@ test "and that of one with many minor callers, which may be folded together" (se
     min_percent: Percent.units(rng.below(20_000)),
     split: ["f"] + draw_names(edit rng, ["g", "x", "m0"]),
   })
+}
+
+test "a drawn recording's graph matches the model, whatever is folded" (seed: u64) {
+  var rng = random.new(seed)
+  limits = draw_limits(edit rng, ["a", "b", "c (gl)", "d (app)", "[other]"])
+  fold = draw_names(edit rng, ["app", "gl", "net", "a", ""])
+  expect_rules_hold(draw_recording(edit rng), Limits { ..limits, fold })
+}
+
+// The libraries call back into the app and into each other, and one has unknown code too.
+fn draw_library_calls(edit rng: Rng) -> Recording {
+  words = ["a", "b", "c", "d", "a@gl", "e@gl", "f+e@gl", "g@net", "h@net", "?gl", "=> e@gl", "=> b"]
+  sketches = List.filled_by(4 + rng.below(16), _ => {
+    "m{rng.below(4)} {draw_words(edit rng, words)}{draw_words(edit rng, words)}{1 + rng.below(50)}"
+  })
+
+  recording_of(sketches.map(sketch => sketch[..]))
+}
+
+test "so does that of one whose stacks go in and out of a folded module" (seed: u64) {
+  var rng = random.new(seed)
+  limits = draw_limits(edit rng, ["a", "a (app)", "e", "g", "absent", "gone"])
+  fold = draw_names(edit rng, ["app", "gl", "net"]) + ["gl"]
+  expect_rules_hold(draw_library_calls(edit rng), Limits { ..limits, fold })
+}
+
+// This doesn't use the model.
+test "folding a module changes no count of a function that's still shown" (seed: u64) {
+  var rng = random.new(seed)
+  recording = draw_library_calls(edit rng)
+  limits = Limits { max_nodes: 999, min_percent: 0, split: draw_names(edit rng, ["a", "b", "e"]) }
+  whole = convert(recording, limits)
+  folded = convert(recording, Limits { ..limits, fold: [["app", "gl", "net"][rng.below(3)]] })
+  for node in folded.nodes.filter(node => node.kind is not :other) {
+    before = whole.nodes.filter(each => function_of(each) == function_of(node))
+    after = folded.nodes.filter(each => function_of(each) == function_of(node))
+    expect after.sum(each => each.own) == before.sum(each => each.own)
+    expect after.sum(each => each.inclusive) == before.sum(each => each.inclusive)
+  }
+}
+
+test "a single minor function keeps its name if all of a folded module is kept" {
+  lines = ["main draw@gl 99", "tiny 1"]
+  limits = Limits { max_nodes: 9, min_percent: 5, fold: ["gl"] }
+  expect names(lines, limits) == ["main", "[other]"]
+  expect names(lines, Limits { ..limits, keep: ["draw"] }) == ["draw", "main", "tiny"]
+}
+
+test "a folded module's function is only kept for a split if it gets a copy" {
+  limits = Limits { max_nodes: 9, min_percent: 10, split: ["f"], fold: ["gl"] }
+  expect names(["main a@gl f 95", "main b@gl f 5"], limits) == ["f", "f", "main", "a", "[other]"]
+}
+
+test "the room that a folded module frees can go to a copy" {
+  lines = ["a f 60", "f x 40", "p@gl q@gl 30"]
+  limits = Limits { max_nodes: 5, min_percent: 0 }
+  expect names(lines, limits) == ["f", "a", "x", "q", "p"]
+  expect names(lines, Limits { ..limits, fold: ["gl"] }) == ["f", "f", "a", "x", "[other]"]
 }
 
 const split_f = Limits { max_nodes: 99, min_percent: 10, split: ["f"] }

@@ -39,6 +39,13 @@ pub fn never_folded(stacks: [Stack], limits: Limits) -> List<Function> {
   })
 }
 
+pub fn always_folded(stacks: [Stack], limits: Limits) -> List<Function> {
+  required = never_folded(stacks, limits)
+  functions_in(stacks).filter(function => {
+    limits.fold.any(module => module == function.module) and not required.has(function)
+  })
+}
+
 // The nodes that a function has if it's kept, apart from automatic copies.
 fn vias_of(stacks: [Stack], limits: Limits, function: Function) -> List<List<Text>> {
   if not is_named(function, limits.split) { return [[]] }
@@ -136,7 +143,9 @@ fn functions_to_keep(stacks: [Stack], limits: Limits, room: Int) -> List<Functio
     required.has(function) or is_worth_a_node(inclusive(stacks, function), stacks, limits)
   })
 
-  if all.size <= room and kept.size >= all.size - 1 { return all }
+  away = always_folded(stacks, limits)
+  if away.is_empty() and all.size <= room and kept.size >= all.size - 1 { return all }
+  kept.retain(function => not away.has(function))
   while kept.size >= room {
     kept.remove(kept.find_last_where(function => not required.has(function)) else panic("no room"))
   }
