@@ -121,7 +121,7 @@ fn convert_file(file: cli.File, options: Options) {
   graph = Graph { ..convert(recording, limits), source: file.text(), sha256: hash }
   save(graph, options.out.path(), graph_name(file), options.replace)
   title = "{file.text()} -> {graph_name(file)}"
-  Console.print(report(graph, title, options.top, limits.keep + limits.split))
+  Console.print(report(graph, title, options.top, limits.keep + limits.split, limits.fold))
 }
 
 fn report_error(message: Str) -> u8 { io.report(1, "callgraph: {system.unquoted_line(message)}") }

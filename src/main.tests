@@ -692,3 +692,63 @@ test "every module may be folded" with scenarios {
     """
   expect_report(lines, "--fold app --fold libc --max-copies 0", expected)
 }
+
+test "each recording folds its own modules, and says which it lacks" with scenarios {
+  recordings: List<(Str, List<Str>)> = [
+    ("lone.json", ["main sin@libm 6000", "main 3999", "main tiny 1"]),
+    ("absent.json", ["main draw 6000", "main 3999", "main tiny 1"]),
+  ]
+  expected = """
+    lone.json -> lone.graph.json
+    10,000 samples in 2 nodes
+    Folded into [other]: 2 functions, 6,001 self samples
+
+    No lost calling context was found.
+
+    absent.json -> absent.graph.json
+    10,000 samples in 3 nodes
+    No module matches: libm
+
+    No lost calling context was found.
+
+
+    """
+  with_tool(() => {
+    expect run_on(recordings, "--fold libm") == CommandResult { stdout: expected }
+  })
+}
+
+test "a module's name is taken whole, and those that match nothing are listed" with scenarios {
+  lines: List<Str> = ["main memcpy@libc 50", "main sin@libm 30", "main 20"]
+  options = "--fold gl --fold libc --fold Libc --fold lib --fold gl --fold libc,libm --fold main"
+  expected = """
+    100 samples in 3 nodes
+    Folded into [other]: 1 function, 50 self samples
+    No function matches: gone
+    No module matches: Libc
+    No module matches: gl
+    No module matches: lib
+    No module matches: libc,libm
+    No module matches: main
+
+    No lost calling context was found.
+    """
+  expect_report(lines, "{options} --keep gone", expected)
+}
+
+test "a module matches even if its code is all unknown, kept or in a launcher" with scenarios {
+  lines: List<Str> = ["main ?gl 5", "main sin@libm 3", "post@libc => job 2", "? 1"]
+  options = "--fold gl --fold libm --keep sin --fold libc --fold '' --fold -o --fold '\u{1b}'"
+  expected = """
+    11 samples in 6 nodes
+    Folded into [other]: 1 function, 0 self samples
+    Unknown in no module: 1 address, 1 self sample
+    Unknown in gl: 1 address, 5 self samples
+    No module matches:{" "}
+    No module matches: \u{fffd}
+    No module matches: -o
+
+    No lost calling context was found.
+    """
+  expect_report(lines, options, expected)
+}

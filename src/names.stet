@@ -1,4 +1,4 @@
-// Matches the names that --keep and --split are given with functions.
+// Matches the names that --keep and --split are given with functions, and --fold's with modules.
 import system
 import ./function { Function }
 import ./meaning { is_named }
@@ -12,10 +12,14 @@ pub fn named_functions(functions: [Function], names: [Text]) -> Set<Function> {
   Set.of(functions.filter(function => names_of(function).any(name => wanted.has(name))))
 }
 
-// Returns the names that match none of the functions, once each and in byte order.
+// Returns the names that match none of the functions.
 pub fn unmatched_names(functions: [Function], names: [Text]) -> List<Text> {
-  known = Set.of(functions.flat_map(function => names_of(function)))
-  Set.of(names).difference(known).keys().sorted_by(name => system.raw_name_bytes(name))
+  names_not_in(functions.flat_map(function => names_of(function)), names)
+}
+
+// Returns the names that aren't `known`, once each and in byte order.
+pub fn names_not_in(known: [Text], names: [Text]) -> List<Text> {
+  Set.of(names).difference(Set.of(known)).keys().sorted_by(name => system.raw_name_bytes(name))
 }
 
 // These aren't labels, which depend on the other functions that a recording happens to have.

@@ -5,21 +5,27 @@ import ./dependence { callers_always_followed }
 import ./graph { Graph, Node }
 import ./labels { self_label }
 import ./losses { Loss, callers_at_each_end }
-import ./names { unmatched_names }
+import ./names { names_not_in, unmatched_names }
 
 pub type RowLimit = Int where it >= 1
 
-// `names` are those that the graph was made with.
-pub fn report(graph: Graph, title: Str, top: RowLimit, names: [Text] = []) -> Text {
+// `names` and `modules` are those that the graph was made with.
+pub fn report(
+  graph: Graph,
+  title: Str,
+  top: RowLimit,
+  names: [Text] = [],
+  modules: [Text] = [],
+) -> Text {
   sections = [
-    summary(graph, title, names),
+    summary(graph, title, names, modules),
     copies(graph, top),
     losses(graph, top) + omissions(graph),
   ]
   sections.filter(section => not section.is_empty()).join("\n")
 }
 
-fn summary(graph: Graph, title: Str, names: [Text]) -> Text {
+fn summary(graph: Graph, title: Str, names: [Text], modules: [Text]) -> Text {
   var lines: List<Text> = [
     title,
     "{samples(graph.samples)} in {counted(graph.nodes.size, "node", "nodes")}",
@@ -45,6 +51,11 @@ fn summary(graph: Graph, title: Str, names: [Text]) -> Text {
   for name in unmatched_names(graph.nodes.map(node => node.function()), names) {
     lines.push("No function matches: {name}")
   }
+
+  // All sampled code either has a node or is counted under its module in `folded`.
+  sampled =
+    graph.nodes.filter_map(node => node.module) + graph.folded.filter_map(code => code.module)
+  for module in names_not_in(sampled, modules) { lines.push("No module matches: {module}") }
 
   lines.map(line => printf.replace_control_chars(line) + "\n").join("")
 }

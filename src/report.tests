@@ -2,6 +2,7 @@ import random
 import ./convert { convert }
 import ./drawn { draw_recording }
 import ./layout { Limits }
+import ./plain_stacks { plain_stacks }
 import ./sketch { recording_of }
 
 const limits = Limits { max_nodes: 99, min_percent: 1, max_copies: 1 }
@@ -200,4 +201,19 @@ test "a chain of more than 64 callers shows where it was cut" {
   graph = convert(recording, Limits { max_nodes: 500, min_percent: 0.1, max_copies: 0 })
   expect report(graph, "title", top: 9)
     .ends_with("\n        3   4       4        1  y   f <- {expected} <- b\n")
+}
+
+// A drawn recording may have modules and tasks that no sample leads to.
+test "a module is listed as unmatched just if no joined stack has its code" (seed: u64) {
+  var rng = random.new(seed)
+  recording = draw_recording(edit rng)
+  frames = plain_stacks(recording).flat_map(stack => stack.frames)
+  fold: List<Text> = ["app", "gl", "net"]
+  expected = fold
+    .filter(module => not frames.any(frame => frame.function.module == module))
+    .map(module => "No module matches: {module}")
+
+  graph = convert(recording, Limits { ..limits, fold, keep: ["a"] })
+  lines = report(graph, "title", top: 9, modules: fold).lines().map(line => "{line}")
+  expect lines.filter(line => line.starts_with("No module")) == expected
 }
