@@ -79,7 +79,9 @@ for shape, *options in [
     (many_callees,),
     (many_callers,),
     (many_callers, "--split", "f0", *ROOMY),
+    (many_callers, "--fold", "engine", "--keep", "f0"),
     (many_tasks,),
+    (many_tasks, "--fold", "engine"),
     (many_unknown_addresses,),
     (many_modules_that_share_a_name,),
     (many_modules_that_share_a_name, "--split", "init", *ROOMY),

@@ -96,12 +96,23 @@ def busy_engine():
 
     assert {name for name, *_ in split_nodes(graph)} == set(split) and set(kept) <= set(counts)
 
+    # Every second costly function is kept, so the stacks go in and out of [other].
+    kept = ranked[:600:2]
+    named = [f"--keep={name}" for name in kept]
+    graph = convert("busy", tasks, samples, 500, "--fold", "engine", *named)
+    counts = inclusive_by_name(graph)
+    del counts["[other]"]
+    assert counts == {name: expected[name] for name in [*kept, "[unknown in jit]"]}
+    assert [code["functions"] for code in graph["folded"]] == [len(ranked) - len(kept)]
+
 
 def deep_recursion():
     samples = [{"stack": addresses([1, 2] * (5 * SAMPLES))}]
     assert inclusive_by_name(convert("deep", [], samples, 500)) == {"f1": 1, "f2": 1}
     graph = convert("deep", [], samples, 500, "--split", "f1")
     assert split_nodes(graph) == {("f1", "[root]"): 0, ("f1", "f2"): 1}
+    graph = convert("deep", [], samples, 500, "--fold", "engine", "--keep", "f1")
+    assert inclusive_by_name(graph) == {"f1": 1, "[other]": 1}
 
 
 # Each task launches the next, so the joined stacks' total length is quadratic in the file's size.
@@ -117,6 +128,8 @@ def long_chain_of_tasks():
     assert inclusive_by_name(graph) == expected
     graph = convert("chain", tasks, samples, 500, "--split", "f1", "--split", "f2")
     assert split_nodes(graph) == {("f1", "[root]"): 0, ("f1", "f2"): SAMPLES, ("f2", "f1"): SAMPLES}
+    graph = convert("chain", tasks, samples, 500, "--fold", "engine")
+    assert inclusive_by_name(graph) == {"[other]": SAMPLES}
 
 
 busy_engine()
