@@ -3,7 +3,7 @@ import ./call_tree { absent_has_none }
 import ./function { UnknownAddress }
 import ./graph { Graph, goes_by_caller, listed_samples }
 import ./layout { Layout, Limits }
-import ./meaning { Query, is_sampled, recorded_samples, samples_stopped_at }
+import ./meaning { Query, is_function_of, is_sampled, recorded_samples, samples_stopped_at }
 import ./profile { Profile }
 import ./recording { Recording }
 import ./request { Request }
@@ -46,6 +46,15 @@ pub fn convert(recording: Recording, limits: Limits) -> Graph {
     every call in result.calls { goes_by_caller(result.nodes, call) }
   }
 
+  // A folded module's function only has a node if --keep or --split calls for it.
+  claim if succeeds {
+    every node in result.nodes {
+      if is_function_of(node.function(), limits.fold) {
+        limits.names(node.function()) or result.has_copy_for(node)
+      }
+    }
+  }
+
   // Each unknown address on a sample's stack is listed under its module, with its own samples.
   claim if succeeds {
     every unknown: UnknownAddress {
@@ -67,6 +76,14 @@ fn graph_of(profile: Profile, limits: Limits) -> Graph {
 
   claim if succeeds {
     every call in result.calls { goes_by_caller(result.nodes, call) }
+  }
+
+  claim if succeeds {
+    every node in result.nodes {
+      if is_function_of(node.function(), limits.fold) {
+        limits.names(node.function()) or result.has_copy_for(node)
+      }
+    }
   }
 
   claim if succeeds {

@@ -16,6 +16,24 @@ pub data Split { function: Size, vias: List<Via> } where not vias.is_empty()
 // The nodes that split functions have beyond one each.
 pub fn extra_nodes(splits: [Split]) -> Int { splits.sum(split => split.vias.size - 1) }
 
+// True if one of the splits has a copy for this caller.
+pub spec fn splits_for(splits: [Split], caller: Int) -> Bool {
+  any split in splits {
+    any via in split.vias { via is [some(id)] and id == caller }
+  }
+}
+
+// True if the variants have all the nodes that the splits call for.
+pub spec fn carry_out(variants: [Variant], splits: [Split]) -> Bool {
+  every split in splits {
+    every via in split.vias {
+      any variant in variants {
+        variant.is_split and variant.function == split.function and variant.via == via
+      }
+    }
+  }
+}
+
 // Returns each function's original, followed by its copies. At most `room` of those are automatic.
 pub fn make_copies(
   contexts: [Context],
@@ -32,6 +50,7 @@ pub fn make_copies(
 
   claim share_out(result, contexts) and follow_callers(result, contexts)
   claim are_marked(result, splits)
+  claim if splits.all_distinct(split => split.function) { carry_out(result, splits) }
 
   var variants = required_variants(function_count, splits)
   add_members(edit variants, contexts, function_count)
@@ -43,6 +62,7 @@ pub fn make_copies(
 
   while most_wanted(wanted) is some(at) {
     invariant share_out(variants, contexts) and follow_callers(variants, contexts)
+    invariant if splits.all_distinct(split => split.function) { carry_out(variants, splits) }
 
     room_left = room - (variants.size - required_count)
     via = wanted[at]?.via else panic("it's wanted")
@@ -106,6 +126,7 @@ fn required_variants(function_count: Size, splits: [Split]) -> List<Variant> {
   claim every at in 0..function_count { result[at].function == at }
   claim every variant in result { variant.members.is_empty() }
   claim are_marked(result, splits)
+  claim if splits.all_distinct(split => split.function) { carry_out(result, splits) }
 
   var variants =
     List.filled_by(function_count, function => Variant { function, via: [], members: [] })
@@ -114,6 +135,7 @@ fn required_variants(function_count: Size, splits: [Split]) -> List<Variant> {
     invariant every i in 0..function_count { variants[i].function == i }
     invariant every i in function_count..variants.size { variants[i].is_split }
     invariant are_marked(variants, splits[..at])
+    invariant if splits.all_distinct(each => each.function) { carry_out(variants, splits[..at]) }
 
     nodes =
       split.vias.map(via => Variant { function: split.function, via, members: [], is_split: true })

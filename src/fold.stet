@@ -59,6 +59,11 @@ pub fn fold(
   }
 
   claim result.functions.all_distinct(function => function)
+  claim every function in result.functions {
+    if function.module is some(module) and modules.has(module) {
+      profile.functions.has(function) and is_required(function, requested)
+    }
+  }
 
   // Folding changes no count of a function that's kept.
   claim every query: Query {

@@ -76,6 +76,10 @@ pub fn Graph.of(profile: Profile, layout: Layout, limits: Limits) -> Graph {
   }
 
   claim every call in result.calls { goes_by_caller(result.nodes, call) }
+  claim every node in result.nodes {
+    if layout.has_copy_for(node.function()) { result.has_copy_for(node) }
+  }
+
   claim every unknown: UnknownAddress {
     listed_samples(result.unknown, unknown) == profile.unknown.get(unknown)
   }
@@ -141,6 +145,13 @@ spec fn is_copy_for(nodes: [Node], node: Node, caller: Size?) -> Bool {
 
 pub spec fn Graph.shows(self, function: Function) -> Bool {
   function.kind is not :other and any node in @nodes { node.stands_for(function) }
+}
+
+// True if a split function has a copy for this caller.
+pub spec fn Graph.has_copy_for(self, caller: Node) -> Bool {
+  any node in @nodes {
+    node.split is not none and node.via is some([label]) and label == caller.shown_name()
+  }
 }
 
 // What all of a function's nodes add up to.

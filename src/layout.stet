@@ -2,11 +2,11 @@
 import ./call_tree { calling_function }
 import ./contexts { Contexts }
 import ./copies {
-  Variant, extra_nodes, follow_callers, is_member, is_node_for, make_copies, share_out,
+  Variant, extra_nodes, follow_callers, is_member, is_node_for, make_copies, share_out, splits_for,
 }
 import ./fold { Folding, fold, is_kept, is_required, least_room }
 import ./function { Function }
-import ./meaning { Query, is_named }
+import ./meaning { Query, is_function_of, is_named }
 import ./profile { Profile }
 import ./recording { Invalid }
 import ./request { Request }
@@ -49,6 +49,14 @@ pub fn Layout.of(profile: Profile, limits: Limits) -> Layout {
     result.shows_required(profile, Request.of(profile, limits)) and result.keeps_counts(profile)
   }
 
+  claim if succeeds {
+    every function in result.folding.functions {
+      if is_function_of(function, limits.fold) {
+        limits.names(function) or result.has_copy_for(function)
+      }
+    }
+  }
+
   request = Request.of(profile, limits)
   needed = request.least_nodes(profile)
   if limits.max_nodes < needed {
@@ -75,6 +83,17 @@ fn lay_out(profile: Profile, limits: Limits, request: Request, room_for_function
   claim result.variants.size <= limits.max_nodes
   claim result.folding.tree.own.sum() == profile.tree.own.sum()
   claim result.shows_required(profile, request) and result.keeps_counts(profile)
+  claim every function in result.folding.functions {
+    if is_function_of(function, limits.fold) {
+      profile.functions.has(function) and request.kept.has(function)
+    }
+  }
+
+  claim if request.splits.all_distinct(split => split.function) {
+    every id, function in profile.functions {
+      if splits_for(request.splits, id) { result.has_copy_for(function) }
+    }
+  }
 
   min_samples = limits.min_samples(profile.tree.total())
   folding = fold(profile, request.kept, Set.of(limits.fold), room_for_functions, min_samples)
@@ -136,6 +155,13 @@ pub spec fn Layout.places_calls_by_caller(self, node_of_frame: [Size]) -> Bool {
 
 pub spec fn Limits.names(self, function: Function) -> Bool {
   is_named(function, @keep) or is_named(function, @split)
+}
+
+// True if a split function has a copy for this caller.
+pub spec fn Layout.has_copy_for(self, caller: Function) -> Bool {
+  any variant in @variants {
+    variant.is_split and variant.via is [some(id)] and @folding.functions.get(id) == caller
+  }
 }
 
 pub spec fn Layout.keeps_counts(self, profile: Profile) -> Bool {

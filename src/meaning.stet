@@ -14,6 +14,11 @@ pub spec fn is_named(function: Function, names: [Text]) -> Bool {
       or (function.module is some(module) and names.has("{function.name} ({module})")))
 }
 
+// True if the function is in one of the modules, and isn't its unknown code.
+pub spec fn is_function_of(function: Function, modules: [Text]) -> Bool {
+  function.kind is :function and function.module is some(module) and modules.has(module)
+}
+
 // A sample counts once or not at all, however often the function is on its stack.
 pub spec fn recorded_samples(recording: Recording, query: Query) -> Int {
   recording.samples.sum(sample => if sample_counts(recording, sample, query) {

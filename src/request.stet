@@ -1,5 +1,5 @@
 // What --keep and --split ask of one recording's graph.
-import ./copies { Split, extra_nodes }
+import ./copies { Split, extra_nodes, splits_for }
 import ./dependence { Via }
 import ./fold { least_room }
 import ./function { Function }
@@ -14,6 +14,12 @@ pub fn Request.of(profile: Profile, limits: Limits) -> Request {
   claim every function in profile.functions {
     if limits.names(function) { result.kept.has(function) }
   }
+
+  claim every id, function in profile.functions {
+    if result.kept.has(function) { limits.names(function) or splits_for(result.splits, id) }
+  }
+
+  claim result.splits.all_distinct(split => split.function)
 
   var kept = named_functions(profile.functions, limits.keep + limits.split)
   split = named_functions(profile.functions, limits.split)
@@ -36,8 +42,23 @@ pub fn Request.least_nodes(self, profile: Profile) -> Int {
 
 // Returns the splits with the positions that their functions and callers have in `functions`.
 pub fn Request.splits_among(self, profile: Profile, functions: [Function]) -> List<Split> {
+  claim extra_nodes(result) == extra_nodes(@splits)
+  claim if @splits.all_distinct(split => split.function) {
+    result.all_distinct(split => split.function)
+  }
+
+  claim every id, function in profile.functions {
+    if splits_for(@splits, id) {
+      any at in 0..functions.size { functions[at] == function and splits_for(result, at) }
+    }
+  }
+
   var positions = Map<Function, Size>()
-  for at, function in functions { positions[function] = at }
+  for at, function in functions {
+    invariant every each, position in positions { functions.get(position) == each }
+
+    positions[function] = at
+  }
 
   @splits.map(split => {
     Split {
@@ -51,6 +72,8 @@ pub fn Request.splits_among(self, profile: Profile, functions: [Function]) -> Li
 
 // The callers are found before folding, where the minor ones haven't been added together.
 fn splits_of(profile: Profile, functions: Set<Function>, min_samples: Int) -> List<Split> {
+  claim result.all_distinct(split => split.function)
+
   if functions.is_empty() { return [] }
   tree = profile.tree
   is_split = profile.functions.map(function => functions.has(function))
