@@ -269,6 +269,7 @@ fn CallTree.outer_calls(self, function_count: Size) -> List<Size?> {
 
   var outer_calls = List<Size?>(), latest = List<Size?>.filled(function_count, none)
   for at, frame in @frames {
+    // Each frame so far has the nearest call of its function that it's inside.
     invariant every i in 0..at {
       (outer_calls[i] else -1) == @innermost_call(@frames[i].function, i, i)
     }

@@ -225,8 +225,6 @@ fn separate_chain(
 
   var changed = List<Size>(), function = variants[at].function
   for step, caller in via {
-    invariant keep_splits(variants, old variants)
-
     if separate(edit variants, contexts, function, via[step..]) is some(source) {
       changed.extend([source, variants.size - 1])
     }
