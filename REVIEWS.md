@@ -58,3 +58,82 @@ Each of these follows a rule in README.md or NOTES.md, but could hurt a user.
   links in a graph's place, and twelve runs at once for one graph.
 - README.md's examples, the limit of 64 callers, the settled limit on a split node's outer calls, and
   600,000 samples (25 to 61 seconds, by the node limit).
+
+## 2027-01-09, second review, of 69ba419
+The code is the same as in the review above, so that review's bug is still open.
+
+### Bug: a copy can remove a loss from the report, though the graph's calls still lose it
+Convert 100 each of `A lib:f g lib:h x` and `B lib:f g lib:h y` with `--fold lib`.
+
+**The program** makes the copy `[other] <- A`, and says `No lost calling context was found.` But `g`
+is one node. Both `[other]` nodes call it, and it calls each of them in 100 samples. So a viewer that
+follows the calls sends half of `A`'s samples from `g` to the node that calls `y`, and `A` never led
+to `y`. The recursion `A f g f x` and `B f g f y` does the same, with no options.
+
+It also happens with no recursion. Convert these with `--split f`:
+
+| Count | Stack | |
+|-|-|-|
+| 6 | `mN f g x` | for each of `m0` to `m3` |
+| 6 | `kN f g y` | for each of `k0` to `k3` |
+| 2,500 | `kN` | the same |
+
+The graph has the copy `g <- f <- [other]`, and again no loss. But `f` is one node, which calls each
+`g` in 24 samples, so the calls imply that half of `k0`'s go to `x`. They imply just the same with
+`--max-copies 0`, and then the report does list `g <- f <- k0`.
+
+**The right answer** either keeps the callers apart in the shared node too (`g` in the first case, and
+`f` in the second), or lists a loss. SPEC.md's viewer stores only functions and calls, and the command
+has to show what that loses. NOTES.md's rule 6 says the same, and only excuses a report when "copies
+keep the callers apart". README.md lists a loss "for each `node` that hides a dependence", and says
+that the shared callers along a `via` are copied too. The counts are right, and someone who reads the
+copies' names can work out the truth, but the calls don't show it and nothing warns of that.
+
+### Bug: asking to keep everything takes minutes, on an ordinary recording
+Convert the busy recording of test/large.py (100,000 samples, 69 MB) with `--min-percent 0
+--max-nodes 1000000`. I stopped it after 25 minutes, with no graph and nothing printed. It takes 4
+seconds with `--max-copies 0`, and 10, 38 and 88 at `--max-nodes` 20,000, 40,000 and 80,000.
+
+README.md warns of thousands of copies of one function, but it's slow with one copy each too. Take one
+sample each of `A gN x` and `B gN y`, for many `gN`, with the same options. The node limit never
+binds here, so this isn't the first review's bug.
+
+| `gN` | File | CPU seconds | With `--max-copies 0` |
+|-|-|-|-|
+| 40,000 | 9 MB | 14 | 0.5 |
+| 80,000 | 18 MB | 59 | 1 |
+| 160,000 | 36 MB | 226 | 3 |
+
+**The right answer** is the same graph in seconds, since each copy settles just two samples, and
+README.md says that time grows in step with the callees and callers. Each time here is from one run,
+with up to three others going on four cores.
+
+### For the owner to decide
+These go on from the list above. Each follows a rule in README.md or NOTES.md, but could hurt a user.
+
+7. **A worker's job gets no copy for its launcher if both threads run the same loop,** as a browser's
+   may. With 100 each of `main Run A Post` launching `Worker Run Job x`, and the same with `B` and
+   `y`, the second `Run` counts as recursion. The loss is reported, but splitting `Run`, `Job`,
+   `Worker` and `Post` together doesn't recover it. Without the first `Run`, the copies are made.
+8. **A stripped library ends the copies through it, with no option given.** This is case 2 with
+   libc's code unknown. The loss is reported, but unknown code can't be split. So README.md's advice
+   for a row with one caller doesn't work on `[unknown in jit] <- A`: it gives `No function matches`.
+9. **Two modules with one name mix their unknown addresses, with no warning.** With `jit` at 0x1000
+   and another `jit` at 0x5000, 70 samples at 0x1010 and 30 at 0x5010 become one address, 0x10, with
+   100. That suits a library that's loaded twice, but not two regions of generated code.
+10. **`--split` can lose context that the graph had.** With 100 each of `A p f g x` and `B p f g y`,
+    there's no loss. `--split f` removes the copies, and `g <- f <- p <- A` is reported as lost.
+
+### What else was tried, with no bug found
+- 19,110 random graphs against a separate recount of what the first review left out: each copy's
+  counts, each call's samples, each node's worst loss and its numbers, and `unlisted`. They had
+  recursion, tasks, unknown code and random options, but no inlining. The recount takes the graph's
+  nodes as given, and tells callees apart by function, so it doesn't see the first bug in general.
+- 1,000 more, with totals of exactly 2^63 - 1 or recursion about 64 deep. None had a larger loss than
+  it listed. Graphs with a `cut_short` or a `skipped` were left out.
+- Repeated JSON fields, a byte-order mark, counts that aren't whole, two documents in one file, half a
+  surrogate pair, and odd hex.
+- Names that look like options, repeated options, an `--out` that is blank, a file or a link,
+  and a standard output that's full or closed.
+- Thread pools of 200,000 samples (up to 33 seconds), shared chains of 200 callers, and an event loop
+  of 20,000 tasks that each launch the next.
