@@ -752,3 +752,96 @@ test "a module matches even if its code is all unknown, kept or in a launcher" w
     """
   expect_report(lines, options, expected)
 }
+
+test "a shared caller that mixes a function's copies again is reported" with scenarios {
+  expected = """
+    200 samples in 7 nodes
+
+    Copies that keep their callers apart:
+    inclusive  self  function <- callers
+          100     0  f <- A
+
+    Copies that a shared caller mixes again:
+    samples  function  caller
+        200  f         g
+    """
+  expect_report(["A f g f x 100", "B f g f y 100"], "", expected)
+}
+
+test "so is one that mixes the copies of [other]" with scenarios {
+  lines: List<Str> = ["A f@libc g h@libc x 100", "B f@libc g h@libc y 100"]
+  expected = """
+    200 samples in 7 nodes
+    Folded into [other]: 2 functions, 0 self samples
+
+    Copies that keep their callers apart:
+    inclusive  self  function <- callers
+          100     0  [other] <- A
+
+    Copies that a shared caller mixes again:
+    samples  function  caller
+        200  [other]   g
+    """
+  expect_report(lines, "--fold libc", expected)
+}
+
+test "and so is the node that a split function's rare callers share" with scenarios {
+  lines: List<Str> = [
+    "m0 f g x 6", "m1 f g x 6", "m2 f g x 6", "m3 f g x 6",
+    "k0 f g y 6", "k1 f g y 6", "k2 f g y 6", "k3 f g y 6",
+    "k0 2500", "k1 2500", "k2 2500", "k3 2500",
+  ]
+  expected = """
+    10,048 samples in 10 nodes
+    Folded into [other]: 4 functions, 0 self samples
+
+    Copies that keep their callers apart:
+    inclusive  self  function <- callers
+           24     0  g <- f <- [other]
+
+    Copies that a shared caller mixes again:
+    samples  function  caller
+         48  g         f
+    """
+  expect_report(lines, "--split f", expected)
+}
+
+test "copies that each call themselves aren't mixed" with scenarios {
+  expected = """
+    200 samples in 6 nodes
+
+    Copies that keep their callers apart:
+    inclusive  self  function <- callers
+          100     0  f <- A
+
+    No lost calling context was found.
+    """
+  expect_report(["A f f x 100", "B f f y 100"], "", expected)
+}
+
+test "the most mixed samples come first, between the copies and the losses" with scenarios {
+  lines: List<Str> = [
+    "A f g f x 30", "B f g f y 40", "A f h f x 40", "B f h f y 60", "A f k f x 10", "B f k f y 10",
+    "k 500", "P u v 4", "Q u w 6",
+  ]
+  expected = """
+    700 samples in 14 nodes
+
+    Copies that keep their callers apart:
+    inclusive  self  function <- callers
+           80     0  f <- A
+           70     0  g <- f
+
+    Copies that a shared caller mixes again:
+    samples  function  caller
+        100  f         h
+         70  f         g <- f
+    and 1 more in the graph's file
+
+    Calling context that the graph loses:
+    misplaced  of  actual  implied  in  function <- callers
+           20  20      20        0  f   k <- f
+            3   4       4        1  v   u <- P
+    """
+  expect_report(lines, "--split g --max-copies 1 --top 2", expected)
+}
