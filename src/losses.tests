@@ -1,6 +1,8 @@
 import random { Rng }
 import ./convert { convert }
+import ./graph { Graph }
 import ./layout { Limits, NodeLimit }
+import ./report { report }
 import ./sketch { recording_of }
 
 fn draw_frames(edit rng: Rng) -> List<Text> {
@@ -48,6 +50,40 @@ test "two recordings that differ can't share a graph that's said to lose nothing
     second = convert(recording_of(traded.map(stack => stack[..])), limits)
     if first.file_text() == second.file_text() and first.lost.is_empty() {
       expect calls_on(stacks) == calls_on(traded)
+    }
+  }
+}
+
+// The labels of all that a viewer shows below a function, by following the graph's calls.
+fn reached_from(graph: Graph, label: Str) -> Set<Text> {
+  var reached = graph.nodes.filter(node => node.shown_name() == label).map(node => node.id)
+  for _ in graph.nodes {
+    for call in graph.calls {
+      if call.caller is some(id) and reached.has(id) { reached.push_unique(call.callee) }
+    }
+  }
+
+  Set.of(reached.map(id => "{graph.nodes[id].shown_name()}"))
+}
+
+// This doesn't either. Each stack has a start and an end of its own, and shares what's between.
+test "a graph that's said to lose nothing never leads from a caller to another's callee" (
+  seed: u64,
+) {
+  var rng = random.new(seed)
+  words = ["f ", "g ", "h ", "p@libc ", "q@libc ", "?gl ", "=> f "]
+  for _ in 0..20 {
+    shared = List.filled_by(1 + rng.below(5), _ => words[rng.below(words.size)]).join("")
+    lines = List.filled_by(2 + rng.below(2), at => "a{at} {shared}x{at} {1 + rng.below(9)}")
+    graph = convert(recording_of(lines.map(line => line[..])), Limits {
+      max_nodes: 99,
+      min_percent: 0,
+      split: [["f", "g", "absent"][rng.below(3)]],
+      fold: [["libc", "absent"][rng.below(2)]],
+    })
+
+    if report(graph, "title", top: 9).ends_with("No lost calling context was found.\n") {
+      expect not reached_from(graph, "a0").has("x1")
     }
   }
 }
