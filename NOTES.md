@@ -23,6 +23,7 @@
 13. Keeping or splitting never changes what a function's nodes add up to, self or inclusive.
 14. No node's `self` exceeds its `inclusive`.
 15. Folding a module never changes what a function that's still shown adds up to, self or inclusive.
+16. Wherever the graph's calls mix a function's copies again, it says so.
 
 ## Other rules
 - Functions are ranked by inclusive samples, then by their own samples, then by module and name.
@@ -62,8 +63,10 @@
   loss is possible but not certain, and a loss in one copy doesn't excuse another.
 - A folded function's loss is compared with `--min-percent` as it's printed, rounded up.
 - Only a loss's own `via` is ever cut, and not a copy's, even where a loss's row names that copy.
-- Losses only compare callers that share a node. If copies keep the callers apart, nothing is
-  reported, even if the callees that they differ by are all in `[other]`.
+- Losses only compare callers that share a node. If copies keep the callers apart, no loss is
+  listed, even if the callees that they differ by are all in `[other]`.
+- Losses tell callees apart by function. A node that calls several copies of one is in `mixed`,
+  however few the samples, and whether or not its callers go to different copies.
 - Of a node's losses that tie, `outermost` is listed, then `innermost`, then the lowest call number.
 - Automatic copies are chosen by what a function's innermost call did. A loss in an outer call gets
   no copy.

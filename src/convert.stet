@@ -1,7 +1,7 @@
 // The whole conversion, from a recording to its graph.
 import ./call_tree { absent_has_none }
 import ./function { UnknownAddress }
-import ./graph { Graph, goes_by_caller, listed_samples }
+import ./graph { Graph, goes_by_caller, listed_samples, lists_mixing }
 import ./layout { Layout, Limits }
 import ./meaning { Query, is_function_of, is_sampled, recorded_samples, samples_stopped_at }
 import ./profile { Profile }
@@ -46,6 +46,9 @@ pub fn convert(recording: Recording, limits: Limits) -> Graph {
     every call in result.calls { goes_by_caller(result.nodes, call) }
   }
 
+  // Wherever the graph's calls mix a function's copies again, it says so.
+  claim if succeeds { lists_mixing(result.mixed, result.nodes, result.calls) }
+
   // A folded module's function only has a node if --keep or --split calls for it.
   claim if succeeds {
     every node in result.nodes {
@@ -78,6 +81,7 @@ fn graph_of(profile: Profile, limits: Limits) -> Graph {
     every call in result.calls { goes_by_caller(result.nodes, call) }
   }
 
+  claim if succeeds { lists_mixing(result.mixed, result.nodes, result.calls) }
   claim if succeeds {
     every node in result.nodes {
       if is_function_of(node.function(), limits.fold) {

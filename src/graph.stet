@@ -23,6 +23,7 @@ pub data Graph {
   samples: Int,
   nodes: List<Node>,
   calls: List<Call>,
+  mixed: List<Mixed> = [],
   lost: List<Loss>,
   unlisted: Unlisted = Unlisted {},
   cut_short: List<Text> = [],
@@ -48,6 +49,10 @@ pub data Node {
 
 // `samples` have this call on their stack. There's no caller for the outermost frames.
 pub data Call { caller: Size?, callee: Size, samples: Int, kinds: List<Link> }
+
+// A node that calls several nodes of the function with this label, and the sum of those calls'
+// samples. A viewer can't tell which of them a stack through the caller went on to.
+pub data Mixed { caller: Size, function: Text, samples: Int }
 
 // Each address is an offset in the module, and has the samples that stopped there.
 pub data UnknownCode { module: Text?, addresses: Map<Address, Int> }
@@ -76,6 +81,7 @@ pub fn Graph.of(profile: Profile, layout: Layout, limits: Limits) -> Graph {
   }
 
   claim every call in result.calls { goes_by_caller(result.nodes, call) }
+  claim lists_mixing(result.mixed, result.nodes, result.calls)
   claim every node in result.nodes {
     if layout.has_copy_for(node.function()) { result.has_copy_for(node) }
   }
@@ -99,6 +105,7 @@ pub fn Graph.of(profile: Profile, layout: Layout, limits: Limits) -> Graph {
     samples: tree.total(),
     nodes,
     calls,
+    mixed: mixed_calls(nodes, calls),
     lost: losses.lost,
     unlisted: losses.unlisted,
     cut_short: losses.cut_short,
@@ -141,6 +148,24 @@ spec fn is_copy_for(nodes: [Node], node: Node, caller: Size?) -> Bool {
   some([label]) = node.via else return false
   id = caller else return label == root_label
   nodes.get(id) is some(found) and label == found.shown_name()
+}
+
+// True if `mixed` has an entry wherever one node calls two that have the same label.
+pub spec fn lists_mixing(mixed: [Mixed], nodes: [Node], calls: [Call]) -> Bool {
+  every first in calls {
+    every second in calls {
+      if first.caller is some(caller)
+          and second.caller == caller
+          and first.callee != second.callee
+          and nodes.get(first.callee) is some(one)
+          and nodes.get(second.callee) is some(another)
+          and one.shown_name() == another.shown_name() {
+        any entry in mixed {
+          entry.caller == caller and entry.function == one.shown_name()
+        }
+      }
+    }
+  }
 }
 
 pub spec fn Graph.shows(self, function: Function) -> Bool {
@@ -244,6 +269,33 @@ fn calls_between(tree: CallTree, node_of_frame: [Size]) -> List<Call> {
   }
 
   calls.sorted_by(call => (call.caller else -1, call.callee))
+}
+
+// No sample is in two of an entry's calls. A stack only has several nodes of a function if that's
+// split, and then one caller's calls all go to the same one.
+fn mixed_calls(nodes: [Node], calls: [Call]) -> List<Mixed> {
+  claim lists_mixing(result, nodes, calls)
+
+  var mixed = List<Mixed>()
+  groups = calls.group_by(call => (call.caller, copy nodes[call.callee].shown_name()))
+  prove every call in calls {
+    groups.get((call.caller, copy nodes[call.callee].shown_name())) is some(group)
+      and group.has(call)
+  }
+
+  for (caller, function), group in groups {
+    invariant every key, done in groups {
+      if not _rest.has(key) and key.0 is some(id) and done.size > 1 {
+        any entry in mixed { entry.caller == id and entry.function == key.1 }
+      }
+    }
+
+    if caller is some(id) and group.size > 1 {
+      mixed.push(Mixed { caller: id, function, samples: group.sum(call => call.samples) })
+    }
+  }
+
+  mixed.sorted_by(entry => (-entry.samples, entry.caller, entry.function))
 }
 
 fn by_module(unknown: Map<UnknownAddress, Int>) -> List<UnknownCode> {

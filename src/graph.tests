@@ -1,11 +1,11 @@
 import random
 import ./drawn { draw_recording }
-import ./layout { Limits }
+import ./layout { CopyLimit, Limits }
 import ./sketch { recording_of }
 
-fn graph_of(lines: [Str], split: List<Text> = []) -> Graph {
+fn graph_of(lines: [Str], split: List<Text> = [], max_copies: CopyLimit? = none) -> Graph {
   profile = Profile.of(recording_of(lines))
-  limits = Limits { max_nodes: 100, min_percent: 0, split }
+  limits = Limits { max_nodes: 100, min_percent: 0, split, max_copies }
   Graph.of(profile, Layout.of(profile, limits), limits)
 }
 
@@ -35,7 +35,7 @@ test "the file's format" {
     {"id":1,"name":"[unknown in gl]","module":"gl","kind":"unknown","self":2,"inclusive":2}],"calls":[
     {"callee":0,"samples":3,"kinds":["call"]},
     {"caller":0,"callee":1,"samples":2,"kinds":["call"]}],
-    "lost":[],"unlisted":{"losses":0,"largest":0},"cut_short":[],
+    "mixed":[],"lost":[],"unlisted":{"losses":0,"largest":0},"cut_short":[],
     "unknown":[{"module":"gl","addresses":{"0x8":2}}],"folded":[],"unjoined":0}
     `
   expect graph_of(["main 1", "main ?gl 2"]).file_text() == expected.replace("\n", "") + "\n"
@@ -55,6 +55,28 @@ test "only a split function's nodes say so" {
   expect graph_of(["main f 1", "main f f f f 2"], split: ["f"])
     .file_text()
     .starts_with(expected.replace("\n", ""))
+}
+
+test "mixed copies that tie go by the caller's id, and then by the label's bytes" {
+  var lines = List<Text>()
+  for function in ["f", "Z", "?gl"] {
+    for caller in ["g", "h"] {
+      lines.push("a {function} {caller} {function} x 5")
+      lines.push("b {function} {caller} {function} y 4")
+    }
+
+    lines.extend(["a {function} x 5", "b {function} y 4"])
+  }
+
+  graph = graph_of(lines.map(line => line[..]), max_copies: 3)
+  expect graph.mixed.map(entry => "{entry.caller} {entry.function} {entry.samples}")
+    == ["8 Z 9", "8 [unknown in gl] 9", "8 f 9", "9 Z 9", "9 [unknown in gl] 9", "9 f 9"]
+  expect graph.file_text().contains(`"mixed":[{"caller":8,"function":"Z","samples":9},`)
+}
+
+test "the largest counts can be mixed" {
+  graph = graph_of(["a f g f g f x 4611686018427387904", "b f g f y 4611686018427387903"])
+  expect graph.mixed.map(entry => entry.samples).max() == Int.max_value()
 }
 
 test "a graph's file is taken for a graph, but no recording is, whole or in part" (seed: u64) {

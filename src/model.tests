@@ -4,7 +4,7 @@ import ./call_tree { Link }
 import ./contexts { Anchor }
 import ./fold { FoldedCode }
 import ./function { Function }
-import ./graph { Graph, Node }
+import ./graph { Graph, Mixed, Node }
 import ./layout { Limits }
 import ./losses { Loss, Unlisted }
 import ./plain_stacks { Stack }
@@ -29,6 +29,7 @@ pub fn expect_matches_model(graph: Graph, recorded: [Stack], limits: Limits) {
 
   expect graph.unjoined == recorded.filter(stack => stack.is_unjoined).sum(stack => stack.count)
   expect_calls(graph, stacks)
+  expect_mixed(graph)
   expect_losses(graph, labels, recorded, stacks, limits)
   expect_unknown_addresses(graph, recorded)
   expect_folded_code(graph, recorded)
@@ -58,6 +59,23 @@ fn expect_calls(graph: Graph, stacks: [Placed]) {
     expect samples.get((call.caller, call.callee)) == call.samples
     expect kinds[(call.caller, call.callee)].keys().sorted_by(link => link.name) == call.kinds
   }
+}
+
+fn expect_mixed(graph: Graph) {
+  var expected = List<Mixed>()
+  for caller in graph.nodes {
+    calls = graph.calls.filter(call => call.caller == caller.id)
+    for call in calls {
+      callee = graph.nodes[call.callee]
+      alike = calls.filter(each => function_of(graph.nodes[each.callee]) == function_of(callee))
+      if alike.size < 2 { continue }
+      samples = alike.sum(each => each.samples)
+      expected.push_unique(Mixed { caller: caller.id, function: callee.shown_name(), samples })
+    }
+  }
+
+  expect graph.mixed
+    == expected.sorted_by(entry => (-entry.samples, entry.caller, copy entry.function.bytes))
 }
 
 // Every function is measured on the recorded stacks, and [other] as a whole on the folded ones.

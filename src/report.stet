@@ -20,6 +20,7 @@ pub fn report(
   sections = [
     summary(graph, title, names, modules),
     copies(graph, top),
+    mixed_copies(graph, top),
     losses(graph, top) + omissions(graph),
   ]
   sections.filter(section => not section.is_empty()).join("\n")
@@ -76,9 +77,26 @@ fn copies(graph: Graph, top: RowLimit) -> Text {
     + first_rows(["inclusive", "self", "function <- callers"], rows, [:right, :right], top)
 }
 
+fn mixed_copies(graph: Graph, top: RowLimit) -> Text {
+  rows = graph.mixed.map(entry => {
+    caller = graph.nodes[entry.caller]
+    row: List<Text> = [
+      entry.samples.with_commas(),
+      entry.function,
+      chain(caller.shown_name(), caller.via else []),
+    ]
+    row
+  })
+
+  if rows.is_empty() { return "" }
+  "Copies that a shared caller mixes again:\n"
+    + first_rows(["samples", "function", "caller"], rows, [:right], top)
+}
+
 fn losses(graph: Graph, top: RowLimit) -> Text {
   if graph.lost.is_empty() {
-    return if graph.unlisted.losses > 0 { "" } else { "No lost calling context was found.\n" }
+    is_any_lost = graph.unlisted.losses > 0 or not graph.mixed.is_empty()
+    return if is_any_lost { "" } else { "No lost calling context was found.\n" }
   }
 
   rows = graph.lost.map(loss => {
@@ -151,7 +169,7 @@ fn first_rows(
   text
 }
 
-fn chain(name: Str, via: [Text]) -> Text { "{name} <- {via.join(" <- ")}" }
+fn chain(name: Str, via: [Text]) -> Text { name + via.map(caller => " <- {caller}").join("") }
 
 fn samples(count: Int) -> Text { counted(count, "sample", "samples") }
 

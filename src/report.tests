@@ -51,6 +51,12 @@ test "names can't control the terminal" {
   expect not report(convert(recording, limits), "\u{1b}", top: 9).contains("\u{1b}")
 }
 
+test "nor can those of mixed copies" {
+  recording = recording_of(["a f\u{1b} g\u{1b} f\u{1b} x 6", "b f\u{1b} g\u{1b} f\u{1b} y 4"])
+  expect report(convert(recording, limits), "title", top: 9)
+    .ends_with("f\u{fffd}        g\u{fffd}\n")
+}
+
 test "a dependence on a caller inside the recursion is reported, though no copy can keep it" {
   graph = convert(recording_of(["main f a f x 6", "main f b f y 4"]), limits)
   expect report(graph, "title", top: 9).contains("f (innermost) <- b\n")
