@@ -845,3 +845,25 @@ test "the most mixed samples come first, between the copies and the losses" with
     """
   expect_report(lines, "--split g --max-copies 1 --top 2", expected)
 }
+
+test "the copies that fit in their fifth are made, and the spare nodes go to functions"
+    with scenarios {
+  var lines: List<Text> = ["A Run 1000", "B Run z 1000"]
+  for job in 0..3 { lines.extend(["A Run g{job} x 100", "B Run g{job} y 100"]) }
+  for minor in 0..40 { lines.push("m{minor} 5") }
+  (max_nodes, folded) = each((30, 24), (40, 14), (45, 9), (50, 4))
+  expected = """
+    2,800 samples in {max_nodes} nodes
+    Folded into [other]: {folded} functions, {5 * folded} self samples
+
+    Copies that keep their callers apart:
+    inclusive   self  function <- callers
+        1,300  1,000  Run <- A
+          100      0  g0 <- Run <- A
+          100      0  g1 <- Run <- A
+          100      0  g2 <- Run <- A
+
+    No lost calling context was found.
+    """
+  expect_report(lines.map(line => line[..]), "--max-nodes {max_nodes}", expected)
+}
