@@ -3,8 +3,8 @@ import ./drawn { draw_recording }
 import ./layout { Percent }
 import ./model { expect_matches_model, function_of, functions_in, plain_labels, root }
 import ./plain_choices {
-  Choice, always_folded, direct_callers, fewest_nodes, inclusive, is_worth_a_node, never_folded,
-  own, plain_choices,
+  Choice, always_folded, choose, copies_fifth, direct_callers, fewest_nodes, inclusive,
+  is_worth_a_node, never_folded, own, plain_choices, unmade_copies,
 }
 import ./plain_stacks { Stack, plain_stacks }
 import ./recording { Invalid }
@@ -132,8 +132,10 @@ fn expect_rules_hold(take recording: Recording, limits: Limits) {
     == plain_choices(stacks, limits)
   expect_matches_model(graph, stacks, limits)
   expect graph.nodes.size <= limits.max_nodes
-  expect graph.nodes.count(node => node.via is not none and node.split is none)
-    <= (limits.max_copies else limits.max_nodes)
+  copy_count = graph.nodes.count(node => node.via is not none and node.split is none)
+  expect copy_count <= (limits.max_copies else limits.max_nodes)
+
+  expect_no_copy_is_dropped(graph, stacks, limits, copy_count)
   expect graph.nodes.sum(node => node.own) == recording.samples.sum(sample => sample.count)
   expect graph.folded.sum(code => code.own)
     == graph.nodes.filter(node => node.kind is :other).sum(node => node.own)
@@ -169,6 +171,25 @@ fn expect_rules_hold(take recording: Recording, limits: Limits) {
 
   recording.samples.reverse()
   expect convert(recording, limits).file_text() == graph.file_text()
+}
+
+// A copy that's worth making and fits in the copies' fifth is made, unless it's only called for by
+// the functions that took the last nodes. Then it's no use to fold those and make room for it.
+fn expect_no_copy_is_dropped(graph: Graph, stacks: [Stack], limits: Limits, copy_count: Int) {
+  room_left = copies_fifth(stacks, limits) - copy_count
+  dropped = unmade_copies(stacks, limits, graph.nodes).filter(each => each.via.size <= room_left)
+  if dropped.is_empty() { return }
+
+  free = limits.max_nodes - graph.nodes.size
+  expect dropped.all(each => each.via.size > free)
+
+  function_count = Set.of(graph.nodes.map(node => function_of(node))).size
+  for fewer in 1..=room_left - free {
+    choices = choose(stacks, limits, function_count - fewer)
+    if choices.size > limits.max_nodes { continue }
+    expect not dropped.any(each => choices.has(each))
+    return
+  }
 }
 
 // This doesn't use the model's way of placing calls in nodes.
@@ -242,6 +263,20 @@ test "and that of one whose functions and copies compete for the nodes" (seed: u
   })
 
   limits = Limits { max_nodes: 6 + rng.below(14), min_percent: Percent.units(rng.below(3000)) }
+  expect_rules_hold(recording_of(sketches.map(sketch => sketch[..])), limits)
+}
+
+// The jobs' copies share their callers' copies, and some jobs are as cheap as the minor functions.
+test "and that of a thread pool beside more functions than fit" (seed: u64) {
+  var rng = random.new(seed)
+  var sketches: List<Text> = ["a run 100", "b run z 100"]
+  for job in 0..1 + rng.below(5) {
+    (pool, count) = (["run", "run pool"][rng.below(2)], 1 + rng.below([4, 40][rng.below(2)]))
+    sketches.extend(["a {pool} g{job} x {count}", "b {pool} g{job} y {count}"])
+  }
+
+  for minor in 0..10 + rng.below(20) { sketches.push("m{minor} {1 + rng.below(8)}") }
+  limits = Limits { max_nodes: 10 + rng.below(30), min_percent: 0 }
   expect_rules_hold(recording_of(sketches.map(sketch => sketch[..])), limits)
 }
 

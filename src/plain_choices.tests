@@ -1,8 +1,9 @@
 // A slow, plain model of which nodes a graph has, written from the rules in NOTES.md.
 import ./function { Function }
+import ./graph { Node }
 import ./layout { Limits }
 import ./model {
-  Visit, callers_of, distance, fold_stack, functions_in, is_named, misplaced, other, plain_labels,
+  Visit, callers_of, distance, fold_stack, function_of, functions_in, is_named, misplaced, other, plain_labels,
   root, total,
 }
 import ./plain_stacks { Stack }
@@ -11,8 +12,7 @@ import ./plain_stacks { Stack }
 pub data Choice { name: Text, via: List<Text> = [] }
 
 pub fn plain_choices(stacks: [Stack], limits: Limits) -> List<Choice> {
-  spare = limits.max_nodes - fewest_nodes(stacks, limits)
-  reserve = min(spare / 5, limits.max_copies else spare)
+  reserve = copies_fifth(stacks, limits)
   extra = functions_in(stacks).sum(function => vias_of(stacks, limits, function).size - 1)
   var room = limits.max_nodes - extra - reserve
   loop {
@@ -21,6 +21,11 @@ pub fn plain_choices(stacks: [Stack], limits: Limits) -> List<Choice> {
     if room + copy_count >= limits.max_nodes { return choices }
     room = limits.max_nodes - copy_count
   }
+}
+
+pub fn copies_fifth(stacks: [Stack], limits: Limits) -> Int {
+  spare = limits.max_nodes - fewest_nodes(stacks, limits)
+  min(spare / 5, limits.max_copies else spare)
 }
 
 pub fn fewest_nodes(stacks: [Stack], limits: Limits) -> Int {
@@ -89,22 +94,12 @@ pub fn is_worth_a_node(samples: Int, stacks: [Stack], limits: Limits) -> Bool {
   samples * 100_000 >= stacks.sum(stack => stack.count) * limits.min_percent.units
 }
 
-fn choose(stacks: [Stack], limits: Limits, room_for_functions: Int) -> List<Choice> {
+pub fn choose(stacks: [Stack], limits: Limits, room_for_functions: Int) -> List<Choice> {
   kept = functions_to_keep(stacks, limits, room_for_functions)
   labels = plain_labels(functions_in(stacks))
   names = kept.map(function => labels[function])
   split = kept.filter(function => is_named(function, limits.split)).map(each => labels[each])
-  var visits = Map<Text, List<Visit>>()
-  for stack in stacks {
-    folded = fold_stack(stack, kept, labels).map(((name, _)) => name)
-    for name in Set.of(folded) {
-      innermost = folded.find_last_where(each => each == name) else panic("it's on the stack")
-      callee: Text? = folded.get(innermost + 1)
-      visit = Visit { callers: callers_of(folded, name, split), callee, count: stack.count }
-      visits.get_or_insert(name, []).push(visit)
-    }
-  }
-
+  visits = visits_by_name(stacks, kept, split)
   var choices = kept.flat_map(function => {
     vias_of(stacks, limits, function).map(via => Choice { name: labels[function], via })
   })
@@ -130,6 +125,34 @@ fn choose(stacks: [Stack], limits: Limits, room_for_functions: Int) -> List<Choi
       else return choices.sorted_by(each => (ranks([each.name], names), ranks(each.via, names)))
     copy_chain(edit choices, visits, chosen, split)
   }
+}
+
+fn visits_by_name(stacks: [Stack], kept: [Function], split: [Text]) -> Map<Text, List<Visit>> {
+  labels = plain_labels(functions_in(stacks))
+  var visits = Map<Text, List<Visit>>()
+  for stack in stacks {
+    folded = fold_stack(stack, kept, labels).map(((name, _)) => name)
+    for name in Set.of(folded) {
+      innermost = folded.find_last_where(each => each == name) else panic("it's on the stack")
+      callee: Text? = folded.get(innermost + 1)
+      visit = Visit { callers: callers_of(folded, name, split), callee, count: stack.count }
+      visits.get_or_insert(name, []).push(visit)
+    }
+  }
+
+  visits
+}
+
+// The further copies that would be worth making in a graph with these nodes, if it had room.
+pub fn unmade_copies(stacks: [Stack], limits: Limits, nodes: [Node]) -> List<Choice> {
+  split = nodes.filter(node => node.split is not none).map(node => "{node.shown_name()}")
+  visits = visits_by_name(stacks, nodes.map(node => function_of(node)), split)
+  choices = nodes.map(node => Choice { name: node.shown_name(), via: node.via else [] })
+  choices
+    .filter(choice => not split.has(choice.name))
+    .flat_map(choice => candidates_in(visits_to(choice, choices, visits), choice.name))
+    .filter(each => each.misplaced > 0 and is_worth_a_node(each.misplaced, stacks, limits))
+    .map(each => Choice { name: each.name, via: each.via })
 }
 
 // Costliest first, and then [other] if it's needed.
