@@ -1,6 +1,13 @@
 # Notes
 
 ## Open questions
+- Does a copy "fit" under rule 17 if it's only worth making because of the functions that took the
+  fifth's last nodes? I took it that it doesn't, since folding them to make room would remove the
+  reason for it. So they keep their nodes, and the loss is reported. The other way leaves nodes
+  unused, and still doesn't make the copy.
+- Should a copy only need room for the nodes that it adds? The ticket doesn't name the rule below
+  that it needs one per caller in its `via`, so I kept that. So the ticket's pool gets its four
+  copies if the fifth is five nodes, but only three if it's four, or with `--max-copies 4`.
 - Should `--fold` also fold a module's unknown code? The ticket says that the module's code goes into
   `[other]`, but doesn't name rule 3, which keeps unknown addresses visible under their module. I kept
   rule 3, so the node `[unknown in MODULE]` stays, and only the module's named functions are folded.
@@ -24,6 +31,8 @@
 14. No node's `self` exceeds its `inclusive`.
 15. Folding a module never changes what a function that's still shown adds up to, self or inclusive.
 16. Wherever the graph's calls mix a function's copies again, it says so.
+17. When the node limit binds, a copy that's worth making and fits in the copies' fifth is made, and
+    the limit still holds.
 
 ## Other rules
 - Functions are ranked by inclusive samples, then by their own samples, then by module and name.
@@ -78,4 +87,6 @@
 - It has to put at least `--min-percent` of all samples right, and its callers' outcomes have to
   differ from the other callers' by at least a tenth.
 - When the node limit binds, automatic copies get up to a fifth of the nodes beyond the required
-  minimum. What they don't need goes back to functions.
+  minimum. What they don't need goes back to functions, for as long as the copies that those call
+  for fit too. If the next function's don't, it still gets its node. Then the copies that were made
+  stay, new ones share what's left, and any rest goes to further functions.

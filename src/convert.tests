@@ -65,6 +65,35 @@ test "so does the room of a copy that's needless once those functions are back" 
   expect names(lines, Limits { max_nodes: 11, min_percent: 0 }).sorted().join("") == "abcdefghijk"
 }
 
+// The pool's four copies need room for five, and `h` is worth a copy too, if it isn't folded.
+fn pool_beside(costlier_than_h: Int) -> List<Text> {
+  var lines: List<Text> = ["a run 1000", "b run z 1000", "a h 4", "b h m39 3"]
+  for job in 0..3 { lines.extend(["a run g{job} x 100", "b run g{job} y 100"]) }
+  for minor in 0..40 {
+    lines.push("m{minor} {if minor < costlier_than_h { 9 } else { 1 }}")
+  }
+
+  lines
+}
+
+test "a function that gets such room gets its copy too, if both fit" {
+  lines = pool_beside(costlier_than_h: 23)
+  graph =
+    convert(recording_of(lines.map(line => line[..])), Limits { max_nodes: 40, min_percent: 0 })
+  expect graph.nodes.size == 40
+  expect graph.nodes.filter(node => node.via is not none).map(node => node.name)
+    == ["run", "g0", "g1", "g2", "h"]
+}
+
+test "if they don't, it gets the spare node, and takes none from the other copies" {
+  lines = pool_beside(costlier_than_h: 15)
+  graph =
+    convert(recording_of(lines.map(line => line[..])), Limits { max_nodes: 30, min_percent: 0 })
+  expect graph.nodes.size == 30 and graph.nodes.any(node => node.name == "h")
+  expect graph.nodes.filter(node => node.via is not none).map(node => node.name)
+    == ["run", "g0", "g1", "g2"]
+}
+
 test "a function that's named is kept ahead of costlier ones" {
   lines = ["a 990", "b 7", "c 2", "d 1"]
   expect names(lines, Limits { max_nodes: 9, min_percent: 1, keep: ["d"] }) == ["a", "d", "[other]"]

@@ -9,6 +9,9 @@ import ./dependence { Dependence, Goal, Via, gains_more_per_node, search_callers
 // One node of the graph. A function's original has an empty `via`.
 pub data Variant { function: Size, via: Via, members: List<Size>, is_split: Bool = false }
 
+// A function, and the callers that one of its copies is for.
+pub data Chain { function: Size, via: Via }
+
 // The nodes of a function that's split. Each `via` is one caller, or is empty for the remaining
 // ones.
 pub data Split { function: Size, vias: List<Via> } where not vias.is_empty()
@@ -34,15 +37,17 @@ pub spec fn carry_out(variants: [Variant], splits: [Split]) -> Bool {
   }
 }
 
-// Returns each function's original, followed by its copies. At most `room` of those are automatic.
+// Returns each function's original, followed by its copies. At most `room` of those are automatic,
+// beginning with each of `first` that keeps any callers apart.
 pub fn make_copies(
   contexts: [Context],
   function_count: Size,
   splits: [Split],
   room: Int,
   min_misplaced: Int,
+  first: [Chain] = [],
 ) -> List<Variant> {
-  require room >= 0
+  require room >= first.size
   claim 0 <= result.size - function_count - extra_nodes(splits) <= room
   claim every function in 0..function_count {
     any variant in result { variant.function == function }
@@ -55,7 +60,15 @@ pub fn make_copies(
   var variants = required_variants(function_count, splits)
   add_members(edit variants, contexts, function_count)
   required_count = variants.size
-  goal = Goal.copy_within(room, min_misplaced)
+  for at, chain in first {
+    invariant required_count <= variants.size <= required_count + at
+    invariant share_out(variants, contexts) and follow_callers(variants, contexts)
+    invariant if splits.all_distinct(split => split.function) { carry_out(variants, splits) }
+
+    _ = separate(edit variants, contexts, chain.function, chain.via)
+  }
+
+  goal = Goal.copy_within(room - (variants.size - required_count), min_misplaced)
   var wanted = variants.map(variant => {
     if variant.is_split { none } else { search_callers(contexts, variant.members, goal).strongest }
   })

@@ -2,8 +2,10 @@
 import ./call_tree { calling_function }
 import ./contexts { Contexts }
 import ./copies {
-  Variant, extra_nodes, follow_callers, is_member, is_node_for, make_copies, share_out, splits_for,
+  Chain, Variant, extra_nodes, follow_callers, is_member, is_node_for, make_copies, share_out,
+  splits_for,
 }
+import ./dependence { Via }
 import ./fold { Folding, fold, is_kept, is_required, least_room }
 import ./function { Function }
 import ./meaning { Query, is_function_of, is_named }
@@ -65,22 +67,56 @@ pub fn Layout.of(profile: Profile, limits: Limits) -> Layout {
   }
 
   reserve = limits.copies_within((limits.max_nodes - needed) / nodes_per_reserved_copy)
-  var room = limits.max_nodes - extra_nodes(request.splits) - reserve
+  var most_room = limits.max_nodes - extra_nodes(request.splits)
+  var room = most_room - reserve, fitted_room = room, fitted_copies = List<NamedCopy>()
+
+  // If functions were crowded out for copies that weren't needed, give them that room back. One
+  // that comes out of [other] can make a copy needless or call for more, so this is a search. Past
+  // `most_room`, not all the copies fit, so those that did fit go first.
   loop {
-    // If functions were crowded out for copies that weren't needed, give them that room back. A
-    // function that comes out of [other] can make another copy needless, so this may repeat.
-    layout = lay_out(profile, limits, request, room)
-    unused = limits.max_nodes - layout.variants.size
-    if unused == 0 or layout.folding.functions.size < room { return layout }
-    room += unused
+    layout = if room <= most_room {
+      lay_out(profile, limits, request, room, reserve, earlier: [])
+    } else {
+      lay_out(profile, limits, request, room, reserve: 0, earlier: fitted_copies)
+    }
+
+    function_count = layout.folding.functions.size
+    if layout.variants.size > limits.max_nodes {
+      most_room = room - 1
+    } else if layout.variants.size == limits.max_nodes or function_count < room {
+      return layout
+    } else {
+      (fitted_room, fitted_copies) = (room, layout.automatic_copies())
+    }
+
+    guess = limits.max_nodes - (layout.variants.size - function_count)
+    room = next_room(guess, fitted_room, most_room)
   }
 }
 
-fn lay_out(profile: Profile, limits: Limits, request: Request, room_for_functions: Int) -> Layout {
+// Each try is costly, so `guess` is the room that's right if the number of copies doesn't change.
+fn next_room(guess: Int, fitted_room: Int, most_room: Int) -> Int {
+  // The next function's copies get the nodes that are left before any further function does.
+  if fitted_room == most_room { return fitted_room + 1 }
+  if fitted_room > most_room or fitted_room < guess <= most_room { return guess }
+  most_room - (most_room - fitted_room) / 2
+}
+
+// Automatic copies have room for `reserve` nodes even if the functions leave fewer, so the layout
+// may be over the limit. Those in `earlier` are made first.
+fn lay_out(
+  profile: Profile,
+  limits: Limits,
+  request: Request,
+  room_for_functions: Int,
+  reserve: Int,
+  earlier: [NamedCopy],
+) -> Layout {
   require least_room(profile, request.kept) <= room_for_functions
   require room_for_functions + extra_nodes(request.splits) <= limits.max_nodes
   claim result.folding.functions.size + extra_nodes(request.splits) <= result.variants.size
-  claim result.variants.size <= limits.max_nodes
+  claim result.variants.size
+    <= max(limits.max_nodes, room_for_functions + extra_nodes(request.splits) + reserve)
   claim result.folding.tree.own.sum() == profile.tree.own.sum()
   claim result.shows_required(profile, request) and result.keeps_counts(profile)
   claim every function in result.folding.functions {
@@ -101,9 +137,35 @@ fn lay_out(profile: Profile, limits: Limits, request: Request, room_for_function
   splits = request.splits_among(profile, folding.functions)
   split = Set.of(splits.map(each => each.function))
   contexts = Contexts.of(folding.tree, function_count, :outermost, split: split)
-  room = limits.copies_within(limits.max_nodes - function_count - extra_nodes(splits))
-  variants = make_copies(contexts.all, function_count, splits, room, min_samples)
+  room = max(limits.copies_within(limits.max_nodes - function_count - extra_nodes(splits)), reserve)
+  first = copies_among(earlier, folding.functions)
+  variants = make_copies(contexts.all, function_count, splits, room, min_samples, first)
   Layout { folding, split, contexts, variants }
+}
+
+// An automatic copy, in terms that don't depend on which functions are folded.
+data NamedCopy { function: Function, via: List<Function?> }
+
+fn Layout.automatic_copies(self) -> List<NamedCopy> {
+  @variants.filter_map(variant => {
+    if variant.is_split or variant.via.is_empty() { return none }
+    via = variant.via.map(caller => caller.map(id => @folding.functions[id]))
+    NamedCopy { function: @folding.functions[variant.function], via }
+  })
+}
+
+// Leaves out the copies that need [other], if `functions` no longer has it.
+fn copies_among(copies: [NamedCopy], functions: [Function]) -> List<Chain> {
+  if copies.is_empty() { return [] }
+  positions = Map.of(List<Size>.filled_by(functions.size, at => at), at => (functions[at], at))
+  copies.filter_map(named => {
+    var via = Via()
+    for caller in named.via {
+      via.push(if caller is some(function) { try positions.get(function) } else { none })
+    }
+
+    Chain { function: try positions.get(named.function), via }
+  })
 }
 
 // The fewest samples that are at least `min_percent` of the total.

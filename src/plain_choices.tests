@@ -3,8 +3,8 @@ import ./function { Function }
 import ./graph { Node }
 import ./layout { Limits }
 import ./model {
-  Visit, callers_of, distance, fold_stack, function_of, functions_in, is_named, misplaced, other, plain_labels,
-  root, total,
+  Visit, callers_of, distance, fold_stack, function_of, functions_in, is_named, misplaced, other,
+  plain_labels, root, total,
 }
 import ./plain_stacks { Stack }
 
@@ -12,15 +12,37 @@ import ./plain_stacks { Stack }
 pub data Choice { name: Text, via: List<Text> = [] }
 
 pub fn plain_choices(stacks: [Stack], limits: Limits) -> List<Choice> {
-  reserve = copies_fifth(stacks, limits)
+  fifth = copies_fifth(stacks, limits)
   extra = functions_in(stacks).sum(function => vias_of(stacks, limits, function).size - 1)
-  var room = limits.max_nodes - extra - reserve
-  loop {
+  var room = limits.max_nodes - extra - fifth, best = List<Choice>()
+  var untried = List.filled_by(fifth + 1, more => room + more)
+  while not untried.is_empty() {
     choices = choose(stacks, limits, room)
-    copy_count = choices.size - Set.of(choices.map(choice => choice.name)).size
-    if room + copy_count >= limits.max_nodes { return choices }
-    room = limits.max_nodes - copy_count
+    fits = choices.size <= limits.max_nodes
+    if fits and is_finished(choices, limits, room) { return choices }
+    if fits { best = choices }
+    untried.retain(each => if fits { each > room } else { each < room })
+    room = untried.first_where(each => each == room_beside(choices, limits))
+      else untried.get(untried.size / 2)
+      else function_count(best) + 1
   }
+
+  // That function calls for more copies than fit.
+  loop {
+    best = choose(stacks, limits, room, earlier: best)
+    if is_finished(best, limits, room) { return best }
+    room = room_beside(best, limits)
+  }
+}
+
+fn function_count(choices: [Choice]) -> Int { Set.of(choices.map(choice => choice.name)).size }
+
+fn room_beside(choices: [Choice], limits: Limits) -> Int {
+  limits.max_nodes - (choices.size - function_count(choices))
+}
+
+fn is_finished(choices: [Choice], limits: Limits, room: Int) -> Bool {
+  choices.size == limits.max_nodes or function_count(choices) < room
 }
 
 pub fn copies_fifth(stacks: [Stack], limits: Limits) -> Int {
@@ -94,7 +116,14 @@ pub fn is_worth_a_node(samples: Int, stacks: [Stack], limits: Limits) -> Bool {
   samples * 100_000 >= stacks.sum(stack => stack.count) * limits.min_percent.units
 }
 
-pub fn choose(stacks: [Stack], limits: Limits, room_for_functions: Int) -> List<Choice> {
+// The copies have their whole fifth, even if that takes the nodes over the limit. But if `earlier`
+// is given, its copies go first, and there's only the room that the functions leave.
+pub fn choose(
+  stacks: [Stack],
+  limits: Limits,
+  room_for_functions: Int,
+  earlier: [Choice]? = none,
+) -> List<Choice> {
   kept = functions_to_keep(stacks, limits, room_for_functions)
   labels = plain_labels(functions_in(stacks))
   names = kept.map(function => labels[function])
@@ -104,7 +133,14 @@ pub fn choose(stacks: [Stack], limits: Limits, room_for_functions: Int) -> List<
     vias_of(stacks, limits, function).map(via => Choice { name: labels[function], via })
   })
 
-  most_nodes = min(limits.max_nodes, choices.size + (limits.max_copies else limits.max_nodes))
+  left = min(limits.max_nodes - choices.size, limits.max_copies else limits.max_nodes)
+  most_nodes = choices.size
+    + if earlier is none { max(left, copies_fifth(stacks, limits)) } else { left }
+  for choice in earlier else [] {
+    is_automatic = not choice.via.is_empty() and not split.has(choice.name)
+    if is_automatic and names.has(choice.name) { copy_if_mixed(edit choices, visits, choice) }
+  }
+
   loop {
     // Ties go to the older node, the shorter chain, the rarer callers and the costlier callers.
     var best: Candidate? = none
@@ -207,11 +243,14 @@ fn copy_chain(
   for step in 0..chosen.via.size {
     name = if step == 0 { chosen.name } else { chosen.via[step - 1] }
     if split.has(name) { continue }
-    via = copy chosen.via[step..]
-    mixed = visits_to(choice_for(name, via, choices), choices, visits)
-    if 0 < mixed.count(visit => is_via(visit.callers, via)) < mixed.size {
-      choices.push(Choice { name, via })
-    }
+    copy_if_mixed(edit choices, visits, Choice { name, via: copy chosen.via[step..] })
+  }
+}
+
+fn copy_if_mixed(edit choices: List<Choice>, visits: Map<Text, List<Visit>>, choice: Choice) {
+  mixed = visits_to(choice_for(choice.name, choice.via, choices), choices, visits)
+  if 0 < mixed.count(visit => is_via(visit.callers, choice.via)) < mixed.size {
+    choices.push(choice)
   }
 }
 
