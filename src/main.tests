@@ -481,6 +481,7 @@ test "a loss is in the node of the call that it measures" with scenarios {
     misplaced  of  actual  implied  in      function <- callers
            28  40      40       12  y       f <- b (in the copy f <- g)
            20  25      25        5  [self]  g (innermost) <- f <- g (in the copy g <- f)
+    Calls at different depths weren't compared: g
 
 
     """
@@ -866,4 +867,53 @@ test "the copies that fit in their fifth are made, and the spare nodes go to fun
     No lost calling context was found.
     """
   expect_report(lines.map(line => line[..]), "--max-nodes {max_nodes}", expected)
+}
+
+test "a split whose node has outer calls at different depths is warned of" with scenarios {
+  recordings: List<(Str, List<Str>)> = [
+    ("depths.json", ["main a f p f x f 5000", "main b p f y f 5000"]),
+    ("innermost.json", ["main a f p f x 60", "main b p f y 40"]),
+    ("level.json", ["main a p f x f 30", "main b p f x f 20"]),
+  ]
+  expected = """
+    depths.json -> depths.graph.json
+    10,000 samples in 10 nodes
+
+    Copies that keep their callers apart:
+    inclusive   self  function <- callers
+        5,000  5,000  f <- x
+        5,000  5,000  f <- y
+            0      0  f <- p
+            0      0  f <- a
+
+    No lost calling context was found.
+    Calls at different depths weren't compared: f
+
+    innermost.json -> innermost.graph.json
+    100 samples in 8 nodes
+
+    Copies that keep their callers apart:
+    inclusive  self  function <- callers
+          100     0  f <- p
+            0     0  f <- a
+
+    Calling context that the graph loses:
+    misplaced  of  actual  implied  in  function <- callers
+           24  40      40       16  y   f <- p (in the copy f <- p)
+
+    level.json -> level.graph.json
+    50 samples in 7 nodes
+
+    Copies that keep their callers apart:
+    inclusive  self  function <- callers
+           50    50  f <- x
+            0     0  f <- p
+
+    No lost calling context was found.
+
+
+    """
+  with_tool(() => {
+    expect run_on(recordings, "--split f") == CommandResult { stdout: expected }
+  })
 }
