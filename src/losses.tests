@@ -26,9 +26,20 @@ fn calls_on(stacks: [Text]) -> List<List<Text>> {
     .sorted()
 }
 
+fn are_level(starts: [List<Text>], functions: [Text]) -> Bool {
+  functions.all(
+    each => starts[0].count(name => name == each) == starts[1].count(name => name == each)
+  )
+}
+
+fn is_said_to_lose_nothing(graph: Graph) -> Bool {
+  report(graph, "title", top: 9).ends_with("No lost calling context was found.\n")
+}
+
 // This knows nothing of how losses are measured. If a graph could have come from either of two
 // recordings, it has lost something. Only how deep a recursion went isn't counted as a loss, so the
-// stacks trade their ends at the same depth of `f`, and of any other function that's split.
+// stacks trade their ends at the same depth of `f`, and of any other function that's split. Or they
+// do at the same depth of each unsplit function in those ends, and then a warning will do.
 test "two recordings that differ can't share a graph that's said to lose nothing" (seed: u64) {
   var rng = random.new(seed)
   limits = Limits {
@@ -42,13 +53,15 @@ test "two recordings that differ can't share a graph that's said to lose nothing
   for _ in 0..50 {
     starts = List.filled_by(2, _ => draw_frames(edit rng))
     ends = List.filled_by(2, _ => draw_frames(edit rng))
-    depths = starts.map(start => aligned.map(function => start.count(name => name == function)))
-    if depths[0] != depths[1] { continue }
+    is_level = are_level(starts, aligned)
+    unsplit = (ends[0] + ends[1] + ["f"]).filter(function => not limits.split.has(function))
+    if not is_level and not are_level(starts, unsplit) { continue }
 
     (stacks, traded) = (stacks_of(starts, ends), stacks_of(starts, ends.reversed()))
     first = convert(recording_of(stacks.map(stack => stack[..])), limits)
     second = convert(recording_of(traded.map(stack => stack[..])), limits)
-    if first.file_text() == second.file_text() and first.lost.is_empty() {
+    is_silent = if is_level { first.lost.is_empty() } else { is_said_to_lose_nothing(first) }
+    if first.file_text() == second.file_text() and is_silent {
       expect calls_on(stacks) == calls_on(traded)
     }
   }
@@ -82,9 +95,7 @@ test "a graph that's said to lose nothing never leads from a caller to another's
       fold: [["libc", "absent"][rng.below(2)]],
     })
 
-    if report(graph, "title", top: 9).ends_with("No lost calling context was found.\n") {
-      expect not reached_from(graph, "a0").has("x1")
-    }
+    if is_said_to_lose_nothing(graph) { expect not reached_from(graph, "a0").has("x1") }
   }
 }
 
