@@ -23,7 +23,7 @@
    A folded function's loss may only be counted, but every loss that's found is listed or counted.
 7. Converting never overwrites a recording, and never leaves half a graph.
 8. Unless I give `--replace`, converting never replaces a graph made from other bytes.
-9. A search that may have missed a worse loss says so.
+9. A search that may have missed a worse loss says so, whatever I split.
 10. A graph never lists more than twice as many losses as its node limit.
 11. A function that I name is never in `[other]`.
 12. A split function's copy holds exactly its caller's calls.

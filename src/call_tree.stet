@@ -261,7 +261,7 @@ pub fn CallTree.innermost_by_key(
 }
 
 // For each frame, finds the nearest one that leads to it and has the same function.
-fn CallTree.outer_calls(self, function_count: Size) -> List<Size?> {
+pub fn CallTree.outer_calls(self, function_count: Size) -> List<Size?> {
   claim result.size == @frames.size
   claim every at, outer in result {
     (outer else -1) == @innermost_call(@frames[at].function, at, at)

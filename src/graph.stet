@@ -27,6 +27,7 @@ pub data Graph {
   lost: List<Loss>,
   unlisted: Unlisted = Unlisted {},
   cut_short: List<Text> = [],
+  uncompared: List<Text> = [],
   unknown: List<UnknownCode>,
   folded: List<FoldedCode>,
   unjoined: Int,
@@ -109,6 +110,7 @@ pub fn Graph.of(profile: Profile, layout: Layout, limits: Limits) -> Graph {
     lost: losses.lost,
     unlisted: losses.unlisted,
     cut_short: losses.cut_short,
+    uncompared: losses.uncompared,
     unknown: by_module(profile.unknown),
     folded: layout.folding.folded,
     unjoined: profile.unjoined,

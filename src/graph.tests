@@ -35,7 +35,7 @@ test "the file's format" {
     {"id":1,"name":"[unknown in gl]","module":"gl","kind":"unknown","self":2,"inclusive":2}],"calls":[
     {"callee":0,"samples":3,"kinds":["call"]},
     {"caller":0,"callee":1,"samples":2,"kinds":["call"]}],
-    "mixed":[],"lost":[],"unlisted":{"losses":0,"largest":0},"cut_short":[],
+    "mixed":[],"lost":[],"unlisted":{"losses":0,"largest":0},"cut_short":[],"uncompared":[],
     "unknown":[{"module":"gl","addresses":{"0x8":2}}],"folded":[],"unjoined":0}
     `
   expect graph_of(["main 1", "main ?gl 2"]).file_text() == expected.replace("\n", "") + "\n"

@@ -30,8 +30,14 @@ pub data Loss {
 }
 
 // `lost` has the worst loss first. `cut_short` has the labels of the functions that may have a
-// worse one, beyond the callers that a search follows.
-pub data Losses { lost: List<Loss>, unlisted: Unlisted, cut_short: List<Text> }
+// worse one, beyond the callers that a search follows. `uncompared` has those of the split
+// functions that may have one, between calls with different numbers.
+pub data Losses {
+  lost: List<Loss>,
+  unlisted: Unlisted,
+  cut_short: List<Text>,
+  uncompared: List<Text>,
+}
 
 // How many losses were found but not listed, and the most samples that one of them misplaces.
 pub data Unlisted { losses: Int = 0, largest: Int = 0 }
@@ -84,7 +90,29 @@ pub fn losses_of(
     lost,
     unlisted,
     cut_short: Set.of(cut_short.map(finding => finding.label)).keys().sorted(),
+    uncompared: uncompared(layout, node_of_frame).map(function => labels[function]).sorted(),
   }
+}
+
+// An outer call is only compared with its node's calls that have the same number. Without a split,
+// the node also has the calls that lead to them, and a difference would show in one of those.
+fn uncompared(layout: Layout, node_of_frame: [Size]) -> List<Function> {
+  if layout.split.is_empty() { return [] }
+  tree = layout.folding.tree
+  var call_numbers = List<Size>.filled(tree.frames.size, 1)
+  var numbers_in_node = Map<Size, Set<Size>>(), outer_nodes = Set<Size>()
+  for at, outer_call in tree.outer_calls(layout.folding.functions.size) {
+    if not layout.split.has(tree.frames[at].function) { continue }
+    if outer_call is some(outer) {
+      call_numbers[at] = call_numbers[outer] + 1
+      outer_nodes.add(node_of_frame[outer])
+    }
+
+    numbers_in_node.get_or_insert(node_of_frame[at], Set()).add(call_numbers[at])
+  }
+
+  nodes = outer_nodes.keys().filter(node => numbers_in_node[node].size > 1)
+  Set.of(nodes.map(node => copy layout.function_of(node))).keys()
 }
 
 // The worst comes first. Ties go by the call, so that the order of the samples doesn't matter.

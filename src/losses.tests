@@ -104,7 +104,8 @@ test "a split node's outer call isn't compared with one that has another number"
   recording = recording_of(["f h g f g 1", "f i f g g 1"])
   limits = Limits { max_nodes: 99, min_percent: 0, split: ["f"] }
   expect convert(recording, limits).lost.map(loss => loss.call_number) == [1]
-  expect convert(recording, Limits { ..limits, split: ["f", "g"] }).lost.is_empty()
+  graph = convert(recording, Limits { ..limits, split: ["f", "g"] })
+  expect graph.lost.is_empty() and graph.uncompared == ["g"]
 }
 
 fn cut_short(lines: [Text], max_nodes: NodeLimit = 99) -> List<Text> {

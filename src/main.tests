@@ -184,6 +184,21 @@ test "a graph from before they named their recordings needs --replace" with scen
   })
 }
 
+test "a graph from before `mixed` and `uncompared` is replaced like any other" with scenarios {
+  with_tool(() => {
+    expect run_command("a.json -o out").exit_code == 0
+    current = read_file("out/a.graph.json") else panic("no graph")
+    older = current.replace(`"mixed":[],`, "").replace(`"uncompared":[],`, "")
+    expect not older.contains("mixed") and not older.contains("uncompared")
+
+    write_file("out/a.graph.json", older)
+    write_file("old/a.json", recording_text(["main 9"]))
+    expect run_command("old/a.json -o out").stderr.contains("made from other bytes")
+    expect run_command("a.json -o out").exit_code == 0
+    expect read_file("out/a.graph.json") == current
+  })
+}
+
 test "each recording of a batch is converted or refused by itself" with scenarios {
   with_tool(() => {
     write_file("old/a.json", recording_text(["main layout 7"]))

@@ -31,6 +31,7 @@ pub fn expect_matches_model(graph: Graph, recorded: [Stack], limits: Limits) {
   expect_calls(graph, stacks)
   expect_mixed(graph)
   expect_losses(graph, labels, recorded, stacks, limits)
+  expect_uncompared(graph, stacks)
   expect_unknown_addresses(graph, recorded)
   expect_folded_code(graph, recorded)
 }
@@ -177,6 +178,27 @@ fn has_numbers_of(loss: Loss, part: [Visit], all: [Visit]) -> Bool {
     and loss.misplaced == misplaced(part, all)
     and loss.actual == total_in(part, loss.callee)
     and loss.implied == total(part) * total_in(all, loss.callee) / total(all)
+}
+
+fn expect_uncompared(graph: Graph, stacks: [Placed]) {
+  var expected = List<Text>()
+  for node in graph.nodes.filter(node => node.split is not none) {
+    var numbers = List<Int>(), outer_numbers = List<Int>()
+    for stack in stacks {
+      calls = calls_of(stack, node.shown_name())
+      for at, call in calls {
+        if stack.nodes[call] != node.id { continue }
+        numbers.push(at + 1)
+        if call != calls.last() { outer_numbers.push(at + 1) }
+      }
+    }
+
+    if outer_numbers.any(outer => numbers.any(number => number != outer)) {
+      expected.push_unique(node.shown_name())
+    }
+  }
+
+  expect graph.uncompared == expected.sorted()
 }
 
 fn expect_unknown_addresses(graph: Graph, stacks: [Stack]) {

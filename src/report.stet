@@ -131,6 +131,10 @@ fn omissions(graph: Graph) -> Text {
     text.add("Functions not searched beyond {callers_always_followed} callers: {count}\n")
   }
 
+  for label in graph.uncompared {
+    text.add("Calls at different depths weren't compared: {printf.replace_control_chars(label)}\n")
+  }
+
   text
 }
 

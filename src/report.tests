@@ -192,6 +192,18 @@ test "unlisted losses come before the searches that were cut short" {
   ]
 }
 
+test "each uncompared function has a line after those, whatever the limit on rows" {
+  calls = "r ".repeat(70)
+  recording =
+    recording_of(["a {calls}x r 6", "b {calls}y r 4", "f f f 9", "Z\u{1b} ".repeat(3) + "1"])
+  graph = convert(recording, Limits { ..limits, split: ["f", "Z\u{1b}"] })
+  expect report(graph, "title", top: 1).lines().last_items(3) == [
+    "Functions not searched beyond 64 callers: 1",
+    "Calls at different depths weren't compared: Z\u{fffd}",
+    "Calls at different depths weren't compared: f",
+  ]
+}
+
 fn numbered(from: Int, down_to: Int) -> Text {
   List.filled_by(from - down_to + 1, at => "c{from - at}").join(" <- ")
 }
