@@ -38,6 +38,12 @@ def many_callers(order):
     return {"modules": engine(order), "samples": samples}
 
 
+# Each function depends on its caller, and so is worth a copy.
+def many_copies(order):
+    samples = [sample(caller, at, 2 + caller) for at in order if at > 3 for caller in [0, 1]]
+    return {"modules": engine(order), "samples": samples}
+
+
 def many_tasks(order):
     tasks = [{"id": at, **sample(at), "parent": at // 2 if at else None} for at in order]
     samples = [{**sample(0, 1 + at % 2), "task": at} for at in order]
@@ -80,6 +86,7 @@ for shape, *options in [
     (many_callers,),
     (many_callers, "--split", "f0", *ROOMY),
     (many_callers, "--fold", "engine", "--keep", "f0"),
+    (many_copies, *ROOMY),
     (many_tasks,),
     (many_tasks, "--fold", "engine"),
     (many_unknown_addresses,),
