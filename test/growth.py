@@ -44,6 +44,15 @@ def many_copies(order):
     return {"modules": engine(order), "samples": samples}
 
 
+# The copies all go through one function, which half of the functions reach by stacks of their own.
+def many_copies_behind_one(order):
+    samples = []
+    for at in order:
+        for caller in [0, 1] if at > 5 else []:
+            samples.append(sample(caller, 4, at, 2 + caller) if at % 2 else sample(at, caller, 4, 5))
+    return {"modules": engine(order), "samples": samples}
+
+
 def many_tasks(order):
     tasks = [{"id": at, **sample(at), "parent": at // 2 if at else None} for at in order]
     samples = [{**sample(0, 1 + at % 2), "task": at} for at in order]
@@ -87,6 +96,8 @@ for shape, *options in [
     (many_callers, "--split", "f0", *ROOMY),
     (many_callers, "--fold", "engine", "--keep", "f0"),
     (many_copies, *ROOMY),
+    (many_copies, "--min-percent", "0", "--max-nodes", str(SMALL)),
+    (many_copies_behind_one, *ROOMY),
     (many_tasks,),
     (many_tasks, "--fold", "engine"),
     (many_unknown_addresses,),

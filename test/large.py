@@ -56,7 +56,7 @@ def split_nodes(graph):
 
 
 # Random walks over a call graph with hot paths, shared utilities, cycles and a pool of workers.
-def busy_engine():
+def busy_recording():
     rng = random.Random(1)
     callees = [
         [int(FUNCTIONS ** rng.random()) for _ in range(rng.randint(1, 6))] for _ in range(FUNCTIONS)
@@ -83,6 +83,11 @@ def busy_engine():
             samples[-1]["stack"].insert(0, hex(JIT + rng.randrange(0x10000)))
             expected["[unknown in jit]"] += 1
 
+    return tasks, samples, expected
+
+
+def busy_engine():
+    tasks, samples, expected = busy_recording()
     ranked = [name for name, _ in expected.most_common() if name != "[unknown in jit]"]
     split, kept = ranked[:10], ranked[-100:]
     named = [f"--split={name}" for name in split] + [f"--keep={name}" for name in kept]
@@ -132,6 +137,7 @@ def long_chain_of_tasks():
     assert inclusive_by_name(graph) == {"[other]": SAMPLES}
 
 
-busy_engine()
-deep_recursion()
-long_chain_of_tasks()
+if __name__ == "__main__":
+    busy_engine()
+    deep_recursion()
+    long_chain_of_tasks()
