@@ -4,7 +4,9 @@
 // contexts are anchored at the outermost call, a sample is never in two copies of a function. The
 // exception is a function that's split, whose nodes are settled beforehand.
 import ./contexts { Context, direct_caller }
-import ./dependence { Dependence, Goal, Via, gains_more_per_node, search_callers }
+import ./dependence { Goal, Via, search_callers }
+import ./via_index { ViaIndex }
+import ./wanted { Wanted }
 
 // One node of the graph. A function's original has an empty `via`.
 pub data Variant { function: Size, via: Via, members: List<Size>, is_split: Bool = false }
@@ -60,32 +62,36 @@ pub fn make_copies(
   var variants = required_variants(function_count, splits)
   add_members(edit variants, contexts, function_count)
   required_count = variants.size
+  var index = ViaIndex.new(function_count)
   for at, chain in first {
     invariant required_count <= variants.size <= required_count + at
     invariant share_out(variants, contexts) and follow_callers(variants, contexts)
     invariant if splits.all_distinct(split => split.function) { carry_out(variants, splits) }
 
-    _ = separate(edit variants, contexts, chain.function, chain.via)
+    _ = separate(edit variants, edit index, contexts, chain.function, chain.via)
   }
 
   goal = Goal.copy_within(room - (variants.size - required_count), min_misplaced)
-  var wanted = variants.map(variant => {
-    if variant.is_split { none } else { search_callers(contexts, variant.members, goal).strongest }
-  })
+  var wanted = Wanted.new()
+  for at, variant in variants {
+    if not variant.is_split {
+      wanted.set(at, search_callers(contexts, variant.members, goal).strongest)
+    }
+  }
 
-  while most_wanted(wanted) is some(at) {
+  while wanted.take_best() is some((at, via)) {
     invariant share_out(variants, contexts) and follow_callers(variants, contexts)
     invariant if splits.all_distinct(split => split.function) { carry_out(variants, splits) }
 
     room_left = room - (variants.size - required_count)
-    via = wanted[at]?.via else panic("it's wanted")
     var changed: List<Size> = [at]
-    if via.size <= room_left { changed = separate_chain(edit variants, contexts, at, via) }
+    if via.size <= room_left {
+      changed = separate_chain(edit variants, edit index, contexts, at, via)
+    }
 
-    wanted.grow_to(variants.size, none)
     next_goal = Goal.copy_within(room - (variants.size - required_count), min_misplaced)
     for each in changed {
-      wanted[each] = search_callers(contexts, variants[each].members, next_goal).strongest
+      wanted.set(each, search_callers(contexts, variants[each].members, next_goal).strongest)
     }
   }
 
@@ -212,21 +218,11 @@ spec fn keep_splits(variants: [Variant], earlier: [Variant]) -> Bool {
   }
 }
 
-fn most_wanted(wanted: [Dependence?]) -> Size? {
-  var best: Size? = none, best_gain: Dependence? = none
-  for at, each in wanted {
-    if each is some(gain) and gains_more_per_node(gain.misplaced, gain.via.size, best_gain) {
-      (best, best_gain) = (at, gain)
-    }
-  }
-
-  best
-}
-
 // A copy only helps if the graph can tell its callers from the others. So the functions between it
 // and the far end of `via` are copied too. Returns the positions of the variants that changed.
 fn separate_chain(
   edit variants: List<Variant>,
+  edit index: ViaIndex,
   contexts: [Context],
   at: Size,
   via: Via,
@@ -238,7 +234,7 @@ fn separate_chain(
 
   var changed = List<Size>(), function = variants[at].function
   for step, caller in via {
-    if separate(edit variants, contexts, function, via[step..]) is some(source) {
+    if separate(edit variants, edit index, contexts, function, via[step..]) is some(source) {
       changed.extend([source, variants.size - 1])
     }
 
@@ -252,6 +248,7 @@ fn separate_chain(
 // from the others. Returns the position of the variant that it was taken from.
 fn separate(
   edit variants: List<Variant>,
+  edit index: ViaIndex,
   contexts: [Context],
   function: Size,
   via: [Size?],
@@ -261,14 +258,10 @@ fn separate(
   claim if share_out(old variants, contexts) { share_out(variants, contexts) }
   claim keep_splits(variants, old variants)
 
-  source = variants.find_max_by(variant => {
-    if variant.function == function and variant.via == via.first_items(variant.via.size) {
-      variant.via.size
-    } else {
-      -1
-    }
-  }) else panic("every function has a variant")
+  // Callers that are apart stay so, and a shared caller may be in very many chains.
+  if not index.mark_tried(function, via) { return none }
 
+  source = index.longest_match(function, via)
   if variants[source].is_split { return none }
 
   var moved = List<Size>(), staying = List<Size>()
@@ -279,6 +272,7 @@ fn separate(
   }
 
   if moved.is_empty() or staying.is_empty() { return none }
+  index.add(function, via, variants.size)
   variants[source].members = staying
   variants.push(Variant { function: variants[source].function, via: copy via, members: moved })
   source
