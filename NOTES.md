@@ -59,7 +59,8 @@
   function that's named `[other]` does match, and so does `[no stack]`.
 - A sample counts once toward a caller's share of a split function, however often it has that call.
 - With `f` split and recursive, the copy `g <- f <- b` means that `b` called the `f` that called `g`.
-  In an `outermost` loss's `via`, it means that `b` called the outermost `f`.
+  Unless `f` is split, and always in an `outermost` loss's `via`, it means that `b` called the
+  outermost `f`.
 - A repeated task id refuses the recording, and so does a cycle of tasks that a sample leads to.
 - A sample with an empty stack counts toward a function called `[no stack]`.
 - A file that's in a graph's place is only replaced if it reads as a graph. Any other is kept, even

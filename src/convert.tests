@@ -480,6 +480,16 @@ test "an automatic copy follows the call of a split function that called it" {
   expect vias(["a f h f g x 6", "b f h f g y 4"], "g") == [""]
 }
 
+test "but it follows the outermost call of one that isn't split" {
+  (split, callee) = each(("absent", "x"), ("f", "y"))
+  recording = recording_of(["b f c f g x 100", "c f b f g y 100"])
+  graph = convert(recording, Limits { max_nodes: 99, min_percent: 0, split: [split] })
+  copied = graph.nodes.find_where(node => node.name == "g" and node.via == ["f", "b"])
+  expect copied is not none
+  calls = graph.calls.filter(call => call.caller == copied)
+  expect calls.map(call => graph.nodes[call.callee].name) == [callee]
+}
+
 test "of a split node's calls that tie, the outer is reported, whichever is sampled first" {
   var lines: List<Str> = [
     "a p f x f 5", "b p f y f 5",

@@ -932,3 +932,22 @@ test "a split whose node has outer calls at different depths is warned of" with 
     expect run_on(recordings, "--split f") == CommandResult { stdout: expected }
   })
 }
+
+// On the first stack, it's `c` that called the `f` that called `g`.
+test "a copy's name goes by the outermost call of a caller that isn't split" with scenarios {
+  lines: List<Str> = ["b f c f g x 100", "c f b f g y 100"]
+  expected = """
+    200 samples in 8 nodes
+
+    Copies that keep their callers apart:
+    inclusive  self  function <- callers
+          100     0  f <- b
+          100     0  g <- f <- b
+
+    Copies that a shared caller mixes again:
+    samples  function  caller
+        200  f         b
+        200  f         c
+    """
+  expect_report(lines, "", expected)
+}
