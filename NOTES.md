@@ -8,15 +8,12 @@
 - Should a copy only need room for the nodes that it adds? The ticket doesn't name the rule below
   that it needs one per caller in its `via`, so I kept that. So the ticket's pool gets its four
   copies if the fifth is five nodes, but only three if it's four, or with `--max-copies 4`.
-- Should `--fold` also fold a module's unknown code? The ticket says that the module's code goes into
-  `[other]`, but doesn't name rule 3, which keeps unknown addresses visible under their module. I kept
-  rule 3, so the node `[unknown in MODULE]` stays, and only the module's named functions are folded.
 
 ## Rules that must always hold
 1. The functions' own sample counts add up exactly to the recording's total.
 2. Recursion never counts one sample twice toward a function's inclusive cost, even when that
    function is kept as several copies.
-3. Unknown addresses stay visible under their module.
+3. Unknown addresses stay visible under their module, even one that I fold.
 4. A graph never has more nodes than its limit, whatever I name or fold.
 5. A worker's samples count toward the code that launched its task.
 6. The report tells me which callers a function behaves most differently for, if the graph hides it.

@@ -502,3 +502,23 @@ test "of a split node's calls that tie, the outer is reported, whichever is samp
       .map(loss => loss.call_number)
     == [1]
 }
+
+// A second stack has `B` and `y` in place of `A` and `x`.
+test "README's limits on the copies each leave a loss that's reported" {
+  (stack, split, fold) = each(
+    ("start@libc main A qsort@libc cmp x", "", "libc"),
+    ("?gl main A ?gl cmp x", "[unknown in gl]", ""),
+    ("main Run A Post => Worker Run Job x", each("", "Run,Job,Worker,Post"), ""),
+    ("A p f g x", "f", ""),
+  )
+  lines = ["{stack} 100", "{stack.replace("A ", "B ").replace(" x", " y")} 100"]
+  graph = convert(recording_of(lines.map(line => line[..])), Limits {
+    max_nodes: 99,
+    min_percent: 0.1,
+    split: split.split(',').map(name => "{name}"),
+    fold: [fold],
+  })
+
+  expect graph.nodes.all(node => node.via is none or node.split is not none)
+  expect graph.lost.any(loss => loss.misplaced == 50 and loss.via.last() == "A")
+}

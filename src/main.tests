@@ -951,3 +951,19 @@ test "a copy's name goes by the outermost call of a caller that isn't split" wit
     """
   expect_report(lines, "", expected)
 }
+
+test "a folded module's unknown code keeps its node and its listing" with scenarios {
+  expected = """
+    80 samples in 5 nodes
+    Folded into [other]: 2 functions, 30 self samples
+    Unknown in gl: 1 address, 50 self samples
+
+    Copies that keep their callers apart:
+    inclusive  self  function <- callers
+           30     0  [unknown in gl] <- main
+           30    30  [other] <- [unknown in gl]
+
+    No lost calling context was found.
+    """
+  expect_report(["main draw@gl ?gl 50", "main ?gl blend@gl 30"], "--fold gl", expected)
+}
