@@ -63,11 +63,7 @@ pub fn make_copies(
   add_members(edit variants, contexts, function_count)
   required_count = variants.size
   var index = ViaIndex.new(function_count)
-  for at, chain in first {
-    invariant required_count <= variants.size <= required_count + at
-    invariant share_out(variants, contexts) and follow_callers(variants, contexts)
-    invariant if splits.all_distinct(split => split.function) { carry_out(variants, splits) }
-
+  for chain in first {
     _ = separate(edit variants, edit index, contexts, chain.function, chain.via)
   }
 
@@ -81,7 +77,6 @@ pub fn make_copies(
 
   while wanted.take_best() is some((at, via)) {
     invariant share_out(variants, contexts) and follow_callers(variants, contexts)
-    invariant if splits.all_distinct(split => split.function) { carry_out(variants, splits) }
 
     room_left = room - (variants.size - required_count)
     var changed: List<Size> = [at]

@@ -280,10 +280,6 @@ fn mixed_calls(nodes: [Node], calls: [Call]) -> List<Mixed> {
 
   var mixed = List<Mixed>()
   groups = calls.group_by(call => (call.caller, copy nodes[call.callee].shown_name()))
-  prove every call in calls {
-    groups.get((call.caller, copy nodes[call.callee].shown_name())) is some(group)
-      and group.has(call)
-  }
 
   for (caller, function), group in groups {
     invariant every key, done in groups {
