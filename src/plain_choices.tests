@@ -1,4 +1,4 @@
-// A slow, plain model of which nodes a graph has, written from the rules in NOTES.md.
+// A slow, plain model of which nodes a graph has, written from the rules in README.md and NOTES.md.
 import ./function { Function }
 import ./graph { Node }
 import ./layout { Limits }
