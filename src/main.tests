@@ -967,3 +967,237 @@ test "a folded module's unknown code keeps its node and its listing" with scenar
     """
   expect_report(["main draw@gl ?gl 50", "main ?gl blend@gl 30"], "--fold gl", expected)
 }
+
+// `alloc` and `malloc` share a body. `paint` has two stretches, and `blend` is inlined in one.
+const edges = `
+  {"modules": [{"name": "app", "start": "0x1000", "size": "0x100", "functions": [
+    {"name": "main", "start": "0x0", "size": "0x10"},
+    {"name": "paint", "start": "0x10", "size": "0x10", "inlined": [
+      {"name": "blend", "start": "0x14", "size": "0x8"}]},
+    {"name": "alloc", "start": "0x20", "size": "0x10"},
+    {"name": "malloc", "start": "0x20", "size": "0x10"},
+    {"name": "paint", "start": "0x40", "size": "0x10"}]}],
+   "samples": [
+    {"stack": ["0x1020", "0x1020", "0x1010"], "count": 40},
+    {"stack": ["0x102f", "0x101c", "0x1010"], "count": 30},
+    {"stack": ["0x1020", "0x1050", "0x1010"], "count": 15},
+    {"stack": ["0x1020", "0x1014", "0x1010"], "count": 10},
+    {"stack": ["0x1030", "0x1010"], "count": 5}]}
+  `
+
+test "addresses at the edges of functions get the right names and callers" with scenarios {
+  expected = """
+    edges.json -> edges.graph.json
+    100 samples in 6 nodes
+    Unknown in app: 1 address, 5 self samples
+    No function matches: malloc
+
+    Copies that keep their callers apart:
+    inclusive  self  function <- callers
+           65    65  alloc <- paint
+           30    30  alloc <- blend
+
+    No lost calling context was found.
+
+
+    """
+  with_tool(() => {
+    write_file("edges.json", edges)
+    expect run_command("edges.json -o out --split alloc --keep malloc --max-copies 0")
+      == CommandResult { stdout: expected }
+  })
+}
+
+// Two modules share a name, and the tasks 7 and 8 weren't recorded.
+const gaps = `
+  {"modules": [
+    {"name": "app", "start": "0x1000", "size": "0x100", "functions": [
+      {"name": "main", "start": "0x0", "size": "0x10"},
+      {"name": "job", "start": "0x10", "size": "0x10"}]},
+    {"name": "jit", "start": "0x5000", "size": "0x100"},
+    {"name": "jit", "start": "0x9000", "size": "0x100"}],
+   "tasks": [{"id": 1, "stack": ["0x1008"]}, {"id": 2, "stack": ["0x1008"], "parent": 7}],
+   "samples": [
+    {"stack": ["0x5010"], "count": 70},
+    {"stack": ["0x9010"], "count": 30},
+    {"stack": ["0x20"], "count": 4},
+    {"stack": [], "count": 3},
+    {"stack": ["0x1018"], "count": 9, "task": 1},
+    {"stack": ["0x1018"], "count": 2, "task": 2},
+    {"stack": ["0x1018"], "count": 1, "task": 8}]}
+  `
+
+test "a recording that lacks names, tasks or samples is still converted" with scenarios {
+  expected = """
+    gaps.json -> gaps.graph.json
+    119 samples in 5 nodes
+    Unknown in no module: 1 address, 4 self samples
+    Unknown in jit: 1 address, 100 self samples
+    Launched by an unrecorded task: 3 samples
+
+    No lost calling context was found.
+
+    empty.json -> empty.graph.json
+    0 samples in 0 nodes
+
+    No lost calling context was found.
+
+
+    """
+  with_tool(() => {
+    write_file("gaps.json", gaps)
+    write_file("empty.json", `{"samples": []}`)
+    expect run_command("gaps.json empty.json -o out --max-copies 0")
+      == CommandResult { stdout: expected }
+  })
+}
+
+test "an overlap, a cycle of tasks or a misspelled field refuses just its own recording"
+    with scenarios {
+  overlap = `
+    {"modules": [{"name": "app", "start": "0x1000", "size": "0x100", "functions": [
+      {"name": "main", "start": "0x0", "size": "0x10"},
+      {"name": "a", "start": "0x20", "size": "0x10"},
+      {"name": "b", "start": "0x2f", "size": "0x10"}]}],
+     "samples": [{"stack": ["0x1008"], "count": 1}]}
+    `
+  cycle = `
+    {"tasks": [{"id": 1, "stack": [], "parent": 2}, {"id": 2, "stack": [], "parent": 1}],
+     "samples": [{"stack": [], "count": 1, "task": 1}]}
+    `
+  with_tool(() => {
+    write_file("overlap.json", overlap)
+    write_file("cycle.json", cycle)
+    write_file("good.json", recording_text(["main 7"]))
+    write_file("typo.json", `{"samples": [{"stack": [], "cuont": 2}]}`)
+    result = run_command("overlap.json cycle.json good.json typo.json -o out")
+    expect result.exit_code == 1
+    expect result.stdout
+      == "good.json -> good.graph.json\n7 samples in 1 node\n\nNo lost calling context was found.\n\n"
+    [first, second, third] = result.stderr.lines() else panic("three are refused")
+    expect first == "callgraph: overlap.json: a and b overlap in app"
+    expect second == "callgraph: cycle.json: task 1 launched itself"
+    expect third.starts_with("callgraph: typo.json: samples[0].cuont: ")
+  })
+}
+
+test "recordings with one name in two folders can't be converted together" with scenarios {
+  with_tool(() => {
+    write_file("old/a.json", recording_text(["main 7"]))
+    write_file("a.json", recording_text(["main 7"]))
+    result = run_command("old/a.json a.json -o out --replace")
+    expect result.exit_code == 2 and result.stdout.is_empty()
+    expect result.stderr.contains("would both become a.graph.json")
+  })
+}
+
+// A pool whose three jobs each depend on its caller. Their four copies need room for five.
+fn pool() -> List<Text> {
+  var lines: List<Text> = ["A Run 1000", "B Run z 1000"]
+  for job in 0..3 { lines.extend(["A Run g{job} x 100", "B Run g{job} y 100"]) }
+  lines
+}
+
+test "a copy needs room for a node per caller in its name, even one that it shares" with scenarios {
+  expected = """
+    2,600 samples in 12 nodes
+
+    Copies that keep their callers apart:
+    inclusive   self  function <- callers
+        1,300  1,000  Run <- A
+          100      0  g0 <- Run <- A
+          100      0  g1 <- Run <- A
+
+    Calling context that the graph loses:
+    misplaced   of  actual  implied  in  function <- callers
+           50  100     100       50  x   g2 <- Run <- A
+    """
+  lines = pool()
+  expect_report(lines.map(line => line[..]), "--max-copies 4", expected)
+}
+
+test "a copy that only the function in the last node calls for isn't made" with scenarios {
+  var lines = pool() + ["A h 4", "B h m39 3"]
+  for minor in 0..40 { lines.push("m{minor} {if minor < 15 { 9 } else { 1 }}") }
+  expected = """
+    2,767 samples in 30 nodes
+    Folded into [other]: 25 functions, 28 self samples
+
+    Copies that keep their callers apart:
+    inclusive   self  function <- callers
+        1,300  1,000  Run <- A
+          100      0  g0 <- Run <- A
+          100      0  g1 <- Run <- A
+          100      0  g2 <- Run <- A
+
+    Calling context that the graph loses:
+    misplaced  of  actual  implied  in   function <- callers
+            2   3       3        1  m39  h <- B
+    """
+  expect_report(lines.map(line => line[..]), "--max-nodes 30 --min-percent 0", expected)
+}
+
+test "a worker's job is copied for its launcher, unless both threads run the same loop"
+    with scenarios {
+  recordings: List<(Str, List<Str>)> = [
+    ("workers.json", ["main A Post => Worker Job x 60", "main B Post => Worker Job y 40"]),
+    (
+      "loop.json",
+      ["main Run A Post => Worker Run Job x 60", "main Run B Post => Worker Run Job y 40"],
+    ),
+  ]
+  expected = """
+    workers.json -> workers.graph.json
+    100 samples in 11 nodes
+
+    Copies that keep their callers apart:
+    inclusive  self  function <- callers
+           40     0  Job <- Worker <- Post <- B
+           40     0  Post <- B
+           40     0  Worker <- Post <- B
+
+    No lost calling context was found.
+
+    loop.json -> loop.graph.json
+    100 samples in 9 nodes
+
+    Calling context that the graph loses:
+    misplaced  of  actual  implied  in  function <- callers
+           24  40      40       16  y   Job (innermost) <- Run <- Worker <- Post <- B
+
+
+    """
+  with_tool(() => {
+    expect run_on(recordings, "") == CommandResult { stdout: expected }
+  })
+}
+
+test "callers get a copy if they differ by a tenth, and a loss if they differ by less"
+    with scenarios {
+  recordings: List<(Str, List<Str>)> = [
+    ("tenth.json", ["a f x 5500", "a f y 4500", "b f x 450", "b f y 550"]),
+    ("less.json", ["a f x 5499", "a f y 4501", "b f x 450", "b f y 550"]),
+  ]
+  expected = """
+    tenth.json -> tenth.graph.json
+    11,000 samples in 6 nodes
+
+    Copies that keep their callers apart:
+    inclusive  self  function <- callers
+        1,000     0  f <- b
+
+    No lost calling context was found.
+
+    less.json -> less.graph.json
+    11,000 samples in 5 nodes
+
+    Calling context that the graph loses:
+    misplaced     of  actual  implied  in  function <- callers
+           91  1,000     550      459  y   f <- b
+
+
+    """
+  with_tool(() => {
+    expect run_on(recordings, "") == CommandResult { stdout: expected }
+  })
+}
