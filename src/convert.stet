@@ -2,18 +2,19 @@
 import ./call_tree { absent_has_none }
 import ./function { UnknownAddress }
 import ./graph { Graph, goes_by_caller, listed_samples, lists_mixing }
-import ./layout { Layout, Limits }
+import ./layout { Layout }
 import ./meaning { Query, is_function_of, is_sampled, recorded_samples, samples_stopped_at }
 import ./profile { Profile }
 import ./recording { Recording }
 import ./request { Request }
+import ./settings { Settings }
 
-pub fn convert(recording: Recording, limits: Limits) -> Graph {
-  claim if succeeds { result.nodes.size <= limits.max_nodes }
+pub fn convert(recording: Recording, settings: Settings) -> Graph {
+  claim if succeeds { result.nodes.size <= settings.max_nodes }
 
   // However large the recording is, the node limit also bounds the size of the losses.
   claim if succeeds {
-    result.lost.size <= 2 * limits.max_nodes and every loss in result.lost { loss.via.size <= 64 }
+    result.lost.size <= 2 * settings.max_nodes and every loss in result.lost { loss.via.size <= 64 }
   }
 
   claim if succeeds {
@@ -34,7 +35,7 @@ pub fn convert(recording: Recording, limits: Limits) -> Graph {
   claim if succeeds {
     every query: Query {
       if result.shows(query.function)
-          or limits.names(query.function)
+          or settings.names(query.function)
           or query.function.kind is :unknown {
         result.samples_for(query) == recorded_samples(recording, query)
       }
@@ -52,8 +53,8 @@ pub fn convert(recording: Recording, limits: Limits) -> Graph {
   // A folded module's function only has a node if --keep or --split calls for it.
   claim if succeeds {
     every node in result.nodes {
-      if is_function_of(node.function(), limits.fold) {
-        limits.names(node.function()) or result.has_copy_for(node)
+      if is_function_of(node.function(), settings.fold) {
+        settings.names(node.function()) or result.has_copy_for(node)
       }
     }
   }
@@ -68,13 +69,13 @@ pub fn convert(recording: Recording, limits: Limits) -> Graph {
     }
   }
 
-  graph_of(Profile.of(recording), limits)
+  graph_of(Profile.of(recording), settings)
 }
 
-fn graph_of(profile: Profile, limits: Limits) -> Graph {
-  claim fails == (limits.max_nodes < Request.of(profile, limits).least_nodes(profile))
+fn graph_of(profile: Profile, settings: Settings) -> Graph {
+  claim fails == (settings.max_nodes < Request.of(profile, settings).least_nodes(profile))
   claim if succeeds {
-    result.lost.size <= 2 * limits.max_nodes and every loss in result.lost { loss.via.size <= 64 }
+    result.lost.size <= 2 * settings.max_nodes and every loss in result.lost { loss.via.size <= 64 }
   }
 
   claim if succeeds {
@@ -84,15 +85,15 @@ fn graph_of(profile: Profile, limits: Limits) -> Graph {
   claim if succeeds { lists_mixing(result.mixed, result.nodes, result.calls) }
   claim if succeeds {
     every node in result.nodes {
-      if is_function_of(node.function(), limits.fold) {
-        limits.names(node.function()) or result.has_copy_for(node)
+      if is_function_of(node.function(), settings.fold) {
+        settings.names(node.function()) or result.has_copy_for(node)
       }
     }
   }
 
   claim if succeeds {
     every function in profile.functions {
-      if function.kind is :unknown or limits.names(function) {
+      if function.kind is :unknown or settings.names(function) {
         any node in result.nodes { node.stands_for(function) }
       }
     }
@@ -101,7 +102,7 @@ fn graph_of(profile: Profile, limits: Limits) -> Graph {
   claim if succeeds {
     every query: Query {
       if result.shows(query.function)
-          or limits.names(query.function)
+          or settings.names(query.function)
           or query.function.kind is :unknown {
         result.samples_for(query) == profile.tree.samples_for(profile.functions, query)
       }
@@ -120,5 +121,5 @@ fn graph_of(profile: Profile, limits: Limits) -> Graph {
     absent_has_none(profile.tree, profile.functions, query)
   }
 
-  Graph.of(profile, Layout.of(profile, limits), limits)
+  Graph.of(profile, Layout.of(profile, settings), settings)
 }

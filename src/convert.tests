@@ -1,6 +1,5 @@
 import random { Rng }
 import ./drawn { draw_recording }
-import ./layout { Percent }
 import ./model { expect_matches_model, function_of, functions_in, plain_labels, root }
 import ./plain_choices {
   Choice, always_folded, choose, copies_fifth, direct_callers, fewest_nodes, inclusive,
@@ -8,31 +7,32 @@ import ./plain_choices {
 }
 import ./plain_stacks { Stack, plain_stacks }
 import ./recording { Invalid }
+import ./settings { Percent }
 import ./sketch { recording_of }
 
-fn names(lines: [Str], limits: Limits) -> List<Text> {
-  convert(recording_of(lines), limits).nodes.map(node => node.name)
+fn names(lines: [Str], settings: Settings) -> List<Text> {
+  convert(recording_of(lines), settings).nodes.map(node => node.name)
 }
 
 test "the smallest share is a percentage of all the samples" {
   lines = ["a 997", "b 1", "c 1", "d 1"]
-  expect names(lines, Limits { max_nodes: 9, min_percent: 0.1 }) == ["a", "b", "c", "d"]
-  expect names(lines, Limits { max_nodes: 9, min_percent: 0.101 }) == ["a", "[other]"]
+  expect names(lines, Settings { max_nodes: 9, min_percent: 0.1 }) == ["a", "b", "c", "d"]
+  expect names(lines, Settings { max_nodes: 9, min_percent: 0.101 }) == ["a", "[other]"]
 }
 
 test "a limit that would hide unknown addresses is refused" {
-  expect names(["?gl ?net 1"], Limits { max_nodes: 2, min_percent: 0 }).size == 2
-  expect names(["?gl ?net main 1"], Limits { max_nodes: 2, min_percent: 0 }) fails Invalid {
+  expect names(["?gl ?net 1"], Settings { max_nodes: 2, min_percent: 0 }).size == 2
+  expect names(["?gl ?net main 1"], Settings { max_nodes: 2, min_percent: 0 }) fails Invalid {
     reason: "its unknown addresses can't stay visible in under 3 nodes",
   }
 }
 
 test "a recording with no samples has an empty graph" {
-  expect names([], Limits { max_nodes: 1, min_percent: 100 }).is_empty()
+  expect names([], Settings { max_nodes: 1, min_percent: 100 }).is_empty()
 }
 
 test "a copy has its own counts and calls, and shares no sample with its original" {
-  graph = convert(recording_of(["a f g f x 6", "b f g f y 3", "b f 1"]), Limits {
+  graph = convert(recording_of(["a f g f x 6", "b f g f y 3", "b f 1"]), Settings {
     max_nodes: 99,
     min_percent: 0,
     max_copies: 1,
@@ -49,20 +49,20 @@ test "a copy has its own counts and calls, and shares no sample with its origina
 
 test "a copy can take a minor function's place, unless copies are turned off" {
   lines = ["a f 60", "b f y 40", "c 3", "d 2", "e 1"]
-  expect names(lines, Limits { max_nodes: 7, min_percent: 0 })
+  expect names(lines, Settings { max_nodes: 7, min_percent: 0 })
     == ["f", "f", "a", "y", "b", "c", "[other]"]
-  expect names(lines, Limits { max_nodes: 7, min_percent: 0, max_copies: 0 })
+  expect names(lines, Settings { max_nodes: 7, min_percent: 0, max_copies: 0 })
     == ["f", "a", "y", "b", "c", "d", "e"]
 }
 
 test "room that copies don't need goes back to functions" {
   lines = ["a 6", "b 5", "c 4", "d 3", "e 2", "f 1"]
-  expect names(lines, Limits { max_nodes: 6, min_percent: 0 }) == ["a", "b", "c", "d", "e", "f"]
+  expect names(lines, Settings { max_nodes: 6, min_percent: 0 }) == ["a", "b", "c", "d", "e", "f"]
 }
 
 test "so does the room of a copy that's needless once those functions are back" {
   lines = ["a b c 38", "d e f 44", "g h c 16", "i 48", "j h 36", "k 45"]
-  expect names(lines, Limits { max_nodes: 11, min_percent: 0 }).sorted().join("") == "abcdefghijk"
+  expect names(lines, Settings { max_nodes: 11, min_percent: 0 }).sorted().join("") == "abcdefghijk"
 }
 
 // The pool's four copies need room for five, and `h` is worth a copy too, if it isn't folded.
@@ -79,7 +79,7 @@ fn pool_beside(costlier_than_h: Int) -> List<Text> {
 test "a function that gets such room gets its copy too, if both fit" {
   lines = pool_beside(costlier_than_h: 23)
   graph =
-    convert(recording_of(lines.map(line => line[..])), Limits { max_nodes: 40, min_percent: 0 })
+    convert(recording_of(lines.map(line => line[..])), Settings { max_nodes: 40, min_percent: 0 })
   expect graph.nodes.size == 40
   expect graph.nodes.filter(node => node.via is not none).map(node => node.name)
     == ["run", "g0", "g1", "g2", "h"]
@@ -88,7 +88,7 @@ test "a function that gets such room gets its copy too, if both fit" {
 test "if they don't, it gets the spare node, and takes none from the other copies" {
   lines = pool_beside(costlier_than_h: 15)
   graph =
-    convert(recording_of(lines.map(line => line[..])), Limits { max_nodes: 30, min_percent: 0 })
+    convert(recording_of(lines.map(line => line[..])), Settings { max_nodes: 30, min_percent: 0 })
   expect graph.nodes.size == 30 and graph.nodes.any(node => node.name == "h")
   expect graph.nodes.filter(node => node.via is not none).map(node => node.name)
     == ["run", "g0", "g1", "g2"]
@@ -96,21 +96,22 @@ test "if they don't, it gets the spare node, and takes none from the other copie
 
 test "a function that's named is kept ahead of costlier ones" {
   lines = ["a 990", "b 7", "c 2", "d 1"]
-  expect names(lines, Limits { max_nodes: 9, min_percent: 1, keep: ["d"] }) == ["a", "d", "[other]"]
-  expect names(lines, Limits { max_nodes: 2, min_percent: 0, keep: ["d"] }) == ["d", "[other]"]
+  expect names(lines, Settings { max_nodes: 9, min_percent: 1, keep: ["d"] })
+    == ["a", "d", "[other]"]
+  expect names(lines, Settings { max_nodes: 2, min_percent: 0, keep: ["d"] }) == ["d", "[other]"]
 }
 
 test "the minimum has one more node only if a function is left" {
-  limits = Limits { max_nodes: 2, min_percent: 0, keep: ["a", "b"] }
-  expect names(["a b 1"], limits) == ["b", "a"]
-  expect names(["a b c 1"], limits) fails Invalid {
+  settings = Settings { max_nodes: 2, min_percent: 0, keep: ["a", "b"] }
+  expect names(["a b 1"], settings) == ["b", "a"]
+  expect names(["a b c 1"], settings) fails Invalid {
     reason: "what you named can't stay visible in under 3 nodes",
   }
 }
 
 test "the largest limits work" {
-  limits = Limits { max_nodes: Int.max_value(), min_percent: 0, max_copies: Int.max_value() }
-  expect names(["a f 2", "b f a 1"], limits).count(name => name == "f") == 2
+  settings = Settings { max_nodes: Int.max_value(), min_percent: 0, max_copies: Int.max_value() }
+  expect names(["a f 2", "b f a 1"], settings).count(name => name == "f") == 2
 }
 
 // So few kinds of address make recursion and shared callers common.
@@ -140,31 +141,31 @@ fn recording_from(lines: [Line]) -> Recording {
   recording_of(sketches.map(sketch => sketch[..]))
 }
 
-fn refusal(recording: Recording, limits: Limits) -> Text? {
-  _ = convert(recording, limits) catch invalid { return invalid.reason }
+fn refusal(recording: Recording, settings: Settings) -> Text? {
+  _ = convert(recording, settings) catch invalid { return invalid.reason }
   none
 }
 
-fn expect_rules_hold(take recording: Recording, limits: Limits) {
+fn expect_rules_hold(take recording: Recording, settings: Settings) {
   stacks = plain_stacks(recording)
   recorded = functions_in(stacks)
   unknown = recorded.filter(function => function.kind is :unknown)
-  required = never_folded(stacks, limits)
-  fewest = fewest_nodes(stacks, limits)
-  if limits.max_nodes < fewest {
-    expect refusal(recording, limits)?.ends_with(" under {fewest} nodes") == true
+  required = never_folded(stacks, settings)
+  fewest = fewest_nodes(stacks, settings)
+  if settings.max_nodes < fewest {
+    expect refusal(recording, settings)?.ends_with(" under {fewest} nodes") == true
     return
   }
 
-  graph = convert(recording, limits)
+  graph = convert(recording, settings)
   expect graph.nodes.map(node => Choice { name: node.shown_name(), via: node.via else [] })
-    == plain_choices(stacks, limits)
-  expect_matches_model(graph, stacks, limits)
-  expect graph.nodes.size <= limits.max_nodes
+    == plain_choices(stacks, settings)
+  expect_matches_model(graph, stacks, settings)
+  expect graph.nodes.size <= settings.max_nodes
   copy_count = graph.nodes.count(node => node.via is not none and node.split is none)
-  expect copy_count <= (limits.max_copies else limits.max_nodes)
+  expect copy_count <= (settings.max_copies else settings.max_nodes)
 
-  expect_no_copy_is_dropped(graph, stacks, limits, copy_count)
+  expect_no_copy_is_dropped(graph, stacks, settings, copy_count)
   expect graph.nodes.sum(node => node.own) == recording.samples.sum(sample => sample.count)
   expect graph.folded.sum(code => code.own)
     == graph.nodes.filter(node => node.kind is :other).sum(node => node.own)
@@ -181,7 +182,7 @@ fn expect_rules_hold(take recording: Recording, limits: Limits) {
   expect_copies_hold_their_calls(graph, stacks)
 
   kept = graph.nodes.filter(node => node.kind is :function).map(node => function_of(node))
-  away = always_folded(stacks, limits)
+  away = always_folded(stacks, settings)
   expect not kept.any(function => away.has(function))
 
   // No other is folded while a cheaper one is kept unasked, or while it's worth a free node.
@@ -189,7 +190,7 @@ fn expect_rules_hold(take recording: Recording, limits: Limits) {
     if away.has(function) { continue }
     cost = inclusive(stacks, function)
     expect kept.all(each => required.has(each) or inclusive(stacks, each) >= cost)
-    expect graph.nodes.size == limits.max_nodes or not is_worth_a_node(cost, stacks, limits)
+    expect graph.nodes.size == settings.max_nodes or not is_worth_a_node(cost, stacks, settings)
   }
 
   expect graph.unknown.size == unknown.size
@@ -199,23 +200,23 @@ fn expect_rules_hold(take recording: Recording, limits: Limits) {
   }
 
   recording.samples.reverse()
-  expect convert(recording, limits).file_text() == graph.file_text()
+  expect convert(recording, settings).file_text() == graph.file_text()
 }
 
 // A copy that's worth making and fits in the copies' fifth is made, unless it's only called for by
 // the functions that took the last nodes. Then it's no use to fold those and make room for it.
-fn expect_no_copy_is_dropped(graph: Graph, stacks: [Stack], limits: Limits, copy_count: Int) {
-  room_left = copies_fifth(stacks, limits) - copy_count
-  dropped = unmade_copies(stacks, limits, graph.nodes).filter(each => each.via.size <= room_left)
+fn expect_no_copy_is_dropped(graph: Graph, stacks: [Stack], settings: Settings, copy_count: Int) {
+  room_left = copies_fifth(stacks, settings) - copy_count
+  dropped = unmade_copies(stacks, settings, graph.nodes).filter(each => each.via.size <= room_left)
   if dropped.is_empty() { return }
 
-  free = limits.max_nodes - graph.nodes.size
+  free = settings.max_nodes - graph.nodes.size
   expect dropped.all(each => each.via.size > free)
 
   function_count = Set.of(graph.nodes.map(node => function_of(node))).size
   for fewer in 1..=room_left - free {
-    choices = choose(stacks, limits, function_count - fewer)
-    if choices.size > limits.max_nodes { continue }
+    choices = choose(stacks, settings, function_count - fewer)
+    if choices.size > settings.max_nodes { continue }
     expect not dropped.any(each => choices.has(each))
     return
   }
@@ -244,7 +245,7 @@ test "any recording's graph matches the model" (
   max_copies: Few?,
 ) {
   percent = Percent.units(1000 * (min_percent else 0))
-  expect_rules_hold(recording_from(lines), Limits { max_nodes, min_percent: percent, max_copies })
+  expect_rules_hold(recording_from(lines), Settings { max_nodes, min_percent: percent, max_copies })
 }
 
 // Many short stacks share enough callers to get chains of copies, which generated lists seldom do.
@@ -263,12 +264,12 @@ fn draw_busy_recording(edit rng: Rng) -> Recording {
 test "a busy recording's graph matches the model" {
   var rng = random.new(each(0..40))
   recording = draw_busy_recording(edit rng)
-  expect_rules_hold(recording, Limits { max_nodes: 3 + rng.below(60), min_percent: 0 })
+  expect_rules_hold(recording, Settings { max_nodes: 3 + rng.below(60), min_percent: 0 })
 }
 
 test "so does the graph of one with drawn tables and tasks" (seed: u64) {
   var rng = random.new(seed)
-  expect_rules_hold(draw_recording(edit rng), Limits {
+  expect_rules_hold(draw_recording(edit rng), Settings {
     max_nodes: 1 + rng.below(30),
     min_percent: Percent.units(rng.below(2) * rng.below(30_000)),
     max_copies: if rng.below(4) == 0 { rng.below(3) } else { none },
@@ -279,9 +280,9 @@ test "so does the graph of one with drawn tables and tasks" (seed: u64) {
 // `q` are folded, which gives it different chains of callers in the graph.
 test "a dependence that a copy keeps isn't reported for the recorded callers" {
   recording = recording_of(["k m q f x 40", "k p k m q f y 30", "k m f x 35", "a b c 99", "y 41"])
-  limits = Limits { max_nodes: 11, min_percent: 0 }
-  expect convert(recording, limits).nodes.filter_map(node => node.via).has(["[other]", "k"])
-  expect_rules_hold(recording, limits)
+  settings = Settings { max_nodes: 11, min_percent: 0 }
+  expect convert(recording, settings).nodes.filter_map(node => node.via).has(["[other]", "k"])
+  expect_rules_hold(recording, settings)
 }
 
 test "and that of one whose functions and copies compete for the nodes" (seed: u64) {
@@ -291,8 +292,8 @@ test "and that of one whose functions and copies compete for the nodes" (seed: u
     "{words.join(" ")} {1 + rng.below(50)}"
   })
 
-  limits = Limits { max_nodes: 6 + rng.below(14), min_percent: Percent.units(rng.below(3000)) }
-  expect_rules_hold(recording_of(sketches.map(sketch => sketch[..])), limits)
+  settings = Settings { max_nodes: 6 + rng.below(14), min_percent: Percent.units(rng.below(3000)) }
+  expect_rules_hold(recording_of(sketches.map(sketch => sketch[..])), settings)
 }
 
 // The jobs' copies share their callers' copies, and some jobs are as cheap as the minor functions.
@@ -305,18 +306,18 @@ test "and that of a thread pool beside more functions than fit" (seed: u64) {
   }
 
   for minor in 0..10 + rng.below(20) { sketches.push("m{minor} {1 + rng.below(8)}") }
-  limits = Limits { max_nodes: 10 + rng.below(30), min_percent: 0 }
-  expect_rules_hold(recording_of(sketches.map(sketch => sketch[..])), limits)
+  settings = Settings { max_nodes: 10 + rng.below(30), min_percent: 0 }
+  expect_rules_hold(recording_of(sketches.map(sketch => sketch[..])), settings)
 }
 
 test "a dependence behind recursion is found as far as 64 callers back" {
   depth = each(2, 63, 64)
   (first, second) = ("r a {"r ".repeat(depth)}f x 6", "r b {"r ".repeat(depth)}f y 4")
   recording = recording_of([first, second])
-  limits = Limits { max_nodes: 99, min_percent: 0 }
-  expect convert(recording, limits).lost.map(loss => (loss.via.size, loss.misplaced))
+  settings = Settings { max_nodes: 99, min_percent: 0 }
+  expect convert(recording, settings).lost.map(loss => (loss.via.size, loss.misplaced))
     == if depth < 64 { [(depth + 1, 3)] } else { [] }
-  expect_rules_hold(recording, limits)
+  expect_rules_hold(recording, settings)
 }
 
 fn draw_words(edit rng: Rng, words: [Str]) -> Text {
@@ -338,8 +339,8 @@ fn draw_deep_recursion(edit rng: Rng) -> Recording {
 test "a deep recursion's graph matches the model" {
   var rng = random.new(each(0..60))
   recording = draw_deep_recursion(edit rng)
-  limits = Limits { max_nodes: 2 + rng.below(8), min_percent: 0, max_copies: rng.below(3) }
-  expect_rules_hold(recording, limits)
+  settings = Settings { max_nodes: 2 + rng.below(8), min_percent: 0, max_copies: rng.below(3) }
+  expect_rules_hold(recording, settings)
 }
 
 test "and so does that of a long chain with no recursion, whose losses are cut" {
@@ -350,16 +351,16 @@ test "and so does that of a long chain with no recursion, whose losses are cut" 
     "{start}{middle}{draw_words(edit rng, ["x", "y", "f"])}{1 + rng.below(50)}"
   })
 
-  limits = Limits { max_nodes: 1 + rng.below(90), min_percent: 0, max_copies: 0 }
-  expect_rules_hold(recording_of(sketches.map(sketch => sketch[..])), limits)
+  settings = Settings { max_nodes: 1 + rng.below(90), min_percent: 0, max_copies: 0 }
+  expect_rules_hold(recording_of(sketches.map(sketch => sketch[..])), settings)
 }
 
 fn draw_names(edit rng: Rng, names: [Str]) -> List<Text> {
   List.filled_by(rng.below(4), _ => "{names[rng.below(names.size)]}")
 }
 
-fn draw_limits(edit rng: Rng, names: [Str]) -> Limits {
-  Limits {
+fn draw_settings(edit rng: Rng, names: [Str]) -> Settings {
+  Settings {
     max_nodes: 1 + rng.below(40),
     min_percent: Percent.units(rng.below(2) * rng.below(30_000)),
     max_copies: if rng.below(4) == 0 { rng.below(3) } else { none },
@@ -371,12 +372,12 @@ fn draw_limits(edit rng: Rng, names: [Str]) -> Limits {
 test "a drawn recording's graph matches the model, whatever is named" (seed: u64) {
   var rng = random.new(seed)
   names = ["a", "b", "c", "a (gl)", "d (app)", "[other]", "[root]", "[no stack]", "[unknown]"]
-  expect_rules_hold(draw_recording(edit rng), draw_limits(edit rng, names))
+  expect_rules_hold(draw_recording(edit rng), draw_settings(edit rng, names))
 }
 
 test "so does a busy one's, where automatic copies meet split functions" {
   var rng = random.new(each(0..60))
-  expect_rules_hold(draw_busy_recording(edit rng), Limits {
+  expect_rules_hold(draw_busy_recording(edit rng), Settings {
     max_nodes: 10 + rng.below(50),
     min_percent: Percent.units(rng.below(2) * rng.below(8000)),
     split: draw_names(edit rng, ["a", "b", "c", "d", "e"]),
@@ -387,7 +388,7 @@ test "and a deep recursion's" {
   var rng = random.new(each(0..30))
   recording = draw_deep_recursion(edit rng)
   split: List<Text> = [["r", "q"][rng.below(2)]]
-  expect_rules_hold(recording, Limits { max_nodes: 6 + rng.below(12), min_percent: 0, split })
+  expect_rules_hold(recording, Settings { max_nodes: 6 + rng.below(12), min_percent: 0, split })
 }
 
 test "and that of one with many minor callers, which may be folded together" (seed: u64) {
@@ -397,7 +398,7 @@ test "and that of one with many minor callers, which may be folded together" (se
     "m{rng.below(9)} f {inner}{["x", "y"][rng.below(2)]} {1 + rng.below(3)}"
   })
 
-  expect_rules_hold(recording_of(sketches.map(sketch => sketch[..])), Limits {
+  expect_rules_hold(recording_of(sketches.map(sketch => sketch[..])), Settings {
     max_nodes: 4 + rng.below(20),
     min_percent: Percent.units(rng.below(20_000)),
     split: ["f"] + draw_names(edit rng, ["g", "x", "m0"]),
@@ -406,9 +407,9 @@ test "and that of one with many minor callers, which may be folded together" (se
 
 test "a drawn recording's graph matches the model, whatever is folded" (seed: u64) {
   var rng = random.new(seed)
-  limits = draw_limits(edit rng, ["a", "b", "c (gl)", "d (app)", "[other]"])
+  settings = draw_settings(edit rng, ["a", "b", "c (gl)", "d (app)", "[other]"])
   fold = draw_names(edit rng, ["app", "gl", "net", "a", ""])
-  expect_rules_hold(draw_recording(edit rng), Limits { ..limits, fold })
+  expect_rules_hold(draw_recording(edit rng), Settings { ..settings, fold })
 }
 
 // The libraries call back into the app and into each other, and one has unknown code too.
@@ -423,18 +424,23 @@ fn draw_library_calls(edit rng: Rng) -> Recording {
 
 test "so does that of one whose stacks go in and out of a folded module" (seed: u64) {
   var rng = random.new(seed)
-  limits = draw_limits(edit rng, ["a", "a (app)", "e", "g", "absent", "gone"])
+  settings = draw_settings(edit rng, ["a", "a (app)", "e", "g", "absent", "gone"])
   fold = draw_names(edit rng, ["app", "gl", "net"]) + ["gl"]
-  expect_rules_hold(draw_library_calls(edit rng), Limits { ..limits, fold })
+  expect_rules_hold(draw_library_calls(edit rng), Settings { ..settings, fold })
 }
 
 // This doesn't use the model.
 test "folding a module changes no count of a function that's still shown" (seed: u64) {
   var rng = random.new(seed)
   recording = draw_library_calls(edit rng)
-  limits = Limits { max_nodes: 999, min_percent: 0, split: draw_names(edit rng, ["a", "b", "e"]) }
-  whole = convert(recording, limits)
-  folded = convert(recording, Limits { ..limits, fold: [["app", "gl", "net"][rng.below(3)]] })
+  settings = Settings {
+    max_nodes: 999,
+    min_percent: 0,
+    split: draw_names(edit rng, ["a", "b", "e"]),
+  }
+
+  whole = convert(recording, settings)
+  folded = convert(recording, Settings { ..settings, fold: [["app", "gl", "net"][rng.below(3)]] })
   for node in folded.nodes.filter(node => node.kind is not :other) {
     before = whole.nodes.filter(each => function_of(each) == function_of(node))
     after = folded.nodes.filter(each => function_of(each) == function_of(node))
@@ -445,24 +451,24 @@ test "folding a module changes no count of a function that's still shown" (seed:
 
 test "a single minor function keeps its name if all of a folded module is kept" {
   lines = ["main draw@gl 99", "tiny 1"]
-  limits = Limits { max_nodes: 9, min_percent: 5, fold: ["gl"] }
-  expect names(lines, limits) == ["main", "[other]"]
-  expect names(lines, Limits { ..limits, keep: ["draw"] }) == ["draw", "main", "tiny"]
+  settings = Settings { max_nodes: 9, min_percent: 5, fold: ["gl"] }
+  expect names(lines, settings) == ["main", "[other]"]
+  expect names(lines, Settings { ..settings, keep: ["draw"] }) == ["draw", "main", "tiny"]
 }
 
 test "a folded module's function is only kept for a split if it gets a copy" {
-  limits = Limits { max_nodes: 9, min_percent: 10, split: ["f"], fold: ["gl"] }
-  expect names(["main a@gl f 95", "main b@gl f 5"], limits) == ["f", "f", "main", "a", "[other]"]
+  settings = Settings { max_nodes: 9, min_percent: 10, split: ["f"], fold: ["gl"] }
+  expect names(["main a@gl f 95", "main b@gl f 5"], settings) == ["f", "f", "main", "a", "[other]"]
 }
 
 test "the room that a folded module frees can go to a copy" {
   lines = ["a f 60", "f x 40", "p@gl q@gl 30"]
-  limits = Limits { max_nodes: 5, min_percent: 0 }
-  expect names(lines, limits) == ["f", "a", "x", "q", "p"]
-  expect names(lines, Limits { ..limits, fold: ["gl"] }) == ["f", "f", "a", "x", "[other]"]
+  settings = Settings { max_nodes: 5, min_percent: 0 }
+  expect names(lines, settings) == ["f", "a", "x", "q", "p"]
+  expect names(lines, Settings { ..settings, fold: ["gl"] }) == ["f", "f", "a", "x", "[other]"]
 }
 
-const split_f = Limits { max_nodes: 99, min_percent: 10, split: ["f"] }
+const split_f = Settings { max_nodes: 99, min_percent: 10, split: ["f"] }
 
 fn vias(lines: [Str], name: Str) -> List<Text> {
   nodes = convert(recording_of(lines), split_f).nodes.filter(node => node.name == name)
@@ -483,7 +489,7 @@ test "an automatic copy follows the call of a split function that called it" {
 test "but it follows the outermost call of one that isn't split" {
   (split, callee) = each(("absent", "x"), ("f", "y"))
   recording = recording_of(["b f c f g x 100", "c f b f g y 100"])
-  graph = convert(recording, Limits { max_nodes: 99, min_percent: 0, split: [split] })
+  graph = convert(recording, Settings { max_nodes: 99, min_percent: 0, split: [split] })
   copied = graph.nodes.find_where(node => node.name == "g" and node.via == ["f", "b"])
   expect copied is not none
   calls = graph.calls.filter(call => call.caller == copied)
@@ -512,7 +518,7 @@ test "README's limits on the copies each leave a loss that's reported" {
     ("A p f g x", "f", ""),
   )
   lines = ["{stack} 100", "{stack.replace("A ", "B ").replace(" x", " y")} 100"]
-  graph = convert(recording_of(lines.map(line => line[..])), Limits {
+  graph = convert(recording_of(lines.map(line => line[..])), Settings {
     max_nodes: 99,
     min_percent: 0.1,
     split: split.split(',').map(name => "{name}"),

@@ -9,11 +9,12 @@ import ./copies { Variant }
 import ./fold { FoldedCode, Folding, other }
 import ./function { Function, Kind, UnknownAddress }
 import ./labels { caller_labels, labels_of, root_label }
-import ./layout { Layout, Limits }
+import ./layout { Layout }
 import ./losses { Loss, Unlisted, losses_of }
 import ./meaning { Query }
 import ./profile { Profile }
 import ./recording { Address }
+import ./settings { Settings }
 
 // `source` is the recording's path, and `sha256` is the hash of its file. Older graphs have
 // neither.
@@ -61,10 +62,10 @@ pub data UnknownCode { module: Text?, addresses: Map<Address, Int> }
 pub Graph is Json
 pub Node is Json { own as "self" }
 
-pub fn Graph.of(profile: Profile, layout: Layout, limits: Limits) -> Graph {
+pub fn Graph.of(profile: Profile, layout: Layout, settings: Settings) -> Graph {
   claim result.nodes.size == layout.variants.size
   claim result.nodes.sum(node => node.own) == layout.folding.tree.own.sum()
-  claim result.lost.size <= layout.variants.size + limits.max_nodes
+  claim result.lost.size <= layout.variants.size + settings.max_nodes
   claim every loss in result.lost { loss.via.size <= 64 }
   claim result.samples == layout.folding.tree.own.sum()
   claim every node in result.nodes { node.own <= node.inclusive <= result.samples }
@@ -95,7 +96,7 @@ pub fn Graph.of(profile: Profile, layout: Layout, limits: Limits) -> Graph {
   node_of_frame = layout.node_of_frame()
   labels = labels_of(profile.functions + [other])
   kept_labels = layout.folding.functions.map(function => labels[function])
-  losses = losses_of(profile, layout, node_of_frame, labels, limits)
+  losses = losses_of(profile, layout, node_of_frame, labels, settings)
   nodes = nodes_of(layout, node_of_frame, kept_labels)
   calls = calls_between(tree, node_of_frame)
   prove every call in calls { goes_by_caller(nodes, call) } by {

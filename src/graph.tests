@@ -1,12 +1,12 @@
 import random
 import ./drawn { draw_recording }
-import ./layout { CopyLimit, Limits }
+import ./settings { CopyLimit, Settings }
 import ./sketch { recording_of }
 
 fn graph_of(lines: [Str], split: List<Text> = [], max_copies: CopyLimit? = none) -> Graph {
   profile = Profile.of(recording_of(lines))
-  limits = Limits { max_nodes: 100, min_percent: 0, split, max_copies }
-  Graph.of(profile, Layout.of(profile, limits), limits)
+  settings = Settings { max_nodes: 100, min_percent: 0, split, max_copies }
+  Graph.of(profile, Layout.of(profile, settings), settings)
 }
 
 fn call_lines(graph: Graph) -> List<Text> {
@@ -83,8 +83,8 @@ test "a graph's file is taken for a graph, but no recording is, whole or in part
   var rng = random.new(seed)
   recording = draw_recording(edit rng)
   profile = Profile.of(recording)
-  limits = Limits { max_nodes: 9, min_percent: 0 }
-  graph = Graph.of(profile, Layout.of(profile, limits), limits)
+  settings = Settings { max_nodes: 9, min_percent: 0 }
+  graph = Graph.of(profile, Layout.of(profile, settings), settings)
   expect read_graph(graph.file_text()) == graph
 
   text = json.encode_deep(recording)

@@ -8,23 +8,11 @@ import ./copies {
 import ./dependence { Via }
 import ./fold { Folding, fold, is_kept, is_required, least_room }
 import ./function { Function }
-import ./meaning { Query, is_function_of, is_named }
+import ./meaning { Query, is_function_of }
 import ./profile { Profile }
 import ./recording { Invalid }
 import ./request { Request }
-
-pub type NodeLimit = Int where it >= 1
-pub type CopyLimit = Int where it >= 0
-pub type Percent = Decimal(3) where 0 <= it <= 100
-
-pub data Limits {
-  max_nodes: NodeLimit,
-  min_percent: Percent,
-  max_copies: CopyLimit? = none,
-  keep: List<Text> = [],   // the names of functions that are never folded
-  split: List<Text> = [],  // and of those that also get a copy for each caller
-  fold: List<Text> = [],   // the names of modules whose other functions are always folded
-}
+import ./settings { Settings }
 
 // There's a node for each variant.
 pub type Layout {
@@ -43,31 +31,31 @@ pub type Layout {
 // When not everything fits, copies may take one node in this many away from functions.
 const nodes_per_reserved_copy = 5
 
-pub fn Layout.of(profile: Profile, limits: Limits) -> Layout {
-  claim fails == (limits.max_nodes < Request.of(profile, limits).least_nodes(profile))
-  claim if succeeds { result.variants.size <= limits.max_nodes }
+pub fn Layout.of(profile: Profile, settings: Settings) -> Layout {
+  claim fails == (settings.max_nodes < Request.of(profile, settings).least_nodes(profile))
+  claim if succeeds { result.variants.size <= settings.max_nodes }
   claim if succeeds { result.folding.tree.own.sum() == profile.tree.own.sum() }
   claim if succeeds {
-    result.shows_required(profile, Request.of(profile, limits)) and result.keeps_counts(profile)
+    result.shows_required(profile, Request.of(profile, settings)) and result.keeps_counts(profile)
   }
 
   claim if succeeds {
     every function in result.folding.functions {
-      if is_function_of(function, limits.fold) {
-        limits.names(function) or result.has_copy_for(function)
+      if is_function_of(function, settings.fold) {
+        settings.names(function) or result.has_copy_for(function)
       }
     }
   }
 
-  request = Request.of(profile, limits)
+  request = Request.of(profile, settings)
   needed = request.least_nodes(profile)
-  if limits.max_nodes < needed {
+  if settings.max_nodes < needed {
     what = if request.kept.is_empty() { "its unknown addresses" } else { "what you named" }
     fail Invalid { reason: "{what} can't stay visible in under {needed} nodes" }
   }
 
-  reserve = limits.copies_within((limits.max_nodes - needed) / nodes_per_reserved_copy)
-  var most_room = limits.max_nodes - extra_nodes(request.splits)
+  reserve = settings.copies_within((settings.max_nodes - needed) / nodes_per_reserved_copy)
+  var most_room = settings.max_nodes - extra_nodes(request.splits)
   var room = most_room - reserve, fitted_room = room, fitted_copies = List<NamedCopy>()
 
   // If functions were crowded out for copies that weren't needed, give them that room back. One
@@ -75,21 +63,21 @@ pub fn Layout.of(profile: Profile, limits: Limits) -> Layout {
   // `most_room`, not all the copies fit, so those that did fit go first.
   loop {
     layout = if room <= most_room {
-      lay_out(profile, limits, request, room, reserve, earlier: [])
+      lay_out(profile, settings, request, room, reserve, earlier: [])
     } else {
-      lay_out(profile, limits, request, room, reserve: 0, earlier: fitted_copies)
+      lay_out(profile, settings, request, room, reserve: 0, earlier: fitted_copies)
     }
 
     function_count = layout.folding.functions.size
-    if layout.variants.size > limits.max_nodes {
+    if layout.variants.size > settings.max_nodes {
       most_room = room - 1
-    } else if layout.variants.size == limits.max_nodes or function_count < room {
+    } else if layout.variants.size == settings.max_nodes or function_count < room {
       return layout
     } else {
       (fitted_room, fitted_copies) = (room, layout.automatic_copies())
     }
 
-    guess = limits.max_nodes - (layout.variants.size - function_count)
+    guess = settings.max_nodes - (layout.variants.size - function_count)
     room = next_room(guess, fitted_room, most_room)
   }
 }
@@ -106,21 +94,21 @@ fn next_room(guess: Int, fitted_room: Int, most_room: Int) -> Int {
 // may be over the limit. Those in `earlier` are made first.
 fn lay_out(
   profile: Profile,
-  limits: Limits,
+  settings: Settings,
   request: Request,
   room_for_functions: Int,
   reserve: Int,
   earlier: [NamedCopy],
 ) -> Layout {
   require least_room(profile, request.kept) <= room_for_functions
-  require room_for_functions + extra_nodes(request.splits) <= limits.max_nodes
+  require room_for_functions + extra_nodes(request.splits) <= settings.max_nodes
   claim result.folding.functions.size + extra_nodes(request.splits) <= result.variants.size
   claim result.variants.size
-    <= max(limits.max_nodes, room_for_functions + extra_nodes(request.splits) + reserve)
+    <= max(settings.max_nodes, room_for_functions + extra_nodes(request.splits) + reserve)
   claim result.folding.tree.own.sum() == profile.tree.own.sum()
   claim result.shows_required(profile, request) and result.keeps_counts(profile)
   claim every function in result.folding.functions {
-    if is_function_of(function, limits.fold) {
+    if is_function_of(function, settings.fold) {
       profile.functions.has(function) and request.kept.has(function)
     }
   }
@@ -131,13 +119,14 @@ fn lay_out(
     }
   }
 
-  min_samples = limits.min_samples(profile.tree.total())
-  folding = fold(profile, request.kept, Set.of(limits.fold), room_for_functions, min_samples)
+  min_samples = settings.min_samples(profile.tree.total())
+  folding = fold(profile, request.kept, Set.of(settings.fold), room_for_functions, min_samples)
   function_count = folding.functions.size
   splits = request.splits_among(profile, folding.functions)
   split = Set.of(splits.map(each => each.function))
   contexts = Contexts.of(folding.tree, function_count, :outermost, split: split)
-  room = max(limits.copies_within(limits.max_nodes - function_count - extra_nodes(splits)), reserve)
+  room =
+    max(settings.copies_within(settings.max_nodes - function_count - extra_nodes(splits)), reserve)
   first = copies_among(earlier, folding.functions)
   variants = make_copies(contexts.all, function_count, splits, room, min_samples, first)
   Layout { folding, split, contexts, variants }
@@ -167,13 +156,6 @@ fn copies_among(copies: [NamedCopy], functions: [Function]) -> List<Chain> {
     Chain { function: try positions.get(named.function), via }
   })
 }
-
-// The fewest samples that are at least `min_percent` of the total.
-pub fn Limits.min_samples(self, total: Int) -> Int {
-  total.mul_div(@min_percent.units, 100_000, :ceiling) else panic("a share is at most the total")
-}
-
-fn Limits.copies_within(self, room: Int) -> Int { min(room, @max_copies else room) }
 
 pub fn Layout.function_of(self, node: Size) -> read Function {
   @folding.functions[@variants[node].function]
@@ -213,10 +195,6 @@ pub spec fn Layout.places_calls_by_caller(self, node_of_frame: [Size]) -> Bool {
       is_node_for(@variants, variant, calling_function(@folding.tree.frames, at))
     }
   }
-}
-
-pub spec fn Limits.names(self, function: Function) -> Bool {
-  is_named(function, @keep) or is_named(function, @split)
 }
 
 // True if a split function has a copy for this caller.

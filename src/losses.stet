@@ -8,8 +8,9 @@ import ./dependence { Search, Via, search_callers }
 import ./fold { other }
 import ./function { Function }
 import ./labels { caller_labels }
-import ./layout { Layout, Limits }
+import ./layout { Layout }
 import ./profile { Profile }
+import ./settings { Settings }
 
 // The callers whose behavior a node hides most, or if `function` is given, those of one function
 // that's folded into the node. `call` and `call_number` say which of its recursive calls they lead
@@ -57,9 +58,9 @@ pub fn losses_of(
   layout: Layout,
   node_of_frame: [Size],
   labels: Map<Function, Text>,
-  limits: Limits,
+  settings: Settings,
 ) -> Losses {
-  claim result.lost.size <= layout.variants.size + limits.max_nodes
+  claim result.lost.size <= layout.variants.size + settings.max_nodes
   claim every loss in result.lost { loss.via.size <= 2 * callers_at_each_end }
 
   var worst = Map<(Size, Text?), Loss>()
@@ -85,7 +86,8 @@ pub fn losses_of(
 
   found = worst.values().sorted_by(loss => (-loss.misplaced, loss.node, loss.function else ""))
   proof one_own_loss_per_node(found, layout.variants.size)
-  (lost, unlisted) = shortlist(found, limits.max_nodes, limits.min_samples(profile.tree.total()))
+  (lost, unlisted) =
+    shortlist(found, settings.max_nodes, settings.min_samples(profile.tree.total()))
   Losses {
     lost,
     unlisted,

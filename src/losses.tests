@@ -1,8 +1,8 @@
 import random { Rng }
 import ./convert { convert }
 import ./graph { Graph }
-import ./layout { Limits, NodeLimit }
 import ./report { report }
+import ./settings { NodeLimit, Settings }
 import ./sketch { recording_of }
 
 fn draw_frames(edit rng: Rng) -> List<Text> {
@@ -42,24 +42,24 @@ fn is_said_to_lose_nothing(graph: Graph) -> Bool {
 // do at the same depth of each unsplit function in those ends, and then a warning will do.
 test "two recordings that differ can't share a graph that's said to lose nothing" (seed: u64) {
   var rng = random.new(seed)
-  limits = Limits {
+  settings = Settings {
     max_nodes: 99,
     min_percent: 0,
     max_copies: rng.below(3),
     split: each([], ["f"], ["f", "g"]),
   }
 
-  aligned = limits.split + ["f"]
+  aligned = settings.split + ["f"]
   for _ in 0..50 {
     starts = List.filled_by(2, _ => draw_frames(edit rng))
     ends = List.filled_by(2, _ => draw_frames(edit rng))
     is_level = are_level(starts, aligned)
-    unsplit = (ends[0] + ends[1] + ["f"]).filter(function => not limits.split.has(function))
+    unsplit = (ends[0] + ends[1] + ["f"]).filter(function => not settings.split.has(function))
     if not is_level and not are_level(starts, unsplit) { continue }
 
     (stacks, traded) = (stacks_of(starts, ends), stacks_of(starts, ends.reversed()))
-    first = convert(recording_of(stacks.map(stack => stack[..])), limits)
-    second = convert(recording_of(traded.map(stack => stack[..])), limits)
+    first = convert(recording_of(stacks.map(stack => stack[..])), settings)
+    second = convert(recording_of(traded.map(stack => stack[..])), settings)
     is_silent = if is_level { first.lost.is_empty() } else { is_said_to_lose_nothing(first) }
     if first.file_text() == second.file_text() and is_silent {
       expect calls_on(stacks) == calls_on(traded)
@@ -88,7 +88,7 @@ test "a graph that's said to lose nothing never leads from a caller to another's
   for _ in 0..20 {
     shared = List.filled_by(1 + rng.below(5), _ => words[rng.below(words.size)]).join("")
     lines = List.filled_by(2 + rng.below(2), at => "a{at} {shared}x{at} {1 + rng.below(9)}")
-    graph = convert(recording_of(lines.map(line => line[..])), Limits {
+    graph = convert(recording_of(lines.map(line => line[..])), Settings {
       max_nodes: 99,
       min_percent: 0,
       split: [["f", "g", "absent"][rng.below(3)]],
@@ -102,15 +102,15 @@ test "a graph that's said to lose nothing never leads from a caller to another's
 // In both stacks, the node `g <- f` has one call, but it's the second of `g` in one of them.
 test "a split node's outer call isn't compared with one that has another number" {
   recording = recording_of(["f h g f g 1", "f i f g g 1"])
-  limits = Limits { max_nodes: 99, min_percent: 0, split: ["f"] }
-  expect convert(recording, limits).lost.map(loss => loss.call_number) == [1]
-  graph = convert(recording, Limits { ..limits, split: ["f", "g"] })
+  settings = Settings { max_nodes: 99, min_percent: 0, split: ["f"] }
+  expect convert(recording, settings).lost.map(loss => loss.call_number) == [1]
+  graph = convert(recording, Settings { ..settings, split: ["f", "g"] })
   expect graph.lost.is_empty() and graph.uncompared == ["g"]
 }
 
 fn cut_short(lines: [Text], max_nodes: NodeLimit = 99) -> List<Text> {
-  limits = Limits { max_nodes, min_percent: 0, max_copies: 0 }
-  convert(recording_of(lines.map(line => line[..])), limits).cut_short
+  settings = Settings { max_nodes, min_percent: 0, max_copies: 0 }
+  convert(recording_of(lines.map(line => line[..])), settings).cut_short
 }
 
 test "functions that were cut short are listed once each and in order, folded or not" {
@@ -142,6 +142,6 @@ test "a long chain of functions that all depend on its start doesn't swamp the g
   names = List.filled_by(200, at => "c{at}")
   var lines = List.filled_by(names.size, at => "a {names[..at + 1].join(" ")} 1")
   lines.push("b {names.join(" ")} 1")
-  limits = Limits { max_nodes: 10, min_percent: 0.1 }
-  expect convert(recording_of(lines.map(line => line[..])), limits).file_text().size < 15_000
+  settings = Settings { max_nodes: 10, min_percent: 0.1 }
+  expect convert(recording_of(lines.map(line => line[..])), settings).file_text().size < 15_000
 }

@@ -6,9 +6,9 @@ import sha256 { sha256 }
 import system
 import ./convert { convert }
 import ./graph { Graph, read_graph }
-import ./layout { CopyLimit, Limits, NodeLimit, Percent }
 import ./recording { Invalid, Recording }
 import ./report { RowLimit, report }
+import ./settings { CopyLimit, NodeLimit, Percent, Settings }
 
 // Files are only written by `io.save`, which replaces them whole.
 claim never uses files except [files.read, io.lock, io.make_folders, io.save]
@@ -108,7 +108,7 @@ fn save(graph: Graph, folder: Path, name: Str, replace_any: Bool) {
 }
 
 fn convert_file(file: cli.File, options: Options) {
-  limits = Limits {
+  settings = Settings {
     max_nodes: options.max_nodes,
     min_percent: options.min_percent,
     max_copies: options.max_copies,
@@ -118,10 +118,10 @@ fn convert_file(file: cli.File, options: Options) {
   }
 
   (recording, hash) = read_recording(file)
-  graph = Graph { ..convert(recording, limits), source: file.text(), sha256: hash }
+  graph = Graph { ..convert(recording, settings), source: file.text(), sha256: hash }
   save(graph, options.out.path(), graph_name(file), options.replace)
   title = "{file.text()} -> {graph_name(file)}"
-  Console.print(report(graph, title, options.top, limits.keep + limits.split, limits.fold))
+  Console.print(report(graph, title, options.top, settings.keep + settings.split, settings.fold))
 }
 
 fn report_error(message: Str) -> u8 { io.report(1, "callgraph: {system.unquoted_line(message)}") }

@@ -5,22 +5,22 @@ import ./contexts { Anchor }
 import ./fold { FoldedCode }
 import ./function { Function }
 import ./graph { Graph, Mixed, Node }
-import ./layout { Limits }
 import ./losses { Loss, Unlisted }
 import ./plain_stacks { Stack }
 import ./recording { Address }
+import ./settings { Settings }
 
 pub const root = "[root]"
 pub const other = Function { name: "[other]", module: none, kind: :other }
 
-pub fn expect_matches_model(graph: Graph, recorded: [Stack], limits: Limits) {
+pub fn expect_matches_model(graph: Graph, recorded: [Stack], settings: Settings) {
   labels = plain_labels(functions_in(recorded))
   stacks = recorded.map(stack => place(graph, labels, stack))
   for node in graph.nodes {
     expect node.shown_name() == labels[function_of(node)]
     expect node.own == samples_where(stacks, stack => stack.nodes.last() == node.id)
     expect samples_where(stacks, stack => stack.nodes.has(node.id)) > 0
-    expect node.split == if is_named(function_of(node), limits.split) { true } else { none }
+    expect node.split == if is_named(function_of(node), settings.split) { true } else { none }
     expect node.inclusive == samples_where(stacks, stack => {
       if node.split is none { return stack.nodes.has(node.id) }
       calls_of(stack, node.shown_name()).last() is some(call) and stack.nodes[call] == node.id
@@ -30,7 +30,7 @@ pub fn expect_matches_model(graph: Graph, recorded: [Stack], limits: Limits) {
   expect graph.unjoined == recorded.filter(stack => stack.is_unjoined).sum(stack => stack.count)
   expect_calls(graph, stacks)
   expect_mixed(graph)
-  expect_losses(graph, labels, recorded, stacks, limits)
+  expect_losses(graph, labels, recorded, stacks, settings)
   expect_uncompared(graph, stacks)
   expect_unknown_addresses(graph, recorded)
   expect_folded_code(graph, recorded)
@@ -85,7 +85,7 @@ fn expect_losses(
   labels: Map<Function, Text>,
   recorded: [Stack],
   folded: [Placed],
-  limits: Limits,
+  settings: Settings,
 ) {
   unfolded = List.filled_by(recorded.size, at => unfold(graph, labels, recorded[at], folded[at]))
   var findings = List<Finding>()
@@ -104,11 +104,11 @@ fn expect_losses(
     .sorted_by(finding => (-finding.misplaced, finding.node, finding.function else ""))
   worth_listing = found.filter(finding => {
     finding.function is not none
-      and finding.misplaced * 100_000 >= graph.samples * limits.min_percent.units
+      and finding.misplaced * 100_000 >= graph.samples * settings.min_percent.units
   })
 
   left_out = found.filter(finding => {
-    finding.function is not none and not worth_listing.first_items(limits.max_nodes).has(finding)
+    finding.function is not none and not worth_listing.first_items(settings.max_nodes).has(finding)
   })
 
   listed = found.filter(finding => not left_out.has(finding))

@@ -1,81 +1,82 @@
 // A slow, plain model of which nodes a graph has, written from the rules in README.md and NOTES.md.
 import ./function { Function }
 import ./graph { Node }
-import ./layout { Limits }
 import ./model {
   Visit, callers_of, distance, fold_stack, function_of, functions_in, is_named, misplaced, other,
   plain_labels, root, total,
 }
 import ./plain_stacks { Stack }
+import ./settings { Settings }
 
 // A node's label, and those of the callers that it's for.
 pub data Choice { name: Text, via: List<Text> = [] }
 
-pub fn plain_choices(stacks: [Stack], limits: Limits) -> List<Choice> {
-  fifth = copies_fifth(stacks, limits)
-  extra = functions_in(stacks).sum(function => vias_of(stacks, limits, function).size - 1)
-  var room = limits.max_nodes - extra - fifth, best = List<Choice>()
+pub fn plain_choices(stacks: [Stack], settings: Settings) -> List<Choice> {
+  fifth = copies_fifth(stacks, settings)
+  extra = functions_in(stacks).sum(function => vias_of(stacks, settings, function).size - 1)
+  var room = settings.max_nodes - extra - fifth, best = List<Choice>()
   var untried = List.filled_by(fifth + 1, more => room + more)
   while not untried.is_empty() {
-    choices = choose(stacks, limits, room)
-    fits = choices.size <= limits.max_nodes
-    if fits and is_finished(choices, limits, room) { return choices }
+    choices = choose(stacks, settings, room)
+    fits = choices.size <= settings.max_nodes
+    if fits and is_finished(choices, settings, room) { return choices }
     if fits { best = choices }
     untried.retain(each => if fits { each > room } else { each < room })
-    room = untried.first_where(each => each == room_beside(choices, limits))
+    room = untried.first_where(each => each == room_beside(choices, settings))
       else untried.get(untried.size / 2)
       else function_count(best) + 1
   }
 
   // That function calls for more copies than fit.
   loop {
-    best = choose(stacks, limits, room, earlier: best)
-    if is_finished(best, limits, room) { return best }
-    room = room_beside(best, limits)
+    best = choose(stacks, settings, room, earlier: best)
+    if is_finished(best, settings, room) { return best }
+    room = room_beside(best, settings)
   }
 }
 
 fn function_count(choices: [Choice]) -> Int { Set.of(choices.map(choice => choice.name)).size }
 
-fn room_beside(choices: [Choice], limits: Limits) -> Int {
-  limits.max_nodes - (choices.size - function_count(choices))
+fn room_beside(choices: [Choice], settings: Settings) -> Int {
+  settings.max_nodes - (choices.size - function_count(choices))
 }
 
-fn is_finished(choices: [Choice], limits: Limits, room: Int) -> Bool {
-  choices.size == limits.max_nodes or function_count(choices) < room
+fn is_finished(choices: [Choice], settings: Settings, room: Int) -> Bool {
+  choices.size == settings.max_nodes or function_count(choices) < room
 }
 
-pub fn copies_fifth(stacks: [Stack], limits: Limits) -> Int {
-  spare = limits.max_nodes - fewest_nodes(stacks, limits)
-  min(spare / 5, limits.max_copies else spare)
+pub fn copies_fifth(stacks: [Stack], settings: Settings) -> Int {
+  spare = settings.max_nodes - fewest_nodes(stacks, settings)
+  min(spare / 5, settings.max_copies else spare)
 }
 
-pub fn fewest_nodes(stacks: [Stack], limits: Limits) -> Int {
-  required = never_folded(stacks, limits)
+pub fn fewest_nodes(stacks: [Stack], settings: Settings) -> Int {
+  required = never_folded(stacks, settings)
   is_any_left = functions_in(stacks).size > required.size
-  required.sum(function => vias_of(stacks, limits, function).size) + if is_any_left { 1 } else { 0 }
+  required.sum(function => vias_of(stacks, settings, function).size)
+    + if is_any_left { 1 } else { 0 }
 }
 
-pub fn never_folded(stacks: [Stack], limits: Limits) -> List<Function> {
+pub fn never_folded(stacks: [Stack], settings: Settings) -> List<Function> {
   functions = functions_in(stacks)
   labels = plain_labels(functions)
   functions.filter(function => {
     function.kind is :unknown
-      or is_named(function, limits.keep + limits.split)
-      or functions.any(callee => vias_of(stacks, limits, callee).has([labels[function]]))
+      or is_named(function, settings.keep + settings.split)
+      or functions.any(callee => vias_of(stacks, settings, callee).has([labels[function]]))
   })
 }
 
-pub fn always_folded(stacks: [Stack], limits: Limits) -> List<Function> {
-  required = never_folded(stacks, limits)
+pub fn always_folded(stacks: [Stack], settings: Settings) -> List<Function> {
+  required = never_folded(stacks, settings)
   functions_in(stacks).filter(function => {
-    limits.fold.any(module => module == function.module) and not required.has(function)
+    settings.fold.any(module => module == function.module) and not required.has(function)
   })
 }
 
 // The nodes that a function has if it's kept, apart from automatic copies.
-fn vias_of(stacks: [Stack], limits: Limits, function: Function) -> List<List<Text>> {
-  if not is_named(function, limits.split) { return [[]] }
+fn vias_of(stacks: [Stack], settings: Settings, function: Function) -> List<List<Text>> {
+  if not is_named(function, settings.split) { return [[]] }
   labels = plain_labels(functions_in(stacks))
   var samples = Map<Text, Int>()
   for stack in stacks {
@@ -86,7 +87,7 @@ fn vias_of(stacks: [Stack], limits: Limits, function: Function) -> List<List<Tex
 
   var vias = List<List<Text>>()
   for caller, count in samples {
-    vias.push_unique(if is_worth_a_node(count, stacks, limits) { [caller] } else { [] })
+    vias.push_unique(if is_worth_a_node(count, stacks, settings) { [caller] } else { [] })
   }
 
   vias
@@ -112,30 +113,30 @@ pub fn own(stacks: [Stack], function: Function) -> Int {
   stacks.filter(stack => stack.frames.last()?.function == function).sum(stack => stack.count)
 }
 
-pub fn is_worth_a_node(samples: Int, stacks: [Stack], limits: Limits) -> Bool {
-  samples * 100_000 >= stacks.sum(stack => stack.count) * limits.min_percent.units
+pub fn is_worth_a_node(samples: Int, stacks: [Stack], settings: Settings) -> Bool {
+  samples * 100_000 >= stacks.sum(stack => stack.count) * settings.min_percent.units
 }
 
 // The copies have their whole fifth, even if that takes the nodes over the limit. But if `earlier`
 // is given, its copies go first, and there's only the room that the functions leave.
 pub fn choose(
   stacks: [Stack],
-  limits: Limits,
+  settings: Settings,
   room_for_functions: Int,
   earlier: [Choice]? = none,
 ) -> List<Choice> {
-  kept = functions_to_keep(stacks, limits, room_for_functions)
+  kept = functions_to_keep(stacks, settings, room_for_functions)
   labels = plain_labels(functions_in(stacks))
   names = kept.map(function => labels[function])
-  split = kept.filter(function => is_named(function, limits.split)).map(each => labels[each])
+  split = kept.filter(function => is_named(function, settings.split)).map(each => labels[each])
   visits = visits_by_name(stacks, kept, split)
   var choices = kept.flat_map(function => {
-    vias_of(stacks, limits, function).map(via => Choice { name: labels[function], via })
+    vias_of(stacks, settings, function).map(via => Choice { name: labels[function], via })
   })
 
-  left = min(limits.max_nodes - choices.size, limits.max_copies else limits.max_nodes)
+  left = min(settings.max_nodes - choices.size, settings.max_copies else settings.max_nodes)
   most_nodes = choices.size
-    + if earlier is none { max(left, copies_fifth(stacks, limits)) } else { left }
+    + if earlier is none { max(left, copies_fifth(stacks, settings)) } else { left }
   for choice in earlier else [] {
     is_automatic = not choice.via.is_empty() and not split.has(choice.name)
     if is_automatic and names.has(choice.name) { copy_if_mixed(edit choices, visits, choice) }
@@ -151,7 +152,7 @@ pub fn choose(
         fits = choices.size + candidate.via.size <= most_nodes
         is_better = candidate.misplaced * (best?.via.size else 1)
           > (best?.misplaced else 0) * candidate.via.size
-        if fits and is_better and is_worth_a_node(candidate.misplaced, stacks, limits) {
+        if fits and is_better and is_worth_a_node(candidate.misplaced, stacks, settings) {
           best = candidate
         }
       }
@@ -180,29 +181,29 @@ fn visits_by_name(stacks: [Stack], kept: [Function], split: [Text]) -> Map<Text,
 }
 
 // The further copies that would be worth making in a graph with these nodes, if it had room.
-pub fn unmade_copies(stacks: [Stack], limits: Limits, nodes: [Node]) -> List<Choice> {
+pub fn unmade_copies(stacks: [Stack], settings: Settings, nodes: [Node]) -> List<Choice> {
   split = nodes.filter(node => node.split is not none).map(node => "{node.shown_name()}")
   visits = visits_by_name(stacks, nodes.map(node => function_of(node)), split)
   choices = nodes.map(node => Choice { name: node.shown_name(), via: node.via else [] })
   choices
     .filter(choice => not split.has(choice.name))
     .flat_map(choice => candidates_in(visits_to(choice, choices, visits), choice.name))
-    .filter(each => each.misplaced > 0 and is_worth_a_node(each.misplaced, stacks, limits))
+    .filter(each => each.misplaced > 0 and is_worth_a_node(each.misplaced, stacks, settings))
     .map(each => Choice { name: each.name, via: each.via })
 }
 
 // Costliest first, and then [other] if it's needed.
-fn functions_to_keep(stacks: [Stack], limits: Limits, room: Int) -> List<Function> {
+fn functions_to_keep(stacks: [Stack], settings: Settings, room: Int) -> List<Function> {
   all = functions_in(stacks).sorted_by(function => {
     (-inclusive(stacks, function), -own(stacks, function), function.module else "", function.name)
   })
 
-  required = never_folded(stacks, limits)
+  required = never_folded(stacks, settings)
   var kept = all.filter(function => {
-    required.has(function) or is_worth_a_node(inclusive(stacks, function), stacks, limits)
+    required.has(function) or is_worth_a_node(inclusive(stacks, function), stacks, settings)
   })
 
-  away = always_folded(stacks, limits)
+  away = always_folded(stacks, settings)
   if away.is_empty() and all.size <= room and kept.size >= all.size - 1 { return all }
   kept.retain(function => not away.has(function))
   while kept.size >= room {

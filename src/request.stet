@@ -3,27 +3,27 @@ import ./copies { Split, extra_nodes, splits_for }
 import ./dependence { Via }
 import ./fold { least_room }
 import ./function { Function }
-import ./layout { Limits }
 import ./names { named_functions }
 import ./profile { Profile }
+import ./settings { Settings }
 
 // `kept` has the functions that are never folded. `splits` refer to the profile's by position.
 pub data Request { kept: Set<Function>, splits: List<Split> }
 
-pub fn Request.of(profile: Profile, limits: Limits) -> Request {
+pub fn Request.of(profile: Profile, settings: Settings) -> Request {
   claim every function in profile.functions {
-    if limits.names(function) { result.kept.has(function) }
+    if settings.names(function) { result.kept.has(function) }
   }
 
   claim every id, function in profile.functions {
-    if result.kept.has(function) { limits.names(function) or splits_for(result.splits, id) }
+    if result.kept.has(function) { settings.names(function) or splits_for(result.splits, id) }
   }
 
   claim result.splits.all_distinct(split => split.function)
 
-  var kept = named_functions(profile.functions, limits.keep + limits.split)
-  split = named_functions(profile.functions, limits.split)
-  splits = splits_of(profile, split, limits.min_samples(profile.tree.total()))
+  var kept = named_functions(profile.functions, settings.keep + settings.split)
+  split = named_functions(profile.functions, settings.split)
+  splits = splits_of(profile, split, settings.min_samples(profile.tree.total()))
 
   // A caller that gets a copy is kept too.
   for each in splits {
