@@ -4,9 +4,9 @@
 // contexts are anchored at the outermost call, a sample is never in two copies of a function. The
 // exception is a function that's split, whose nodes are settled beforehand.
 import ./contexts { Context, direct_caller }
+import ./copy_queue { CopyQueue }
 import ./dependence { Goal, Via, search_callers }
 import ./via_index { ViaIndex }
-import ./wanted { Wanted }
 
 // One node of the graph. A function's original has an empty `via`.
 pub data Variant { function: Size, via: Via, members: List<Size>, is_split: Bool = false }
@@ -68,14 +68,14 @@ pub fn make_copies(
   }
 
   goal = Goal.copy_within(room - (variants.size - required_count), min_misplaced)
-  var wanted = Wanted.new()
+  var queue = CopyQueue.new()
   for at, variant in variants {
     if not variant.is_split {
-      wanted.set(at, search_callers(contexts, variant.members, goal).strongest)
+      queue.set(at, search_callers(contexts, variant.members, goal).strongest)
     }
   }
 
-  while wanted.take_best() is some((at, via)) {
+  while queue.take_best() is some((at, via)) {
     invariant share_out(variants, contexts) and follow_callers(variants, contexts)
 
     room_left = room - (variants.size - required_count)
@@ -86,7 +86,7 @@ pub fn make_copies(
 
     next_goal = Goal.copy_within(room - (variants.size - required_count), min_misplaced)
     for each in changed {
-      wanted.set(each, search_callers(contexts, variants[each].members, next_goal).strongest)
+      queue.set(each, search_callers(contexts, variants[each].members, next_goal).strongest)
     }
   }
 

@@ -72,7 +72,7 @@ pub fn Profile.of(recording: Recording) -> Profile {
     }
 
     origin = resolver.origin_of(sample.task, tasks)
-    if origin.is_cut_short { unjoined += sample.count }
+    if origin.is_unjoined { unjoined += sample.count }
     frame = resolver.add_sample(sample.stack, sample.count, origin.top)
     tallies.push(Tally { frame, count: sample.count })
   }
@@ -109,8 +109,9 @@ fn tasks_by_id(tasks: [Task]) -> Map<Int, Task> {
 // Where a stack's next frame goes, and how it's entered from there.
 data Top { frame: Size? = none, link: Link = :call }
 
-// Where the stacks of a task's worker begin.
-data Origin { top: Top = Top {}, is_cut_short: Bool = false }
+// Where the stacks of a task's worker begin. It's unjoined if the chain of tasks leads to one that
+// the recording lacks.
+data Origin { top: Top = Top {}, is_unjoined: Bool = false }
 
 // What is at one address: a function and those inlined into it, or a module's unknown code.
 type Site = named(List<Size>) | unknown(function: Size, address: UnknownAddress)
@@ -155,7 +156,7 @@ fn Resolver.origin_of(edit self, task_id: Int?, tasks: Map<Int, Task>) -> Origin
     }
 
     task = tasks.get(id) else {
-      origin.is_cut_short = true
+      origin.is_unjoined = true
       break
     }
 

@@ -15,9 +15,10 @@ const slot_size = 0x10
 
 // Each line is a stack, outermost frame first, and its count, as in "main paint+blend 3".
 // - "paint+blend" is an address in `paint`, where `blend` is inlined. Both are in the module "app".
-// - "init@gl" is a function of another Library. One of "gl" or "net" can't be the first that's
-//   named.
-// - "?gl" and "?net" are unknown addresses in those modules, and "?" is in no module.
+// - "init@gl" is a function of another Library.
+// - "?gl" and "?net" are unknown addresses in those modules, and "?" is in no module. They're at
+//   the offset that the first function to be named gets, so that one can't be in "gl" or "net", or
+//   it would cover the unknown address.
 // - "main post => loop job" is a worker's stack, "loop job", in a task that "main post" launched.
 pub fn recording_of(lines: [Str]) -> Recording {
   var slots = List<Text>(), tasks = List<Task>(), samples = List<Sample>()

@@ -2,14 +2,14 @@
 import ./dependence { Dependence, Via, gains_more_per_node }
 
 // An offer stays in the heap when it's replaced, and is then known by its old version.
-pub type Wanted { offers: Heap<Offer> = Heap(), versions: Map<Size, Int> = Map() }
+pub type CopyQueue { offers: Heap<Offer> = Heap(), versions: Map<Size, Int> = Map() }
 
 data Offer { variant: Size, version: Int, gain: Dependence }
 
-pub fn Wanted.new() -> Wanted { Wanted {} }
+pub fn CopyQueue.new() -> CopyQueue { CopyQueue {} }
 
-// Replaces what's wanted of the variant at this position.
-pub fn Wanted.set(edit self, variant: Size, gain: Dependence?) {
+// Replaces the copy that the variant at this position offers, or with none, withdraws it.
+pub fn CopyQueue.set(edit self, variant: Size, gain: Dependence?) {
   @versions.increment(variant)
   if gain is some(found) {
     @offers.push(Offer { variant, version: @versions[variant], gain: found }, comes_before)
@@ -17,7 +17,7 @@ pub fn Wanted.set(edit self, variant: Size, gain: Dependence?) {
 }
 
 // Returns the variant's position, and the callers that the copy is for.
-pub fn Wanted.take_best(edit self) -> (Size, Via)? {
+pub fn CopyQueue.take_best(edit self) -> (Size, Via)? {
   while @offers.pop(comes_before) is some(offer) {
     if offer.version == @versions[offer.variant] { return (offer.variant, offer.gain.via) }
   }
