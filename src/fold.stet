@@ -3,7 +3,7 @@ part proofs/folding
 
 import json { Json }
 import ./call_tree { Builder, CallTree, Frame, Tally, frame_counts }
-import ./function { Function }
+import ./function { Function, positions_in }
 import ./meaning { Query }
 import ./profile { Profile }
 
@@ -159,14 +159,7 @@ fn fold_tree(profile: Profile, functions: [Function]) -> (CallTree, List<Size>) 
     }
   }
 
-  var positions = Map<Function, Size>()
-  for at, function in functions {
-    invariant every each, position in positions { functions.get(position) == each }
-    invariant every i in 0..at { positions.has(functions[i]) }
-
-    positions[function] = at
-  }
-
+  positions = positions_in(functions)
   new_ids = profile.functions.map(function => positions.get(function) else functions.size - 1)
 
   prove every query: Query {

@@ -9,3 +9,19 @@ pub type Kind =
 pub data Function { name: Text, module: Text?, kind: Kind }
 
 pub data UnknownAddress { module: Text?, offset: Address }
+
+// Finds where each of the functions is in their list.
+pub fn positions_in(functions: [Function]) -> Map<Function, Size> {
+  claim every function, position in result { functions.get(position) == function }
+  claim every function in functions { result.has(function) }
+
+  var positions = Map<Function, Size>()
+  for at, function in functions {
+    invariant every each, position in positions { functions.get(position) == each }
+    invariant every i in 0..at { positions.has(functions[i]) }
+
+    positions[function] = at
+  }
+
+  positions
+}

@@ -7,7 +7,7 @@ import ./copies {
 }
 import ./dependence { Via }
 import ./fold { Folding, fold, is_kept, is_required, least_room }
-import ./function { Function }
+import ./function { Function, positions_in }
 import ./meaning { Query, is_function_of }
 import ./profile { Profile }
 import ./recording { Invalid }
@@ -146,7 +146,7 @@ fn Layout.automatic_copies(self) -> List<NamedCopy> {
 // Leaves out the copies that need [other], if `functions` no longer has it.
 fn copies_among(copies: [NamedCopy], functions: [Function]) -> List<Chain> {
   if copies.is_empty() { return [] }
-  positions = Map.of(List<Size>.filled_by(functions.size, at => at), at => (functions[at], at))
+  positions = positions_in(functions)
   copies.filter_map(named => {
     var via = Via()
     for caller in named.via {

@@ -6,7 +6,7 @@ import parallel
 import ./contexts { Anchor, Contexts, Subject }
 import ./dependence { Search, Via, search_callers }
 import ./fold { other }
-import ./function { Function }
+import ./function { Function, positions_in }
 import ./labels { caller_labels }
 import ./layout { Layout }
 import ./profile { Profile }
@@ -170,8 +170,7 @@ fn of_functions(
 
   folding = layout.folding
   node_of_frame = folding.frame_of.map(frame => node_of_folded_frame[frame])
-  rank_of =
-    Map.of(List<Size>.filled_by(folding.ranked.size, at => at), at => (folding.ranked[at], at))
+  rank_of = positions_in(folding.ranked)
   ranked_labels = folding.ranked.map(function => labels[function])
 
   var findings = List<Finding>()

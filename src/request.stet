@@ -2,7 +2,7 @@
 import ./copies { Split, extra_nodes, splits_for }
 import ./dependence { Via }
 import ./fold { least_room }
-import ./function { Function }
+import ./function { Function, positions_in }
 import ./names { named_functions }
 import ./profile { Profile }
 import ./settings { Settings }
@@ -53,13 +53,7 @@ pub fn Request.splits_among(self, profile: Profile, functions: [Function]) -> Li
     }
   }
 
-  var positions = Map<Function, Size>()
-  for at, function in functions {
-    invariant every each, position in positions { functions.get(position) == each }
-
-    positions[function] = at
-  }
-
+  positions = positions_in(functions)
   @splits.map(split => {
     Split {
       function: positions[profile.functions[split.function]],
