@@ -1,9 +1,11 @@
 // Decides which nodes a graph has, sharing its limit between functions and their copies.
+part proofs/drafts
+
 import ./call_tree { calling_function }
 import ./contexts { Contexts }
 import ./copies {
-  Chain, Variant, extra_nodes, follow_callers, is_member, is_node_for, make_copies, share_out,
-  splits_for,
+  Chain, Split, Variant, are_marked, carry_out, extra_nodes, follow_callers, is_member, is_node_for,
+  make_copies, share_out, splits_for,
 }
 import ./dependence { Via }
 import ./fold { Folding, fold, is_kept, is_required, least_room }
@@ -14,12 +16,14 @@ import ./recording { Invalid }
 import ./request { Request }
 import ./settings { Settings }
 
-// There's a node for each variant.
+// There's a node for each variant, and never more than the limit that the layout was made for.
 pub type Layout {
   pub readonly folding: Folding,
   pub readonly split: Set<Size>,  // positions in the folding's functions
   pub readonly contexts: Contexts,
   pub readonly variants: List<Variant>,
+  splits: List<Split>,
+  room_for_functions: Int,  // the most that the folding was allowed to keep
 }
   claim @folding.functions.all_distinct(function => function)
   claim @contexts.are_for(@folding.tree)
@@ -27,9 +31,25 @@ pub type Layout {
   claim share_out(@variants, @contexts.all) and follow_callers(@variants, @contexts.all)
   claim @contexts.know_callers(@folding.tree, @split)
   claim every variant in @variants { variant.is_split == @split.has(variant.function) }
+  claim have_every_node(@variants, @folding, @splits)
 
-// When not everything fits, copies may take one node in this many away from functions.
-const nodes_per_reserved_copy = 5
+// The nodes that a graph has before its automatic copies. Most fields are as in a Layout.
+type Draft {
+  folding: Folding,
+  split: Set<Size>,
+  splits: List<Split>,
+  contexts: Contexts,
+  room_for_functions: Int,
+  room_for_copies: Int,  // what the functions and the splits leave, up to --max-copies
+  min_samples: Int,
+}
+  claim @folding.functions.all_distinct(function => function)
+  claim @contexts.are_for(@folding.tree)
+    and @folding.tree.is_keyed_once_per_stack(@contexts.of_frame, @split)
+  claim @contexts.know_callers(@folding.tree, @split)
+  claim every id: Size {
+    @split.has(id) == any each in @splits { each.function == id }
+  }
 
 pub fn Layout.of(profile: Profile, settings: Settings) -> Layout {
   claim fails == (settings.max_nodes < Request.of(profile, settings).least_nodes(profile))
@@ -54,70 +74,117 @@ pub fn Layout.of(profile: Profile, settings: Settings) -> Layout {
     fail Invalid { reason: "{what} can't stay visible in under {needed} nodes" }
   }
 
-  reserve = settings.copies_within((settings.max_nodes - needed) / nodes_per_reserved_copy)
+  // When not everything fits, automatic copies may take this many nodes away from functions.
+  fifth = settings.copies_within((settings.max_nodes - needed) / 5)
+  fitted = give_back_spare_nodes(profile, settings, request, fifth)
+  fill_last_nodes(profile, settings, request, fitted)
+}
+
+// Gives functions the part of the copies' fifth that isn't needed, for as long as all the copies
+// that the fifth allows still fit. A function that comes out of [other] can make a copy needless or
+// call for more, so this is a search, between a room that fits and the most that might.
+fn give_back_spare_nodes(
+  profile: Profile,
+  settings: Settings,
+  request: Request,
+  fifth: Int,
+) -> Layout {
+  claim result.meets(profile, settings, request)
+
   var most_room = settings.max_nodes - extra_nodes(request.splits)
-  var room = most_room - reserve, fitted_room = room, fitted_copies = List<NamedCopy>()
+  var fitted = Draft.of(profile, settings, request, most_room - fifth).fill(first: [])
+  var guess = room_beside(fitted.variants, fitted.folding, settings)
+  while not fitted.is_finished(settings) and fitted.room_for_functions < most_room {
+    invariant fitted.meets(profile, settings, request)
 
-  // If functions were crowded out for copies that weren't needed, give them that room back. One
-  // that comes out of [other] can make a copy needless or call for more, so this is a search. Past
-  // `most_room`, not all the copies fit, so those that did fit go first.
-  loop {
-    layout = if room <= most_room {
-      lay_out(profile, settings, request, room, reserve, earlier: [])
+    spec untried = most_room - fitted.room_for_functions
+    room = next_room(guess, fitted.room_for_functions, most_room)
+    draft = Draft.of(profile, settings, request, room)
+    variants = draft.variants_with(max(draft.room_for_copies, fifth), first: [])
+    guess = room_beside(variants, draft.folding, settings)
+    if variants.size <= settings.max_nodes {
+      fitted = draft.finish(variants)
     } else {
-      lay_out(profile, settings, request, room, reserve: 0, earlier: fitted_copies)
-    }
-
-    function_count = layout.folding.functions.size
-    if layout.variants.size > settings.max_nodes {
       most_room = room - 1
-    } else if layout.variants.size == settings.max_nodes or function_count < room {
-      return layout
-    } else {
-      (fitted_room, fitted_copies) = (room, layout.automatic_copies())
     }
 
-    guess = settings.max_nodes - (layout.variants.size - function_count)
-    room = next_room(guess, fitted_room, most_room)
+    // Each try leaves fewer rooms to try, so the search ends.
+    prove most_room - fitted.room_for_functions < untried
   }
+
+  fitted
 }
 
-// Each try is costly, so `guess` is the room that's right if the number of copies doesn't change.
+// Each try is costly, so the search only halves its range if the guess is outside it.
 fn next_room(guess: Int, fitted_room: Int, most_room: Int) -> Int {
-  // The next function's copies get the nodes that are left before any further function does.
-  if fitted_room == most_room { return fitted_room + 1 }
-  if fitted_room > most_room or fitted_room < guess <= most_room { return guess }
-  most_room - (most_room - fitted_room) / 2
+  if fitted_room < guess <= most_room { guess } else { most_room - (most_room - fitted_room) / 2 }
 }
 
-// Automatic copies have room for `reserve` nodes even if the functions leave fewer, so the layout
-// may be over the limit. Those in `earlier` are made first.
-fn lay_out(
+// If the search left nodes free, the next function calls for more copies than fit. It still gets
+// its node. The copies that were made stay, new ones share what's left, and any rest goes to
+// further functions in the same way.
+fn fill_last_nodes(
+  profile: Profile,
+  settings: Settings,
+  request: Request,
+  take fitted: Layout,
+) -> Layout {
+  proved require fitted.meets(profile, settings, request)
+  claim result.meets(profile, settings, request)
+
+  var layout = fitted, room = layout.room_for_functions + 1
+  while not layout.is_finished(settings) {
+    invariant layout.meets(profile, settings, request)
+
+    // Each try has more room than the last, and a draft never has more than the limit, so this
+    // ends.
+    invariant layout.is_finished(settings) or layout.room_for_functions < room
+
+    draft = Draft.of(profile, settings, request, room)
+    earlier = layout.automatic_copies_among(draft.folding.functions)
+    layout = draft.fill(first: earlier)
+    room = room_beside(layout.variants, layout.folding, settings)
+  }
+
+  layout
+}
+
+// True if there's no node left to give, or no function left that's worth one.
+fn Layout.is_finished(self, settings: Settings) -> Bool {
+  @variants.size == settings.max_nodes or @folding.functions.size < @room_for_functions
+}
+
+// The room that functions would have if the number of copies didn't change.
+fn room_beside(variants: [Variant], folding: Folding, settings: Settings) -> Int {
+  settings.max_nodes - (variants.size - folding.functions.size)
+}
+
+// Returns the automatic copies with the positions that their functions and callers have in
+// `functions`. Those that need [other] are left out, if `functions` no longer has it.
+fn Layout.automatic_copies_among(self, functions: [Function]) -> List<Chain> {
+  positions = positions_in(functions)
+  new_ids = @folding.functions.map(function => positions.get(function))
+  @variants.filter_map(variant => {
+    if variant.is_split or variant.via.is_empty() { return none }
+    var via = Via()
+    for caller in variant.via {
+      via.push(if caller is some(id) { try new_ids[id] } else { none })
+    }
+
+    Chain { function: try new_ids[variant.function], via }
+  })
+}
+
+fn Draft.of(
   profile: Profile,
   settings: Settings,
   request: Request,
   room_for_functions: Int,
-  reserve: Int,
-  earlier: [NamedCopy],
-) -> Layout {
+) -> Draft {
   require least_room(profile, request.kept) <= room_for_functions
   require room_for_functions + extra_nodes(request.splits) <= settings.max_nodes
-  claim result.folding.functions.size + extra_nodes(request.splits) <= result.variants.size
-  claim result.variants.size
-    <= max(settings.max_nodes, room_for_functions + extra_nodes(request.splits) + reserve)
-  claim result.folding.tree.own.sum() == profile.tree.own.sum()
-  claim result.shows_required(profile, request) and result.keeps_counts(profile)
-  claim every function in result.folding.functions {
-    if is_function_of(function, settings.fold) {
-      profile.functions.has(function) and request.kept.has(function)
-    }
-  }
-
-  claim if request.splits.all_distinct(split => split.function) {
-    every id, function in profile.functions {
-      if splits_for(request.splits, id) { result.has_copy_for(function) }
-    }
-  }
+  claim result.room_for_functions == room_for_functions
+  claim result.meets(profile, settings, request)
 
   min_samples = settings.min_samples(profile.tree.total())
   folding = fold(profile, request.kept, Set.of(settings.fold), room_for_functions, min_samples)
@@ -125,36 +192,28 @@ fn lay_out(
   splits = request.splits_among(profile, folding.functions)
   split = Set.of(splits.map(each => each.function))
   contexts = Contexts.of(folding.tree, function_count, :outermost, split: split)
-  room =
-    max(settings.copies_within(settings.max_nodes - function_count - extra_nodes(splits)), reserve)
-  first = copies_among(earlier, folding.functions)
-  variants = make_copies(contexts.all, function_count, splits, room, min_samples, first)
-  Layout { folding, split, contexts, variants }
+  room_for_copies =
+    settings.copies_within(settings.max_nodes - function_count - extra_nodes(splits))
+  Draft { folding, split, splits, contexts, room_for_functions, room_for_copies, min_samples }
 }
 
-// An automatic copy, in terms that don't depend on which functions are folded.
-data NamedCopy { function: Function, via: List<Function?> }
-
-fn Layout.automatic_copies(self) -> List<NamedCopy> {
-  @variants.filter_map(variant => {
-    if variant.is_split or variant.via.is_empty() { return none }
-    via = variant.via.map(caller => caller.map(id => @folding.functions[id]))
-    NamedCopy { function: @folding.functions[variant.function], via }
-  })
+// Makes the copies that the draft has room for, beginning with those in `first`.
+fn Draft.fill(take self, first: [Chain]) -> Layout {
+  variants = @variants_with(@room_for_copies, first)
+  @finish(variants)
 }
 
-// Leaves out the copies that need [other], if `functions` no longer has it.
-fn copies_among(copies: [NamedCopy], functions: [Function]) -> List<Chain> {
-  if copies.is_empty() { return [] }
-  positions = positions_in(functions)
-  copies.filter_map(named => {
-    var via = Via()
-    for caller in named.via {
-      via.push(if caller is some(function) { try positions.get(function) } else { none })
-    }
+// With more room than the draft has, these may be too many for the limit.
+fn Draft.variants_with(self, room_for_copies: Int, first: [Chain]) -> List<Variant> {
+  make_copies(@contexts.all, @folding.functions.size, @splits, room_for_copies, @min_samples, first)
+}
 
-    Chain { function: try positions.get(named.function), via }
-  })
+fn Draft.finish(take self, take variants: List<Variant>) -> Layout {
+  proved require share_out(variants, @contexts.all) and follow_callers(variants, @contexts.all)
+  proved require are_marked(variants, @splits) and have_every_node(variants, @folding, @splits)
+
+  Draft { folding, split, splits, contexts, room_for_functions, .. } = take self
+  Layout { folding, split, contexts, variants, splits, room_for_functions }
 }
 
 pub fn Layout.function_of(self, node: Size) -> read Function {
