@@ -1,6 +1,7 @@
 // Sorts a call tree's samples by each function's calling context, and by what it did there.
 // Each sample is in at most one context of each function and call number.
 import ./call_tree { CallTree, calling_function, leads_to, runs_nest }
+import ./recursion { Recursion }
 
 // Which of a recursive function's calls gives a sample its context.
 pub type Anchor =
@@ -157,36 +158,6 @@ fn add_outcomes(
   }
 
   for edit context in contexts { merge(edit context.outcomes) }
-}
-
-// Both lists have an item for each frame.
-data Recursion {
-  call_numbers: List<Size>,  // how many calls of its function are on its stack, itself included
-  leaving: List<Int>,        // the samples through it that don't come back to its caller's function
-}
-
-// A frame on the path from the root to the one that's being visited.
-data Step { frame: Size, outer_depth: Size? }  // where on the path its function was before
-
-fn Recursion.of(tree: CallTree, function_count: Size) -> Recursion {
-  var call_numbers = List<Size>.filled(tree.frames.size, 1)
-  var leaving = List.filled_by(tree.frames.size, at => tree.samples_through(at))
-  var path = List<Step>(), innermost_depth = List<Size?>.filled(function_count, none)
-  for at, frame in tree.frames {
-    while path.last() is some(step) and tree.ends[step.frame] <= at {
-      innermost_depth[tree.frames[step.frame].function] = step.outer_depth
-      _ = path.pop()
-    }
-
-    outer_depth = replace(edit innermost_depth[frame.function], path.size)
-    path.push(Step { frame: at, outer_depth })
-    if outer_depth is some(depth) {
-      call_numbers[at] = call_numbers[path[depth].frame] + 1
-      leaving[path[depth + 1].frame] -= tree.samples_through(at)
-    }
-  }
-
-  Recursion { call_numbers, leaving }
 }
 
 // Gives each function the number that `new_ids` has for it.

@@ -10,6 +10,7 @@ import ./function { Function, positions_in }
 import ./labels { caller_labels }
 import ./layout { Layout }
 import ./profile { Profile }
+import ./recursion { Recursion }
 import ./settings { Settings }
 
 // The callers whose behavior a node hides most, or if `function` is given, those of one function
@@ -101,16 +102,12 @@ pub fn losses_of(
 fn uncompared(layout: Layout, node_of_frame: [Size]) -> List<Function> {
   if layout.split.is_empty() { return [] }
   tree = layout.folding.tree
-  var call_numbers = List<Size>.filled(tree.frames.size, 1)
+  recursion = Recursion.of(tree, layout.folding.functions.size)
   var numbers_in_node = Map<Size, Set<Size>>(), outer_nodes = Set<Size>()
-  for at, outer_call in tree.outer_calls(layout.folding.functions.size) {
-    if not layout.split.has(tree.frames[at].function) { continue }
-    if outer_call is some(outer) {
-      call_numbers[at] = call_numbers[outer] + 1
-      outer_nodes.add(node_of_frame[outer])
-    }
-
-    numbers_in_node.get_or_insert(node_of_frame[at], Set()).add(call_numbers[at])
+  for at, frame in tree.frames {
+    if not layout.split.has(frame.function) { continue }
+    if recursion.outer_calls[at] is some(outer) { outer_nodes.add(node_of_frame[outer]) }
+    numbers_in_node.get_or_insert(node_of_frame[at], Set()).add(recursion.call_numbers[at])
   }
 
   nodes = outer_nodes.keys().filter(node => numbers_in_node[node].size > 1)
