@@ -1,6 +1,6 @@
 // Sorts a call tree's samples by each function's calling context, and by what it did there.
 // Each sample is in at most one context of each function and call number.
-import ./call_tree { CallTree, calling_function, leads_to, runs_nest }
+import ./call_tree { CallTree, calling_function }
 import ./recursion { Recursion }
 
 // Which of a recursive function's calls gives a sample its context.
@@ -25,29 +25,25 @@ pub data Outcome { callee: Size?, samples: Int }
 
 pub data Contexts { all: List<Context>, of_frame: List<Size> }
 
-// If frames have been given nodes, those of different nodes don't share a context. A recursive call
-// that's cut out then has its outermost call's callers, but its own node.
+// The contexts that copies are chosen from, which are anchored at the outermost call.
 //
 // A function in `split` has just one context for each direct caller, inside recursion too. So what
 // it calls can't be told apart by anything further back, and no copy's `via` goes there.
-pub fn Contexts.of(
+pub fn Contexts.for_copies(
   tree: CallTree,
   function_count: Size,
-  anchor: Anchor,
-  node_of_frame: [Size]? = none,
   split: Set<Size> = Set(),
 ) -> Contexts {
   claim result.are_for(tree) and result.know_callers(tree, split)
-  claim if anchor is :outermost and node_of_frame is none {
-    tree.is_keyed_once_per_stack(result.of_frame, split)
-  }
+  claim tree.is_keyed_once_per_stack(result.of_frame, split)
 
-  var all = List<Context>(), of_frame = List<Size>(), positions = Map<(Size?, Size, Size), Size>()
-  var outermost = List<Size?>.filled(function_count, none)  // each function's latest such call
-  var by_caller = Map<(Size, Size?), Size>()
+  recursion = Recursion.of(tree, function_count)
+  var all = List<Context>(), of_frame = List<Size>()
+  var by_chain = Map<(Size, Size?), Size>()   // by function and caller's context
+  var by_caller = Map<(Size, Size?), Size>()  // by split function and calling function
   for at, frame in tree.frames {
-    invariant of_frame.size == at and outermost.size == function_count
-    invariant every key, position in positions { all.get(position)?.function == key.1 }
+    invariant of_frame.size == at
+    invariant every key, position in by_chain { all.get(position)?.function == key.0 }
     invariant every context in all { (context.caller else -1) < all.size }
     invariant every i in 0..at { all.get(of_frame[i])?.function == tree.frames[i].function }
     invariant every key, position in by_caller {
@@ -60,59 +56,79 @@ pub fn Contexts.of(
       }
     }
 
-    invariant every function, call in outermost {
-      if call is some(outer) { outer < at and tree.frames[outer].function == function }
-    }
-
-    // A call that's in progress has the context of its function's outermost one.
-    invariant every i in 0..at {
-      if anchor is :outermost
-          and node_of_frame is none
-          and not split.has(tree.frames[i].function)
-          and at < tree.ends[i]
-          and at < tree.frames.size {
-        outermost.get(tree.frames[i].function) is some(some(outer))
-          and leads_to(tree.frames, outer, i)
-          and of_frame[outer] == of_frame[i]
+    // A recursive call has the context of each call of its function that it's inside.
+    invariant every inner in 0..at {
+      every outer in 0..inner {
+        if tree.is_call_around(tree.frames[inner].function, outer, inner) {
+          of_frame[outer] == of_frame[inner] or split.has(tree.frames[inner].function)
+        }
       }
     }
 
-    proof runs_nest(tree, at)
-    node = node_at(node_of_frame, at)
-    var caller = frame.parent.map(parent => of_frame[parent])
-    if split.has(frame.function) {
-      position = by_caller.get_or_insert((frame.function, tree.caller_of(frame)), all.size)
-      if position == all.size { all.push(Context { function: frame.function, caller }) }
-      of_frame.push(position)
-      continue
-    }
-
-    if anchor is :outermost and outermost[frame.function] is some(outer) and at < tree.ends[outer] {
-      if node_at(node_of_frame, outer) == node {
-        of_frame.push(of_frame[outer])
-        continue
-      }
-
-      caller = all[of_frame[outer]].caller
+    caller = frame.parent.map(parent => of_frame[parent])
+    position = if split.has(frame.function) {
+      by_caller.get_or_insert((frame.function, tree.caller_of(frame)), all.size)
+    } else if recursion.outer_calls[at] is some(outer) {
+      of_frame[outer]
     } else {
-      outermost[frame.function] = at
-    }
-
-    position = match anchor {
-      :outermost => positions.get_or_insert((caller, frame.function, node), all.size)
-      :innermost | :numbered => all.size
+      by_chain.get_or_insert((frame.function, caller), all.size)
     }
 
     if position == all.size { all.push(Context { function: frame.function, caller }) }
     of_frame.push(position)
   }
 
-  add_outcomes(edit all, of_frame, tree, function_count, anchor)
+  add_outcomes(edit all, of_frame, tree, recursion, :outermost)
   Contexts { all, of_frame }
 }
 
-fn node_at(node_of_frame: [Size]?, at: Size) -> Size {
-  if node_of_frame is some(nodes) { nodes[at] } else { 0 }
+// The contexts that losses are measured in. Frames of different nodes don't share one.
+pub fn Contexts.for_losses(
+  tree: CallTree,
+  recursion: Recursion,
+  anchor: Anchor,
+  node_of_frame: [Size],
+) -> Contexts {
+  claim result.are_for(tree)
+
+  var contexts = match anchor {
+    :outermost => one_per_chain_and_node(tree, recursion, node_of_frame)
+    :innermost | :numbered => one_per_frame(tree)
+  }
+
+  add_outcomes(edit contexts.all, contexts.of_frame, tree, recursion, anchor)
+  contexts
+}
+
+// A recursive call has its outer call's callers, and so the outermost call's, but its own node.
+fn one_per_chain_and_node(tree: CallTree, recursion: Recursion, node_of_frame: [Size]) -> Contexts {
+  claim result.are_for(tree)
+
+  var all = List<Context>(), of_frame = List<Size>(), positions = Map<(Size, Size?, Size), Size>()
+  for at, frame in tree.frames {
+    invariant of_frame.size == at
+    invariant every key, position in positions { all.get(position)?.function == key.0 }
+    invariant every i in 0..at { all.get(of_frame[i])?.function == tree.frames[i].function }
+
+    caller = if recursion.outer_calls[at] is some(outer) {
+      all[of_frame[outer]].caller
+    } else {
+      frame.parent.map(parent => of_frame[parent])
+    }
+
+    position = positions.get_or_insert((frame.function, caller, node_of_frame[at]), all.size)
+    if position == all.size { all.push(Context { function: frame.function, caller }) }
+    of_frame.push(position)
+  }
+
+  Contexts { all, of_frame }
+}
+
+fn one_per_frame(tree: CallTree) -> Contexts {
+  Contexts {
+    all: tree.frames.map(frame => Context { function: frame.function, caller: frame.parent }),
+    of_frame: List<Size>.filled_by(tree.frames.size, at => at),
+  }
 }
 
 pub spec fn Contexts.are_for(self, tree: CallTree) -> Bool {
@@ -139,14 +155,13 @@ fn add_outcomes(
   edit contexts: [Context],
   of_frame: [Size],
   tree: CallTree,
-  function_count: Size,
+  recursion: Recursion,
   anchor: Anchor,
 ) {
   claim every at, context in contexts {
     context.function == (old contexts)[at].function and context.caller == (old contexts)[at].caller
   }
 
-  recursion = Recursion.of(tree, function_count)
   for at, frame in tree.frames {
     edit context = contexts[of_frame[at]]
     if anchor is :numbered { context.call_number = recursion.call_numbers[at] }

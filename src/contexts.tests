@@ -7,8 +7,18 @@ fn describe(
   node_of_frame: [Size]? = none,
 ) -> List<Text> {
   profile = Profile.of(recording_of(lines))
+  (tree, function_count) = (profile.tree, profile.functions.size)
+  one_node = List<Size>.filled(tree.frames.size, 0)
+  recursion = Recursion.of(tree, function_count)
+  contexts = Contexts.for_losses(tree, recursion, anchor, node_of_frame else one_node[..])
+
+  // With no nodes to tell frames apart, copies are chosen from the same contexts.
+  if anchor is :outermost and node_of_frame is none {
+    expect Contexts.for_copies(tree, function_count) == contexts
+  }
+
   var paths = List<Text>(), descriptions = List<Text>()
-  for at, context in Contexts.of(profile.tree, profile.functions.size, anchor, node_of_frame).all {
+  for at, context in contexts.all {
     name = profile.functions[context.function].name
     paths.push(if context.caller is some(caller) { "{paths[caller]} {name}" } else { name })
     outcomes = context.outcomes.map(outcome => {

@@ -6,7 +6,7 @@ import ./sketch { recording_of }
 fn copies_of(lines: [Str], room: Size = 100, min_misplaced: Int = 0) -> List<Text> {
   profile = Profile.of(recording_of(lines))
   names = profile.functions.map(function => function.name)
-  contexts = Contexts.of(profile.tree, names.size, :outermost).all
+  contexts = Contexts.for_copies(profile.tree, names.size).all
   make_copies(contexts, names.size, [], room, min_misplaced)
     .filter(variant => not variant.via.is_empty())
     .map(variant => {

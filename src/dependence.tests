@@ -6,7 +6,7 @@ import ./sketch { recording_of }
 fn describe(lines: [Str]) -> Text {
   profile = Profile.of(recording_of(lines))
   names = profile.functions.map(function => function.name)
-  contexts = Contexts.of(profile.tree, names.size, :outermost).all
+  contexts = Contexts.for_copies(profile.tree, names.size).all
   members =
     List<Size>.filled_by(contexts.size, at => at).filter(at => names[contexts[at].function] == "f")
   found = search_callers(contexts, members, :report).strongest else return "none"

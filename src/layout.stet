@@ -191,7 +191,7 @@ fn Draft.of(
   function_count = folding.functions.size
   splits = request.splits_among(profile, folding.functions)
   split = Set.of(splits.map(each => each.function))
-  contexts = Contexts.of(folding.tree, function_count, :outermost, split: split)
+  contexts = Contexts.for_copies(folding.tree, function_count, split)
   room_for_copies =
     settings.copies_within(settings.max_nodes - function_count - extra_nodes(splits))
   Draft { folding, split, splits, contexts, room_for_functions, room_for_copies, min_samples }

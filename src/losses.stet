@@ -169,11 +169,12 @@ fn of_functions(
   node_of_frame = folding.frame_of.map(frame => node_of_folded_frame[frame])
   rank_of = positions_in(folding.ranked)
   ranked_labels = folding.ranked.map(function => labels[function])
+  recursion = Recursion.of(profile.tree, profile.functions.size)
 
   var findings = List<Finding>()
   for anchor in Anchor.all {
     // Ties go by rank, so that the order of a recording's samples doesn't matter.
-    var contexts = Contexts.of(profile.tree, profile.functions.size, anchor, node_of_frame)
+    var contexts = Contexts.for_losses(profile.tree, recursion, anchor, node_of_frame)
     contexts.renumber(profile.functions.map(function => rank_of[function]))
     var groups = contexts.by_subject(node_of_frame)
     if anchor is :numbered {
@@ -203,10 +204,11 @@ fn of_other(layout: Layout, node_of_frame: [Size], labels: Map<Function, Text>) 
   folding = layout.folding
   if folding.folded.is_empty() { return [] }
   kept_labels = folding.functions.map(function => labels[function])
+  recursion = Recursion.of(folding.tree, folding.functions.size)
 
   var findings = List<Finding>()
   for anchor in Anchor.all {
-    contexts = Contexts.of(folding.tree, folding.functions.size, anchor, node_of_frame)
+    contexts = Contexts.for_losses(folding.tree, recursion, anchor, node_of_frame)
     for subject, members in contexts.by_subject(node_of_frame) {
       if layout.function_of(subject.node) != other { continue }
       finding = finding_of(subject, anchor, contexts, members, kept_labels, is_folded: false)

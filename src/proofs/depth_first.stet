@@ -199,7 +199,7 @@ proof fn moved_subtree_is_run(
 }
 
 // A run that has a frame has that frame's own run too.
-pub proof fn runs_nest(tree: CallTree, at: Int) {
+proof fn runs_nest(tree: CallTree, at: Int) {
   require 0 <= at < tree.frames.size
   claim at < tree.ends[at] and leads_to(tree.frames, at, at)
   claim every outer in 0..at { leads_to(tree.frames, outer, at) == (at < tree.ends[outer]) }
