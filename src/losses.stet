@@ -3,6 +3,7 @@
 // This is measured on the stacks as they were recorded. On the folded ones, a function would seem
 // to have one caller and one behavior wherever its callers or callees are in [other].
 import parallel
+import ./call_tree { CallTree }
 import ./contexts { Anchor, Contexts, Subject }
 import ./dependence { Search, Via, search_callers }
 import ./fold { other }
@@ -53,11 +54,10 @@ type Finding { node: Size, function: Text?, label: Text, loss: Loss?, most_hidde
     loss.node == @node and loss.function == @function and loss.via.size <= 2 * callers_at_each_end
   }
 
-// `node_of_frame` is for the frames of the folded tree.
 pub fn losses_of(
   profile: Profile,
   layout: Layout,
-  node_of_frame: [Size],
+  node_of_folded_frame: [Size],
   labels: Map<Function, Text>,
   settings: Settings,
 ) -> Losses {
@@ -65,8 +65,8 @@ pub fn losses_of(
   claim every loss in result.lost { loss.via.size <= 2 * callers_at_each_end }
 
   var worst = Map<(Size, Text?), Loss>()
-  findings =
-    of_functions(profile, layout, node_of_frame, labels) + of_other(layout, node_of_frame, labels)
+  findings = findings_in_functions(profile, layout, node_of_folded_frame, labels)
+    + findings_in_other(layout, node_of_folded_frame, labels)
 
   // Under recursion, any of a function's calls may depend on its callers.
   for finding in findings {
@@ -93,21 +93,21 @@ pub fn losses_of(
     lost,
     unlisted,
     cut_short: Set.of(cut_short.map(finding => finding.label)).keys().sorted(),
-    uncompared: uncompared(layout, node_of_frame).map(function => labels[function]).sorted(),
+    uncompared: uncompared(layout, node_of_folded_frame).map(function => labels[function]).sorted(),
   }
 }
 
 // An outer call is only compared with its node's calls that have the same number. Without a split,
 // the node also has the calls that lead to them, and a difference would show in one of those.
-fn uncompared(layout: Layout, node_of_frame: [Size]) -> List<Function> {
+fn uncompared(layout: Layout, node_of_folded_frame: [Size]) -> List<Function> {
   if layout.split.is_empty() { return [] }
   tree = layout.folding.tree
   recursion = Recursion.of(tree, layout.folding.functions.size)
   var numbers_in_node = Map<Size, Set<Size>>(), outer_nodes = Set<Size>()
   for at, frame in tree.frames {
     if not layout.split.has(frame.function) { continue }
-    if recursion.outer_calls[at] is some(outer) { outer_nodes.add(node_of_frame[outer]) }
-    numbers_in_node.get_or_insert(node_of_frame[at], Set()).add(recursion.call_numbers[at])
+    if recursion.outer_calls[at] is some(outer) { outer_nodes.add(node_of_folded_frame[outer]) }
+    numbers_in_node.get_or_insert(node_of_folded_frame[at], Set()).add(recursion.call_numbers[at])
   }
 
   nodes = outer_nodes.keys().filter(node => numbers_in_node[node].size > 1)
@@ -157,7 +157,16 @@ fn shortlist(found: [Loss], room: Int, min_misplaced: Int) -> (List<Loss>, Unlis
   (listed, unlisted)
 }
 
-fn of_functions(
+// A call tree to search, either as it was recorded or as it was folded.
+data Stacks {
+  tree: read CallTree,
+  functions: [Function],  // those that its frames refer to
+  ranked: [Function],     // the same, costliest first
+  node_of_frame: [Size],  // the node that each of its frames is in
+}
+
+// Each function is searched on the recorded stacks, whether or not it's folded.
+fn findings_in_functions(
   profile: Profile,
   layout: Layout,
   node_of_folded_frame: [Size],
@@ -165,18 +174,57 @@ fn of_functions(
 ) -> List<Finding> {
   claim every finding in result { finding.node < layout.variants.size }
 
+  node_of_recorded_frame = layout.folding.frame_of.map(frame => node_of_folded_frame[frame])
+  recorded = Stacks {
+    tree: profile.tree,
+    functions: profile.functions,
+    ranked: layout.folding.ranked,
+    node_of_frame: node_of_recorded_frame,
+  }
+
+  recorded.findings(layout, labels, is_searched: _ => true)
+}
+
+// [other] as a whole also loses which of its callers lead to which of its callees.
+fn findings_in_other(
+  layout: Layout,
+  node_of_folded_frame: [Size],
+  labels: Map<Function, Text>,
+) -> List<Finding> {
+  claim every finding in result { finding.node < layout.variants.size }
+
   folding = layout.folding
-  node_of_frame = folding.frame_of.map(frame => node_of_folded_frame[frame])
-  rank_of = positions_in(folding.ranked)
-  ranked_labels = folding.ranked.map(function => labels[function])
-  recursion = Recursion.of(profile.tree, profile.functions.size)
+  if folding.folded.is_empty() { return [] }
+  folded = Stacks {
+    tree: folding.tree,
+    functions: folding.functions,
+    ranked: folding.functions,
+    node_of_frame: node_of_folded_frame,
+  }
+
+  folded.findings(layout, labels, is_searched: node => layout.function_of(node) == other)
+}
+
+// Searches the callers of each function in the chosen nodes, from each anchor.
+fn Stacks.findings(
+  self,
+  layout: Layout,
+  labels: Map<Function, Text>,
+  is_searched: fn(Size) -> Bool,
+) -> List<Finding> {
+  claim every finding in result { finding.node < layout.variants.size }
+
+  recursion = Recursion.of(@tree, @functions.size)
+  rank_of = positions_in(@ranked)
+  ranks = @functions.map(function => rank_of[function])
+  ranked_labels = @ranked.map(function => labels[function])
 
   var findings = List<Finding>()
   for anchor in Anchor.all {
     // Ties go by rank, so that the order of a recording's samples doesn't matter.
-    var contexts = Contexts.for_losses(profile.tree, recursion, anchor, node_of_frame)
-    contexts.renumber(profile.functions.map(function => rank_of[function]))
-    var groups = contexts.by_subject(node_of_frame)
+    var contexts = Contexts.for_losses(@tree, recursion, anchor, @node_of_frame)
+    contexts.renumber(ranks)
+    var groups = contexts.by_subject(@node_of_frame)
     if anchor is :numbered {
       // Without recursion, a function's first call is its innermost, which has been searched.
       recursive =
@@ -185,35 +233,13 @@ fn of_functions(
     }
 
     // A lone context has none to differ from, and a deep recursion has one for each of its calls.
-    groups.retain((_, members) => members.size > 1)
+    groups.retain((subject, members) => members.size > 1 and is_searched(subject.node))
     found = parallel.map(groups.entry_list(), group => {
-      is_folded = layout.function_of(group.key.node) == other
+      is_folded = layout.function_of(group.key.node) != @ranked[group.key.function]
       finding_of(group.key, anchor, contexts, group.value, ranked_labels, is_folded)
     })
 
     findings.append(found.filter_map(finding => finding))
-  }
-
-  findings
-}
-
-// [other] also loses which of its callers lead to which of its callees.
-fn of_other(layout: Layout, node_of_frame: [Size], labels: Map<Function, Text>) -> List<Finding> {
-  claim every finding in result { finding.node < layout.variants.size }
-
-  folding = layout.folding
-  if folding.folded.is_empty() { return [] }
-  kept_labels = folding.functions.map(function => labels[function])
-  recursion = Recursion.of(folding.tree, folding.functions.size)
-
-  var findings = List<Finding>()
-  for anchor in Anchor.all {
-    contexts = Contexts.for_losses(folding.tree, recursion, anchor, node_of_frame)
-    for subject, members in contexts.by_subject(node_of_frame) {
-      if layout.function_of(subject.node) != other { continue }
-      finding = finding_of(subject, anchor, contexts, members, kept_labels, is_folded: false)
-      findings.push(finding else continue)
-    }
   }
 
   findings
