@@ -2,7 +2,7 @@ import ./profile { Profile }
 import ./sketch { recording_of }
 
 fn describe(
-  lines: [Str],
+  lines: [Text],
   anchor: Anchor = :outermost,
   node_of_frame: [Size]? = none,
 ) -> List<Text> {

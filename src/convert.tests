@@ -10,12 +10,12 @@ import ./recording { Invalid }
 import ./settings { Percent }
 import ./sketch { recording_of }
 
-fn names(lines: [Str], settings: Settings) -> List<Text> {
+fn names(lines: [Text], settings: Settings) -> List<Text> {
   convert(recording_of(lines), settings).nodes.map(node => node.name)
 }
 
 test "the smallest share is a percentage of all the samples" {
-  lines = ["a 997", "b 1", "c 1", "d 1"]
+  lines: List<Text> = ["a 997", "b 1", "c 1", "d 1"]
   expect names(lines, Settings { max_nodes: 9, min_percent: 0.1 }) == ["a", "b", "c", "d"]
   expect names(lines, Settings { max_nodes: 9, min_percent: 0.101 }) == ["a", "[other]"]
 }
@@ -48,7 +48,7 @@ test "a copy has its own counts and calls, and shares no sample with its origina
 }
 
 test "a copy can take a minor function's place, unless copies are turned off" {
-  lines = ["a f 60", "b f y 40", "c 3", "d 2", "e 1"]
+  lines: List<Text> = ["a f 60", "b f y 40", "c 3", "d 2", "e 1"]
   expect names(lines, Settings { max_nodes: 7, min_percent: 0 })
     == ["f", "f", "a", "y", "b", "c", "[other]"]
   expect names(lines, Settings { max_nodes: 7, min_percent: 0, max_copies: 0 })
@@ -56,12 +56,12 @@ test "a copy can take a minor function's place, unless copies are turned off" {
 }
 
 test "room that copies don't need goes back to functions" {
-  lines = ["a 6", "b 5", "c 4", "d 3", "e 2", "f 1"]
+  lines: List<Text> = ["a 6", "b 5", "c 4", "d 3", "e 2", "f 1"]
   expect names(lines, Settings { max_nodes: 6, min_percent: 0 }) == ["a", "b", "c", "d", "e", "f"]
 }
 
 test "so does the room of a copy that's needless once those functions are back" {
-  lines = ["a b c 38", "d e f 44", "g h c 16", "i 48", "j h 36", "k 45"]
+  lines: List<Text> = ["a b c 38", "d e f 44", "g h c 16", "i 48", "j h 36", "k 45"]
   expect names(lines, Settings { max_nodes: 11, min_percent: 0 }).sorted().join("") == "abcdefghijk"
 }
 
@@ -78,8 +78,7 @@ fn pool_beside(costlier_than_h: Int) -> List<Text> {
 
 test "a function that gets such room gets its copy too, if both fit" {
   lines = pool_beside(costlier_than_h: 23)
-  graph =
-    convert(recording_of(lines.map(line => line[..])), Settings { max_nodes: 40, min_percent: 0 })
+  graph = convert(recording_of(lines), Settings { max_nodes: 40, min_percent: 0 })
   expect graph.nodes.size == 40
   expect graph.nodes.filter(node => node.via is not none).map(node => node.name)
     == ["run", "g0", "g1", "g2", "h"]
@@ -87,15 +86,14 @@ test "a function that gets such room gets its copy too, if both fit" {
 
 test "if they don't, it gets the spare node, and takes none from the other copies" {
   lines = pool_beside(costlier_than_h: 15)
-  graph =
-    convert(recording_of(lines.map(line => line[..])), Settings { max_nodes: 30, min_percent: 0 })
+  graph = convert(recording_of(lines), Settings { max_nodes: 30, min_percent: 0 })
   expect graph.nodes.size == 30 and graph.nodes.any(node => node.name == "h")
   expect graph.nodes.filter(node => node.via is not none).map(node => node.name)
     == ["run", "g0", "g1", "g2"]
 }
 
 test "a function that's named is kept ahead of costlier ones" {
-  lines = ["a 990", "b 7", "c 2", "d 1"]
+  lines: List<Text> = ["a 990", "b 7", "c 2", "d 1"]
   expect names(lines, Settings { max_nodes: 9, min_percent: 1, keep: ["d"] })
     == ["a", "d", "[other]"]
   expect names(lines, Settings { max_nodes: 2, min_percent: 0, keep: ["d"] }) == ["d", "[other]"]
@@ -136,10 +134,7 @@ fn Line.sketch(self) -> Text {
   "{words.join(" ")} {@count}"
 }
 
-fn recording_from(lines: [Line]) -> Recording {
-  sketches = lines.map(line => line.sketch())
-  recording_of(sketches.map(sketch => sketch[..]))
-}
+fn recording_from(lines: [Line]) -> Recording { recording_of(lines.map(line => line.sketch())) }
 
 fn refusal(recording: Recording, settings: Settings) -> Text? {
   _ = convert(recording, settings) catch invalid { return invalid.reason }
@@ -293,7 +288,7 @@ test "and that of one whose functions and copies compete for the nodes" (seed: u
   })
 
   settings = Settings { max_nodes: 6 + rng.below(14), min_percent: Percent.units(rng.below(3000)) }
-  expect_rules_hold(recording_of(sketches.map(sketch => sketch[..])), settings)
+  expect_rules_hold(recording_of(sketches), settings)
 }
 
 // The jobs' copies share their callers' copies, and some jobs are as cheap as the minor functions.
@@ -307,7 +302,7 @@ test "and that of a thread pool beside more functions than fit" (seed: u64) {
 
   for minor in 0..10 + rng.below(20) { sketches.push("m{minor} {1 + rng.below(8)}") }
   settings = Settings { max_nodes: 10 + rng.below(30), min_percent: 0 }
-  expect_rules_hold(recording_of(sketches.map(sketch => sketch[..])), settings)
+  expect_rules_hold(recording_of(sketches), settings)
 }
 
 test "a dependence behind recursion is found as far as 64 callers back" {
@@ -333,7 +328,7 @@ fn draw_deep_recursion(edit rng: Rng) -> Recording {
     "{start}{middle}{draw_words(edit rng, ["x", "y", "r"])}{["r ", ""][rng.below(2)]}{1 + rng.below(50)}"
   })
 
-  recording_of(sketches.map(sketch => sketch[..]))
+  recording_of(sketches)
 }
 
 test "a deep recursion's graph matches the model" {
@@ -352,7 +347,7 @@ test "and so does that of a long chain with no recursion, whose losses are cut" 
   })
 
   settings = Settings { max_nodes: 1 + rng.below(90), min_percent: 0, max_copies: 0 }
-  expect_rules_hold(recording_of(sketches.map(sketch => sketch[..])), settings)
+  expect_rules_hold(recording_of(sketches), settings)
 }
 
 fn draw_names(edit rng: Rng, names: [Str]) -> List<Text> {
@@ -398,7 +393,7 @@ test "and that of one with many minor callers, which may be folded together" (se
     "m{rng.below(9)} f {inner}{["x", "y"][rng.below(2)]} {1 + rng.below(3)}"
   })
 
-  expect_rules_hold(recording_of(sketches.map(sketch => sketch[..])), Settings {
+  expect_rules_hold(recording_of(sketches), Settings {
     max_nodes: 4 + rng.below(20),
     min_percent: Percent.units(rng.below(20_000)),
     split: ["f"] + draw_names(edit rng, ["g", "x", "m0"]),
@@ -419,7 +414,7 @@ fn draw_library_calls(edit rng: Rng) -> Recording {
     "m{rng.below(4)} {draw_words(edit rng, words)}{draw_words(edit rng, words)}{1 + rng.below(50)}"
   })
 
-  recording_of(sketches.map(sketch => sketch[..]))
+  recording_of(sketches)
 }
 
 test "so does that of one whose stacks go in and out of a folded module" (seed: u64) {
@@ -450,7 +445,7 @@ test "folding a module changes no count of a function that's still shown" (seed:
 }
 
 test "a single minor function keeps its name if all of a folded module is kept" {
-  lines = ["main draw@gl 99", "tiny 1"]
+  lines: List<Text> = ["main draw@gl 99", "tiny 1"]
   settings = Settings { max_nodes: 9, min_percent: 5, fold: ["gl"] }
   expect names(lines, settings) == ["main", "[other]"]
   expect names(lines, Settings { ..settings, keep: ["draw"] }) == ["draw", "main", "tiny"]
@@ -462,7 +457,7 @@ test "a folded module's function is only kept for a split if it gets a copy" {
 }
 
 test "the room that a folded module frees can go to a copy" {
-  lines = ["a f 60", "f x 40", "p@gl q@gl 30"]
+  lines: List<Text> = ["a f 60", "f x 40", "p@gl q@gl 30"]
   settings = Settings { max_nodes: 5, min_percent: 0 }
   expect names(lines, settings) == ["f", "a", "x", "q", "p"]
   expect names(lines, Settings { ..settings, fold: ["gl"] }) == ["f", "f", "a", "x", "[other]"]
@@ -470,7 +465,7 @@ test "the room that a folded module frees can go to a copy" {
 
 const split_f = Settings { max_nodes: 99, min_percent: 10, split: ["f"] }
 
-fn vias(lines: [Str], name: Str) -> List<Text> {
+fn vias(lines: [Text], name: Str) -> List<Text> {
   nodes = convert(recording_of(lines), split_f).nodes.filter(node => node.name == name)
   nodes.map(node => (node.via else []).join(" "))
 }
@@ -497,7 +492,7 @@ test "but it follows the outermost call of one that isn't split" {
 }
 
 test "of a split node's calls that tie, the outer is reported, whichever is sampled first" {
-  var lines: List<Str> = [
+  var lines: List<Text> = [
     "a p f x f 5", "b p f y f 5",
     "c f a p f x f 5", "c f b p f y f 5",
   ]
@@ -517,8 +512,8 @@ test "README's limits on the copies each leave a loss that's reported" {
     ("main Run A Post => Worker Run Job x", each("", "Run,Job,Worker,Post"), ""),
     ("A p f g x", "f", ""),
   )
-  lines = ["{stack} 100", "{stack.replace("A ", "B ").replace(" x", " y")} 100"]
-  graph = convert(recording_of(lines.map(line => line[..])), Settings {
+  lines: List<Text> = ["{stack} 100", "{stack.replace("A ", "B ").replace(" x", " y")} 100"]
+  graph = convert(recording_of(lines), Settings {
     max_nodes: 99,
     min_percent: 0.1,
     split: split.split(',').map(name => "{name}"),

@@ -3,7 +3,7 @@ import ./profile { Profile }
 import ./sketch { recording_of }
 
 // Lists each copy as its function and then its callers, nearest first.
-fn copies_of(lines: [Str], room: Size = 100, min_misplaced: Int = 0) -> List<Text> {
+fn copies_of(lines: [Text], room: Size = 100, min_misplaced: Int = 0) -> List<Text> {
   profile = Profile.of(recording_of(lines))
   names = profile.functions.map(function => function.name)
   contexts = Contexts.for_copies(profile.tree, names.size).all
@@ -29,7 +29,7 @@ test "the strongest dependence gets the room" {
 }
 
 test "the shared callers in between are copied too, if they all fit" {
-  lines = ["a post => loop run x 60", "b post => loop run y 40"]
+  lines: List<Text> = ["a post => loop run x 60", "b post => loop run y 40"]
   expect copies_of(lines, room: 3) == ["post b", "loop post b", "run loop post b"]
   expect copies_of(lines, room: 2).is_empty()
 }

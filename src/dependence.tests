@@ -3,7 +3,7 @@ import ./profile { Profile }
 import ./sketch { recording_of }
 
 // Describes the strongest dependence of the function "f".
-fn describe(lines: [Str]) -> Text {
+fn describe(lines: [Text]) -> Text {
   profile = Profile.of(recording_of(lines))
   names = profile.functions.map(function => function.name)
   contexts = Contexts.for_copies(profile.tree, names.size).all

@@ -1,7 +1,7 @@
 import ./sketch { recording_of, stacks_in }
 
 fn folding_of(
-  lines: [Str],
+  lines: [Text],
   room: Int = 100,
   min_samples: Int = 0,
   modules: [Text] = [],
@@ -26,7 +26,7 @@ test "a single minor function keeps its name" {
 }
 
 test "the costliest functions get the room, and ties go by own samples and then by name" {
-  lines = ["d 2", "c 2", "a b 2", "e 3"]
+  lines: List<Text> = ["d 2", "c 2", "a b 2", "e 3"]
   expect folding_of(lines, room: 5).functions.map(f => f.name) == ["e", "b", "c", "d", "a"]
   expect folding_of(lines, room: 4).functions.map(f => f.name) == ["e", "b", "c", "[other]"]
   expect stacks_of(folding_of(lines, room: 1)) == ["[other] 9"]

@@ -3,7 +3,7 @@ import ./drawn { draw_recording }
 import ./settings { CopyLimit, Settings }
 import ./sketch { recording_of }
 
-fn graph_of(lines: [Str], split: List<Text> = [], max_copies: CopyLimit? = none) -> Graph {
+fn graph_of(lines: [Text], split: List<Text> = [], max_copies: CopyLimit? = none) -> Graph {
   profile = Profile.of(recording_of(lines))
   settings = Settings { max_nodes: 100, min_percent: 0, split, max_copies }
   Graph.of(profile, Layout.of(profile, settings), settings)
@@ -68,7 +68,7 @@ test "mixed copies that tie go by the caller's id, and then by the label's bytes
     lines.extend(["a {function} x 5", "b {function} y 4"])
   }
 
-  graph = graph_of(lines.map(line => line[..]), max_copies: 3)
+  graph = graph_of(lines, max_copies: 3)
   expect graph.mixed.map(entry => "{entry.caller} {entry.function} {entry.samples}")
     == ["8 Z 9", "8 [unknown in gl] 9", "8 f 9", "9 Z 9", "9 [unknown in gl] 9", "9 f 9"]
   expect graph.file_text().contains(`"mixed":[{"caller":8,"function":"Z","samples":9},`)

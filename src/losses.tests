@@ -58,8 +58,8 @@ test "two recordings that differ can't share a graph that's said to lose nothing
     if not is_level and not are_level(starts, unsplit) { continue }
 
     (stacks, traded) = (stacks_of(starts, ends), stacks_of(starts, ends.reversed()))
-    first = convert(recording_of(stacks.map(stack => stack[..])), settings)
-    second = convert(recording_of(traded.map(stack => stack[..])), settings)
+    first = convert(recording_of(stacks), settings)
+    second = convert(recording_of(traded), settings)
     is_silent = if is_level { first.lost.is_empty() } else { is_said_to_lose_nothing(first) }
     if first.file_text() == second.file_text() and is_silent {
       expect calls_on(stacks) == calls_on(traded)
@@ -88,7 +88,7 @@ test "a graph that's said to lose nothing never leads from a caller to another's
   for _ in 0..20 {
     shared = List.filled_by(1 + rng.below(5), _ => words[rng.below(words.size)]).join("")
     lines = List.filled_by(2 + rng.below(2), at => "a{at} {shared}x{at} {1 + rng.below(9)}")
-    graph = convert(recording_of(lines.map(line => line[..])), Settings {
+    graph = convert(recording_of(lines), Settings {
       max_nodes: 99,
       min_percent: 0,
       split: [["f", "g", "absent"][rng.below(3)]],
@@ -110,7 +110,7 @@ test "a split node's outer call isn't compared with one that has another number"
 
 fn cut_short(lines: [Text], max_nodes: NodeLimit = 99) -> List<Text> {
   settings = Settings { max_nodes, min_percent: 0, max_copies: 0 }
-  convert(recording_of(lines.map(line => line[..])), settings).cut_short
+  convert(recording_of(lines), settings).cut_short
 }
 
 test "functions that were cut short are listed once each and in order, folded or not" {
@@ -143,5 +143,5 @@ test "a long chain of functions that all depend on its start doesn't swamp the g
   var lines = List.filled_by(names.size, at => "a {names[..at + 1].join(" ")} 1")
   lines.push("b {names.join(" ")} 1")
   settings = Settings { max_nodes: 10, min_percent: 0.1 }
-  expect convert(recording_of(lines.map(line => line[..])), settings).file_text().size < 15_000
+  expect convert(recording_of(lines), settings).file_text().size < 15_000
 }

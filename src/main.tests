@@ -8,7 +8,7 @@ import ./graph { Graph }
 import ./losses { Loss }
 import ./sketch { recording_of }
 
-fn recording_text(lines: [Str]) -> Text { json.encode_deep(recording_of(lines)) }
+fn recording_text(lines: [Text]) -> Text { json.encode_deep(recording_of(lines)) }
 
 fn with_tool(scene: fn()) {
   first = recording_text(["main paint+blend 3", "main ?gl 1"])
@@ -351,13 +351,13 @@ test "each option reaches the graph or the report" with scenarios {
 }
 
 // Runs the command on these recordings, and returns its result.
-fn run_on(recordings: [(Str, List<Str>)], options: Str) -> CommandResult {
+fn run_on(recordings: [(Str, List<Text>)], options: Str) -> CommandResult {
   for (path, lines) in recordings { write_file(path, recording_text(lines)) }
   run_command("{recordings.map(((path, _)) => path).join(" ")} -o out {options}")
 }
 
 test "named functions are kept, and names that match nothing are listed" with scenarios {
-  lines: List<Str> = [
+  lines: List<Text> = [
     "main work 9979",
     "main init 1",
     "main init@gl 2",
@@ -397,7 +397,7 @@ test "a name may start with a dash, and can't control the terminal" with scenari
 }
 
 test "a recording whose named functions don't fit is refused, and the others go on" with scenarios {
-  recordings: List<(Str, List<Str>)> = [
+  recordings: List<(Str, List<Text>)> = [
     ("tight.json", ["main c 5", "main d 3", "main ?net 2", "main ?gl 1"]),
     ("crowded.json", ["main a 50", "main b 30", "main c 15", "main d 5"]),
   ]
@@ -422,7 +422,7 @@ test "a recording whose named functions don't fit is refused, and the others go 
 }
 
 test "a split function has a copy for each caller, inside recursion too" with scenarios {
-  lines: List<Str> = [
+  lines: List<Text> = [
     "main Layout Block Layout Text 600",
     "main Layout Block Layout Table Layout Measure 300",
     "main Layout Block Layout Table Layout 100",
@@ -448,7 +448,7 @@ test "a split function has a copy for each caller, inside recursion too" with sc
 }
 
 test "its caller may be a launcher, unknown code, the root or what it's inlined in" with scenarios {
-  lines: List<Str> = [
+  lines: List<Text> = [
     "f 100", "main a+f 400", "main b => f 250", "main ?net f 190", "main c f 50", "main d f 6",
     "main e f 4",
   ]
@@ -477,7 +477,7 @@ test "its caller may be a launcher, unknown code, the root or what it's inlined 
 }
 
 test "a loss is in the node of the call that it measures" with scenarios {
-  lines: List<Str> = [
+  lines: List<Text> = [
     "main a f g f x 60", "main b f g f y 40", "main a f g f g 25", "main a f f 10",
   ]
   expected = """
@@ -507,7 +507,7 @@ test "a loss is in the node of the call that it measures" with scenarios {
 }
 
 test "a split function's nodes and callers come first within the limit" with scenarios {
-  recordings: List<(Str, List<Str>)> = [
+  recordings: List<(Str, List<Text>)> = [
     ("over.json", ["main a f x 50", "main b f y 30", "main f f 20", "main c f 1"]),
     ("fits.json", ["main a f x 50", "main b f y 30", "main f f 20"]),
   ]
@@ -537,7 +537,7 @@ test "a split function's nodes and callers come first within the limit" with sce
 }
 
 test "an automatic copy looks no further back than a split function's caller" with scenarios {
-  recordings: List<(Str, List<Str>)> = [
+  recordings: List<(Str, List<Text>)> = [
     ("near.json", ["main a f g x 60", "main b f g y 40"]),
     ("far.json", ["main a pool f g x 60", "main b pool f g y 40"]),
   ]
@@ -572,7 +572,7 @@ test "an automatic copy looks no further back than a split function's caller" wi
 }
 
 test "one module's function is split, and its outer call has a loss" with scenarios {
-  lines: List<Str> = [
+  lines: List<Text> = [
     "main a p draw x draw 30",
     "main b p draw y draw 20",
     "main c draw@gl 7",
@@ -601,7 +601,7 @@ test "one module's function is split, and its outer call has a loss" with scenar
 }
 
 // Checks the whole report of one recording, after its title.
-fn expect_report(lines: List<Str>, options: Str, expected: Str) {
+fn expect_report(lines: List<Text>, options: Str, expected: Str) {
   with_tool(() => {
     expect run_on([("c.json", lines)], options)
       == CommandResult { stdout: "c.json -> c.graph.json\n{expected}\n\n" }
@@ -609,7 +609,7 @@ fn expect_report(lines: List<Str>, options: Str, expected: Str) {
 }
 
 test "a module is folded however costly it is, and what it calls is kept" with scenarios {
-  lines: List<Str> = [
+  lines: List<Text> = [
     "main qsort@libc merge@libc compare 500",
     "main qsort@libc merge+swap@libc 300",
     "main qsort@libc 200",
@@ -624,7 +624,7 @@ test "a module is folded however costly it is, and what it calls is kept" with s
 }
 
 test "the room that a folded module frees goes to other functions" with scenarios {
-  lines: List<Str> = [
+  lines: List<Text> = [
     "main parse read@libc sys@libc 400",
     "main read@libc sys@libc 300",
     "main layout 150",
@@ -642,7 +642,7 @@ test "the room that a folded module frees goes to other functions" with scenario
 }
 
 test "what --keep and --split call for is kept in a folded module" with scenarios {
-  lines: List<Str> = [
+  lines: List<Text> = [
     "main malloc@libc grow@libc mmap@libc 400",
     "main qsort@libc merge@libc compare 350",
     "main find compare 250",
@@ -664,7 +664,7 @@ test "what --keep and --split call for is kept in a folded module" with scenario
 }
 
 test "[other] gets automatic copies when it holds a module" with scenarios {
-  lines: List<Str> = [
+  lines: List<Text> = [
     "main a qsort@libc merge@libc byName 60",
     "main b qsort@libc merge@libc bySize 40",
   ]
@@ -682,7 +682,7 @@ test "[other] gets automatic copies when it holds a module" with scenarios {
 }
 
 test "a folded module's functions keep their labels and losses" with scenarios {
-  lines: List<Str> = [
+  lines: List<Text> = [
     "main a init@libc fast@libc 60",
     "main b init@libc slow@libc 40",
     "main init 10",
@@ -699,7 +699,7 @@ test "a folded module's functions keep their labels and losses" with scenarios {
 }
 
 test "every module may be folded" with scenarios {
-  lines: List<Str> = ["main draw memcpy@libc 70", "main post => worker@libc job 30"]
+  lines: List<Text> = ["main draw memcpy@libc 70", "main post => worker@libc job 30"]
   expected = """
     100 samples in 1 node
     Folded into [other]: 6 functions, 100 self samples
@@ -710,7 +710,7 @@ test "every module may be folded" with scenarios {
 }
 
 test "each recording folds its own modules, and says which it lacks" with scenarios {
-  recordings: List<(Str, List<Str>)> = [
+  recordings: List<(Str, List<Text>)> = [
     ("lone.json", ["main sin@libm 6000", "main 3999", "main tiny 1"]),
     ("absent.json", ["main draw 6000", "main 3999", "main tiny 1"]),
   ]
@@ -735,7 +735,7 @@ test "each recording folds its own modules, and says which it lacks" with scenar
 }
 
 test "a module's name is taken whole, and those that match nothing are listed" with scenarios {
-  lines: List<Str> = ["main memcpy@libc 50", "main sin@libm 30", "main 20"]
+  lines: List<Text> = ["main memcpy@libc 50", "main sin@libm 30", "main 20"]
   options = "--fold gl --fold libc --fold Libc --fold lib --fold gl --fold libc,libm --fold main"
   expected = """
     100 samples in 3 nodes
@@ -753,7 +753,7 @@ test "a module's name is taken whole, and those that match nothing are listed" w
 }
 
 test "a module matches even if its code is all unknown, kept or in a launcher" with scenarios {
-  lines: List<Str> = ["main ?gl 5", "main sin@libm 3", "post@libc => job 2", "? 1"]
+  lines: List<Text> = ["main ?gl 5", "main sin@libm 3", "post@libc => job 2", "? 1"]
   options = "--fold gl --fold libm --keep sin --fold libc --fold '' --fold -o --fold '\u{1b}'"
   expected = """
     11 samples in 6 nodes
@@ -785,7 +785,7 @@ test "a shared caller that mixes a function's copies again is reported" with sce
 }
 
 test "so is one that mixes the copies of [other]" with scenarios {
-  lines: List<Str> = ["A f@libc g h@libc x 100", "B f@libc g h@libc y 100"]
+  lines: List<Text> = ["A f@libc g h@libc x 100", "B f@libc g h@libc y 100"]
   expected = """
     200 samples in 7 nodes
     Folded into [other]: 2 functions, 0 self samples
@@ -802,7 +802,7 @@ test "so is one that mixes the copies of [other]" with scenarios {
 }
 
 test "and so is the node that a split function's rare callers share" with scenarios {
-  lines: List<Str> = [
+  lines: List<Text> = [
     "m0 f g x 6", "m1 f g x 6", "m2 f g x 6", "m3 f g x 6",
     "k0 f g y 6", "k1 f g y 6", "k2 f g y 6", "k3 f g y 6",
     "k0 2500", "k1 2500", "k2 2500", "k3 2500",
@@ -836,7 +836,7 @@ test "copies that each call themselves aren't mixed" with scenarios {
 }
 
 test "the most mixed samples come first, between the copies and the losses" with scenarios {
-  lines: List<Str> = [
+  lines: List<Text> = [
     "A f g f x 30", "B f g f y 40", "A f h f x 40", "B f h f y 60", "A f k f x 10", "B f k f y 10",
     "k 500", "P u v 4", "Q u w 6",
   ]
@@ -881,11 +881,11 @@ test "the copies that fit in their fifth are made, and the spare nodes go to fun
 
     No lost calling context was found.
     """
-  expect_report(lines.map(line => line[..]), "--max-nodes {max_nodes}", expected)
+  expect_report(lines, "--max-nodes {max_nodes}", expected)
 }
 
 test "a split whose node has outer calls at different depths is warned of" with scenarios {
-  recordings: List<(Str, List<Str>)> = [
+  recordings: List<(Str, List<Text>)> = [
     ("depths.json", ["main a f p f x f 5000", "main b p f y f 5000"]),
     ("innermost.json", ["main a f p f x 60", "main b p f y 40"]),
     ("level.json", ["main a p f x f 30", "main b p f x f 20"]),
@@ -935,7 +935,7 @@ test "a split whose node has outer calls at different depths is warned of" with 
 
 // On the first stack, it's `c` that called the `f` that called `g`.
 test "a copy's name goes by the outermost call of a caller that isn't split" with scenarios {
-  lines: List<Str> = ["b f c f g x 100", "c f b f g y 100"]
+  lines: List<Text> = ["b f c f g x 100", "c f b f g y 100"]
   expected = """
     200 samples in 8 nodes
 
@@ -1112,8 +1112,7 @@ test "a copy needs room for a node per caller in its name, even one that it shar
     misplaced   of  actual  implied  in  function <- callers
            50  100     100       50  x   g2 <- Run <- A
     """
-  lines = pool()
-  expect_report(lines.map(line => line[..]), "--max-copies 4", expected)
+  expect_report(pool(), "--max-copies 4", expected)
 }
 
 test "a copy that only the function in the last node calls for isn't made" with scenarios {
@@ -1134,12 +1133,12 @@ test "a copy that only the function in the last node calls for isn't made" with 
     misplaced  of  actual  implied  in   function <- callers
             2   3       3        1  m39  h <- B
     """
-  expect_report(lines.map(line => line[..]), "--max-nodes 30 --min-percent 0", expected)
+  expect_report(lines, "--max-nodes 30 --min-percent 0", expected)
 }
 
 test "a worker's job is copied for its launcher, unless both threads run the same loop"
     with scenarios {
-  recordings: List<(Str, List<Str>)> = [
+  recordings: List<(Str, List<Text>)> = [
     ("workers.json", ["main A Post => Worker Job x 60", "main B Post => Worker Job y 40"]),
     (
       "loop.json",
@@ -1174,7 +1173,7 @@ test "a worker's job is copied for its launcher, unless both threads run the sam
 
 test "callers get a copy if they differ by a tenth, and a loss if they differ by less"
     with scenarios {
-  recordings: List<(Str, List<Str>)> = [
+  recordings: List<(Str, List<Text>)> = [
     ("tenth.json", ["a f x 5500", "a f y 4500", "b f x 450", "b f y 550"]),
     ("less.json", ["a f x 5499", "a f y 4501", "b f x 450", "b f y 550"]),
   ]

@@ -38,7 +38,11 @@ test "a sample with no stack still counts" {
 }
 
 test "a worker's stack goes on from the one that launched its task" {
-  lines = ["main load => loop decode => loop scale 2", "main paint => loop scale 3", "loop 4"]
+  lines: List<Text> = [
+    "main load => loop decode => loop scale 2",
+    "main paint => loop scale 3",
+    "loop 4",
+  ]
   expect stacks_of(Profile.of(recording_of(lines))).join("\n") == lines.join("\n")
 }
 

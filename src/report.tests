@@ -63,7 +63,7 @@ test "a dependence on a caller inside the recursion is reported, though no copy 
 }
 
 test "so is one on the task that launched a nested task" {
-  lines = ["main post => run a post => run x 6", "main post => run b post => run y 4"]
+  lines: List<Text> = ["main post => run a post => run x 6", "main post => run b post => run y 4"]
   expect report(convert(recording_of(lines), one_copy), "title", top: 9)
     .contains("run (innermost) <- post <- b\n")
 }
@@ -103,7 +103,7 @@ test "so is the context that's lost by merging functions that each have one call
 }
 
 test "a dependence is reported though the function is called again further in" {
-  lines = each(["a f g f x 6", "b f h f x 4"], ["f a f g f x 6", "f b f h f x 4"])
+  lines: List<Text> = each(["a f g f x 6", "b f h f x 4"], ["f a f g f x 6", "f b f h f x 4"])
   expect report(convert(recording_of(lines), one_copy), "title", top: 9).lines().any(line => {
     line.words().list().first_items(6) == ["3", "4", "4", "1", "h", "f"] and line.ends_with("<- b")
   })
@@ -119,7 +119,7 @@ test "or though it's in unknown code or folded code that's entered again" {
 }
 
 test "a loss says which copy it's in" {
-  lines = ["a f p f x 60", "a f q f y 40", "b f p f y 59", "b f q f x 40"]
+  lines: List<Text> = ["a f p f x 60", "a f q f y 40", "b f p f y 59", "b f q f x 40"]
   expect report(convert(recording_of(lines), one_copy), "title", top: 9).lines().last_items(2) == [
     "       24  40      40       16  y   f (innermost) <- q",
     "       24  40      40       16  x   f (innermost) <- q (in the copy f <- b)",

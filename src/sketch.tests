@@ -20,7 +20,7 @@ const slot_size = 0x10
 //   the offset that the first function to be named gets, so that one can't be in "gl" or "net", or
 //   it would cover the unknown address.
 // - "main post => loop job" is a worker's stack, "loop job", in a task that "main post" launched.
-pub fn recording_of(lines: [Str]) -> Recording {
+pub fn recording_of(lines: [Text]) -> Recording {
   var slots = List<Text>(), tasks = List<Task>(), samples = List<Sample>()
   for line in lines {
     words = line.words().list()
