@@ -60,7 +60,7 @@ test "room that copies don't need goes back to functions" {
   expect names(lines, Settings { max_nodes: 6, min_percent: 0 }) == ["a", "b", "c", "d", "e", "f"]
 }
 
-test "so does the room of a copy that's needless once those functions are back" {
+test "a copy that's needless once functions are unfolded gives its room to them" {
   lines: List<Text> = ["a b c 38", "d e f 44", "g h c 16", "i 48", "j h 36", "k 45"]
   expect names(lines, Settings { max_nodes: 11, min_percent: 0 }).sorted().join("") == "abcdefghijk"
 }
@@ -76,7 +76,7 @@ fn pool_beside(costlier_than_h: Int) -> List<Text> {
   lines
 }
 
-test "a function that gets such room gets its copy too, if both fit" {
+test "a function that gets one of the fifth's spare nodes gets its copy too, if both fit" {
   lines = pool_beside(costlier_than_h: 23)
   graph = convert(recording_of(lines), Settings { max_nodes: 40, min_percent: 0 })
   expect graph.nodes.size == 40
@@ -84,7 +84,7 @@ test "a function that gets such room gets its copy too, if both fit" {
     == ["run", "g0", "g1", "g2", "h"]
 }
 
-test "if they don't, it gets the spare node, and takes none from the other copies" {
+test "a function whose copy doesn't fit gets the spare node, and takes none from other copies" {
   lines = pool_beside(costlier_than_h: 15)
   graph = convert(recording_of(lines), Settings { max_nodes: 30, min_percent: 0 })
   expect graph.nodes.size == 30 and graph.nodes.any(node => node.name == "h")
@@ -262,7 +262,7 @@ test "a busy recording's graph matches the model" {
   expect_rules_hold(recording, Settings { max_nodes: 3 + rng.below(60), min_percent: 0 })
 }
 
-test "so does the graph of one with drawn tables and tasks" (seed: u64) {
+test "the graph of a recording with drawn tables and tasks matches the model" (seed: u64) {
   var rng = random.new(seed)
   expect_rules_hold(draw_recording(edit rng), Settings {
     max_nodes: 1 + rng.below(30),
@@ -280,7 +280,7 @@ test "a dependence that a copy keeps isn't reported for the recorded callers" {
   expect_rules_hold(recording, settings)
 }
 
-test "and that of one whose functions and copies compete for the nodes" (seed: u64) {
+test "a graph whose functions and copies compete for the nodes matches the model" (seed: u64) {
   var rng = random.new(seed)
   sketches = List.filled_by(4 + rng.below(12), _ => {
     words = List.filled_by(1 + rng.below(4), _ => "f{rng.below(20)}")
@@ -292,7 +292,7 @@ test "and that of one whose functions and copies compete for the nodes" (seed: u
 }
 
 // The jobs' copies share their callers' copies, and some jobs are as cheap as the minor functions.
-test "and that of a thread pool beside more functions than fit" (seed: u64) {
+test "the graph of a thread pool beside more functions than fit matches the model" (seed: u64) {
   var rng = random.new(seed)
   var sketches: List<Text> = ["a run 100", "b run z 100"]
   for job in 0..1 + rng.below(5) {
@@ -338,7 +338,7 @@ test "a deep recursion's graph matches the model" {
   expect_rules_hold(recording, settings)
 }
 
-test "and so does that of a long chain with no recursion, whose losses are cut" {
+test "the graph of a long chain with no recursion, whose losses are cut, matches the model" {
   var rng = random.new(each(0..10))
   middle = List.filled_by(61 + rng.below(10), at => "c{at} ").join("")
   sketches = List.filled_by(2 + rng.below(3), _ => {
@@ -370,7 +370,7 @@ test "a drawn recording's graph matches the model, whatever is named" (seed: u64
   expect_rules_hold(draw_recording(edit rng), draw_settings(edit rng, names))
 }
 
-test "so does a busy one's, where automatic copies meet split functions" {
+test "a busy graph where automatic copies meet split functions matches the model" {
   var rng = random.new(each(0..60))
   expect_rules_hold(draw_busy_recording(edit rng), Settings {
     max_nodes: 10 + rng.below(50),
@@ -379,14 +379,14 @@ test "so does a busy one's, where automatic copies meet split functions" {
   })
 }
 
-test "and a deep recursion's" {
+test "the graph of a deep recursion that's split matches the model" {
   var rng = random.new(each(0..30))
   recording = draw_deep_recursion(edit rng)
   split: List<Text> = [["r", "q"][rng.below(2)]]
   expect_rules_hold(recording, Settings { max_nodes: 6 + rng.below(12), min_percent: 0, split })
 }
 
-test "and that of one with many minor callers, which may be folded together" (seed: u64) {
+test "the graph of a split function with many minor callers matches the model" (seed: u64) {
   var rng = random.new(seed)
   sketches = List.filled_by(4 + rng.below(12), _ => {
     inner = draw_words(edit rng, ["f", "g", "h"])
@@ -417,7 +417,7 @@ fn draw_library_calls(edit rng: Rng) -> Recording {
   recording_of(sketches)
 }
 
-test "so does that of one whose stacks go in and out of a folded module" (seed: u64) {
+test "a graph whose stacks go in and out of a folded module matches the model" (seed: u64) {
   var rng = random.new(seed)
   settings = draw_settings(edit rng, ["a", "a (app)", "e", "g", "absent", "gone"])
   fold = draw_names(edit rng, ["app", "gl", "net"]) + ["gl"]
@@ -481,7 +481,7 @@ test "an automatic copy follows the call of a split function that called it" {
   expect vias(["a f h f g x 6", "b f h f g y 4"], "g") == [""]
 }
 
-test "but it follows the outermost call of one that isn't split" {
+test "an automatic copy follows the outermost call of a caller that isn't split" {
   (split, callee) = each(("absent", "x"), ("f", "y"))
   recording = recording_of(["b f c f g x 100", "c f b f g y 100"])
   graph = convert(recording, Settings { max_nodes: 99, min_percent: 0, split: [split] })

@@ -28,13 +28,13 @@ test "the strongest dependence gets the room" {
   expect copies_of(["a f x 6", "b f y 4", "a g x 60", "b g y 40"], room: 1) == ["g b"]
 }
 
-test "the shared callers in between are copied too, if they all fit" {
+test "the shared callers along a copy's chain are copied too, if they all fit" {
   lines: List<Text> = ["a post => loop run x 60", "b post => loop run y 40"]
   expect copies_of(lines, room: 3) == ["post b", "loop post b", "run loop post b"]
   expect copies_of(lines, room: 2).is_empty()
 }
 
-test "copies in between are shared" {
+test "two copies share the copies of the callers in between" {
   expect copies_of(["a w f x 60", "b w f y 40", "a w g x 60", "b w g y 40"])
     == ["w b", "f w b", "g w b"]
 }

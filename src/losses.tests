@@ -79,7 +79,8 @@ fn reached_from(graph: Graph, label: Str) -> Set<Text> {
   Set.of(reached.map(id => "{graph.nodes[id].shown_name()}"))
 }
 
-// This doesn't either. Each stack has a start and an end of its own, and shares what's between.
+// This knows nothing of how losses are measured. Each stack has a start and an end of its own, and
+// shares what's between.
 test "a graph that's said to lose nothing never leads from a caller to another's callee" (
   seed: u64,
 ) {
@@ -119,19 +120,19 @@ test "functions that were cut short are listed once each and in order, folded or
   expect cut_short(lines, max_nodes: each(1, 99)) == ["q", "r"]
 }
 
-test "so is [other] as a whole" {
+test "[other] as a whole is listed if its search was cut short" {
   calls = "k p ".repeat(40)
   lines: List<Text> = ["a {calls}x k p 6", "b {calls}y k p 4", "a b k x y 99", "z 1"]
   expect cut_short(lines, max_nodes: 6) == ["[other]", "p"]
 }
 
-test "a function isn't listed if its calls are alike, though they differ from the rest" {
+test "a function isn't cut short if its calls are alike, though they differ from the rest" {
   calls = "r ".repeat(70)
   expect cut_short(["a {calls}x 6", "a {calls}y 3", "b {calls}x 2", "b {calls}y 1", "c r z 5"])
     .is_empty()
 }
 
-test "nor if the limit can't hide more than was found, by any of its calls" {
+test "a function isn't cut short if the limit can't hide more than was found, by any of its calls" {
   calls = "r ".repeat(70)
   lines: List<Text> = ["a {calls}x r 6", "b {calls}y r 4"]
   expect cut_short(lines) == ["r"]

@@ -73,7 +73,7 @@ test "a graph never overwrites a recording" with scenarios {
   })
 }
 
-test "nor one that isn't named in the run" with scenarios {
+test "a graph never overwrites a recording that isn't named in the run" with scenarios {
   with_tool(() => {
     precious = recording_text(["main 1"])
     write_file("old/a.graph.json", precious)
@@ -86,7 +86,7 @@ test "nor one that isn't named in the run" with scenarios {
   })
 }
 
-test "nor a damaged one that is named" with scenarios {
+test "a graph never overwrites a damaged recording that's named in the run" with scenarios {
   with_tool(() => {
     write_file("a.graph.json", `{"samples": [`)
     expect run_command("a.json a.graph.json -o .").exit_code == 1
@@ -94,7 +94,8 @@ test "nor a damaged one that is named" with scenarios {
   })
 }
 
-test "nor one that has a mistake in it, and isn't named" with scenarios {
+test "a graph never overwrites a recording that has a mistake in it and isn't named"
+    with scenarios {
   with_tool(() => {
     precious =
       each(`{"samples": [{"stack": []}], "browser": "57"}`, `{"samples": [{"stack": []}, {"st`)
@@ -447,7 +448,8 @@ test "a split function has a copy for each caller, inside recursion too" with sc
   })
 }
 
-test "its caller may be a launcher, unknown code, the root or what it's inlined in" with scenarios {
+test "a split function's caller may be a launcher, unknown code, the root or what it's inlined in"
+    with scenarios {
   lines: List<Text> = [
     "f 100", "main a+f 400", "main b => f 250", "main ?net f 190", "main c f 50", "main d f 6",
     "main e f 4",
@@ -784,7 +786,7 @@ test "a shared caller that mixes a function's copies again is reported" with sce
   expect_report(["A f g f x 100", "B f g f y 100"], "", expected)
 }
 
-test "so is one that mixes the copies of [other]" with scenarios {
+test "a shared caller that mixes the copies of [other] is reported" with scenarios {
   lines: List<Text> = ["A f@libc g h@libc x 100", "B f@libc g h@libc y 100"]
   expected = """
     200 samples in 7 nodes
@@ -801,7 +803,8 @@ test "so is one that mixes the copies of [other]" with scenarios {
   expect_report(lines, "--fold libc", expected)
 }
 
-test "and so is the node that a split function's rare callers share" with scenarios {
+test "the node that a split function's rare callers share is reported if it mixes copies"
+    with scenarios {
   lines: List<Text> = [
     "m0 f g x 6", "m1 f g x 6", "m2 f g x 6", "m3 f g x 6",
     "k0 f g y 6", "k1 f g y 6", "k2 f g y 6", "k3 f g y 6",

@@ -51,7 +51,7 @@ test "names can't control the terminal" {
   expect not report(convert(recording, one_copy), "\u{1b}", top: 9).contains("\u{1b}")
 }
 
-test "nor can those of mixed copies" {
+test "the names of mixed copies can't control the terminal" {
   recording = recording_of(["a f\u{1b} g\u{1b} f\u{1b} x 6", "b f\u{1b} g\u{1b} f\u{1b} y 4"])
   expect report(convert(recording, one_copy), "title", top: 9)
     .ends_with("f\u{fffd}        g\u{fffd}\n")
@@ -62,7 +62,7 @@ test "a dependence on a caller inside the recursion is reported, though no copy 
   expect report(graph, "title", top: 9).contains("f (innermost) <- b\n")
 }
 
-test "so is one on the task that launched a nested task" {
+test "a dependence on the task that launched a nested task is reported" {
   lines: List<Text> = ["main post => run a post => run x 6", "main post => run b post => run y 4"]
   expect report(convert(recording_of(lines), one_copy), "title", top: 9)
     .contains("run (innermost) <- post <- b\n")
@@ -77,13 +77,13 @@ test "functions with one name in different modules are told apart" {
     == ["       60     0  f <- init (app)", "       30     0  f <- init (net)"]
 }
 
-test "so are the function and the callee of a loss" {
+test "a loss's function and callee are told from others with their names" {
   recording = recording_of(["a f f@gl x 6", "b f f@gl x@net 4"])
   expect report(convert(recording, one_copy), "title", top: 9)
     .ends_with("  x (net)  f (gl) <- f (app) <- b\n")
 }
 
-test "and so is a function that's copied" {
+test "a copied function is told from another with its name" {
   recording = recording_of(["main a f@gl x 6", "main b f@gl y 4", "f 1"])
   expect report(convert(recording, one_copy), "title", top: 9).contains("  f (gl) <- b\n")
 }
@@ -96,7 +96,7 @@ test "a dependence is reported whether its callers, its callees or the function 
   })
 }
 
-test "so is the context that's lost by merging functions that each have one caller" {
+test "the context that's lost by merging functions that each have one caller is reported" {
   recording = recording_of(["a p x 3", "b q y 2", "a 9", "b 9", "x 9", "y 9"])
   expect report(convert(recording, Settings { max_nodes: 5, min_percent: 0 }), "title", top: 9)
     .ends_with("  y   [other] <- b\n")
@@ -109,7 +109,7 @@ test "a dependence is reported though the function is called again further in" {
   })
 }
 
-test "or though it's in unknown code or folded code that's entered again" {
+test "a dependence is reported though it's in unknown or folded code that's entered again" {
   unknown = recording_of(["?gl a ?gl x ?gl 6", "?gl b ?gl y ?gl 4"])
   expect convert(unknown, one_copy).lost.map(loss => (loss.via, loss.callee)) == [(["b"], "y")]
 
@@ -169,7 +169,7 @@ test "a folded function's loss is only counted if it's under the smallest share"
     .ends_with("10 self samples\n\nUnlisted losses in [other]: 1, the largest misplacing 3\n")
 }
 
-test "or if as many as the node limit come before it" {
+test "a folded function's loss is only counted if as many as the node limit come before it" {
   recording = recording_of([
     "a f x 60", "b f y 40", "a g x 30", "b g y 20", "a h x 6", "b h y 4", "a k x 1", "b k y 1",
     "z 1000",
@@ -192,7 +192,7 @@ test "unlisted losses come before the searches that were cut short" {
   ]
 }
 
-test "each uncompared function has a line after those, whatever the limit on rows" {
+test "each uncompared function has a line at the report's end, whatever the limit on rows" {
   calls = "r ".repeat(70)
   recording =
     recording_of(["a {calls}x r 6", "b {calls}y r 4", "f f f 9", "Z\u{1b} ".repeat(3) + "1"])
