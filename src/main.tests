@@ -18,6 +18,24 @@ fn with_tool(scene: fn()) {
 
 fn saved_graph(path: Str) -> Graph { json.decode<Graph>(read_file(path) else panic("no graph")) }
 
+// Runs the command on these recordings, and returns its result.
+fn run_on(recordings: [(Str, List<Text>)], options: Str) -> CommandResult {
+  for (path, lines) in recordings { write_file(path, recording_text(lines)) }
+  run_command("{recordings.map(((path, _)) => path).join(" ")} -o out {options}")
+}
+
+// Checks all that a run prints, if it converts each of the recordings.
+fn expect_reports(recordings: [(Str, List<Text>)], options: Str, expected: Str) {
+  with_tool(() => {
+    expect run_on(recordings, options) == CommandResult { stdout: expected }
+  })
+}
+
+// Checks the whole report of one recording, after its title.
+fn expect_report(lines: List<Text>, options: Str, expected: Str) {
+  expect_reports([("c.json", lines)], options, "c.json -> c.graph.json\n{expected}\n\n")
+}
+
 test "each recording gets a graph" with scenarios {
   with_tool(() => {
     expect run_command("a.json old/b --out new/graphs").exit_code == 0
@@ -351,12 +369,6 @@ test "each option reaches the graph or the report" with scenarios {
   })
 }
 
-// Runs the command on these recordings, and returns its result.
-fn run_on(recordings: [(Str, List<Text>)], options: Str) -> CommandResult {
-  for (path, lines) in recordings { write_file(path, recording_text(lines)) }
-  run_command("{recordings.map(((path, _)) => path).join(" ")} -o out {options}")
-}
-
 test "named functions are kept, and names that match nothing are listed" with scenarios {
   lines: List<Text> = [
     "main work 9979",
@@ -371,7 +383,6 @@ test "named functions are kept, and names that match nothing are listed" with sc
   options = "--keep init --keep 'load (gl)' --keep 'Map<K,V>.get' --keep gone"
     + " --keep '[unknown in net]' --split gone --split '[other]'"
   expected = """
-    names.json -> names.graph.json
     10,010 samples in 8 nodes
     Folded into [other]: 2 functions, 9 self samples
     Unknown in net: 1 address, 10 self samples
@@ -380,12 +391,8 @@ test "named functions are kept, and names that match nothing are listed" with sc
     No function matches: gone
 
     No lost calling context was found.
-
-
     """
-  with_tool(() => {
-    expect run_on([("names.json", lines)], options) == CommandResult { stdout: expected }
-  })
+  expect_report(lines, options, expected)
 }
 
 test "a name may start with a dash, and can't control the terminal" with scenarios {
@@ -429,7 +436,6 @@ test "a split function has a copy for each caller, inside recursion too" with sc
     "main Layout Block Layout Table Layout 100",
   ]
   expected = """
-    page.json -> page.graph.json
     1,000 samples in 8 nodes
 
     Copies that keep their callers apart:
@@ -439,13 +445,8 @@ test "a split function has a copy for each caller, inside recursion too" with sc
             0     0  Layout <- main
 
     No lost calling context was found.
-
-
     """
-  with_tool(() => {
-    expect run_on([("page.json", lines)], "--split Layout --max-copies 0")
-      == CommandResult { stdout: expected }
-  })
+  expect_report(lines, "--split Layout --max-copies 0", expected)
 }
 
 test "a split function's caller may be a launcher, unknown code, the root or what it's inlined in"
@@ -455,7 +456,6 @@ test "a split function's caller may be a launcher, unknown code, the root or wha
     "main e f 4",
   ]
   expected = """
-    callers.json -> callers.graph.json
     1,000 samples in 12 nodes
     Folded into [other]: 2 functions, 0 self samples
     Unknown in net: 1 address, 0 self samples
@@ -469,13 +469,8 @@ test "a split function's caller may be a launcher, unknown code, the root or wha
            50    50  f <- c
 
     No lost calling context was found.
-
-
     """
-  with_tool(() => {
-    expect run_on([("callers.json", lines)], "--split f --min-percent 5 --max-copies 0")
-      == CommandResult { stdout: expected }
-  })
+  expect_report(lines, "--split f --min-percent 5 --max-copies 0", expected)
 }
 
 test "a loss is in the node of the call that it measures" with scenarios {
@@ -483,7 +478,6 @@ test "a loss is in the node of the call that it measures" with scenarios {
     "main a f g f x 60", "main b f g f y 40", "main a f g f g 25", "main a f f 10",
   ]
   expected = """
-    mutual.json -> mutual.graph.json
     135 samples in 10 nodes
 
     Copies that keep their callers apart:
@@ -499,13 +493,8 @@ test "a loss is in the node of the call that it measures" with scenarios {
            28  40      40       12  y       f <- b (in the copy f <- g)
            20  25      25        5  [self]  g (innermost) <- f <- g (in the copy g <- f)
     Calls at different depths weren't compared: g
-
-
     """
-  with_tool(() => {
-    expect run_on([("mutual.json", lines)], "--split f --split g --keep f --max-copies 0")
-      == CommandResult { stdout: expected }
-  })
+  expect_report(lines, "--split f --split g --keep f --max-copies 0", expected)
 }
 
 test "a split function's nodes and callers come first within the limit" with scenarios {
@@ -568,9 +557,7 @@ test "an automatic copy looks no further back than a split function's caller" wi
 
 
     """
-  with_tool(() => {
-    expect run_on(recordings, "--split f") == CommandResult { stdout: expected }
-  })
+  expect_reports(recordings, "--split f", expected)
 }
 
 test "one module's function is split, and its outer call has a loss" with scenarios {
@@ -581,7 +568,6 @@ test "one module's function is split, and its outer call has a loss" with scenar
     "main d draw@gl 3",
   ]
   expected = """
-    shared.json -> shared.graph.json
     60 samples in 12 nodes
 
     Copies that keep their callers apart:
@@ -593,21 +579,8 @@ test "one module's function is split, and its outer call has a loss" with scenar
     Calling context that the graph loses:
     misplaced  of  actual  implied  in  function <- callers
            12  20      20        8  y   draw (app) (call 1) <- p <- b (in the copy draw (app) <- p)
-
-
     """
-  with_tool(() => {
-    expect run_on([("shared.json", lines)], "--split 'draw (app)' --max-copies 0")
-      == CommandResult { stdout: expected }
-  })
-}
-
-// Checks the whole report of one recording, after its title.
-fn expect_report(lines: List<Text>, options: Str, expected: Str) {
-  with_tool(() => {
-    expect run_on([("c.json", lines)], options)
-      == CommandResult { stdout: "c.json -> c.graph.json\n{expected}\n\n" }
-  })
+  expect_report(lines, "--split 'draw (app)' --max-copies 0", expected)
 }
 
 test "a module is folded however costly it is, and what it calls is kept" with scenarios {
@@ -731,9 +704,7 @@ test "each recording folds its own modules, and says which it lacks" with scenar
 
 
     """
-  with_tool(() => {
-    expect run_on(recordings, "--fold libm") == CommandResult { stdout: expected }
-  })
+  expect_reports(recordings, "--fold libm", expected)
 }
 
 test "a module's name is taken whole, and those that match nothing are listed" with scenarios {
@@ -931,9 +902,7 @@ test "a split whose node has outer calls at different depths is warned of" with 
 
 
     """
-  with_tool(() => {
-    expect run_on(recordings, "--split f") == CommandResult { stdout: expected }
-  })
+  expect_reports(recordings, "--split f", expected)
 }
 
 // On the first stack, it's `c` that called the `f` that called `g`.
@@ -1169,9 +1138,7 @@ test "a worker's job is copied for its launcher, unless both threads run the sam
 
 
     """
-  with_tool(() => {
-    expect run_on(recordings, "") == CommandResult { stdout: expected }
-  })
+  expect_reports(recordings, "", expected)
 }
 
 test "callers get a copy if they differ by a tenth, and a loss if they differ by less"
@@ -1199,7 +1166,5 @@ test "callers get a copy if they differ by a tenth, and a loss if they differ by
 
 
     """
-  with_tool(() => {
-    expect run_on(recordings, "") == CommandResult { stdout: expected }
-  })
+  expect_reports(recordings, "", expected)
 }
