@@ -5,10 +5,10 @@ import pathlib, sys, time
 
 sys.dont_write_bytecode = True
 sys.path.insert(0, str(pathlib.Path(__file__).resolve().parent.parent / "test"))
-from large import busy_recording, convert, inclusive_by_name
+from large import busy_recording, checked_graph, inclusive_by_name
 
 tasks, samples, expected = busy_recording()
 started = time.monotonic()
-graph = convert("busy", tasks, samples, 1_000_000, "--min-percent", "0")
+graph = checked_graph("busy", tasks, samples, 1_000_000, "--min-percent", "0")
 assert time.monotonic() - started < 120
 assert len(graph["nodes"]) > 500_000 and inclusive_by_name(graph) == expected

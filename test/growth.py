@@ -1,47 +1,39 @@
 #!/usr/bin/env python3
 # Checks that the built program, $PROGRAM, takes time in step with a recording's size, whichever of
 # its parts grows. Each shape is given numbers in an order that's costly for a list kept sorted.
-import json, os, random, resource, subprocess
+import random
+
+from helpers import SECONDS_OF_NOISE, convert, engine, stack_of, symbol, write_recording
 
 SMALL, FACTOR = 20_000, 8
 
 # Caches and sorting add something to FACTOR. Quadratic work would multiply it by itself.
 MOST_GROWTH = 3 * FACTOR
-SECONDS_OF_NOISE = 1
-
-
-def address(function):
-    return hex(function * 16 + 8)
 
 
 def sample(*functions):
-    return {"stack": [address(function) for function in reversed(functions)]}
+    return {"stack": stack_of(functions)}
 
 
-def span(name, at):
-    return {"name": name, "start": hex(at * 16), "size": "0x10"}
-
-
-def engine(order):
-    functions = [span(f"f{at}", at) for at in order]
-    return [{"name": "engine", "start": "0x0", "size": hex(len(order) * 16), "functions": functions}]
+def modules_for(order):
+    return [engine([symbol(f"f{at}", at) for at in order])]
 
 
 # One function meets the others in ascending order, and a second in `order`.
 def many_callees(order):
     samples = [sample(0, at) for at in sorted(order)] + [sample(1, at) for at in order]
-    return {"modules": engine(order), "samples": samples}
+    return {"modules": modules_for(order), "samples": samples}
 
 
 def many_callers(order):
     samples = [sample(at) for at in sorted(order)] + [sample(at, 0, 1 + at % 2) for at in order]
-    return {"modules": engine(order), "samples": samples}
+    return {"modules": modules_for(order), "samples": samples}
 
 
 # Each function depends on its caller, and so is worth a copy.
 def many_copies(order):
     samples = [sample(caller, at, 2 + caller) for at in order if at > 3 for caller in [0, 1]]
-    return {"modules": engine(order), "samples": samples}
+    return {"modules": modules_for(order), "samples": samples}
 
 
 # The copies all go through one function, which half of the functions reach by stacks of their own.
@@ -50,13 +42,13 @@ def many_copies_behind_one(order):
     for at in order:
         for caller in [0, 1] if at > 5 else []:
             samples.append(sample(caller, 4, at, 2 + caller) if at % 2 else sample(at, caller, 4, 5))
-    return {"modules": engine(order), "samples": samples}
+    return {"modules": modules_for(order), "samples": samples}
 
 
 def many_tasks(order):
     tasks = [{"id": at, **sample(at), "parent": at // 2 if at else None} for at in order]
     samples = [{**sample(0, 1 + at % 2), "task": at} for at in order]
-    return {"modules": engine(order), "tasks": tasks, "samples": samples}
+    return {"modules": modules_for(order), "tasks": tasks, "samples": samples}
 
 
 def many_unknown_addresses(order):
@@ -64,20 +56,8 @@ def many_unknown_addresses(order):
 
 
 def many_modules_that_share_a_name(order):
-    modules = [{**span(f"m{at}", at), "functions": [span("init", 0)]} for at in order]
+    modules = [{**symbol(f"m{at}", at), "functions": [symbol("init", 0)]} for at in order]
     return {"modules": modules, "samples": [sample(at) for at in order]}
-
-
-# This is CPU time, which other work on the machine changes least.
-def seconds_for(recording, options):
-    with open("in.json", "w") as file:
-        file.write(json.dumps(recording))
-
-    before = resource.getrusage(resource.RUSAGE_CHILDREN)
-    command = [os.environ["PROGRAM"], "in.json", "-o", "out", "--replace", *options]
-    subprocess.run(command, check=True, stdout=subprocess.DEVNULL, timeout=600)
-    after = resource.getrusage(resource.RUSAGE_CHILDREN)
-    return after.ru_utime + after.ru_stime - before.ru_utime - before.ru_stime
 
 
 # Descending, but for a shuffled tenth.
@@ -85,6 +65,11 @@ def order_of(count):
     order = list(reversed(range(count)))
     order[: count // 10] = random.Random(1).sample(order[: count // 10], count // 10)
     return order
+
+
+def time_shape(shape, count, options):
+    write_recording("in", shape(order_of(count)))
+    return convert("in", "--replace", *options)
 
 
 ROOMY = ["--min-percent", "0", "--max-nodes", str(4 * SMALL * FACTOR)]
@@ -104,8 +89,7 @@ for shape, *options in [
     (many_modules_that_share_a_name,),
     (many_modules_that_share_a_name, "--split", "init", *ROOMY),
 ]:
-    recordings = (shape(order_of(count)) for count in [SMALL, SMALL * FACTOR])
-    small, large = (seconds_for(recording, options) for recording in recordings)
+    small, large = (time_shape(shape, count, options) for count in [SMALL, SMALL * FACTOR])
     name = " ".join([shape.__name__, *options])
     print(f"{name}: {small:.2f} s, then {large:.2f} s")
     if large > MOST_GROWTH * small + SECONDS_OF_NOISE:

@@ -1,7 +1,9 @@
 #!/usr/bin/env python3
 # Converts large recordings with the built program, $PROGRAM, and recounts their graphs.
 # An argument sets the number of samples.
-import collections, json, os, random, subprocess, sys, time
+import collections, random, sys
+
+from helpers import convert, engine, read_graph, stack_of, symbol, write_recording
 
 SAMPLES = int(sys.argv[1]) if len(sys.argv) > 1 else 100_000
 FUNCTIONS = 50_000
@@ -13,30 +15,19 @@ def names_at(function):
     return [f"f{function}"] + ([f"inline{function % 700}"] if function % 10 == 0 else [])
 
 
-def symbol(function):
-    span = {"start": hex(function * 16), "size": "0x10"}
-    outer, *inlined = names_at(function)
-    return {"name": outer, **span, "inlined": [{"name": name, **span} for name in inlined]}
+def symbol_at(function):
+    outer, *inlined = [symbol(name, function) for name in names_at(function)]
+    return {**outer, "inlined": inlined}
 
 
-def addresses(functions):
-    return [hex(BASE + function * 16 + 8) for function in reversed(functions)]
-
-
-def convert(name, tasks, samples, max_nodes, *options):
-    engine = {"name": "engine", "start": hex(BASE), "size": hex(FUNCTIONS * 16)}
-    engine["functions"] = [symbol(function) for function in range(FUNCTIONS)]
+def checked_graph(name, tasks, samples, max_nodes, *options):
     jit = {"name": "jit", "start": hex(JIT), "size": "0x100000"}
-    with open(f"{name}.json", "w") as file:
-        file.write(json.dumps({"modules": [engine, jit], "tasks": tasks, "samples": samples}))
+    modules = [engine([symbol_at(function) for function in range(FUNCTIONS)], BASE), jit]
+    write_recording(name, {"modules": modules, "tasks": tasks, "samples": samples})
+    seconds = convert(name, "--max-nodes", str(max_nodes), *options)
+    print(f"{name}: {seconds:.1f} s of CPU time")
 
-    started = time.monotonic()
-    command = [os.environ["PROGRAM"], f"{name}.json", "-o", "out", "--max-nodes", str(max_nodes)]
-    subprocess.run([*command, *options], check=True, stdout=subprocess.DEVNULL, timeout=600)
-    print(f"{name}: {time.monotonic() - started:.1f} s")
-
-    with open(f"out/{name}.graph.json") as file:
-        graph = json.load(file)
+    graph = read_graph(name)
     assert len(graph["nodes"]) <= max_nodes and len(graph["lost"]) <= 2 * max_nodes
     assert sum(node["self"] for node in graph["nodes"]) == graph["samples"] == len(samples)
     assert all(node["self"] <= node["inclusive"] for node in graph["nodes"])
@@ -70,13 +61,13 @@ def busy_recording():
         return stack
 
     launches = [walk([0], rng.randint(3, 15)) + [49_990] for _ in range(2000)]
-    tasks = [{"id": at, "stack": addresses(stack)} for at, stack in enumerate(launches)]
+    tasks = [{"id": at, "stack": stack_of(stack, BASE)} for at, stack in enumerate(launches)]
     samples, expected = [], collections.Counter()
     for _ in range(SAMPLES):
         task = rng.randrange(len(tasks)) if rng.random() < 0.3 else None
         start = [0] if task is None else [49_991, 49_992, launches[task][2] + 1]
         stack = walk(start, rng.randint(5, 60))
-        samples.append({"stack": addresses(stack), "task": task})
+        samples.append({"stack": stack_of(stack, BASE), "task": task})
         joined = stack if task is None else launches[task] + stack
         expected.update({name for function in joined for name in names_at(function)})
         if rng.random() < 0.05:
@@ -92,7 +83,7 @@ def busy_engine():
     split, kept = ranked[:10], ranked[-100:]
     named = [f"--split={name}" for name in split] + [f"--keep={name}" for name in kept]
     for limits in [(500,), (5000, "--min-percent", "0"), (1000, *named)]:
-        graph = convert("busy", tasks, samples, *limits)
+        graph = checked_graph("busy", tasks, samples, *limits)
         counts = inclusive_by_name(graph)
         del counts["[other]"]
         assert all(count == expected[name] for name, count in counts.items())
@@ -104,7 +95,7 @@ def busy_engine():
     # Every second costly function is kept, so the stacks go in and out of [other].
     kept = ranked[:600:2]
     named = [f"--keep={name}" for name in kept]
-    graph = convert("busy", tasks, samples, 500, "--fold", "engine", *named)
+    graph = checked_graph("busy", tasks, samples, 500, "--fold", "engine", *named)
     counts = inclusive_by_name(graph)
     del counts["[other]"]
     assert counts == {name: expected[name] for name in [*kept, "[unknown in jit]"]}
@@ -112,28 +103,28 @@ def busy_engine():
 
 
 def deep_recursion():
-    samples = [{"stack": addresses([1, 2] * (5 * SAMPLES))}]
-    assert inclusive_by_name(convert("deep", [], samples, 500)) == {"f1": 1, "f2": 1}
-    graph = convert("deep", [], samples, 500, "--split", "f1")
+    samples = [{"stack": stack_of([1, 2] * (5 * SAMPLES), BASE)}]
+    assert inclusive_by_name(checked_graph("deep", [], samples, 500)) == {"f1": 1, "f2": 1}
+    graph = checked_graph("deep", [], samples, 500, "--split", "f1")
     assert split_nodes(graph) == {("f1", "[root]"): 0, ("f1", "f2"): 1}
-    graph = convert("deep", [], samples, 500, "--fold", "engine", "--keep", "f1")
+    graph = checked_graph("deep", [], samples, 500, "--fold", "engine", "--keep", "f1")
     assert inclusive_by_name(graph) == {"f1": 1, "[other]": 1}
 
 
 # Each task launches the next, so the joined stacks' total length is quadratic in the file's size.
 def long_chain_of_tasks():
     tasks = [
-        {"id": at, "stack": addresses([1, 2]), "parent": at - 1 if at else None}
+        {"id": at, "stack": stack_of([1, 2], BASE), "parent": at - 1 if at else None}
         for at in range(SAMPLES)
     ]
     jobs = [3 if at < SAMPLES // 2 else 4 for at in range(SAMPLES)]
-    samples = [{"stack": addresses([1, job]), "task": at} for at, job in enumerate(jobs)][::-1]
-    graph = convert("chain", tasks, samples, 500)
+    samples = [{"stack": stack_of([1, job], BASE), "task": at} for at, job in enumerate(jobs)][::-1]
+    graph = checked_graph("chain", tasks, samples, 500)
     expected = {"f1": SAMPLES, "f2": SAMPLES, "f3": jobs.count(3), "f4": jobs.count(4)}
     assert inclusive_by_name(graph) == expected
-    graph = convert("chain", tasks, samples, 500, "--split", "f1", "--split", "f2")
+    graph = checked_graph("chain", tasks, samples, 500, "--split", "f1", "--split", "f2")
     assert split_nodes(graph) == {("f1", "[root]"): 0, ("f1", "f2"): SAMPLES, ("f2", "f1"): SAMPLES}
-    graph = convert("chain", tasks, samples, 500, "--fold", "engine")
+    graph = checked_graph("chain", tasks, samples, 500, "--fold", "engine")
     assert inclusive_by_name(graph) == {"[other]": SAMPLES}
 
 
