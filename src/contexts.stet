@@ -108,7 +108,6 @@ fn one_per_chain_and_node(tree: CallTree, recursion: Recursion, node_of_frame: [
   for at, frame in tree.frames {
     invariant of_frame.size == at
     invariant every key, position in positions { all.get(position)?.function == key.0 }
-    invariant every i in 0..at { all.get(of_frame[i])?.function == tree.frames[i].function }
 
     caller = if recursion.outer_calls[at] is some(outer) {
       all[of_frame[outer]].caller

@@ -115,6 +115,7 @@ fn graph_of(profile: Profile, settings: Settings) -> Graph {
     }
   }
 
+  // A named function that wasn't sampled has no node, and no samples for one to hold.
   prove every query: Query {
     profile.functions.has(query.function) or profile.tree.samples_for(profile.functions, query) == 0
   } by {

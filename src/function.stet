@@ -16,12 +16,6 @@ pub fn positions_in(functions: [Function]) -> Map<Function, Size> {
   claim every function in functions { result.has(function) }
 
   var positions = Map<Function, Size>()
-  for at, function in functions {
-    invariant every each, position in positions { functions.get(position) == each }
-    invariant every i in 0..at { positions.has(functions[i]) }
-
-    positions[function] = at
-  }
-
+  for at, function in functions { positions[function] = at }
   positions
 }

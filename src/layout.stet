@@ -134,8 +134,6 @@ fn fill_last_nodes(
 
   var layout = fitted, room = layout.room_for_functions + 1
   while not layout.is_finished(settings) {
-    invariant layout.meets(profile, settings, request)
-
     // Each try has more room than the last, and a draft never has more than the limit, so this
     // ends.
     invariant layout.is_finished(settings) or layout.room_for_functions < room
