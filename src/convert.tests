@@ -49,6 +49,11 @@ test "the largest limits work" {
   expect names(["a f 2", "b f a 1"], settings).count(name => name == "f") == 2
 }
 
+test "the largest node limit works when functions may have all of it" {
+  settings = Settings { max_nodes: Int.max_value(), min_percent: 0, max_copies: 0 }
+  expect names(["a f 2", "b f a 1"], settings) == ["f", "a", "b"]
+}
+
 // Sharing the nodes between functions and copies
 
 test "a copy can take a minor function's place, unless copies are turned off" {

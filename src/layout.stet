@@ -77,6 +77,7 @@ pub fn Layout.of(profile: Profile, settings: Settings) -> Layout {
   // When not everything fits, automatic copies may take this many nodes away from functions.
   fifth = settings.copies_within((settings.max_nodes - needed) / 5)
   fitted = give_back_spare_nodes(profile, settings, request, fifth)
+  if fitted.is_finished(settings) { return fitted }
   fill_last_nodes(profile, settings, request, fitted)
 }
 
@@ -120,7 +121,7 @@ fn next_room(guess: Int, fitted_room: Int, most_room: Int) -> Int {
   if fitted_room < guess <= most_room { guess } else { most_room - (most_room - fitted_room) / 2 }
 }
 
-// If the search left nodes free, the next function calls for more copies than fit. It still gets
+// The search left nodes free, since the next function calls for more copies than fit. It still gets
 // its node. The copies that were made stay, new ones share what's left, and any rest goes to
 // further functions in the same way.
 fn fill_last_nodes(
