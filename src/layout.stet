@@ -204,6 +204,8 @@ fn Draft.fill(take self, first: [Chain]) -> Layout {
 
 // With more room than the draft has, these may be too many for the limit.
 fn Draft.variants_with(self, room_for_copies: Int, first: [Chain]) -> List<Variant> {
+  claim @folding.functions.size + extra_nodes(@splits) <= result.size
+
   make_copies(@contexts.all, @folding.functions.size, @splits, room_for_copies, @min_samples, first)
 }
 
